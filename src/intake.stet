@@ -1,0 +1,59 @@
+// Receives the instruments' datagrams, and saves their samples about once a second. It never
+// replies, since a sender's address can be forged.
+import net
+import tasks
+import server/rules
+import ./datagram
+import ./samples { Arrival }
+import ./state { database }
+
+const max_datagram_size = 65_536
+const save_interval = 1s
+const save_timeout = 10s
+const max_batch_size = 10_000
+
+// While saves fail, this many samples wait for the next try. That's over half an hour's worth.
+const max_unsaved = 200_000
+
+// Runs until it's canceled.
+pub fn run(socket: net.Socket) {
+  var unsaved = List<Arrival>()
+  while not tasks.is_canceled() {
+    unsaved.append(receive_batch(socket))
+    if unsaved.is_empty() or save(unsaved) {
+      unsaved.clear()
+    } else if unsaved.size > max_unsaved {
+      Log.line("dropped {unsaved.size} samples that couldn't be saved")
+      unsaved.clear()
+    }
+  }
+}
+
+fn receive_batch(socket: net.Socket) -> List<Arrival> {
+  tasks.limit_waits(save_interval, () => {
+    var batch = List<Arrival>(), bytes = List<u8>()
+    while batch.size < max_batch_size {
+      bytes.clear()
+      match Udp.receive(socket, edit bytes, max_datagram_size) {
+        :ok(_, _) => batch.append(datagram.parse(bytes))
+        :timed_out | :canceled => break
+        :refused | :closed | :malformed => panic("the socket for samples has failed")
+      }
+    }
+
+    batch
+  })
+}
+
+// Returns false if the samples may not have been saved. Saving one twice does no harm.
+fn save(arrivals: [Arrival]) -> Bool {
+  // A shutdown cancels this task, and the last batch still has to be saved.
+  tasks.uncanceled(save_timeout, () => database.change(rules.no_caller(), (state, tx) => {
+    for arrival in arrivals { state.receive(arrival, tx.now) }
+  })) catch e {
+    Log.line("can't save {arrivals.size} samples: {e}")
+    return false
+  }
+
+  true
+}

@@ -1,0 +1,43 @@
+// breath --samples HOST:PORT --listen HOST:PORT --data FOLDER
+//
+// Collects a tower's wind and gas samples over UDP, and answers researchers over TCP.
+import cli
+import net
+import system
+import tasks
+import server/listener
+import server/saved_state
+import ./intake
+import ./state { database }
+import ./talk
+
+// Measures how much carbon a forest takes in each half hour.
+data Options is cli.Cli {
+  samples: net.Address,  // where the instruments send, over UDP
+  listen: net.Address,   // where researchers connect, over TCP
+  data: cli.File,        // the folder to save in
+}
+
+fn serve(options: Options) {
+  socket = net.listen_udp(options.samples.host, options.samples.port)
+  has_listened = listener.serve(
+    options.listen.host,
+    options.listen.port,
+    talk.options,
+    port => Console.line("listening on {options.listen.line_with_port(port)}"),
+    connection => talk.handle_connection(edit connection),
+    talk.send_goodbye,
+    background: () => intake.run(socket),
+  )
+  if not has_listened { tasks.quit(1) }
+}
+
+// The exit code is 2 for a bad option, 3 if the data is in use, 4 if it's damaged, and 1 for any
+// other failure.
+fn main() {
+  system.private_file_modes()  // so that this machine's other users can't read what it saves
+  options = cli.read<Options>("breath")
+  with saved_state.Store = database.open_in(options.data.path()) {
+    database.upkeep().run(() => serve(options))
+  }
+}

@@ -1,0 +1,65 @@
+// These tests run the real main on a simulated network, disk and clock.
+import time
+import server/scenarios {
+  power_loss, send_sigterm, set_disk_fault, start, udp_connect_to, wait, write_bytes,
+}
+
+with scenarios
+
+fn with_server(scenario: fn()) {
+  settings = ["--samples", "127.0.0.1:8091", "--listen", "127.0.0.1:8090", "--data", "data"]
+  scenarios.run(main, settings: settings, () => {
+    udp_connect_to("tower", 8091)
+    scenario()
+  })
+}
+
+fn send_datagram(text: Str) { expect write_bytes("tower", text, 1ms).bytes().is_empty() }
+
+// Returns the reply's lines. The connection stays open.
+fn ask(connection: Str, request: Str) -> List<Text> {
+  write_bytes(connection, "{request}\n", 10s).bytes().utf8_lossy().lines().map(line => "{line}")
+}
+
+fn gas_line(at: Moment) -> Text { "gas {time.format_ms(at)} 400\n" }
+
+test "every sample is accounted for, and what's saved survives a power failure" {
+  with_server(() => {
+    line = gas_line(Clock.now())
+    for text in [line, line, "hello", gas_line(Clock.now() + 1h)] { send_datagram(text) }
+    wait(2s)
+    power_loss()
+    start([])
+    status = ask("reader", "STATUS")
+    for row in ["kept,1", "repeated,1", "unreadable,1", "in_future,1"] { expect status.has(row) }
+  })
+}
+
+test "a shutdown saves the samples that have just arrived" {
+  with_server(() => {
+    send_datagram(gas_line(Clock.now()))
+    send_sigterm()
+    start([])
+    expect ask("reader", "STATUS").has("kept,1")
+  })
+}
+
+test "samples that arrive while the disk is full are saved once there's room" {
+  with_server(() => {
+    set_disk_fault(:full)
+    send_datagram(gas_line(Clock.now()))
+    wait(5s)
+    expect ask("reader", "STATUS").has("kept,0")
+    set_disk_fault(:ok)
+    wait(5s)
+    expect ask("reader", "STATUS").has("kept,1")
+  })
+}
+
+test "a line that isn't a request closes the connection" {
+  with_server(() => {
+    reply = write_bytes("stranger", "{each("HELLO", "x".repeat(300))}\nSTATUS\n", 1s)
+    expect reply.bytes() == "ERR unknown\n"
+    expect reply.is_closed()
+  })
+}
