@@ -1,0 +1,64 @@
+// Removes the samples that a faulty instrument made. Nothing is put in their place, so they count
+// as missing, and the others keep their times.
+import ./periods
+import ./samples { Co2, Sample, Wind }
+import ./statistics
+
+// A spike is this many standard deviations from the samples around it.
+const spike_deviations = 7.0
+
+// The deviation is measured over blocks of this length, so that it follows the weather.
+const block_length = 5m
+
+// A longer run of extreme values is taken for a real gust or puff of gas.
+const longest_spike = 3
+
+// Real air never gives exactly the same reading for this long.
+const stuck_after = 10s
+
+// Both of these take samples in order of time. The numbers are the smallest jumps that can be
+// spikes, so that a sensor's own noise isn't removed when the air is very steady.
+pub fn clean_wind(all: [Sample<Wind>]) -> List<Sample<Wind>> {
+  var kept = without_stuck(all)
+  kept = without_spikes(kept, 0.5, wind => wind.u)
+  kept = without_spikes(kept, 0.5, wind => wind.v)
+  kept = without_spikes(kept, 0.5, wind => wind.w)
+  without_spikes(kept, 1.0, wind => wind.temperature)
+}
+
+pub fn clean_gas(all: [Sample<Co2>]) -> List<Sample<Co2>> {
+  without_spikes(without_stuck(all), 1.0, co2 => co2)
+}
+
+fn without_stuck<T: Plain + Equal>(all: [Sample<T>]) -> List<Sample<T>> {
+  var kept = List<Sample<T>>()
+  for run in all.chunks_by(sample => sample.reading) {
+    if run[run.size - 1].at - run[0].at < stuck_after { kept.extend(run) }
+  }
+
+  kept
+}
+
+fn without_spikes<T: Plain>(
+  all: [Sample<T>],
+  smallest_jump: F64,
+  value: fn(T) -> F64,
+) -> List<Sample<T>> {
+  var kept = List<Sample<T>>()
+  for block in all.chunks_by(sample => periods.round_down(sample.at, block_length)) {
+    values = block.map(sample => value(sample.reading))
+    limit = max(spike_deviations * statistics.robust_deviation(values), smallest_jump)
+    for index, sample in block {
+      if (values[index] - local_median(values, index)).abs() <= limit { kept.push(sample) }
+    }
+  }
+
+  kept
+}
+
+// The window stays whole at the ends of the list, so that a spike there is still outvoted.
+fn local_median(values: [F64], index: Size) -> F64 {
+  width = min(2 * longest_spike + 1, values.size)
+  first = (index - longest_spike).clamp(0, values.size - width)
+  statistics.median(values[first..first + width])
+}
