@@ -1,0 +1,23 @@
+// The settings that differ from one tower to another. The comments on the fields are --help.
+import cli
+
+// Gas samples are kept this long past the end of their half hour.
+pub const longest_delay = 30s
+
+pub type Rate = Int where 1 <= it <= 50
+
+pub data Site {
+  rate: Rate = 10,              // samples a second, from the slower instrument
+  tube_delay: Duration = 5s,    // how long gas should take along the tube
+  delay_margin: Duration = 5s,  // how far to search on either side of that
+}
+  where tube_delay >= 0s and delay_margin >= 1s and tube_delay + delay_margin <= longest_delay,
+    "--delay-margin has to be at least 1s, and with --tube-delay at most 30s"
+
+pub Site is cli.Cli
+
+pub fn Site.interval(self) -> Duration { 1s / @rate }
+
+// How far apart the corrected times in a pair may be. It's a little over half an interval, or two
+// instruments that are half a beat apart would lose pairs to jitter.
+pub fn Site.reach(self) -> Duration { @interval() * 6 / 10 }

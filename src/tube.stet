@@ -1,0 +1,33 @@
+// Finds how long gas takes along the sampling tube, which changes as the pump and filters age.
+import ./pairing { Pair }
+import ./samples { Co2, Sample, Wind }
+import ./site { Site }
+import ./statistics
+import ./tilt { Axes }
+
+// Returns the delay at which updrafts and gas vary together most strongly, in either direction.
+// Returns none if that's at an end of the search, where it isn't a peak but only a slope.
+pub fn find_delay(wind: [Sample<Wind>], gas: [Sample<Co2>], axes: Axes, site: Site) -> Duration? {
+  delays = delays_to_try(site)
+  strengths = delays.map(delay => {
+    pairs = pairing.pair(wind, gas, delay, site.reach())
+    if pairs.is_empty() { 0.0 } else { transport(pairs, axes).abs() }
+  })
+
+  best = try strengths.find_max_by(strength => strength)
+  if best == 0 or best == delays.size - 1 { none } else { delays[best] }
+}
+
+// How updrafts and gas vary together, in m/s times µmol/mol. It's positive if gas is going up.
+pub fn transport(pairs: [Pair], axes: Axes) -> F64 {
+  require not pairs.is_empty()
+
+  statistics.covariance(pairs, pair => axes.up.speed(pair.wind.reading), pair => pair.gas.reading)
+}
+
+fn delays_to_try(site: Site) -> List<Duration> {
+  steps = site.delay_margin.ms() * site.rate / 1000
+  List
+    .filled_by(2 * steps + 1, index => site.tube_delay + site.interval() * (index - steps))
+    .filter(delay => delay >= 0s)
+}
