@@ -1,0 +1,51 @@
+// Decides whether a half hour counts as measured. Only this module can make a Measurement, and a
+// half hour that's rejected keeps no flux that could be shown by mistake.
+import server/store
+import ./coverage { Coverage }
+
+// In µmol of CO2 for each m² and second. It's positive when the forest gives gas off. The range is
+// more than any samples can produce.
+pub type Flux = Decimal(2) where -100_000_000 <= it <= 100_000_000
+
+pub type Velocity = Decimal(3)  // m/s
+pub type Degrees = Decimal(1)
+
+pub data Findings {
+  flux: Flux,
+  coverage: Coverage,
+  friction_velocity: Velocity,
+  delay_ms: Int,
+  tilt: Degrees,
+  faulty_samples: Size,
+}
+
+// `still_below` is the site's setting at the time.
+pub type Measurement { pub readonly findings: Findings, pub readonly still_below: Velocity }
+  // **Measured.** Nothing that's measured had still air, or lacked over a tenth of its samples.
+  claim @findings.friction_velocity >= @still_below
+  claim 10 * (@findings.coverage.expected - @findings.coverage.present)
+    <= @findings.coverage.expected
+
+pub Measurement is store.Row, Equal
+
+pub type Outcome =
+  | measured(Measurement)
+  | too_few_samples(Coverage)
+  | still_air(coverage: Coverage, friction_velocity: Velocity)
+
+pub fn judge(findings: Findings, still_below: Velocity) -> Outcome {
+  spec is_covered = 100 * findings.coverage.present >= 90 * findings.coverage.expected
+
+  claim (result is :measured(_)) == (is_covered and findings.friction_velocity >= still_below)
+  claim (result is :too_few_samples(_)) == not is_covered
+  claim if result is :measured(kept) {
+    kept.findings == findings and kept.still_below == still_below
+  }
+
+  if findings.coverage.percent() < 90 { return :too_few_samples(findings.coverage) }
+  if findings.friction_velocity < still_below {
+    return :still_air(findings.coverage, findings.friction_velocity)
+  }
+
+  :measured(Measurement { findings, still_below })
+}

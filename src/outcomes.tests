@@ -1,0 +1,14 @@
+fn judged(present: Int, friction_velocity: Velocity) -> Outcome {
+  coverage = Coverage { present, expected: 18_000 }
+  judge(
+    Findings { flux: -20, coverage, friction_velocity, delay_ms: 0, tilt: 0, faulty_samples: 0 },
+    0.2,
+  )
+}
+
+expect judged(16_200, 0.2) is :measured(_)
+expect judged(16_199, 0.2) is :too_few_samples(_)
+expect judged(18_000, 0.199) is :still_air(_, _)
+
+// With so few samples, it isn't known that the air was still.
+expect judged(100, 0.05) is :too_few_samples(_)
