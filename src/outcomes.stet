@@ -3,9 +3,8 @@
 import server/store
 import ./coverage { Coverage }
 
-// In µmol of CO2 for each m² and second. It's positive when the forest gives gas off. The range is
-// more than any samples can produce.
-pub type Flux = Decimal(2) where -100_000_000 <= it <= 100_000_000
+// In µmol of CO2 for each m² and second. It's positive when the forest gives gas off.
+pub type Flux = Decimal(2)
 
 pub type Velocity = Decimal(3)  // m/s
 pub type Degrees = Decimal(1)

@@ -1,15 +1,20 @@
 // The settings that differ from one tower to another. The comments on the fields are --help.
 import cli
+import ./outcomes { Velocity }
 
 // Gas samples are kept this long past the end of their half hour.
 pub const longest_delay = 30s
 
 pub type Rate = Int where 1 <= it <= 50
+pub type Pressure = F64 where 50.0 <= it <= 110.0
+pub type Threshold = Velocity where 0 < it <= 2
 
 pub data Site {
-  rate: Rate = 10,              // samples a second, from the slower instrument
-  tube_delay: Duration = 5s,    // how long gas should take along the tube
-  delay_margin: Duration = 5s,  // how far to search on either side of that
+  rate: Rate = 10,               // samples a second, from the slower instrument
+  tube_delay: Duration = 5s,     // how long gas should take along the tube
+  delay_margin: Duration = 5s,   // how far to search on either side of that
+  still_below: Threshold = 0.2,  // air is still under this friction velocity, in m/s
+  pressure: Pressure = 100.0,    // of the air at the tower, in kPa
 }
   where tube_delay >= 0s and delay_margin >= 1s and tube_delay + delay_margin <= longest_delay,
     "--delay-margin has to be at least 1s, and with --tube-delay at most 30s"

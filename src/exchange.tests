@@ -1,0 +1,98 @@
+import random
+import /demo/forest { Recording, Weather }
+
+const period = Period { start: Moment.epoch() }
+
+// Two samples a second, and a narrow search, keep these tests quick.
+const slow_site = Site { rate: 2, tube_delay: 3s, delay_margin: 2s }
+
+fn record(weather: Weather = Weather {}) -> Recording {
+  forest.record(period.start, Weather { ..weather, rate: 2 })
+}
+
+fn outcome_of(air: Recording) -> Outcome { calculate(period, air.wind, air.gas, slow_site) }
+
+fn findings_of(air: Recording) -> Findings {
+  :measured(measurement) = outcome_of(air) else panic("it wasn't measured")
+  measurement.findings
+}
+
+test "the forest's true exchange is recovered, through a tube and a tilted sensor" {
+  flux = each(-20, 6)
+  found = findings_of(record(Weather { flux: F64(flux), tilt: each(0.0, 12.0) }))
+  expect (found.flux - Flux.units(100 * flux)).abs() <= 0.1
+  expect found.delay_ms == 4000 and found.coverage.percent() == 100 and found.faulty_samples == 0
+}
+
+// Updrafts of 1 m/s carry 1 µmol/mol more than the mean, and a m³ of this air is 40.07 moles.
+test "a case that can be worked out by hand" {
+  var air = Recording { wind: [], gas: [] }
+  for index in 0..3600 {
+    w = if index % 2 == 0 { 1.0 } else { -1.0 }
+    at = period.start + 500ms * index
+    air.wind.push(Sample { at, reading: Wind { u: 3.0 - w / 4.0, v: 0.0, w, temperature: 27.0 } })
+    air.gas.push(Sample { at: at + 3s, reading: Co2(400.0 + w) })
+  }
+
+  pairs = pairing.pair(air.wind, air.gas, 3s, 0s)
+  expect flux_of(pairs, tilt.fit(air.wind), Site {}) == 40.07
+  expect flux_of(pairs, tilt.fit(air.wind), Site { pressure: 50.0 }) == 20.04
+}
+
+test "spikes that line up with updrafts don't change the exchange" {
+  var air = record()
+  for index in 0..3600 by 200 {
+    air.wind[index].reading.w = 15.0
+    air.gas[index].reading = 900.0
+  }
+
+  found = findings_of(air)
+  expect (found.flux + 20).abs() <= 0.2 and found.faulty_samples == 36
+}
+
+test "scattered losses shift nothing" {
+  var air = record(), rng = random.new(3)
+  air.wind.retain(_ => rng.chance(0.97))
+  air.gas.retain(_ => rng.chance(0.97))
+  found = findings_of(air)
+  expect (found.flux + 20).abs() <= 0.3 and found.delay_ms == 4000
+  expect 93 < found.coverage.percent() < 95
+}
+
+test "still air isn't measured" {
+  expect outcome_of(record(Weather { friction_velocity: 0.15 })) is :still_air(_, _)
+}
+
+test "losses that are small in each instrument can be too many together" {
+  air = record()
+  outcome = outcome_of(Recording { wind: air.wind[216..], gas: air.gas[..3384] })
+  expect outcome == :too_few_samples(Coverage { present: 3168, expected: 3600 })
+}
+
+test "a gas sample that's near two wind samples counts once" {
+  var air = record(Weather { delay: 4250ms })
+  air.gas.retain(sample => sample.at.ms() % 1000 == 250)
+  expect outcome_of(air) is :too_few_samples(found) and found.present <= 1800
+}
+
+test "an instrument that's silent or stuck isn't measured" {
+  air = record()
+  stuck = air.gas.map(sample => Sample { at: sample.at, reading: Co2(400.0) })
+  broken = each(
+    Recording { ..air, wind: [] },
+    Recording { ..air, gas: [] },
+    Recording { ..air, gas: stuck },
+  )
+  expect outcome_of(broken) == :too_few_samples(Coverage { present: 0, expected: 3600 })
+}
+
+test "a few samples of any values are too few" (readings: List<(u8, Wind, Co2)>) {
+  var air = Recording { wind: [], gas: [] }, at = period.start
+  for (gap, wind, co2) in readings {
+    at += 10ms * (Int(gap) + 1)
+    air.wind.push(Sample { at, reading: wind })
+    air.gas.push(Sample { at: at + 3s, reading: co2 })
+  }
+
+  expect outcome_of(air) is :too_few_samples(_)
+}
