@@ -4,6 +4,7 @@ import ./coverage { Coverage }
 import ./outcomes { Degrees, Findings, Flux, Outcome, Velocity }
 import ./pairing { Pair }
 import ./periods { Period }
+import ./quality
 import ./samples { Co2, Sample, Wind }
 import ./site { Site }
 import ./statistics
@@ -30,29 +31,41 @@ pub fn calculate(
   if wind.is_empty() { return nothing }
 
   axes = tilt.fit(wind)
-  delay = tube.find_delay(wind, gas, axes, site) else site.tube_delay
+  found_delay = tube.find_delay(wind, gas, axes, site)
+  delay = found_delay else site.tube_delay
   pairs = pairing.pair(wind, gas, delay, site.reach())
   if pairs.is_empty() { return nothing }
 
+  flux = flux_of(pairs, axes, site)
+  all_samples = raw_wind.size + raw_gas.size
+  faulty_samples = all_samples - wind.size - gas.size
+  evidence = quality.Evidence {
+    steadiness: quality.steadiness(pairs, axes),
+    faulty_share: F64(faulty_samples) / F64(all_samples),
+    tilt: axes.tilt,
+    was_delay_found: found_delay is not none,
+    flux,
+  }
+
   findings = Findings {
-    flux: flux_of(pairs, axes, site),
+    flux: Flux.from_float(flux, :half_even) else panic("the samples' ranges bound the flux"),
     coverage: coverage_of(period, pairs, gas, delay, site),
     // Rounding up could lift still air over the threshold.
     friction_velocity: Velocity.from_float(axes.friction_velocity(wind), :down)
       else panic("speeds are bounded"),
     delay_ms: delay.ms(),
     tilt: Degrees.from_float(axes.tilt, :half_even) else panic("an angle is bounded"),
-    faulty_samples: raw_wind.size - wind.size + raw_gas.size - gas.size,
+    faulty_samples,
+    concerns: quality.concerns(evidence),
   }
 
   outcomes.judge(findings, site.still_below)
 }
 
-fn flux_of(pairs: [Pair], axes: Axes, site: Site) -> Flux {
+fn flux_of(pairs: [Pair], axes: Axes, site: Site) -> F64 {
   kelvin = statistics.mean(pairs, pair => pair.wind.reading.temperature) + zero_celsius
   moles_per_cubic_meter = 1000.0 * site.pressure / (gas_constant * kelvin)
-  flux = moles_per_cubic_meter * tube.transport(pairs, axes)
-  Flux.from_float(flux, :half_even) else panic("the samples' ranges bound the flux")
+  moles_per_cubic_meter * tube.transport(pairs, axes)
 }
 
 // One gas sample can be the nearest to two wind samples, so the gas is also counted by itself.

@@ -22,6 +22,7 @@ test "the forest's true exchange is recovered, through a tube and a tilted senso
   found = findings_of(record(Weather { flux: F64(flux), tilt: each(0.0, 12.0) }))
   expect (found.flux - Flux.units(100 * flux)).abs() <= 0.1
   expect found.delay_ms == 4000 and found.coverage.percent() == 100 and found.faulty_samples == 0
+  expect found.grade() == :good
 }
 
 // Updrafts of 1 m/s carry 1 µmol/mol more than the mean, and a m³ of this air is 40.07 moles.
@@ -35,8 +36,8 @@ test "a case that can be worked out by hand" {
   }
 
   pairs = pairing.pair(air.wind, air.gas, 3s, 0s)
-  expect flux_of(pairs, tilt.fit(air.wind), Site {}) == 40.07
-  expect flux_of(pairs, tilt.fit(air.wind), Site { pressure: 50.0 }) == 20.04
+  expect flux_of(pairs, tilt.fit(air.wind), Site {}).to_fixed(2) == "40.07"
+  expect flux_of(pairs, tilt.fit(air.wind), Site { pressure: 50.0 }).to_fixed(2) == "20.04"
 }
 
 test "spikes that line up with updrafts don't change the exchange" {
@@ -57,6 +58,19 @@ test "scattered losses shift nothing" {
   found = findings_of(air)
   expect (found.flux + 20).abs() <= 0.3 and found.delay_ms == 4000
   expect 93 < found.coverage.percent() < 95
+}
+
+test "a doubtful half hour is measured, and its grade says why it's doubtful" {
+  expect findings_of(record(Weather { tilt: 20.0 })).concerns == [:steep]
+  expect findings_of(record(Weather { flux: 150.0 })).concerns == [:extreme]
+
+  var spiky = record()
+  for index in 0..3600 by 40 { spiky.gas[index].reading = 900.0 }
+  expect findings_of(spiky).concerns == [:spiky]
+
+  blocked_tube = findings_of(record(Weather { delay: 25s }))
+  expect blocked_tube.concerns.has(:delay_assumed) and blocked_tube.grade() == :poor
+  expect blocked_tube.delay_ms == 3000
 }
 
 test "still air isn't measured" {

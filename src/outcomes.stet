@@ -2,6 +2,7 @@
 // half hour that's rejected keeps no flux that could be shown by mistake.
 import server/store
 import ./coverage { Coverage }
+import ./quality { Concern, Grade }
 
 // In µmol of CO2 for each m² and second. It's positive when the forest gives gas off.
 pub type Flux = Decimal(2)
@@ -16,7 +17,10 @@ pub data Findings {
   delay_ms: Int,
   tilt: Degrees,
   faulty_samples: Size,
+  concerns: List<Concern>,
 }
+
+pub fn Findings.grade(self) -> Grade { quality.grade(@concerns) }
 
 // `still_below` is the site's setting at the time.
 pub type Measurement { pub readonly findings: Findings, pub readonly still_below: Velocity }

@@ -1,9 +1,16 @@
 fn judged(present: Int, friction_velocity: Velocity) -> Outcome {
   coverage = Coverage { present, expected: 18_000 }
-  judge(
-    Findings { flux: -20, coverage, friction_velocity, delay_ms: 0, tilt: 0, faulty_samples: 0 },
-    0.2,
-  )
+  findings = Findings {
+    flux: -20,
+    coverage,
+    friction_velocity,
+    delay_ms: 0,
+    tilt: 0,
+    faulty_samples: 0,
+    concerns: [],
+  }
+
+  judge(findings, 0.2)
 }
 
 expect judged(16_200, 0.2) is :measured(_)

@@ -16,6 +16,12 @@ pub fn covariance<T: Any>(items: [T], x: fn(T) -> F64, y: fn(T) -> F64) -> F64 {
   mean(items, item => (x(item) - mean_x) * (y(item) - mean_y))
 }
 
+pub fn deviation<T: Any>(items: [T], value: readonly fn(T) -> F64) -> F64 {
+  require not items.is_empty()
+
+  covariance(items, value, value).sqrt()
+}
+
 // Of two middle values, this is the larger.
 pub fn median(values: [F64]) -> F64 {
   require not values.is_empty()

@@ -5,8 +5,12 @@ import ./site { Site }
 import ./statistics
 import ./tilt { Axes }
 
+// Unrelated signals reach a weaker correlation than this by chance.
+const weakest_correlation = 0.15
+
 // Returns the delay at which updrafts and gas vary together most strongly, in either direction.
-// Returns none if that's at an end of the search, where it isn't a peak but only a slope.
+// Returns none if that could be chance, or if it's at an end of the search, where it isn't a peak
+// but only a slope.
 pub fn find_delay(wind: [Sample<Wind>], gas: [Sample<Co2>], axes: Axes, site: Site) -> Duration? {
   delays = delays_to_try(site)
   strengths = delays.map(delay => {
@@ -15,7 +19,12 @@ pub fn find_delay(wind: [Sample<Wind>], gas: [Sample<Co2>], axes: Axes, site: Si
   })
 
   best = try strengths.find_max_by(strength => strength)
-  if best == 0 or best == delays.size - 1 { none } else { delays[best] }
+  if best == 0 or best == delays.size - 1 { return none }
+
+  updraft_deviation = statistics.deviation(wind, sample => axes.up.speed(sample.reading))
+  gas_deviation = statistics.deviation(gas, sample => sample.reading)
+  stands_out = strengths[best] > weakest_correlation * updraft_deviation * gas_deviation
+  if stands_out { delays[best] } else { none }
 }
 
 // How updrafts and gas vary together, in m/s times µmol/mol. It's positive if gas is going up.

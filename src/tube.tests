@@ -20,6 +20,10 @@ test "a delay just outside the search isn't mistaken for its end" {
   expect delay_found(Weather { delay: each(-1s, 11s) }) is none
 }
 
+test "a chance peak isn't taken for the delay" {
+  expect delay_found(each(Weather { flux: 0.0 }, Weather { delay: 28s })) is none
+}
+
 test "with no gas there's no delay" {
   wind = forest.record(Moment.epoch(), Weather { rate: 2 }).wind
   expect find_delay(wind, [], tilt.fit(wind), slow_site) is none

@@ -1,0 +1,53 @@
+// Grades a measured half hour, by what there is to doubt about it.
+import ./pairing { Pair }
+import ./periods
+import ./tilt { Axes }
+import ./tube
+
+pub type Grade = good | fair | poor
+
+pub table Concern | grade: Grade {
+  drifting        | :fair  // Its five-minute parts disagree with the whole by over 30%.
+  unsteady        | :poor  // They disagree by over 100%.
+  spiky           | :fair  // Over 1% of the samples were spikes or stuck.
+  steep           | :fair  // The wind met the sensor at over 15 degrees.
+  delay_assumed   | :poor  // No delay stood out, so the site's usual one was used.
+  extreme         | :poor  // No forest exchanges over 100 µmol/m²/s.
+}
+
+pub data Evidence {
+  steadiness: Concern?,
+  faulty_share: F64,
+  tilt: F64,
+  was_delay_found: Bool,
+  flux: F64,
+}
+
+pub fn concerns(evidence: Evidence) -> List<Concern> {
+  var found = List<Concern>()
+  if evidence.steadiness is some(concern) { found.push(concern) }
+  if evidence.faulty_share > 0.01 { found.push(:spiky) }
+  if evidence.tilt.abs() > 15.0 { found.push(:steep) }
+  if not evidence.was_delay_found { found.push(:delay_assumed) }
+  if evidence.flux.abs() > 100.0 { found.push(:extreme) }
+  found
+}
+
+// The worst concern decides.
+pub fn grade(found: [Concern]) -> Grade {
+  if found.is_empty() { return :good }
+  if found.any(concern => concern.grade is :poor) { :poor } else { :fair }
+}
+
+// Foken and Wichura's test. If the weather held, short parts of the half hour carry as much gas on
+// average as the whole does.
+pub fn steadiness(pairs: [Pair], axes: Axes) -> Concern? {
+  require not pairs.is_empty()
+
+  whole = tube.transport(pairs, axes)
+  parts = pairs.chunks_by(pair => periods.round_down(pair.wind.at, 5m))
+  average = parts.sum(part => tube.transport(part, axes) * F64(part.size)) / F64(pairs.size)
+  difference = (average - whole).abs()
+  if difference > whole.abs() { return :unsteady }
+  if difference > 0.3 * whole.abs() { :drifting } else { none }
+}
