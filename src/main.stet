@@ -7,7 +7,9 @@ import system
 import tasks
 import server/listener
 import server/saved_state
+import ./closing
 import ./intake
+import ./site { Site }
 import ./state { database }
 import ./talk
 
@@ -16,6 +18,7 @@ data Options is cli.Cli {
   samples: net.Address,  // where the instruments send, over UDP
   listen: net.Address,   // where researchers connect, over TCP
   data: cli.File,        // the folder to save in
+  site: Site,
 }
 
 fn serve(options: Options) {
@@ -27,7 +30,9 @@ fn serve(options: Options) {
     port => Console.line("listening on {options.listen.line_with_port(port)}"),
     connection => talk.handle_connection(edit connection),
     talk.send_goodbye,
-    background: () => intake.run(socket),
+    background: () => {
+      _ = tasks.all(() => intake.run(socket), () => closing.run(options.site))
+    },
   )
   if not has_listened { tasks.quit(1) }
 }

@@ -3,11 +3,15 @@ import time
 import server/scenarios {
   power_loss, send_sigterm, set_disk_fault, start, udp_connect_to, wait, write_bytes,
 }
+import ./periods
 
 with scenarios
 
 fn with_server(scenario: fn()) {
-  settings = ["--samples", "127.0.0.1:8091", "--listen", "127.0.0.1:8090", "--data", "data"]
+  settings = [
+    "--samples", "127.0.0.1:8091", "--listen", "127.0.0.1:8090", "--data", "data", "--rate", "1",
+    "--settle", "5s",
+  ]
   scenarios.run(main, settings: settings, () => {
     udp_connect_to("tower", 8091)
     scenario()
@@ -61,5 +65,21 @@ test "a line that isn't a request closes the connection" {
     reply = write_bytes("stranger", "{each("HELLO", "x".repeat(300))}\nSTATUS\n", 1s)
     expect reply.bytes() == "ERR unknown\n"
     expect reply.is_closed()
+  })
+}
+
+test "a half hour that was open at a restart is closed, and a late sample is refused" {
+  with_server(() => {
+    at = periods.containing(Clock.now() - 1h).start + 5m
+    send_datagram(gas_line(at))
+    wait(2s)
+    power_loss()
+    start([])
+    expect ask("reader", "STATUS").has("open_periods,1")
+    wait(10s)
+    send_datagram(gas_line(at + 1s))
+    wait(2s)
+    status = ask("reader", "STATUS")
+    for row in ["open_periods,0", "closed_periods,1", "late,1"] { expect status.has(row) }
   })
 }

@@ -17,6 +17,7 @@ pub type Fate =
   | repeated     // There's already a sample from this instrument at this time.
   | implausible  // A value is out of range, or isn't a number.
   | crowded      // Its second already has more samples than any instrument sends.
+  | late         // Its half hour is already closed.
   | too_old
   | in_future
   | unreadable  // The datagram has a line that isn't a sample.

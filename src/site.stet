@@ -7,6 +7,7 @@ pub const longest_delay = 30s
 
 pub type Rate = Int where 1 <= it <= 50
 pub type Pressure = F64 where 50.0 <= it <= 110.0
+pub type Settle = Duration where it >= 2s, "has to be at least 2s"
 pub type Threshold = Velocity where 0 < it <= 2
 
 pub data Site {
@@ -15,6 +16,7 @@ pub data Site {
   delay_margin: Duration = 5s,   // how far to search on either side of that
   still_below: Threshold = 0.2,  // air is still under this friction velocity, in m/s
   pressure: Pressure = 100.0,    // of the air at the tower, in kPa
+  settle: Settle = 2m,           // how long to wait for stragglers before closing a half hour
 }
   where tube_delay >= 0s and delay_margin >= 1s and tube_delay + delay_margin <= longest_delay,
     "--delay-margin has to be at least 1s, and with --tube-delay at most 30s"

@@ -1,3 +1,6 @@
+import ./coverage { Coverage }
+
+// This is the start of a half hour.
 const now = Moment.from_ms(1_800_000_000_000)
 
 fn gas_at(at: Moment, reading: Co2 = 400.0) -> Arrival { :gas(Sample { at, reading }) }
@@ -15,4 +18,57 @@ test "a flood can't fill a second without limit" {
   var state = State {}
   for ms in 0..1000 { state.receive(gas_at(now + 1ms * ms), now) }
   expect state.fates == Map.of_pairs([(Fate.kept, 100), (Fate.crowded, 900)])
+}
+
+const last_period = Period { start: now - 30m }
+
+const some_outcome = Outcome.too_few_samples(Coverage { present: 0, expected: 1800 })
+
+fn State.close_all(edit self, at: Moment) {
+  for (period, seen) in @ready_to_close(at, 2m) { @close(period, seen, some_outcome) }
+}
+
+test "samples come out once each and in order, however they arrived" (offsets: List<u8>) {
+  var state = State {}
+  times = offsets.map(offset => last_period.start + 1m + 100ms * Int(offset))
+  for at in times + times.reversed() { state.receive(gas_at(at), now) }
+  expect state.samples_of(last_period).gas.map(sample => sample.at) == Set.of(times).keys().sorted()
+}
+
+test "of two samples with one time, the first is kept" {
+  var state = State {}
+  for reading in [401.0, 402.0] { state.receive(gas_at(now - 1m, reading), now) }
+  expect state.samples_of(last_period).gas == [Sample { at: now - 1m, reading: 401.0 }]
+}
+
+test "gas that may have been in the tube goes to both half hours, whichever closes first" {
+  var state = State {}
+  for at in [now + 29_999ms, now + 30s] { state.receive(gas_at(at), now) }
+  (first, second) = each((last_period, Period { start: now }), (Period { start: now }, last_period))
+  state.close(first, state.open.get(first) else panic("it's open"), some_outcome)
+  expect state.samples_of(first).gas.is_empty()
+  expect state.samples_of(second).gas.size == if second == last_period { 1 } else { 2 }
+}
+
+test "a half hour closes once it has ended and gone quiet, and then takes no more samples" {
+  var state = State {}
+  state.receive(gas_at(now - 10m), now - 10m)
+  expect state.ready_to_close(now + 149s, 2m).is_empty()
+  expect state.ready_to_close(now + 150s, 2m).size == 1
+
+  state.receive(gas_at(now - 9m), now + 1h)
+  expect state.ready_to_close(now + 1h + 119s, 2m).is_empty()
+  state.close_all(now + 1h + 2m)
+  state.receive(gas_at(now - 8m), now + 2h)
+  expect state.fates.get(:late) == 1
+  expect state.closed.size() == 1 and state.open.size() == 0 and state.seconds.size() == 0
+}
+
+test "a sample that arrives during the calculation keeps its half hour open" {
+  var state = State {}
+  state.receive(gas_at(now - 10m), now)
+  (period, seen) = state.ready_to_close(now + 1h, 2m)[0]
+  state.receive(gas_at(now - 9m), now)
+  state.close(period, seen, some_outcome)
+  expect state.closed.size() == 0 and state.samples_of(period).gas.size == 2
 }

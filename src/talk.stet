@@ -20,9 +20,11 @@ pub fn handle_connection(edit connection: listener.Connection) {
 
     // The client may be speaking some other protocol, so the connection ends.
     if line != "STATUS" { return connection.send("ERR unknown\n") }
-    fates = database.state().fates
-    rows = Fate.all.map(fate => "{fate.name},{fates.get(fate) else 0}\n")
-    connection.send("OK {rows.size}\nfate,count\n{rows.join("")}")
+    state = database.state()
+    var rows = Fate.all.map(fate => "{fate.name},{state.fates.get(fate) else 0}\n")
+    rows.push("open_periods,{state.open.size()}\n")
+    rows.push("closed_periods,{state.closed.size()}\n")
+    connection.send("OK {rows.size}\nname,count\n{rows.join("")}")
   }
 }
 
