@@ -27,7 +27,7 @@ pub fn calculate(
 
   wind = cleaning.clean_wind(raw_wind)
   gas = cleaning.clean_gas(raw_gas)
-  nothing = Outcome.too_few_samples(coverage.of([], period.start, site.rate))
+  nothing = Outcome.rejected(:too_few_samples(coverage.of([], period.start, site.rate)))
   if wind.is_empty() { return nothing }
 
   axes = tilt.fit(wind)

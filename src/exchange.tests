@@ -74,19 +74,19 @@ test "a doubtful half hour is measured, and its grade says why it's doubtful" {
 }
 
 test "still air isn't measured" {
-  expect outcome_of(record(Weather { friction_velocity: 0.15 })) is :still_air(_, _)
+  expect outcome_of(record(Weather { friction_velocity: 0.15 })) is :rejected(:still_air(_, _))
 }
 
 test "losses that are small in each instrument can be too many together" {
   air = record()
   outcome = outcome_of(Recording { wind: air.wind[216..], gas: air.gas[..3384] })
-  expect outcome == :too_few_samples(Coverage { present: 3168, expected: 3600 })
+  expect outcome == :rejected(:too_few_samples(Coverage { present: 3168, expected: 3600 }))
 }
 
 test "a gas sample that's near two wind samples counts once" {
   var air = record(Weather { delay: 4250ms })
   air.gas.retain(sample => sample.at.ms() % 1000 == 250)
-  expect outcome_of(air) is :too_few_samples(found) and found.present <= 1800
+  expect outcome_of(air) is :rejected(:too_few_samples(found)) and found.present <= 1800
 }
 
 test "an instrument that's silent or stuck isn't measured" {
@@ -97,7 +97,7 @@ test "an instrument that's silent or stuck isn't measured" {
     Recording { ..air, gas: [] },
     Recording { ..air, gas: stuck },
   )
-  expect outcome_of(broken) == :too_few_samples(Coverage { present: 0, expected: 3600 })
+  expect outcome_of(broken) == :rejected(:too_few_samples(Coverage { present: 0, expected: 3600 }))
 }
 
 test "a few samples of any values are too few" (readings: List<(u8, Wind, Co2)>) {
@@ -108,5 +108,5 @@ test "a few samples of any values are too few" (readings: List<(u8, Wind, Co2)>)
     air.gas.push(Sample { at: at + 3s, reading: co2 })
   }
 
-  expect outcome_of(air) is :too_few_samples(_)
+  expect outcome_of(air) is :rejected(:too_few_samples(_))
 }

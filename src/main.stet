@@ -28,7 +28,7 @@ fn serve(options: Options) {
     options.listen.port,
     talk.options,
     port => Console.line("listening on {options.listen.line_with_port(port)}"),
-    connection => talk.handle_connection(edit connection),
+    connection => talk.handle_connection(edit connection, options.site),
     talk.send_goodbye,
     background: () => {
       _ = tasks.all(() => intake.run(socket), () => closing.run(options.site))

@@ -3,6 +3,7 @@ import time
 import server/scenarios {
   power_loss, send_sigterm, set_disk_fault, start, udp_connect_to, wait, write_bytes,
 }
+import /demo/forest { Weather }
 import ./periods
 
 with scenarios
@@ -81,5 +82,44 @@ test "a half hour that was open at a restart is closed, and a late sample is ref
     wait(2s)
     status = ask("reader", "STATUS")
     for row in ["open_periods,0", "closed_periods,1", "late,1"] { expect status.has(row) }
+  })
+}
+
+// A day that's over, and recent enough to send samples for.
+fn past_day() -> time.Date { time.date(Clock.now() - 72h) }
+
+fn noon() -> Moment { past_day().start_of_day() + 16h }
+
+fn recorded_lines(start: Moment, weather: Weather = Weather {}) -> List<Text> {
+  forest.record(start, Weather { ..weather, rate: 1 }).lines()
+}
+
+fn send_lines(lines: [Text]) {
+  for chunk in lines.chunks(600) { send_datagram(chunk.join("")) }
+}
+
+// The cells of the row for the half hour from noon.
+fn noon_row(connection: Str = "reader") -> List<Text> {
+  ask(connection, "PERIODS {past_day()}")[26].split(',').map(cell => "{cell}")
+}
+
+test "a half hour is measured from datagrams that came out of order and twice" {
+  with_server(() => {
+    lines = recorded_lines(noon())
+    send_lines(lines.reversed() + lines[..600])
+    wait(1s)  // Readers see only what's saved.
+    expect noon_row()[1..3] == ["12:00", "pending"]
+    wait(10s)
+    row = noon_row()
+    expect row[2] == "measured" and row[5] == "good" and row[7] == "100.0" and row[9] == "4000"
+    expect row[4].to_float() is some(flux) and (flux + 20.0).abs() < 0.1
+  })
+}
+
+test "a mistake in the dates leaves the connection open" {
+  with_server(() => {
+    expect ask("reader", "PERIODS yesterday") == ["ERR dates"]
+    expect ask("reader", "PERIODS 2020-01-01 2027-01-01") == ["ERR long"]
+    expect ask("reader", "STATUS").has("kept,0")
   })
 }

@@ -31,23 +31,26 @@ pub type Measurement { pub readonly findings: Findings, pub readonly still_below
 
 pub Measurement is store.Row, Equal
 
-pub type Outcome =
-  | measured(Measurement)
+// Why a half hour wasn't measured.
+pub type Gap =
+  | no_samples
   | too_few_samples(Coverage)
   | still_air(coverage: Coverage, friction_velocity: Velocity)
+
+pub type Outcome = measured(Measurement) | rejected(Gap)
 
 pub fn judge(findings: Findings, still_below: Velocity) -> Outcome {
   spec is_covered = 100 * findings.coverage.present >= 90 * findings.coverage.expected
 
   claim (result is :measured(_)) == (is_covered and findings.friction_velocity >= still_below)
-  claim (result is :too_few_samples(_)) == not is_covered
+  claim (result is :rejected(:too_few_samples(_))) == not is_covered
   claim if result is :measured(kept) {
     kept.findings == findings and kept.still_below == still_below
   }
 
-  if findings.coverage.percent() < 90 { return :too_few_samples(findings.coverage) }
+  if findings.coverage.percent() < 90 { return :rejected(:too_few_samples(findings.coverage)) }
   if findings.friction_velocity < still_below {
-    return :still_air(findings.coverage, findings.friction_velocity)
+    return :rejected(:still_air(findings.coverage, findings.friction_velocity))
   }
 
   :measured(Measurement { findings, still_below })

@@ -14,8 +14,8 @@ fn judged(present: Int, friction_velocity: Velocity) -> Outcome {
 }
 
 expect judged(16_200, 0.2) is :measured(_)
-expect judged(16_199, 0.2) is :too_few_samples(_)
-expect judged(18_000, 0.199) is :still_air(_, _)
+expect judged(16_199, 0.2) is :rejected(:too_few_samples(_))
+expect judged(18_000, 0.199) is :rejected(:still_air(_, _))
 
 // With so few samples, it isn't known that the air was still.
-expect judged(100, 0.05) is :too_few_samples(_)
+expect judged(100, 0.05) is :rejected(:too_few_samples(_))

@@ -1,6 +1,7 @@
 // The settings that differ from one tower to another. The comments on the fields are --help.
 import cli
 import ./outcomes { Velocity }
+import ./periods { UtcOffset }
 
 // Gas samples are kept this long past the end of their half hour.
 pub const longest_delay = 30s
@@ -17,6 +18,7 @@ pub data Site {
   still_below: Threshold = 0.2,  // air is still under this friction velocity, in m/s
   pressure: Pressure = 100.0,    // of the air at the tower, in kPa
   settle: Settle = 2m,           // how long to wait for stragglers before closing a half hour
+  utc_offset: UtcOffset = -4,    // hours from UTC to the local time of reports
 }
   where tube_delay >= 0s and delay_margin >= 1s and tube_delay + delay_margin <= longest_delay,
     "--delay-margin has to be at least 1s, and with --tube-delay at most 30s"

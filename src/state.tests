@@ -22,7 +22,7 @@ test "a flood can't fill a second without limit" {
 
 const last_period = Period { start: now - 30m }
 
-const some_outcome = Outcome.too_few_samples(Coverage { present: 0, expected: 1800 })
+const some_outcome = Outcome.rejected(:too_few_samples(Coverage { present: 0, expected: 1800 }))
 
 fn State.close_all(edit self, at: Moment) {
   for (period, seen) in @ready_to_close(at, 2m) { @close(period, seen, some_outcome) }

@@ -1,10 +1,14 @@
 // Handles a researcher's connection. Each request is a line, and nothing here changes any data.
+import cores
 import net
 import server/listener
-import ./samples { Fate }
+import ./protocol
+import ./reports
+import ./site { Site }
 import ./state { database }
 
 const max_line_size = 256
+const largest_report_memory = 16 << 20
 
 pub const options: listener.Options = listener.Options {
   idle_timeout: 5m,
@@ -13,18 +17,25 @@ pub const options: listener.Options = listener.Options {
   files_per_connection: 0,
 }
 
-pub fn handle_connection(edit connection: listener.Connection) {
+pub fn handle_connection(edit connection: listener.Connection, site: Site) {
   loop {
     connection.mark_idle()  // A shutdown doesn't wait for a connection that is between requests.
     line = connection.read_line(max_line_size)
+    request = protocol.parse(line) catch reason {
+      connection.send("ERR {reason.name}\n")
 
-    // The client may be speaking some other protocol, so the connection ends.
-    if line != "STATUS" { return connection.send("ERR unknown\n") }
-    state = database.state()
-    var rows = Fate.all.map(fate => "{fate.name},{state.fates.get(fate) else 0}\n")
-    rows.push("open_periods,{state.open.size()}\n")
-    rows.push("closed_periods,{state.closed.size()}\n")
-    connection.send("OK {rows.size}\nname,count\n{rows.join("")}")
+      // The client may be speaking some other protocol.
+      if reason is :unknown { return }
+      continue
+    }
+
+    if request is not :status { connection.reserve_memory(largest_report_memory) }
+    (state, now) = (database.state(), Clock.now())
+
+    // A year's report takes a while, and datagrams have to be read meanwhile.
+    reply = cores.compute(() => reports.answer(state, request, now, site))
+      else fail listener.EndReason.aborted
+    connection.send(reply)
   }
 }
 

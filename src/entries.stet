@@ -1,0 +1,36 @@
+// What a researcher is told about one half hour. Every report is made from these entries.
+import ./outcomes { Flux, Gap, Measurement }
+import ./periods { Period }
+import ./site { Site }
+import ./state { State }
+
+// In grams of carbon for each m². It's positive when the forest takes carbon in.
+pub type Uptake = Decimal(4)
+
+pub type Entry =
+  | measured(Measurement)
+  | missing(Gap)
+  | pending  // It isn't over, or its samples are still being collected.
+
+pub fn entry_for(state: State, period: Period, now: Moment, site: Site) -> Entry {
+  // **Reporting.** A half hour is reported as measured exactly when it was closed as measured.
+  claim (result is :measured(_)) == (state.closed.row(period) is some(:measured(_)))
+  claim if result is :measured(shown) { state.closed.row(period) == some(:measured(shown)) }
+
+  gap = match state.closed.get(period) {
+    some(:measured(measurement)) => return :measured(measurement)
+    some(:rejected(reason)) => reason
+    none if state.open.has(period) or now < period.end() + site.settle => return :pending
+    none => Gap.no_samples
+  }
+
+  :missing(gap)
+}
+
+// A half hour is 1,800 s, and a µmol of CO2 has 12.011 µg of carbon.
+pub fn uptake_of(flux: Flux) -> Uptake {
+  Uptake.from_ratio(-flux.units * 1800 * 12_011, 100 * 1_000_000_000, :half_even)
+    else panic("the uptake is a smaller number than the flux")
+}
+
+expect uptake_of(-20) == 0.4324 and uptake_of(6) == -0.1297

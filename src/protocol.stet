@@ -1,0 +1,40 @@
+// Reads a researcher's request. README.md describes each one.
+import time
+
+const max_days = 366
+
+// Both days are included.
+pub data Days { first: time.Date, last: time.Date }
+
+pub type Request = status | periods(Days)
+
+// The client gets "ERR" and the case's name.
+pub type Rejection =
+  | unknown  // There's no such request.
+  | dates    // It needs one date, or two in order.
+  | long     // It covers too many days.
+
+pub fn parse(line: [u8]) -> Request fails Rejection {
+  words = (line.utf8() else fail :unknown).words().list()
+  match words {
+    ["STATUS"] => :status
+    ["PERIODS", ..] => :periods(parse_days(words[1..]))
+    else => fail :unknown
+  }
+}
+
+fn parse_days(words: [Str]) -> Days fails Rejection {
+  if words.size is not 1 | 2 { fail :dates }
+  first = time.Date.parse(words[0]) else fail :dates
+  last = time.Date.parse(words[words.size - 1]) else fail :dates
+  if last < first { fail :dates }
+  if time.days_between(first, last) >= max_days { fail :long }
+  Days { first, last }
+}
+
+expect parse("PERIODS 2028-01-01 2028-12-31") is :periods(_)
+expect parse("PERIODS 2028-01-01 2029-01-01") fails :long
+expect parse("PERIODS 2027-01-02 2027-01-01") fails :dates
+expect parse("PERIODS 2027-02-29") fails :dates
+expect parse("PERIODS") fails :dates
+expect parse("") fails :unknown

@@ -1,0 +1,38 @@
+import ./coverage { Coverage }
+import ./history { at, close, measured, still_air }
+
+fn midnight() -> Moment { at("2027-01-08T00:00:00-04:00") }
+
+fn ask(state: State, line: Str, now: Moment, site: Site = Site {}) -> List<Text> {
+  answer(state, protocol.parse(line), now, site).lines().map(it => "{it}")
+}
+
+test "each half hour of the local day is listed, with why it wasn't measured" {
+  var state = State.new()
+  close(edit state, midnight(), measured(-20))
+  close(edit state, midnight() + 30m, measured(6, [:drifting, :spiky]))
+  close(edit state, midnight() + 1h, still_air)
+  too_few = Gap.too_few_samples(Coverage { present: 16_199, expected: 18_000 })
+  close(edit state, midnight() + 90m, :rejected(too_few))
+  history.open(edit state, midnight() + 150m)
+
+  lines = ask(state, "PERIODS 2027-01-08", midnight() + 211m)
+  expect lines.size == 50 and lines[49] == "2027-01-08,23:30,pending,,,,,,,,,"
+  expect lines[..9] == [
+    "OK 48",
+    "date,start,status,uptake,flux,grade,notes,coverage,ustar,delay_ms,tilt,faulty_samples",
+    "2027-01-08,00:00,measured,0.4324,-20.00,good,,100.0,0.500,4200,-3.5,7",
+    "2027-01-08,00:30,measured,-0.1297,6.00,fair,drifting spiky,100.0,0.500,4200,-3.5,7",
+    "2027-01-08,01:00,missing,,,,still_air,100.0,0.100,,,",
+    "2027-01-08,01:30,missing,,,,too_few_samples,89.9,,,,",
+    "2027-01-08,02:00,missing,,,,no_samples,0.0,,,,",
+    "2027-01-08,02:30,pending,,,,,,,,,",
+    "2027-01-08,03:00,pending,,,,,,,,,",
+  ]
+}
+
+test "the first and last dates can be asked for, in any time zone" {
+  site = Site { utc_offset: each(-12, 14) }
+  line = "PERIODS {each("0000-01-01", "9999-12-31")}"
+  expect ask(State.new(), line, midnight(), site).size == 50
+}
