@@ -1,4 +1,5 @@
 // What a researcher is told about one half hour. Every report is made from these entries.
+import ./filling { Estimate }
 import ./outcomes { Flux, Gap, Measurement }
 import ./periods { Period }
 import ./site { Site }
@@ -9,8 +10,9 @@ pub type Uptake = Decimal(4)
 
 pub type Entry =
   | measured(Measurement)
-  | missing(Gap)
-  | pending  // It isn't over, or its samples are still being collected.
+  | filled(Gap, Estimate)
+  | missing(Gap)  // There's nothing to fill it in from.
+  | pending       // It isn't over, or its samples are still being collected.
 
 pub fn entry_for(state: State, period: Period, now: Moment, site: Site) -> Entry {
   // **Reporting.** A half hour is reported as measured exactly when it was closed as measured.
@@ -24,7 +26,8 @@ pub fn entry_for(state: State, period: Period, now: Moment, site: Site) -> Entry
     none => Gap.no_samples
   }
 
-  :missing(gap)
+  estimate = filling.estimate(state, period) else return :missing(gap)
+  :filled(gap, estimate)
 }
 
 // A half hour is 1,800 s, and a µmol of CO2 has 12.011 µg of carbon.

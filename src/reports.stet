@@ -3,6 +3,7 @@ import csv
 import time
 import ./coverage { Percent }
 import ./entries { Entry, Uptake }
+import ./filling { Estimate }
 import ./outcomes { Degrees, Flux, Gap, Velocity }
 import ./periods
 import ./protocol { Days, Request }
@@ -42,7 +43,7 @@ fn status_rows(state: State) -> List<StatusRow> {
 
 // ## PERIODS
 
-type Status = measured | missing | pending
+type Status = measured | filled | missing | pending
 
 data PeriodRow is csv.Csv {
   date: time.Date,
@@ -57,6 +58,7 @@ data PeriodRow is csv.Csv {
   delay_ms: Int? = none,
   tilt: Degrees? = none,
   faulty_samples: Size? = none,
+  days_used: Size? = none,
 }
 
 fn period_rows(state: State, days: Days, now: Moment, site: Site) -> List<PeriodRow> {
@@ -72,7 +74,11 @@ fn period_rows(state: State, days: Days, now: Moment, site: Site) -> List<Period
 }
 
 fn period_row(date: time.Date, start: Str, entry: Entry) -> PeriodRow {
+  // **Labels.** A row has a number only if it's labeled as measured or as filled, as its entry is.
   claim (result.status is :measured) == (entry is :measured(_))
+  claim (result.status is :filled) == (entry is :filled(_, _))
+  claim (result.flux is not none or result.uptake is not none)
+    == (result.status is :measured | :filled)
   claim (result.grade is not none) == (entry is :measured(_))
 
   match entry {
@@ -92,6 +98,10 @@ fn period_row(date: time.Date, start: Str, entry: Entry) -> PeriodRow {
         tilt: found.tilt,
         faulty_samples: found.faulty_samples,
       }
+    }
+    :filled(gap, Estimate { flux, days_used }) => {
+      uptake = entries.uptake_of(flux)
+      explained(PeriodRow { date, start, status: :filled, uptake, flux, days_used }, gap)
     }
     :missing(gap) => explained(PeriodRow { date, start, status: :missing }, gap)
     :pending => PeriodRow { date, start, status: :pending }

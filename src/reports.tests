@@ -17,18 +17,30 @@ test "each half hour of the local day is listed, with why it wasn't measured" {
   history.open(edit state, midnight() + 150m)
 
   lines = ask(state, "PERIODS 2027-01-08", midnight() + 211m)
-  expect lines.size == 50 and lines[49] == "2027-01-08,23:30,pending,,,,,,,,,"
+  expect lines.size == 50 and lines[49] == "2027-01-08,23:30,pending,,,,,,,,,,"
   expect lines[..9] == [
     "OK 48",
-    "date,start,status,uptake,flux,grade,notes,coverage,ustar,delay_ms,tilt,faulty_samples",
-    "2027-01-08,00:00,measured,0.4324,-20.00,good,,100.0,0.500,4200,-3.5,7",
-    "2027-01-08,00:30,measured,-0.1297,6.00,fair,drifting spiky,100.0,0.500,4200,-3.5,7",
-    "2027-01-08,01:00,missing,,,,still_air,100.0,0.100,,,",
-    "2027-01-08,01:30,missing,,,,too_few_samples,89.9,,,,",
-    "2027-01-08,02:00,missing,,,,no_samples,0.0,,,,",
-    "2027-01-08,02:30,pending,,,,,,,,,",
-    "2027-01-08,03:00,pending,,,,,,,,,",
+    "date,start,status,uptake,flux,grade,notes,coverage,ustar,delay_ms,tilt,faulty_samples,days_used",
+    "2027-01-08,00:00,measured,0.4324,-20.00,good,,100.0,0.500,4200,-3.5,7,",
+    "2027-01-08,00:30,measured,-0.1297,6.00,fair,drifting spiky,100.0,0.500,4200,-3.5,7,",
+    "2027-01-08,01:00,missing,,,,still_air,100.0,0.100,,,,",
+    "2027-01-08,01:30,missing,,,,too_few_samples,89.9,,,,,",
+    "2027-01-08,02:00,missing,,,,no_samples,0.0,,,,,",
+    "2027-01-08,02:30,pending,,,,,,,,,,",
+    "2027-01-08,03:00,pending,,,,,,,,,,",
   ]
+}
+
+test "a filled-in half hour is labeled, says why, and has no grade" {
+  var state = State.new()
+  close(edit state, midnight() - 24h, measured(6))
+  close(edit state, midnight(), still_air)
+  lines = ask(state, "PERIODS 2027-01-08 2027-01-10", midnight() + 25h)
+  expect lines[2] == "2027-01-08,00:00,filled,-0.1297,6.00,,still_air,100.0,0.100,,,,1"
+  expect lines[50] == "2027-01-09,00:00,filled,-0.1297,6.00,,no_samples,0.0,,,,,1"
+
+  // The future isn't filled in.
+  expect lines[98] == "2027-01-10,00:00,pending,,,,,,,,,,"
 }
 
 test "the first and last dates can be asked for, in any time zone" {
