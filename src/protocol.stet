@@ -6,7 +6,9 @@ const max_days = 366
 // Both days are included.
 pub data Days { first: time.Date, last: time.Date }
 
-pub type Request = status | periods(Days)
+pub fn Days.dates(self) -> List<time.Date> { @first.through(@last) }
+
+pub type Request = status | periods(Days) | days(Days) | total(Days)
 
 // The client gets "ERR" and the case's name.
 pub type Rejection =
@@ -19,6 +21,8 @@ pub fn parse(line: [u8]) -> Request fails Rejection {
   match words {
     ["STATUS"] => :status
     ["PERIODS", ..] => :periods(parse_days(words[1..]))
+    ["DAYS", ..] => :days(parse_days(words[1..]))
+    ["TOTAL", ..] => :total(parse_days(words[1..]))
     else => fail :unknown
   }
 }

@@ -11,11 +11,15 @@ import ./quality { Grade }
 import ./samples { Fate }
 import ./site { Site }
 import ./state { State }
+import ./totals { Total }
 
 pub fn answer(state: State, request: Request, now: Moment, site: Site) -> Text {
   match request {
     :status => table_of(status_rows(state))
     :periods(days) => table_of(period_rows(state, days, now, site))
+    :days(days) =>
+      table_of(days.dates().map(date => total(state, Days { first: date, last: date }, now, site)))
+    :total(days) => table_of([total(state, days, now, site)])
   }
 }
 
@@ -63,7 +67,7 @@ data PeriodRow is csv.Csv {
 
 fn period_rows(state: State, days: Days, now: Moment, site: Site) -> List<PeriodRow> {
   var rows = List<PeriodRow>()
-  for date in days.first.through(days.last) {
+  for date in days.dates() {
     for index, period in periods.of_day(date, site.utc_offset) {
       start = "{(index / 2).zero_pad(2)}:{(30 * (index % 2)).zero_pad(2)}"
       rows.push(period_row(date, start, entries.entry_for(state, period, now, site)))
@@ -124,4 +128,11 @@ fn explained(row: PeriodRow, gap: Gap) -> PeriodRow {
       ustar,
     }
   }
+}
+
+// ## DAYS and TOTAL
+
+fn total(state: State, days: Days, now: Moment, site: Site) -> Total {
+  all = days.dates().flat_map(date => periods.of_day(date, site.utc_offset))
+  totals.add_up(days, all.map(period => entries.entry_for(state, period, now, site)))
 }

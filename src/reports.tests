@@ -48,3 +48,58 @@ test "the first and last dates can be asked for, in any time zone" {
   line = "PERIODS {each("0000-01-01", "9999-12-31")}"
   expect ask(State.new(), line, midnight(), site).size == 50
 }
+
+const totals_header =
+  "first,last,label,uptake,measured_uptake,filled_uptake,measured,poor,filled,missing,pending"
+
+// On the first day every half hour is measured, and on the second the night is still.
+fn two_days() -> State {
+  var state = State.new()
+  for index in 0..48 {
+    is_day = 12 <= index < 36
+    start = midnight() + 30m * index
+    close(edit state, start, if is_day { measured(-20) } else { measured(6) })
+    close(edit state, start + 24h, if is_day { measured(-10, [:unsteady]) } else { still_air })
+  }
+
+  state
+}
+
+test "each day's total is labeled, and a day that isn't over has none" {
+  expect ask(two_days(), "DAYS 2027-01-08 2027-01-10", midnight() + 49h + 5m) == [
+    "OK 3",
+    totals_header,
+    "2027-01-08,2027-01-08,measured,7.2648,7.2648,0.0000,48,0,0,0,0",
+    "2027-01-09,2027-01-09,includes_filled,2.0760,5.1888,-3.1128,24,24,24,0,0",
+    "2027-01-10,2027-01-10,incomplete,,0.0000,-0.2594,0,0,2,0,46",
+  ]
+}
+
+test "a longer total keeps the label" {
+  expect ask(two_days(), "TOTAL 2027-01-08 2027-01-09", midnight() + 72h) == [
+    "OK 1",
+    totals_header,
+    "2027-01-08,2027-01-09,includes_filled,9.3408,12.4536,-3.1128,72,24,24,0,0",
+  ]
+}
+
+test "a day's total is the sum of the rows that a researcher sees" (given: List<(u8, i16?)>) {
+  var state = State.new()
+  for slot, hundredths in Map.of_pairs(given) {
+    outcome = if hundredths is some(units) { measured(Flux.units(units)) } else { still_air }
+    close(edit state, midnight() + 30m * Int(slot), outcome)
+  }
+
+  now = midnight() + 240h
+  rows = ask(state, "PERIODS 2027-01-08", now)[2..].map(line => cells(line))
+  day = cells(ask(state, "DAYS 2027-01-08", now)[2])
+  for (status, sum_column, count_column) in [("measured", 4, 6), ("filled", 5, 8)] {
+    part = rows.filter(row => row[2] == status)
+    sum = part.sum(row => Uptake.read(row[3]) else panic("the row has no uptake"))
+    expect day[sum_column] == "{sum}" and day[count_column] == "{part.size}"
+  }
+
+  expect day[3].is_empty() == rows.any(row => row[3].is_empty())
+}
+
+fn cells(line: Str) -> List<Text> { line.split(',').map(cell => "{cell}") }

@@ -1,0 +1,88 @@
+// Adds up half hours. Only this module can make a Total, and its fields are the columns that a
+// researcher reads, so no total leaves without its label.
+import csv
+import time
+import ./entries { Entry, Uptake, uptake_of }
+import ./protocol { Days }
+
+pub type Label = measured | includes_filled | incomplete
+
+pub type Total {
+  first: time.Date,
+  last: time.Date,
+  label: Label,
+  uptake: Uptake?,
+  measured_uptake: Uptake,
+  filled_uptake: Uptake,
+  measured: Size,
+  poor: Size,  // These are among the measured.
+  filled: Size,
+  missing: Size,
+  pending: Size,
+}
+
+pub Total is csv.Csv
+
+pub fn add_up(days: Days, all: [Entry]) -> Total {
+  // **Labels.** A total says how many half hours were filled in, and what they contributed.
+  claim result.filled == all.count(entry => entry is :filled(_, _))
+  claim result.filled_uptake == all.sum(entry => filled_part(entry))
+  claim result.measured == all.count(entry => entry is :measured(_))
+  claim result.measured_uptake == all.sum(entry => measured_part(entry))
+  claim result.measured + result.filled + result.missing + result.pending == all.size
+
+  // An estimate is never passed off as a measurement.
+  claim (result.label is :measured) == every entry in all { entry is :measured(_) }
+
+  // **Gaps.** Gaps are mostly at night, so a sum that skipped them would flatter the forest.
+  claim (result.uptake is none) == any entry in all { entry is :missing(_) | :pending }
+  claim (result.label is :incomplete) == (result.uptake is none)
+  claim if result.uptake is some(sum) { sum == result.measured_uptake + result.filled_uptake }
+
+  var measured = 0, poor = 0, filled = 0, missing = 0, pending = 0
+  var measured_uptake: Uptake = 0, filled_uptake: Uptake = 0
+  for entry in all {
+    match entry {
+      :measured(measurement) => {
+        measured += 1
+        measured_uptake += uptake_of(measurement.findings.flux)
+        if measurement.findings.grade() is :poor { poor += 1 }
+      }
+      :filled(_, estimate) => {
+        filled += 1
+        filled_uptake += uptake_of(estimate.flux)
+      }
+      :missing(_) => missing += 1
+      :pending => pending += 1
+    }
+  }
+
+  label = label_for(filled, missing + pending)
+  Total {
+    first: days.first,
+    last: days.last,
+    label,
+    uptake: if label is :incomplete { none } else { measured_uptake + filled_uptake },
+    measured_uptake,
+    filled_uptake,
+    measured,
+    poor,
+    filled,
+    missing,
+    pending,
+  }
+}
+
+table label_for(filled: Int, unknown: Int) -> Label {
+  0 | 0 => :measured
+  _ | 0 => :includes_filled
+  _ | _ => :incomplete
+}
+
+spec fn measured_part(entry: Entry) -> Uptake {
+  if entry is :measured(measurement) { uptake_of(measurement.findings.flux) } else { 0 }
+}
+
+spec fn filled_part(entry: Entry) -> Uptake {
+  if entry is :filled(_, estimate) { uptake_of(estimate.flux) } else { 0 }
+}
