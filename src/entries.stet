@@ -22,12 +22,17 @@ pub fn entry_for(state: State, period: Period, now: Moment, site: Site) -> Entry
   gap = match state.closed.get(period) {
     some(:measured(measurement)) => return :measured(measurement)
     some(:rejected(reason)) => reason
-    none if state.open.has(period) or now < period.end() + site.settle => return :pending
-    none => Gap.no_samples
+    none => gap_so_far(state, period, now, site) else return :pending
   }
 
   estimate = filling.estimate(state, period) else return :missing(gap)
   :filled(gap, estimate)
+}
+
+// For a half hour that isn't closed. Returns none if it's too soon to say.
+fn gap_so_far(state: State, period: Period, now: Moment, site: Site) -> Gap? {
+  if state.open.get(period) is some(progress) { return :too_few_samples(try progress.shortfall) }
+  if now < period.end() + site.settle { none } else { :no_samples }
 }
 
 // A half hour is 1,800 s, and a µmol of CO2 has 12.011 µg of carbon.

@@ -1,25 +1,27 @@
 // These tests run the real main on a simulated network, disk and clock.
+import tasks
 import time
 import server/scenarios {
-  power_loss, send_sigterm, set_disk_fault, start, udp_connect_to, wait, write_bytes,
+  move_clock, power_loss, send_sigterm, set_disk_fault, start, udp_connect_to, wait, write_bytes,
 }
 import /demo/forest { Weather }
 import ./periods
 
 with scenarios
 
+const command_line =
+  "--samples 127.0.0.1:8091 --listen 127.0.0.1:8090 --data data --rate 1 --settle 5s"
+
 fn with_server(scenario: fn()) {
-  settings = [
-    "--samples", "127.0.0.1:8091", "--listen", "127.0.0.1:8090", "--data", "data", "--rate", "1",
-    "--settle", "5s",
-  ]
-  scenarios.run(main, settings: settings, () => {
+  scenarios.run(main, settings: command_line.words().list(), () => {
     udp_connect_to("tower", 8091)
     scenario()
   })
 }
 
-fn send_datagram(text: Str) { expect write_bytes("tower", text, 1ms).bytes().is_empty() }
+fn send_datagram(text: Str, sender: Str = "tower") {
+  expect write_bytes(sender, text, 1ms).bytes().is_empty()
+}
 
 // Returns the reply's lines. The connection stays open.
 fn ask(connection: Str, request: Str) -> List<Text> {
@@ -77,6 +79,7 @@ test "a half hour that was open at a restart is closed, and a late sample is ref
     power_loss()
     start([])
     expect ask("reader", "STATUS").has("open_periods,1")
+    move_clock(25h)
     wait(10s)
     send_datagram(gas_line(at + 1s))
     wait(2s)
@@ -94,8 +97,8 @@ fn recorded_lines(start: Moment, weather: Weather = Weather {}) -> List<Text> {
   forest.record(start, Weather { ..weather, rate: 1 }).lines()
 }
 
-fn send_lines(lines: [Text]) {
-  for chunk in lines.chunks(600) { send_datagram(chunk.join("")) }
+fn send_lines(lines: [Text], sender: Str = "tower") {
+  for chunk in lines.chunks(600) { send_datagram(chunk.join(""), sender) }
 }
 
 // The cells of the row for the half hour from noon.
@@ -121,5 +124,75 @@ test "a mistake in the dates leaves the connection open" {
     expect ask("reader", "PERIODS yesterday") == ["ERR dates"]
     expect ask("reader", "PERIODS 2020-01-01 2027-01-01") == ["ERR long"]
     expect ask("reader", "STATUS").has("kept,0")
+  })
+}
+
+// This runs many times, each with a different fault while the half hour is being closed.
+test "whatever fails, a half hour's saved samples become one measurement" {
+  with_server(() => {
+    send_lines(recorded_lines(noon()))
+    wait(2s)
+    simulate(() => wait(6s))
+
+    wait(40s)
+    row = noon_row()
+    expect row[2] == "measured" and row[7] == "100.0"
+    power_loss()
+    start([])
+    expect noon_row("another reader") == row
+  })
+}
+
+test "a closed half hour isn't changed by new samples or new settings" {
+  with_server(() => {
+    send_lines(recorded_lines(noon(), Weather { friction_velocity: 0.15 }))
+    wait(10s)
+    row = noon_row()
+    expect row[2] == "missing" and row[6] == "still_air"
+
+    send_sigterm()
+    start("{command_line} --still-below 0.1".words().map(word => "{word}"))
+    send_lines(recorded_lines(noon()))
+    send_lines(recorded_lines(noon() + 30m, Weather { friction_velocity: 0.15 }))
+    wait(10s)
+    expect noon_row("another reader") == row
+    expect ask("another reader", "PERIODS {past_day()}")[27].contains("12:30,measured")
+  })
+}
+
+test "while two instruments send at once, no reader sees part of a half hour" {
+  with_server(() => {
+    lines = recorded_lines(noon())
+    udp_connect_to("analyzer", 8091)
+    (_, _, seen) = simulate(
+      only: [],
+      () => tasks.all(
+        () => send_lines(lines[..1800]),
+        () => send_lines(lines[1800..], "analyzer"),
+        () => tasks.map_index(4, index => {
+          wait(2s * (index + 1))
+          noon_row("reader {index}")
+        }),
+      ),
+    )
+
+    wait(10s)
+    last = noon_row()
+    expect last[2] == "measured" and last[7] == "100.0"
+    for row in seen { expect row == last or row[2] == "pending" }
+  })
+}
+
+test "a half hour that an outage cut short is measured once the rest arrives" {
+  with_server(() => {
+    lines = recorded_lines(noon())
+    send_lines(lines[..2700])
+    wait(10s)
+    expect noon_row()[2..8] == ["missing", "", "", "", "too_few_samples", "50.0"]
+
+    move_clock(3h)
+    send_lines(lines[2700..])
+    wait(10s)
+    expect noon_row()[2] == "measured" and noon_row()[7] == "100.0"
   })
 }

@@ -2,6 +2,7 @@
 // outcome takes the place of its samples.
 import server/saved_state
 import server/store
+import ./coverage { Coverage }
 import ./outcomes { Outcome }
 import ./periods { Period }
 import ./samples { Arrival, Co2, Fate, Sample, Wind }
@@ -11,12 +12,16 @@ import ./site { longest_delay }
 const max_age = 24h * 7
 const max_lead = 1m
 
+// A half hour with too few samples stays open this long, in case the rest were only held up.
+const backlog_wait = 24h
+
 const max_samples_per_second = 100
 
 // Each list is in order of time.
 pub data Samples { wind: List<Sample<Wind>> = [], gas: List<Sample<Co2>> = [] }
 
-pub data Progress { sample_count: Size, last_arrival: Moment }
+// `shortfall` is set once the samples so far have been found to be too few.
+pub data Progress { sample_count: Size, last_arrival: Moment, shortfall: Coverage? = none }
 
 pub type State {
   seconds: store.Table<(Period, Moment), Samples> = store.Table(),
@@ -105,10 +110,11 @@ fn insert<T: Plain>(edit sorted: List<Sample<T>>, sample: Sample<T>) -> Fate {
 // ## Closing
 
 // A half hour is ready once its last gas has had time to leave the tube, and it has then had no
-// new sample for `settle`.
+// new sample for long enough.
 pub fn State.ready_to_close(self, now: Moment, settle: Duration) -> List<(Period, Progress)> {
   @open.all().to_list().filter(((period, progress)) => {
-    now >= max(period.end() + longest_delay, progress.last_arrival) + settle
+    wait = if progress.shortfall is none { settle } else { max(settle, backlog_wait) }
+    now >= max(period.end() + longest_delay, progress.last_arrival) + wait
   })
 }
 
@@ -124,9 +130,14 @@ pub fn State.samples_of(self, period: Period) -> Samples {
 }
 
 // `seen` is the half hour's progress when the outcome was calculated. If a sample has arrived
-// since, this does nothing, so that the sample isn't thrown away unused.
+// since, this does nothing, so that the sample isn't thrown away unused. The first time that
+// the samples are too few, it only notes that.
 pub fn State.close(edit self, period: Period, seen: Progress, outcome: Outcome) {
   if @open.get(period) != seen { return }
+  if outcome is :rejected(:too_few_samples(found)) and seen.shortfall is none {
+    return @open.put(period, Progress { ..seen, shortfall: found })
+  }
+
   @closed.insert(period, outcome)
   @open.remove(period)
   _ = @seconds.remove_range(:under(period))

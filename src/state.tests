@@ -22,10 +22,11 @@ test "a flood can't fill a second without limit" {
 
 const last_period = Period { start: now - 30m }
 
-const some_outcome = Outcome.rejected(:too_few_samples(Coverage { present: 0, expected: 1800 }))
+const some_outcome = Outcome.rejected(:still_air(Coverage { present: 1800, expected: 1800 }, 0.1))
+const too_few = Outcome.rejected(:too_few_samples(Coverage { present: 1, expected: 1800 }))
 
-fn State.close_all(edit self, at: Moment) {
-  for (period, seen) in @ready_to_close(at, 2m) { @close(period, seen, some_outcome) }
+fn State.close_all(edit self, at: Moment, outcome: Outcome = some_outcome) {
+  for (period, seen) in @ready_to_close(at, 2m) { @close(period, seen, outcome) }
 }
 
 test "samples come out once each and in order, however they arrived" (offsets: List<u8>) {
@@ -71,4 +72,20 @@ test "a sample that arrives during the calculation keeps its half hour open" {
   state.receive(gas_at(now - 9m), now)
   state.close(period, seen, some_outcome)
   expect state.closed.size() == 0 and state.samples_of(period).gas.size == 2
+}
+
+test "a half hour with too few samples waits a day for the rest" {
+  var state = State {}
+  state.receive(gas_at(now - 10m), now + 1h)
+  state.close_all(now + 2h, too_few)
+  expect state.ready_to_close(now + 25h - 1s, 2m).is_empty()
+
+  // More samples bring another try, without waiting for the day to pass.
+  state.receive(gas_at(now - 9m), now + 3h)
+  expect state.ready_to_close(now + 3h + 2m, 2m).size == 1
+  state.close_all(now + 4h, too_few)
+  expect state.samples_of(last_period).gas.size == 2
+
+  state.close_all(now + 27h, too_few)
+  expect state.closed.get(last_period) == too_few and state.seconds.size() == 0
 }
