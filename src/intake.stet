@@ -5,6 +5,7 @@ import tasks
 import server/rules
 import ./datagram
 import ./samples { Arrival }
+import ./signing { Trust }
 import ./state { database }
 
 const max_datagram_size = 65_536
@@ -16,10 +17,10 @@ const max_batch_size = 10_000
 const max_unsaved = 200_000
 
 // Runs until it's canceled.
-pub fn run(socket: net.Socket) {
+pub fn run(socket: net.Socket, trust: Trust) {
   var unsaved = List<Arrival>()
   while not tasks.is_canceled() {
-    unsaved.append(receive_batch(socket))
+    unsaved.append(receive_batch(socket, trust))
     if unsaved.is_empty() or save(unsaved) {
       unsaved.clear()
     } else if unsaved.size > max_unsaved {
@@ -29,13 +30,13 @@ pub fn run(socket: net.Socket) {
   }
 }
 
-fn receive_batch(socket: net.Socket) -> List<Arrival> {
+fn receive_batch(socket: net.Socket, trust: Trust) -> List<Arrival> {
   tasks.limit_waits(save_interval, () => {
     var batch = List<Arrival>(), bytes = List<u8>()
     while batch.size < max_batch_size {
       bytes.clear()
       match Udp.receive(socket, edit bytes, max_datagram_size) {
-        :ok(_, _) => batch.append(datagram.parse(bytes))
+        :ok(_, _) => batch.append(arrivals_in(bytes, trust))
         :timed_out | :canceled => break
         :refused | :closed | :malformed => panic("the socket for samples has failed")
       }
@@ -43,6 +44,10 @@ fn receive_batch(socket: net.Socket) -> List<Arrival> {
 
     batch
   })
+}
+
+fn arrivals_in(bytes: [u8], trust: Trust) -> List<Arrival> {
+  datagram.parse(trust.contents(bytes) else return [:refused(:unsigned)])
 }
 
 // Returns false if the samples may not have been saved. Saving one twice does no harm.

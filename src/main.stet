@@ -3,12 +3,15 @@
 // Collects a tower's wind and gas samples over UDP, and answers researchers over TCP.
 import cli
 import net
+import settings
 import system
 import tasks
+import server/config
 import server/listener
 import server/saved_state
 import ./closing
 import ./intake
+import ./signing { Trust }
 import ./site { Site }
 import ./state { database }
 import ./talk
@@ -21,7 +24,7 @@ data Options is cli.Cli {
   site: Site,
 }
 
-fn serve(options: Options) {
+fn serve(options: Options, trust: Trust) {
   socket = net.listen_udp(options.samples.host, options.samples.port)
   has_listened = listener.serve(
     options.listen.host,
@@ -31,7 +34,7 @@ fn serve(options: Options) {
     connection => talk.handle_connection(edit connection, options.site),
     talk.send_goodbye,
     background: () => {
-      _ = tasks.all(() => intake.run(socket), () => closing.run(options.site))
+      _ = tasks.all(() => intake.run(socket, trust), () => closing.run(options.site))
     },
   )
   if not has_listened { tasks.quit(1) }
@@ -42,7 +45,9 @@ fn serve(options: Options) {
 fn main() {
   system.private_file_modes()  // so that this machine's other users can't read what it saves
   options = cli.read<Options>("breath")
+  trust = signing.trust_for(options.samples.host, settings.secret("TOWER_KEY"))
+    else fail config.exit_error(2, "set TOWER_KEY, unless --samples is a loopback address")
   with saved_state.Store = database.open_in(options.data.path()) {
-    database.upkeep().run(() => serve(options))
+    database.upkeep().run(() => serve(options, trust))
   }
 }

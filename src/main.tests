@@ -12,8 +12,8 @@ with scenarios
 const command_line =
   "--samples 127.0.0.1:8091 --listen 127.0.0.1:8090 --data data --rate 1 --settle 5s"
 
-fn with_server(scenario: fn()) {
-  scenarios.run(main, settings: command_line.words().list(), () => {
+fn with_server(variables: [Str] = [], scenario: fn()) {
+  scenarios.run(main, settings: command_line.words().list() + variables, () => {
     udp_connect_to("tower", 8091)
     scenario()
   })
@@ -194,5 +194,31 @@ test "a half hour that an outage cut short is measured once the rest arrives" {
     send_lines(lines[2700..])
     wait(10s)
     expect noon_row()[2] == "measured" and noon_row()[7] == "100.0"
+  })
+}
+
+test "with a key, only a datagram that's signed with it is read" {
+  with_server(variables: ["TOWER_KEY=a key for the tests"], () => {
+    // This signature was made by Python's hmac.
+    signature = "9035fca2ad3854b5261fd5c430c07a3708e15b5f082837c2606ea7211f2ebbed"
+    line = "gas 2000-01-01T00:00:00Z 400\n"
+    send_datagram("{signature}\n{line}")
+
+    fresh = gas_line(Clock.now())
+    for forged in [fresh, "\n{fresh}", "{signature}\n{line}{fresh}", "{signature[..8]}\n{line}"] {
+      send_datagram(forged)
+    }
+
+    wait(2s)
+    status = ask("reader", "STATUS")
+    for row in ["too_old,1", "unsigned,4", "kept,0"] { expect status.has(row) }
+  })
+}
+
+test "without a key, the collector won't take samples from other machines" {
+  scenarios.run(main, autostart: false, () => {
+    host = each("0.0.0.0", "", "192.0.2.7", "[::]")
+    ended = scenarios.run_command("--samples {host}:8091 --listen 127.0.0.1:8090 --data data")
+    expect ended.exit_code == 2 and ended.stderr.contains("TOWER_KEY")
   })
 }

@@ -21,5 +21,6 @@ pub type Fate =
   | too_old
   | in_future
   | unreadable  // The datagram has a line that isn't a sample.
+  | unsigned    // The datagram wasn't signed with the tower's key.
 
 pub type Arrival = wind(Sample<Wind>) | gas(Sample<Co2>) | refused(Fate)
