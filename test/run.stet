@@ -1,0 +1,89 @@
+// Runs the built collector at its largest: the fastest instruments, the widest search for the delay
+// and a year's report for several readers at once. It's killed partway through the half hour.
+//
+// This starts in an empty folder, with the program's path in PROGRAM and a free port in PORT.
+import exec
+import net
+import settings
+import tasks
+import time
+import /demo/forest { Weather }
+
+fn start_collector(port: net.Port) -> exec.Child {
+  program = Env.get("PROGRAM") else panic("PROGRAM isn't set")
+  options = "--samples 127.0.0.1:{port} --listen 127.0.0.1:{port} --data data --utc-offset 0"
+    + " --rate 50 --tube-delay 15s --delay-margin 15s --settle 10s"
+  command = exec.any_program(program, options.words().map(word => "{word}"))
+  :started(server) = exec.start(command, exec.Start { output: :pipe, error: :inherit })
+    else panic("the collector didn't start")
+  if Exec.stream(server, :output)?.next() is none { panic("the collector didn't start") }
+  server
+}
+
+// Returns the reply's lines.
+fn ask(port: net.Port, request: Str) -> List<Text> {
+  connection = net.connect("127.0.0.1", port)
+
+  // The second line makes the collector close the connection.
+  connection.add("{request}\nBYE\n".bytes)
+  var reply = List<u8>()
+  while connection.next() is some(bytes) { reply.extend(bytes) }
+  reply.utf8_lossy().trim_suffix("ERR unknown\n").lines().map(line => "{line}")
+}
+
+fn becomes_true<E>(limit: Duration, condition: fn() -> Bool fails E) -> Bool {
+  deadline = Clock.monotonic() + limit
+  while not condition() {
+    if Clock.monotonic() > deadline { return false }
+    _ = tasks.sleep(50ms)
+  }
+
+  true
+}
+
+// A busy machine may drop datagrams, so each batch is sent until all of it has been kept.
+fn send(port: net.Port, lines: [Text], kept_before: Int) {
+  :ok(socket) = Udp.connect("127.0.0.1", port) else panic("there's no socket")
+  var kept = kept_before
+  for batch in lines.chunks(10_000) {
+    kept += batch.size
+    var tries = 0
+    loop {
+      for chunk in batch.chunks(500) {
+        if Udp.write(socket, chunk.join("")) is not :sent { panic("a datagram wasn't sent") }
+        _ = tasks.sleep(2ms)
+      }
+
+      if becomes_true(2s, () => ask(port, "STATUS").has("kept,{kept}")) { break }
+      tries += 1
+      if tries == 10 { panic("the samples weren't kept") }
+    }
+  }
+}
+
+fn main() {
+  port = settings.port("PORT") else panic("PORT isn't set")
+  day = time.date(Clock.now() - 48h)
+  lines = forest.record(day.start_of_day(), Weather { rate: 50, delay: 27s }).lines()
+
+  first_run = start_collector(port)
+  send(port, lines[..100_000], 0)
+  _ = exec.stop(first_run, :kill, 10s)
+  server = start_collector(port)
+  send(port, lines[100_000..], 100_000)
+
+  if not becomes_true(3m, () => ask(port, "PERIODS {day}")[2].contains(",measured,")) {
+    panic("the half hour wasn't measured")
+  }
+
+  row = ask(port, "PERIODS {day}")[2]
+  [_, _, _, _, flux, "good", "", "100.0", _, "27000", ..] =
+    row.split(',').list() else panic("wrong row: {row}")
+  if not (flux.to_float() is some(it) and (it + 20.0).abs() < 0.1) { panic("wrong flux: {row}") }
+
+  year = "{time.date(day.start_of_day() - 24h * 365)} {day}"
+  sizes = tasks.map(["PERIODS", "DAYS", "TOTAL"], request => ask(port, "{request} {year}").size - 2)
+  if sizes != [366 * 48, 366, 1] { panic("wrong numbers of rows: {sizes}") }
+
+  if exec.stop(server, :term, 10s) is not :exited(0) { panic("the collector didn't stop cleanly") }
+}
