@@ -19,6 +19,8 @@ const stuck_after = 10s
 // Both of these take samples in order of time. The numbers are the smallest jumps that can be
 // spikes, so that a sensor's own noise isn't removed when the air is very steady.
 pub fn clean_wind(all: [Sample<Wind>]) -> List<Sample<Wind>> {
+  claim result.size <= all.size
+
   var kept = without_stuck(all)
   kept = without_spikes(kept, 0.5, wind => wind.u)
   kept = without_spikes(kept, 0.5, wind => wind.v)
@@ -27,12 +29,19 @@ pub fn clean_wind(all: [Sample<Wind>]) -> List<Sample<Wind>> {
 }
 
 pub fn clean_gas(all: [Sample<Co2>]) -> List<Sample<Co2>> {
+  claim result.size <= all.size
+
   without_spikes(without_stuck(all), 1.0, co2 => co2)
 }
 
 fn without_stuck<T: Plain + Equal>(all: [Sample<T>]) -> List<Sample<T>> {
+  claim result.size <= all.size
+
   var kept = List<Sample<T>>()
-  for run in all.chunks_by(sample => sample.reading) {
+  runs = all.chunks_by(sample => sample.reading)
+  for done, run in runs {
+    invariant kept.size <= runs[..done].sum(earlier => earlier.size)
+
     if run[run.size - 1].at - run[0].at < stuck_after { kept.extend(run) }
   }
 
@@ -44,11 +53,18 @@ fn without_spikes<T: Plain>(
   smallest_jump: F64,
   value: fn(T) -> F64,
 ) -> List<Sample<T>> {
+  claim result.size <= all.size
+
   var kept = List<Sample<T>>()
-  for block in all.chunks_by(sample => periods.round_down(sample.at, block_length)) {
+  blocks = all.chunks_by(sample => periods.round_down(sample.at, block_length))
+  for done, block in blocks {
+    invariant kept.size <= blocks[..done].sum(earlier => earlier.size)
+
     values = block.map(sample => value(sample.reading))
     limit = max(spike_deviations * statistics.robust_deviation(values), smallest_jump)
     for index, sample in block {
+      invariant kept.size <= blocks[..done].sum(earlier => earlier.size) + index
+
       if (values[index] - local_median(values, index)).abs() <= limit { kept.push(sample) }
     }
   }

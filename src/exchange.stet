@@ -25,6 +25,9 @@ pub fn calculate(
   // The site's own threshold is the one that's applied.
   claim if result is :measured(kept) { kept.findings.friction_velocity >= site.still_below }
 
+  // However they're cleaned, paired and counted, each instrument sent 27 minutes' worth of samples.
+  claim if result is :measured(_) { min(raw_wind.size, raw_gas.size) >= 27 * 60 * site.rate }
+
   wind = cleaning.clean_wind(raw_wind)
   gas = cleaning.clean_gas(raw_gas)
   nothing = Outcome.rejected(:too_few_samples(coverage.of([], period.start, site.rate)))
@@ -76,6 +79,8 @@ fn coverage_of(
   delay: Duration,
   site: Site,
 ) -> Coverage {
+  claim result.present <= min(pairs.size, gas.size) and result.expected == 1800 * site.rate
+
   of_pairs = coverage.of(pairs.map(pair => pair.wind.at), period.start, site.rate)
   gas_times = gas.map(sample => sample.at - delay).filter(at => period.start <= at < period.end())
   of_gas = coverage.of(gas_times, period.start, site.rate)
