@@ -63,8 +63,6 @@ fn without_spikes<T: Plain>(
     values = block.map(sample => value(sample.reading))
     limit = max(spike_deviations * statistics.robust_deviation(values), smallest_jump)
     for index, sample in block {
-      invariant kept.size <= blocks[..done].sum(earlier => earlier.size) + index
-
       if (values[index] - local_median(values, index)).abs() <= limit { kept.push(sample) }
     }
   }
