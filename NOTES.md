@@ -23,3 +23,42 @@ SPEC.md is a short brief, so these were decided without the owner.
    the rest.
 5. A total is exactly the sum of its half hours, and a gap is never counted as zero.
 6. Once a half hour is closed, what was measured in it never changes, and no crash loses it.
+
+## Other rules
+### Samples
+- A sample is refused if it's stamped over 7 days ago or over a minute ahead, or if its instrument
+  already has 100 in that second. Of two with the same time, to the millisecond, the first is kept.
+- A value that isn't a number, or is outside ±100 m/s, -60 to 70 °C or 100 to 5,000 µmol/mol, loses
+  its sample. A line that isn't a sample loses its whole datagram.
+- Samples are saved about once a second, so a crash can lose the latest. While saves fail, up to
+  200,000 wait in memory.
+- A spike is a run of up to 3 samples that's over 7 robust standard deviations from its neighbors,
+  and over 0.5 m/s, 1 °C or 1 µmol/mol. A reading that's the same for 10 s is stuck. Both count as
+  missing.
+
+### Half hours
+- A half hour is closed once 30 s have passed since its end, and then `--settle` with no new sample.
+  Samples for a closed one are refused as late.
+- One with too few samples is reported as such, but stays open until a day passes with no new sample.
+  So it, or one that had no samples, can still become measured if a logger sends its backlog.
+- A pair's corrected times may differ by 0.6 of the time between samples.
+- The delay is searched for in steps of one sample. If the best is at an end of the search, or its
+  correlation is no more than 0.15, `--tube-delay` is used.
+- If samples are too few and the air is still, the reason given is `too_few_samples`.
+- A grade is that of the worst note, and `good` if there's none:
+
+  | Note | Grade | When |
+  |-|-|-|
+  | `drifting` | fair | The five-minute parts disagree with the whole by over 30%. |
+  | `spiky` | fair | Over 1% of the samples were spikes or stuck. |
+  | `steep` | fair | The tilt was over 15 degrees. |
+  | `unsteady` | poor | The five-minute parts disagree with the whole by over 100%. |
+  | `delay_assumed` | poor | No delay was found. That's usual at dawn and dusk, when the flux is near 0. |
+  | `extreme` | poor | The flux was beyond ±100 µmol/m²/s. |
+
+### Estimates and totals
+- An estimate is the mean of the good and fair half hours at the same time of day within 7 days, or
+  if there are none within 14, and then 30. That applies before the tower's first day, too.
+- Estimates are made at each request, so they and their totals can change for about 30 days.
+- Poor half hours count as measured in totals, and the `poor` column says how many there are.
+- A line that isn't a request closes the connection, and so do 5 minutes of silence.
