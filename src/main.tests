@@ -6,14 +6,15 @@ import server/scenarios {
 }
 import /demo/forest { Weather }
 import ./periods
+import ./waves
 
 with scenarios
 
-const command_line =
-  "--samples 127.0.0.1:8091 --listen 127.0.0.1:8090 --data data --rate 1 --settle 5s"
+const default_site = "--samples 127.0.0.1:8091 --listen 127.0.0.1:8090 --data data"
+const command_line = "{default_site} --rate 1 --settle 5s"
 
-fn with_server(variables: [Str] = [], scenario: fn()) {
-  scenarios.run(main, settings: command_line.words().list() + variables, () => {
+fn with_server(options: Str = command_line, variables: [Str] = [], scenario: fn()) {
+  scenarios.run(main, settings: options.words().list() + variables, () => {
     udp_connect_to("tower", 8091)
     scenario()
   })
@@ -116,6 +117,35 @@ test "a half hour is measured from datagrams that came out of order and twice" {
     row = noon_row()
     expect row[2] == "measured" and row[5] == "good" and row[7] == "100.0" and row[9] == "4000"
     expect row[4].to_float() is some(flux) and (flux + 20.0).abs() < 0.1
+  })
+}
+
+// Sends the half hour from noon to a collector with the default settings. `expected` is its row's
+// status, and then its cells from `flux` to `faulty_samples`.
+fn expect_row(lines: [Text], expected: Str) {
+  with_server(default_site, () => {
+    send_lines(lines)
+    wait(130s)
+    row = noon_row()
+    expect "{row[2]},{row[4..12].join(",")}" == expected
+  })
+}
+
+test "a half hour that's stamped in microseconds is measured as if it weren't" {
+  lines = waves.record(noon(), waves.breeze).lines()
+  finer = List.filled_by(lines.size, i => lines[i].replace("Z", "{(i * 37 % 1000).zero_pad(3)}Z"))
+  expect_row(each(lines, finer), "measured,-20.80,good,,100.0,0.507,4000,4.8,0")
+}
+
+test "digits past the millisecond are dropped, and never rounded" {
+  with_server(() => {
+    yesterday = time.date(Clock.now() - 24h)
+    send_datagram("gas {yesterday}T16:10:00.623456Z 400")
+    send_datagram("gas {yesterday}T16:10:00.623999Z 400")
+    send_datagram("wind {yesterday}T16:29:59.9999Z 3 0 0 27")
+    wait(2s)
+    status = ask("reader", "STATUS")
+    for row in ["kept,2", "repeated,1", "open_periods,1"] { expect status.has(row) }
   })
 }
 

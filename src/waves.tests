@@ -1,0 +1,24 @@
+// Helpers that make up a half hour from two sine waves, with no noise, so that its row is exact.
+import math { tau }
+import /demo/forest { Recording }
+import ./samples { Celsius, Co2, Sample, Speed, Wind }
+
+// `a` is a wave of 20 s, which the gas follows 4 s later, and `b` is one of 12 s.
+pub fn breeze(a: F64, b: F64) -> Wind { wind_of(3.0 - a / 2.0 + b, b / 2.0, 0.25 + a) }
+
+fn wind_of(u: F64, v: F64, w: F64) -> Wind {
+  Wind { u: Speed(u), v: Speed(v), w: Speed(w), temperature: Celsius(27.0) }
+}
+
+pub fn record(start: Moment, wind: fn(F64, F64) -> Wind, rate: Int = 10) -> Recording {
+  var air = Recording { wind: [], gas: [] }
+  for index in 0..1800 * rate {
+    at = start + 1s * index / rate
+    t = F64(index) / F64(rate)
+    (a, b) = ((tau * t / 20.0).sin(), (tau * t / 12.0).sin())
+    air.wind.push(Sample { at, reading: wind(a, b) })
+    air.gas.push(Sample { at: at + 4s, reading: Co2(410.0 - a) })
+  }
+
+  air
+}
