@@ -17,6 +17,16 @@ pub fn of_day(date: time.Date, offset: UtcOffset) -> List<Period> {
   List.filled_by(48, index => Period { start: midnight + length * index })
 }
 
+// **Listing.** Whatever its time, a sample's half hour holds it, and is one of its local day's.
+pub proof fn every_time_is_listed(at: Moment, date: time.Date, offset: UtcOffset) {
+  spec midnight = date.start_of_day() - 1h * offset
+
+  require midnight <= at < midnight + 24h
+
+  claim containing(at).start <= at < containing(at).end()
+  claim of_day(date, offset).has(containing(at))
+}
+
 pub fn Period.end(self) -> Moment { @start + length }
 
 pub fn round_down(at: Moment, step: Duration) -> Moment {

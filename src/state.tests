@@ -1,4 +1,6 @@
+import time
 import ./coverage { Coverage }
+import ./datagram
 
 // This is the start of a half hour.
 const now = Moment.from_ms(1_800_000_000_000)
@@ -88,4 +90,42 @@ test "a half hour with too few samples waits a day for the rest" {
 
   state.close_all(now + 27h, too_few)
   expect state.closed.get(last_period) == too_few and state.seconds.size() == 0
+}
+
+// Times where a digit could matter: the edges of a half hour, of the gas that two of them share,
+// and of what's too old or too far ahead.
+const edges = [now - 30m, now - 30m + longest_delay, now - max_age, now + max_lead]
+
+type Digit = u8 where it <= 9
+type Edge = Size where it < 4
+type Nudge = Int where -2 <= it <= 1  // ms
+type ZoneMinutes = Int where -1439 <= it <= 1439
+
+data Stamp { is_wind: Bool, edge: Edge, nudge: Nudge, finer: List<Digit>, zone: ZoneMinutes }
+
+fn Stamp.at(self) -> Moment { edges[@edge] + 1ms * @nudge }
+
+fn Stamp.line(self) -> Text {
+  local = time.format_ms(@at() + 1m * @zone).trim_suffix("Z")
+  digits = @finer.map(digit => "{digit}").join("")
+  sign = if @zone < 0 { "-" } else { "+" }
+  text = "{local}{digits}{sign}{(@zone.abs() / 60).zero_pad(2)}:{(@zone.abs() % 60).zero_pad(2)}"
+  if @is_wind { "wind {text} 3 0 0 27" } else { "gas {text} 400" }
+}
+
+test "however a time is written, its sample is treated as that millisecond's" (stamps: [Stamp]) {
+  var state = State {}, expected = State {}
+  for stamp in stamps {
+    for arrival in datagram.parse(stamp.line()) { state.receive(arrival, now) }
+
+    wind = Sample { at: stamp.at(), reading: Wind { u: 3.0, v: 0.0, w: 0.0, temperature: 27.0 } }
+    expected.receive(if stamp.is_wind { :wind(wind) } else { gas_at(stamp.at()) }, now)
+  }
+
+  expect state.fates == expected.fates
+  expect state.open.all().to_list() == expected.open.all().to_list()
+  for (period, _) in state.open.all().to_list() {
+    expect periods.of_day(time.date(period.start), 0).has(period)
+    expect state.samples_of(period) == expected.samples_of(period)
+  }
 }
