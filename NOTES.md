@@ -23,6 +23,8 @@ SPEC.md is a short brief, so these were decided without the owner.
    the rest.
 5. A total is exactly the sum of its half hours, and a gap is never counted as zero.
 6. Once a half hour is closed, what was measured in it never changes, and no crash loses it.
+7. A sample that's counted as kept belongs to one of the half hours that PERIODS lists, however its
+   time is written.
 
 ## Other rules
 ### Samples

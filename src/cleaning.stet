@@ -1,6 +1,5 @@
 // Removes the samples that a faulty instrument made. Nothing is put in their place, so they count
 // as missing, and the others keep their times.
-import ./periods
 import ./samples { Co2, Sample, Wind }
 import ./statistics
 
@@ -56,7 +55,7 @@ fn without_spikes<T: Plain>(
   claim result.size <= all.size
 
   var kept = List<Sample<T>>()
-  blocks = all.chunks_by(sample => periods.round_down(sample.at, block_length))
+  blocks = all.chunks_by(sample => sample.at.round_down(block_length))
   for done, block in blocks {
     invariant kept.size <= blocks[..done].sum(earlier => earlier.size)
 

@@ -21,18 +21,21 @@ fn parse_lines(bytes: [u8]) -> List<Arrival>? {
 fn parse_line(line: Str) -> Arrival? {
   match line.words().list() {
     ["wind", stamp, u, v, w, temperature] => {
-      at = try time.parse(stamp)
+      at = try parse_time(stamp)
       reading = parse_wind(u, v, w, temperature) else return :refused(:implausible)
       :wind(Sample { at, reading })
     }
     ["gas", stamp, co2] => {
-      at = try time.parse(stamp)
+      at = try parse_time(stamp)
       reading = parse_co2(co2) else return :refused(:implausible)
       :gas(Sample { at, reading })
     }
     else => none
   }
 }
+
+// Digits past the millisecond are dropped.
+fn parse_time(stamp: Str) -> Moment? { time.parse(stamp)?.round_down(1ms) }
 
 fn parse_wind(u: Str, v: Str, w: Str, temperature: Str) -> Wind? {
   Wind {

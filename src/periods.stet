@@ -9,7 +9,7 @@ pub type UtcOffset = Int where -12 <= it <= 14
 pub data Period { start: Moment }
 pub Period is Ordered
 
-pub fn containing(at: Moment) -> Period { Period { start: round_down(at, length) } }
+pub fn containing(at: Moment) -> Period { Period { start: at.round_down(length) } }
 
 // The half hours of a local day, from midnight on.
 pub fn of_day(date: time.Date, offset: UtcOffset) -> List<Period> {
@@ -28,10 +28,6 @@ pub proof fn every_time_is_listed(at: Moment, date: time.Date, offset: UtcOffset
 }
 
 pub fn Period.end(self) -> Moment { @start + length }
-
-pub fn round_down(at: Moment, step: Duration) -> Moment {
-  at - Duration.from_ms(at.ms().floor_mod(step.ms()))
-}
 
 expect containing(Moment.from_ms(1_799_999)).start == Moment.from_ms(0)
 expect containing(Moment.from_ms(1_800_000)).start == Moment.from_ms(1_800_000)

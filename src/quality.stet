@@ -1,6 +1,5 @@
 // Grades a measured half hour, by what there is to doubt about it.
 import ./pairing { Pair }
-import ./periods
 import ./tilt { Axes }
 import ./tube
 
@@ -45,7 +44,7 @@ pub fn steadiness(pairs: [Pair], axes: Axes) -> Concern? {
   require not pairs.is_empty()
 
   whole = tube.transport(pairs, axes)
-  parts = pairs.chunks_by(pair => periods.round_down(pair.wind.at, 5m))
+  parts = pairs.chunks_by(pair => pair.wind.at.round_down(5m))
   average = parts.sum(part => tube.transport(part, axes) * F64(part.size)) / F64(pairs.size)
   difference = (average - whole).abs()
   if difference > whole.abs() { return :unsteady }

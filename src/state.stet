@@ -88,7 +88,7 @@ fn State.keep(
 ) -> Fate {
   if @closed.has(period) { return :late }
 
-  key = (period, periods.round_down(at, 1s))
+  key = (period, at.round_down(1s))
   var second = @seconds.get(key) else Samples {}
   fate = add(edit second)
   if fate is not :kept { return fate }
