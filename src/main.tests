@@ -6,6 +6,7 @@ import server/scenarios {
 }
 import /demo/forest { Weather }
 import ./periods
+import ./samples { Wind }
 import ./waves
 
 with scenarios
@@ -147,6 +148,39 @@ test "digits past the millisecond are dropped, and never rounded" {
     status = ask("reader", "STATUS")
     for row in ["kept,2", "repeated,1", "open_periods,1"] { expect status.has(row) }
   })
+}
+
+test "a second of garbage doesn't make still air measured" {
+  var air = waves.record(noon(), waves.calm)
+  for edit sample in air.wind[6050..6060] {
+    sample.reading = Wind { ..sample.reading, u: 20.0, w: 9.0 }
+  }
+
+  expect_row(air.lines(), "missing,,,still_air,99.9,0.070,,,")
+}
+
+test "four samples of 99.99 don't make still air measured" {
+  var air = waves.record(noon(), waves.calm)
+  for edit sample in air.wind[6050..6054] {
+    sample.reading = Wind { ..sample.reading, u: 99.99, v: 99.99, w: 99.99 }
+  }
+
+  expect_row(air.lines(), "missing,,,still_air,99.9,0.070,,,")
+}
+
+test "five seconds of garbage are left out of a breezy half hour" {
+  var air = waves.record(noon(), waves.breeze)
+  for edit sample in air.wind[6050..6100] {
+    sample.reading = Wind { ..sample.reading, u: 40.0, w: -20.0 }
+  }
+
+  expect_row(air.lines(), "measured,-20.79,good,,99.7,0.507,4000,4.8,50")
+}
+
+test "a wind that really picks up isn't taken for garbage" {
+  var air = waves.record(noon(), waves.breeze)
+  for edit sample in air.wind[9000..] { sample.reading.u += 10.0 }
+  expect_row(air.lines(), "measured,-20.34,good,,100.0,1.016,4000,1.8,0")
 }
 
 test "a mistake in the dates leaves the connection open" {

@@ -6,6 +6,8 @@ import ./samples { Celsius, Co2, Sample, Speed, Wind }
 // `a` is a wave of 20 s, which the gas follows 4 s later, and `b` is one of 12 s.
 pub fn breeze(a: F64, b: F64) -> Wind { wind_of(3.0 - a / 2.0 + b, b / 2.0, 0.25 + a) }
 
+pub fn calm(a: F64, b: F64) -> Wind { wind_of(0.8 - a / 10.0, b / 10.0, a / 10.0) }
+
 fn wind_of(u: F64, v: F64, w: F64) -> Wind {
   Wind { u: Speed(u), v: Speed(v), w: Speed(w), temperature: Celsius(27.0) }
 }
