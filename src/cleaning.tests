@@ -54,3 +54,76 @@ test "a reading that's stuck for ten seconds is removed" {
   gas[300].reading = 400.0
   expect clean_gas(gas) == gas[..200] + gas[301..]
 }
+
+// ## A plain model of the rules for wind
+
+type Component = u | v | w
+
+fn Component.of(self, wind: Wind) -> F64 {
+  match self {
+    :u => wind.u
+    :v => wind.v
+    :w => wind.w
+  }
+}
+
+fn Component.set(self, edit wind: Wind, speed: F64) {
+  match self {
+    :u => wind.u = speed
+    :v => wind.v = speed
+    :w => wind.w = speed
+  }
+}
+
+fn middle(values: [F64]) -> F64 { values.sorted_by(value => value)[values.size / 2] }
+
+fn is_wild(sample: Sample<Wind>, all: [Sample<Wind>]) -> Bool {
+  five_minutes = all.filter(other => other.at.ms() / 300_000 == sample.at.ms() / 300_000)
+  Component.all.any(component => {
+    values = five_minutes.map(other => component.of(other.reading))
+    median = middle(values)
+    distance = (component.of(sample.reading) - median).abs()
+    distance > 2.0 and distance > 7.0 * (1.4826 * middle(values.map(it => (it - median).abs())))
+  })
+}
+
+type Position = Size where it < 90
+type Shift = Int where -80 <= it <= 80  // tenths of a m/s
+
+data Fault { component: Component, first: Position, length: Position, shift: Shift }
+
+type Faults = List<Fault> where it.size <= 8
+
+// There's a sample every 2 s, on both sides of a five minutes' end. Light air is held to the limit
+// of 2 m/s, and gusty air to that of 7 deviations.
+fn wind_with(faults: Faults, is_gusty: Bool) -> List<Sample<Wind>> {
+  var rng = random.new(4)
+  spread = if is_gusty { 0.5 } else { 0.1 }
+  var wind = List.filled_by(90, i => Sample {
+    at: Moment.from_seconds(240 + 2 * i),
+    reading: Wind {
+      u: 3.0 + spread * rng.normal(),
+      v: spread * rng.normal(),
+      w: spread * rng.normal(),
+      temperature: 27.0,
+    },
+  })
+
+  for Fault { component, first, length, shift } in faults {
+    for edit sample in wind[first..min(first + length, wind.size)] {
+      component.set(edit sample.reading, component.of(sample.reading) + F64(shift) / 10.0)
+    }
+  }
+
+  wind
+}
+
+test "wild samples are removed, and then spikes" (faults: Faults, is_gusty: Bool) {
+  wind = wind_with(faults, is_gusty)
+  var expected = wind.filter(sample => not is_wild(sample, wind))
+  for component in Component.all {
+    expected = without_spikes(expected, 0.5, it => component.of(it))
+  }
+
+  expect clean_wind(wind) == expected
+}

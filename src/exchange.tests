@@ -1,5 +1,6 @@
 import random
 import /demo/forest { Recording, Weather }
+import ./samples { Speed }
 
 const period = Period { start: Moment.epoch() }
 
@@ -109,4 +110,57 @@ test "a few samples of any values are too few" (readings: List<(u8, Wind, Co2)>)
   }
 
   expect outcome_of(air) is :rejected(:too_few_samples(_))
+}
+
+type Position = Size where it < 3600
+type Length = Size where 1 <= it <= 200  // up to a third of five minutes
+type Garbage = Int where -99 <= it <= 99 and (it <= -20 or it >= 20)  // m/s
+type Component = u | v | w
+
+// What's reported, apart from the count of faulty samples and the note that it leads to.
+fn apart_from_faults(outcome: Outcome) -> Outcome {
+  :measured(measurement) = outcome else return outcome
+  concerns = measurement.findings.concerns.filter(concern => concern is not :spiky)
+  findings = Findings { ..measurement.findings, faulty_samples: 0, concerns }
+  outcomes.judge(findings, measurement.still_below)
+}
+
+// Puts `value(index)` in one component of some samples, and expects the same half hour as if they
+// had never arrived.
+fn expect_as_if_lost(
+  is_still: Bool,
+  component: Component,
+  first: Size,
+  end: Size,
+  value: fn(Size) -> Speed,
+) {
+  var air = record(Weather { friction_velocity: if is_still { 0.15 } else { 0.5 } })
+  lost = outcome_of(Recording { ..air, wind: air.wind[..first] + air.wind[end..] })
+  for index in first..end {
+    edit wind = air.wind[index].reading
+    match component {
+      :u => wind.u = value(index)
+      :v => wind.v = value(index)
+      :w => wind.w = value(index)
+    }
+  }
+
+  outcome = outcome_of(air)
+  if is_still { expect outcome is :rejected(_) }
+  expect apart_from_faults(outcome) == apart_from_faults(lost)
+  if outcome is :measured(kept) {
+    expect kept.findings.faulty_samples == end - first
+    expect kept.findings.concerns.has(:spiky) == (end - first > 72)
+  }
+}
+
+test "a burst of garbage has no part in a half hour" (
+  is_still: Bool,
+  component: Component,
+  first: Position,
+  length: Length,
+  garbage: Garbage,
+) {
+  end = min(first + length, 3600)
+  expect_as_if_lost(is_still, component, first, end, index => F64(garbage) + F64(index).sin())
 }
