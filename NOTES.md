@@ -37,6 +37,8 @@ SPEC.md is a short brief, so these were decided without the owner.
 - A spike is a run of up to 3 samples that's over 7 robust standard deviations from its neighbors,
   and over 0.5 m/s, 1 °C or 1 µmol/mol. A reading that's the same for 10 s is stuck. Both count as
   missing.
+- The five minutes for a median or a deviation go by the clock, from :00, :05 and so on. Of two
+  middle values, the median is the larger.
 
 ### Half hours
 - A half hour is closed once 30 s have passed since its end, and then `--settle` with no new sample.
@@ -52,7 +54,7 @@ SPEC.md is a short brief, so these were decided without the owner.
   | Note | Grade | When |
   |-|-|-|
   | `drifting` | fair | The five-minute parts disagree with the whole by over 30%. |
-  | `spiky` | fair | Over 1% of the samples were spikes or stuck. |
+  | `spiky` | fair | Over 1% of the samples were stuck, wild or spikes. |
   | `steep` | fair | The tilt was over 15 degrees. |
   | `unsteady` | poor | The five-minute parts disagree with the whole by over 100%. |
   | `delay_assumed` | poor | No delay was found. That's usual at dawn and dusk, when the flux is near 0. |

@@ -34,6 +34,14 @@ CO2 per mole of dry air.
 Unless `--samples` is a loopback address, set `TOWER_KEY` to a long random text. When it's set, each
 datagram has to begin with a line that has the HMAC-SHA-256 of the rest under that key, in hex.
 
+## Faulty samples
+Stuck samples are removed first, then wild ones, and then spikes. Each counts as missing.
+
+A wind sample is **wild** if its u, v or w is more than 7 robust standard deviations, and also more
+than 2 m/s, from that value's median over its five minutes, however long the run lasts. A burst
+can't always be told from a gust. So garbage that's smaller than that, or that fills half of the
+five minutes, isn't caught, and a real gust that far out is lost too.
+
 ## Reading results
 A request is one line. The reply is `OK n`, a header and n rows, or else `ERR` and one of `unknown`,
 `dates`, `long` and `busy`. Dates are local, and a request may cover up to 366 days.
@@ -56,7 +64,7 @@ the same exchange in µmol/m²/s, with the field's usual sign, so it's negative 
 | `pending` | It isn't over, or its samples are still being collected. |
 
 `coverage` is the percentage of samples that could be used, `ustar` is the friction velocity in m/s,
-`tilt` is in degrees, and `faulty_samples` counts spikes and stuck readings.
+`tilt` is in degrees, and `faulty_samples` counts those that were stuck, wild or spikes.
 
 A total's `label` is `measured`, `includes_filled` or `incomplete`, and an incomplete one has no
 `uptake`. Each gives its measured and filled parts separately, and counts its half hours by status.

@@ -6,10 +6,14 @@ import ./statistics
 // A spike is this many standard deviations from the samples around it.
 const spike_deviations = 7.0
 
+// A wild wind sample is this far from its block's median, both in standard deviations and in m/s.
+const wild_deviations = 7.0
+const wild_speed = 2.0
+
 // The deviation is measured over blocks of this length, so that it follows the weather.
 const block_length = 5m
 
-// A longer run of extreme values is taken for a real gust or puff of gas.
+// A longer run of extreme values is taken for a real puff of gas, or for a gust unless it's wild.
 const longest_spike = 3
 
 // Real air never gives exactly the same reading for this long.
@@ -20,7 +24,7 @@ const stuck_after = 10s
 pub fn clean_wind(all: [Sample<Wind>]) -> List<Sample<Wind>> {
   claim result.size <= all.size
 
-  var kept = without_stuck(all)
+  var kept = without_wild(without_stuck(all))
   kept = without_spikes(kept, 0.5, wind => wind.u)
   kept = without_spikes(kept, 0.5, wind => wind.v)
   kept = without_spikes(kept, 0.5, wind => wind.w)
@@ -46,6 +50,36 @@ fn without_stuck<T: Plain + Equal>(all: [Sample<T>]) -> List<Sample<T>> {
 
   kept
 }
+
+// All three limits come from the same samples, so that none depends on what another removes.
+fn without_wild(all: [Sample<Wind>]) -> List<Sample<Wind>> {
+  claim result.size <= all.size
+
+  var kept = List<Sample<Wind>>()
+  blocks = all.chunks_by(sample => sample.at.round_down(block_length))
+  for done, block in blocks {
+    invariant kept.size <= blocks[..done].sum(earlier => earlier.size)
+
+    u = band_of(block.map(sample => sample.reading.u))
+    v = band_of(block.map(sample => sample.reading.v))
+    w = band_of(block.map(sample => sample.reading.w))
+    kept.append(block.filter(sample => {
+      u.has(sample.reading.u) and v.has(sample.reading.v) and w.has(sample.reading.w)
+    }))
+  }
+
+  kept
+}
+
+// The speeds that aren't wild.
+type Band { median: F64, limit: F64 }
+
+fn band_of(speeds: [F64]) -> Band {
+  limit = max(wild_deviations * statistics.robust_deviation(speeds), wild_speed)
+  Band { median: statistics.median(speeds), limit }
+}
+
+fn Band.has(self, speed: F64) -> Bool { (speed - @median).abs() <= @limit }
 
 fn without_spikes<T: Plain>(
   all: [Sample<T>],

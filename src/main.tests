@@ -174,7 +174,7 @@ test "five seconds of garbage are left out of a breezy half hour" {
     sample.reading = Wind { ..sample.reading, u: 40.0, w: -20.0 }
   }
 
-  expect_row(air.lines(), "measured,-20.79,good,,99.7,0.507,4000,4.8,50")
+  expect_row(air.lines(), "measured,-20.79,good,,99.7,0.507,4000,4.7,50")
 }
 
 test "a wind that really picks up isn't taken for garbage" {

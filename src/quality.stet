@@ -8,7 +8,7 @@ pub type Grade = good | fair | poor
 pub table Concern | grade: Grade {
   drifting        | :fair  // Its five-minute parts disagree with the whole by over 30%.
   unsteady        | :poor  // They disagree by over 100%.
-  spiky           | :fair  // Over 1% of the samples were spikes or stuck.
+  spiky           | :fair  // Over 1% of the samples were stuck, wild or spikes.
   steep           | :fair  // The wind met the sensor at over 15 degrees.
   delay_assumed   | :poor  // No delay stood out, so the site's usual one was used.
   extreme         | :poor  // No forest exchanges over 100 µmol/m²/s.
