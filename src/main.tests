@@ -183,6 +183,18 @@ test "a wind that really picks up isn't taken for garbage" {
   expect_row(air.lines(), "measured,-20.34,good,,100.0,1.016,4000,1.8,0")
 }
 
+test "a half hour whose vertical wind is frozen isn't measured" {
+  var air = waves.record(noon(), waves.breeze)
+  for edit sample in air.wind { sample.reading.w = 0.25 }
+  expect_row(air.lines(), "missing,,,too_few_samples,0.0,,,,")
+}
+
+test "a minute of frozen vertical wind is left out, and lowers the grade" {
+  var air = waves.record(noon(), waves.breeze)
+  for edit sample in air.wind[6000..6600] { sample.reading.w = 2.0 }
+  expect_row(air.lines(), "measured,-20.80,fair,spiky,96.6,0.507,4000,4.8,600")
+}
+
 test "a mistake in the dates leaves the connection open" {
   with_server(() => {
     expect ask("reader", "PERIODS yesterday") == ["ERR dates"]
