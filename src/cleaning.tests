@@ -77,6 +77,16 @@ fn Component.set(self, edit wind: Wind, speed: F64) {
 
 fn middle(values: [F64]) -> F64 { values.sorted_by(value => value)[values.size / 2] }
 
+fn is_stuck(index: Size, all: [Sample<Wind>]) -> Bool {
+  Component.all.any(component => {
+    speed = component.of(all[index].reading)
+    var first = index, last = index
+    while first > 0 and component.of(all[first - 1].reading) == speed { first -= 1 }
+    while last + 1 < all.size and component.of(all[last + 1].reading) == speed { last += 1 }
+    all[last].at - all[first].at >= 10s
+  })
+}
+
 fn is_wild(sample: Sample<Wind>, all: [Sample<Wind>]) -> Bool {
   five_minutes = all.filter(other => other.at.ms() / 300_000 == sample.at.ms() / 300_000)
   Component.all.any(component => {
@@ -90,12 +100,12 @@ fn is_wild(sample: Sample<Wind>, all: [Sample<Wind>]) -> Bool {
 type Position = Size where it < 90
 type Shift = Int where -80 <= it <= 80  // tenths of a m/s
 
-data Fault { component: Component, first: Position, length: Position, shift: Shift }
+data Fault { component: Component, first: Position, length: Position, shift: Shift, is_frozen: Bool }
 
 type Faults = List<Fault> where it.size <= 8
 
 // There's a sample every 2 s, on both sides of a five minutes' end. Light air is held to the limit
-// of 2 m/s, and gusty air to that of 7 deviations.
+// of 2 m/s, and gusty air to that of 7 deviations. The temperature never changes.
 fn wind_with(faults: Faults, is_gusty: Bool) -> List<Sample<Wind>> {
   var rng = random.new(4)
   spread = if is_gusty { 0.5 } else { 0.1 }
@@ -109,21 +119,41 @@ fn wind_with(faults: Faults, is_gusty: Bool) -> List<Sample<Wind>> {
     },
   })
 
-  for Fault { component, first, length, shift } in faults {
+  for Fault { component, first, length, shift, is_frozen } in faults {
     for edit sample in wind[first..min(first + length, wind.size)] {
-      component.set(edit sample.reading, component.of(sample.reading) + F64(shift) / 10.0)
+      base = if is_frozen { 0.0 } else { component.of(sample.reading) }
+      component.set(edit sample.reading, base + F64(shift) / 10.0)
     }
   }
 
   wind
 }
 
-test "wild samples are removed, and then spikes" (faults: Faults, is_gusty: Bool) {
+test "stuck samples are removed, then wild ones, and then spikes" (faults: Faults, is_gusty: Bool) {
   wind = wind_with(faults, is_gusty)
-  var expected = wind.filter(sample => not is_wild(sample, wind))
+  var moving = List<Sample<Wind>>()
+  for index, sample in wind {
+    if not is_stuck(index, wind) { moving.push(sample) }
+  }
+
+  var expected = moving.filter(sample => not is_wild(sample, moving))
   for component in Component.all {
     expected = without_spikes(expected, 0.5, it => component.of(it))
   }
 
   expect clean_wind(wind) == expected
+}
+
+test "each speed is stuck by its own run, even where another's covers most of it" {
+  var wind = wind_with([], false)
+  (first, second) = each((Component.u, Component.v), (:v, :w), (:w, :u), (:v, :u))
+  for edit sample in wind[40..46] { first.set(edit sample.reading, 1.5) }
+  for edit sample in wind[42..48] { second.set(edit sample.reading, 1.5) }
+  expect clean_wind(wind) == wind[..40] + wind[48..]
+}
+
+test "a speed that's frozen at zero is stuck, whichever sign it's written with" {
+  var wind = wind_with([], false)
+  for index in 40..46 { wind[index].reading.w = if index % 2 == 0 { 0.0 } else { -0.0 } }
+  expect clean_wind(wind) == wind[..40] + wind[46..]
 }

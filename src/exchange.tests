@@ -164,3 +164,17 @@ test "a burst of garbage has no part in a half hour" (
   end = min(first + length, 3600)
   expect_as_if_lost(is_still, component, first, end, index => F64(garbage) + F64(index).sin())
 }
+
+type FrozenLength = Size where 21 <= it <= 3600  // from 10 s to the whole half hour
+type Ordinary = Int where -30 <= it <= 30        // tenths of a m/s
+
+test "a frozen speed has no part in a half hour" (
+  is_still: Bool,
+  component: Component,
+  start: Position,
+  length: FrozenLength,
+  speed: Ordinary,
+) {
+  first = min(start, 3600 - length)
+  expect_as_if_lost(is_still, component, first, first + length, _ => F64(speed) / 10.0)
+}
