@@ -17,7 +17,8 @@ SPEC.md is a short brief, so these were decided without the owner.
 
 ## Rules that must always hold
 1. A half hour with still air is never reported as measured.
-2. A half hour with too many missing samples is never reported as measured.
+2. A half hour with too few sound samples is never reported as measured. A sample that's stuck, wild
+   or a spike counts as missing.
 3. A filled-in half hour is labeled wherever it appears, and every total says how much was filled in.
 4. Samples are paired by their corrected times, so a lost, repeated or overtaken packet never shifts
    the rest.
@@ -25,6 +26,7 @@ SPEC.md is a short brief, so these were decided without the owner.
 6. Once a half hour is closed, what was measured in it never changes, and no crash loses it.
 7. A sample that's counted as kept belongs to one of the half hours that PERIODS lists, however its
    time is written.
+8. A wild or stuck wind sample has no part in any half hour's friction velocity, tilt, delay or flux.
 
 ## Other rules
 ### Samples
@@ -35,8 +37,9 @@ SPEC.md is a short brief, so these were decided without the owner.
 - Samples are saved about once a second, so a crash can lose the latest. While saves fail, up to
   200,000 wait in memory.
 - A spike is a run of up to 3 samples that's over 7 robust standard deviations from its neighbors,
-  and over 0.5 m/s, 1 °C or 1 µmol/mol. A reading that's the same for 10 s is stuck. Both count as
-  missing.
+  and over 0.5 m/s, 1 °C or 1 µmol/mol.
+- A value is stuck if the first and last samples of its run are at least 10 s apart, even if some
+  between them were lost.
 - The five minutes for a median or a deviation go by the clock, from :00, :05 and so on. Of two
   middle values, the median is the larger.
 

@@ -37,6 +37,10 @@ datagram has to begin with a line that has the HMAC-SHA-256 of the rest under th
 ## Faulty samples
 Stuck samples are removed first, then wild ones, and then spikes. Each counts as missing.
 
+A wind sample is **stuck** if any one of u, v and w stays exactly the same for 10 s, whatever the
+others do, and so is a gas sample whose reading does. A steady temperature doesn't count. Each half
+hour is cleaned by itself, so under 10 s of a freeze at its start or end isn't seen as stuck.
+
 A wind sample is **wild** if its u, v or w is more than 7 robust standard deviations, and also more
 than 2 m/s, from that value's median over its five minutes, however long the run lasts. A burst
 can't always be told from a gust. So garbage that's smaller than that, or that fills half of the

@@ -24,7 +24,13 @@ const stuck_after = 10s
 pub fn clean_wind(all: [Sample<Wind>]) -> List<Sample<Wind>> {
   claim result.size <= all.size
 
-  var kept = without_wild(without_stuck(all))
+  // Every run is found before any is removed, since that could shorten or join another speed's. A
+  // slow thermometer often repeats, so the temperature isn't looked at.
+  var stuck = stuck_times(all, wind => wind.u)
+  stuck.add_all(stuck_times(all, wind => wind.v))
+  stuck.add_all(stuck_times(all, wind => wind.w))
+
+  var kept = without_wild(all.filter(sample => not stuck.has(sample.at)))
   kept = without_spikes(kept, 0.5, wind => wind.u)
   kept = without_spikes(kept, 0.5, wind => wind.v)
   kept = without_spikes(kept, 0.5, wind => wind.w)
@@ -34,21 +40,20 @@ pub fn clean_wind(all: [Sample<Wind>]) -> List<Sample<Wind>> {
 pub fn clean_gas(all: [Sample<Co2>]) -> List<Sample<Co2>> {
   claim result.size <= all.size
 
-  without_spikes(without_stuck(all), 1.0, co2 => co2)
+  stuck = stuck_times(all, co2 => co2)
+  without_spikes(all.filter(sample => not stuck.has(sample.at)), 1.0, co2 => co2)
 }
 
-fn without_stuck<T: Plain + Equal>(all: [Sample<T>]) -> List<Sample<T>> {
-  claim result.size <= all.size
-
-  var kept = List<Sample<T>>()
-  runs = all.chunks_by(sample => sample.reading)
-  for done, run in runs {
-    invariant kept.size <= runs[..done].sum(earlier => earlier.size)
-
-    if run[run.size - 1].at - run[0].at < stuck_after { kept.extend(run) }
+// The times of the samples whose `value` is stuck.
+fn stuck_times<T: Plain>(all: [Sample<T>], value: fn(T) -> F64) -> Set<Moment> {
+  var times = Set<Moment>()
+  for run in all.chunks_by(sample => value(sample.reading)) {
+    if run[run.size - 1].at - run[0].at >= stuck_after {
+      times.extend(run.map(sample => sample.at))
+    }
   }
 
-  kept
+  times
 }
 
 // All three limits come from the same samples, so that none depends on what another removes.

@@ -100,7 +100,13 @@ fn is_wild(sample: Sample<Wind>, all: [Sample<Wind>]) -> Bool {
 type Position = Size where it < 90
 type Shift = Int where -80 <= it <= 80  // tenths of a m/s
 
-data Fault { component: Component, first: Position, length: Position, shift: Shift, is_frozen: Bool }
+data Fault {
+  component: Component,
+  first: Position,
+  length: Position,
+  shift: Shift,
+  is_frozen: Bool,
+}
 
 type Faults = List<Fault> where it.size <= 8
 
@@ -154,6 +160,9 @@ test "each speed is stuck by its own run, even where another's covers most of it
 
 test "a speed that's frozen at zero is stuck, whichever sign it's written with" {
   var wind = wind_with([], false)
-  for index in 40..46 { wind[index].reading.w = if index % 2 == 0 { 0.0 } else { -0.0 } }
+  for index in 40..46 {
+    wind[index].reading.w = if index % 2 == 0 { 0.0 } else { -0.0 }
+  }
+
   expect clean_wind(wind) == wind[..40] + wind[46..]
 }
