@@ -1,24 +1,15 @@
 # Notes
 
 ## Open questions
-SPEC.md is a short brief, so these were decided without the owner.
-
-1. **What do the instruments send?** No format is given. The collector reads lines of text, each
-   stamped by the instrument's own clock, so a real tower needs a logger that writes them.
-2. **Is the gas reading a dry mole fraction?** It's taken to be, as from a closed-path analyzer at
-   the end of a tube. So there's no correction for water vapor or for the air's expansion.
-3. **Should the exchange include gas that builds up under the canopy, or fast eddies that the tube
-   smooths away?** It includes neither. The first needs sensors below the top of the tower, and the
-   second needs the tube's measured response.
-4. **How still is still, and how many missing samples are too many?** A friction velocity under
-   0.2 m/s, by day or night, which a site can change. More than a tenth of the samples.
-5. **Should raw samples be kept for later study?** They're removed once their half hour is closed,
-   so a changed setting applies only to half hours that are closed afterward.
+1. **Should a freeze be followed from one half hour into the next?** It isn't, so rule 8 holds for
+   what's stuck within a half hour. If a freeze has under 10 s on one side of :00 or :30, that part
+   is kept, unless it's wild. Following it would mean keeping some of a half hour's raw samples
+   after it's closed, and one half hour's row could then depend on its neighbor's wind.
 
 ## Rules that must always hold
 1. A half hour with still air is never reported as measured.
-2. A half hour with too few sound samples is never reported as measured. A sample that's stuck, wild
-   or a spike counts as missing.
+2. A half hour with too few sound samples is never reported as measured. A sample that's stuck,
+   wild or a spike counts as missing.
 3. A filled-in half hour is labeled wherever it appears, and every total says how much was filled in.
 4. Samples are paired by their corrected times, so a lost, repeated or overtaken packet never shifts
    the rest.
@@ -26,10 +17,15 @@ SPEC.md is a short brief, so these were decided without the owner.
 6. Once a half hour is closed, what was measured in it never changes, and no crash loses it.
 7. A sample that's counted as kept belongs to one of the half hours that PERIODS lists, however its
    time is written.
-8. A wild or stuck wind sample has no part in any half hour's friction velocity, tilt, delay or flux.
+8. A wild or stuck wind sample has no part in any half hour's friction velocity, tilt, delay or
+   flux.
 
 ## Other rules
 ### Samples
+- Samples are lines of text, each stamped by the instrument's own clock, so a real tower needs a
+  logger that writes them.
+- The gas reading is a dry mole fraction, as from a closed-path analyzer at the end of a tube. So
+  there's no correction for water vapor or for the air's expansion.
 - A sample is refused if it's stamped over 7 days ago or over a minute ahead, or if its instrument
   already has 100 in that second. Of two with the same time, to the millisecond, the first is kept.
 - A value that isn't a number, or is outside ±100 m/s, -60 to 70 °C or 100 to 5,000 µmol/mol, loses
@@ -44,6 +40,12 @@ SPEC.md is a short brief, so these were decided without the owner.
   middle values, the median is the larger.
 
 ### Half hours
+- The exchange includes neither gas that builds up under the canopy, nor fast eddies that the tube
+  smooths away.
+- Air is still if its friction velocity is under 0.2 m/s, by day or night, which a site can change.
+  Samples are too few if more than a tenth are missing.
+- Raw samples are removed once their half hour is closed, so a changed setting applies only to half
+  hours that are closed afterward.
 - A half hour is closed once 30 s have passed since its end, and then `--settle` with no new sample.
   Samples for a closed one are refused as late.
 - One with too few samples is reported as such, but stays open until a day passes with no new sample.

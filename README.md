@@ -28,8 +28,8 @@ A datagram has one or more lines, and gets no reply. Samples may arrive in any o
     gas 2027-01-08T16:00:00.100Z 409.62
 
 Each has the time when it was read. That may have any number of decimals, but those past the
-millisecond are dropped. Wind has u, v and w in m/s, and the air's temperature in °C. Gas has µmol of
-CO2 per mole of dry air.
+millisecond are dropped. Wind has u, v and w in m/s, and the air's temperature in °C. Gas has µmol
+of CO2 per mole of dry air.
 
 Unless `--samples` is a loopback address, set `TOWER_KEY` to a long random text. When it's set, each
 datagram has to begin with a line that has the HMAC-SHA-256 of the rest under that key, in hex.
@@ -84,13 +84,14 @@ A total's `label` is `measured`, `includes_filled` or `incomplete`, and an incom
 - For a given delay, each wind sample is paired with the gas sample nearest its corrected time, if
   one is near enough. Losing any samples leaves every pair of the remaining ones as it was. That the
   gas is in order of time is checked on every call.
-- Any time falls in the half hour that's worked out for it, and that's one of its local day's 48.
-  Reading the time from a stamp is only tested.
+- The half hour that's worked out for a time holds that time, and is one of its local day's 48.
+  Reading the time from a stamp, and saving the sample there, are only tested.
 - No change to the saved data alters or removes a closed half hour. That relies on the store's
   library, and is also checked at each save.
 
-The rest is only tested. That includes all of the floating-point work (spikes, tilt, delay, friction
-velocity, flux and grades), the conversion to grams, the estimates, that each sample, outcome and row
-goes with the right half hour, writing the CSV, signatures, and surviving crashes. The tests use a
-made-up forest whose exchange is known. **It hasn't been compared with a real tower's data, or with
-other flux software.**
+The rest is only tested. That includes all of the floating-point work (stuck and wild samples, spikes,
+tilt, delay, friction velocity, flux and grades), the conversion to grams, the estimates, that each
+sample, outcome and row goes with the right half hour, writing the CSV, signatures, and surviving
+crashes. The tests use a made-up forest whose exchange is known, and a plain model of the rules for
+stuck and wild wind. **It hasn't been compared with a real tower's data, or with other flux
+software.**
