@@ -37,6 +37,10 @@ fn gap_so_far(state: State, period: Period, now: Moment, site: Site) -> Gap? {
 
 // A half hour is 1,800 s, and a µmol of CO2 has 12.011 µg of carbon.
 pub fn uptake_of(flux: Flux) -> Uptake {
+  // **Grams.** It's right to the nearest 0.0001 g. Each 0.01 µmol/m²/s downward is 2.16198 of
+  // those.
+  claim -50_000 <= 100_000 * result.units + 216_198 * flux.units <= 50_000
+
   Uptake.from_ratio(-flux.units * 1800 * 12_011, 100 * 1_000_000_000, :half_even)
     else panic("the uptake is a smaller number than the flux")
 }

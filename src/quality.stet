@@ -34,8 +34,16 @@ pub fn concerns(evidence: Evidence) -> List<Concern> {
 
 // The worst concern decides.
 pub fn grade(found: [Concern]) -> Grade {
+  claim (result is :good) == found.is_empty()
+  claim (result is :poor) == has_serious(found)
+
   if found.is_empty() { return :good }
   if found.any(concern => concern.grade is :poor) { :poor } else { :fair }
+}
+
+// These are named again, apart from the table, so that a slip in one of its rows is noticed.
+pub spec fn has_serious(found: [Concern]) -> Bool {
+  any concern in found { concern is :unsteady | :delay_assumed | :extreme }
 }
 
 // Foken and Wichura's test. If the weather held, short parts of the half hour carry as much gas on

@@ -75,6 +75,17 @@ test "each day's total is labeled, and a day that isn't over has none" {
   ]
 }
 
+test "only poor half hours are counted as poor" {
+  var state = State.new()
+  close(edit state, midnight(), measured(-20))
+  for index, concern in quality.Concern.all {
+    close(edit state, midnight() + 30m * (index + 1), measured(-20, [concern]))
+  }
+
+  expect ask(state, "TOTAL 2027-01-08", midnight() + 4h)[2]
+    == "2027-01-08,2027-01-08,incomplete,,3.0268,0.0000,7,3,0,0,41"
+}
+
 test "a longer total keeps the label" {
   expect ask(two_days(), "TOTAL 2027-01-08 2027-01-09", midnight() + 72h) == [
     "OK 1",

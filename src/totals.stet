@@ -4,6 +4,7 @@ import csv
 import time
 import ./entries { Entry, Uptake, uptake_of }
 import ./protocol { Days }
+import ./quality
 
 pub type Label = measured | includes_filled | incomplete
 
@@ -29,7 +30,11 @@ pub fn add_up(days: Days, all: [Entry]) -> Total {
   claim result.filled_uptake == all.sum(entry => filled_part(entry))
   claim result.measured == all.count(entry => entry is :measured(_))
   claim result.measured_uptake == all.sum(entry => measured_part(entry))
+  claim result.poor == all.count(entry => is_poor(entry))
+  claim result.missing == all.count(entry => entry is :missing(_))
+  claim result.pending == all.count(entry => entry is :pending)
   claim result.measured + result.filled + result.missing + result.pending == all.size
+  claim result.first == days.first and result.last == days.last
 
   // An estimate is never passed off as a measurement.
   claim (result.label is :measured) == every entry in all { entry is :measured(_) }
@@ -85,4 +90,8 @@ spec fn measured_part(entry: Entry) -> Uptake {
 
 spec fn filled_part(entry: Entry) -> Uptake {
   if entry is :filled(_, estimate) { uptake_of(estimate.flux) } else { 0 }
+}
+
+spec fn is_poor(entry: Entry) -> Bool {
+  entry is :measured(measurement) and quality.has_serious(measurement.findings.concerns)
 }
