@@ -2,6 +2,7 @@
 import ./filling { Estimate }
 import ./outcomes { Flux, Gap, Measurement }
 import ./periods { Period }
+import ./protocol { Days }
 import ./site { Site }
 import ./state { State }
 
@@ -14,7 +15,17 @@ pub type Entry =
   | missing(Gap)  // There's nothing to fill it in from.
   | pending       // It isn't over, or its samples are still being collected.
 
-pub fn entry_for(state: State, period: Period, now: Moment, site: Site) -> Entry {
+// Both the rows and the totals start from this list, so they can't disagree about the half hours.
+pub fn of_days(state: State, days: Days, now: Moment, site: Site) -> List<Entry> {
+  spec all = days.periods(site.utc_offset)
+
+  claim result.size == all.size
+  claim every index, entry in result { identical(entry, entry_for(state, all[index], now, site)) }
+
+  days.periods(site.utc_offset).map(period => entry_for(state, period, now, site))
+}
+
+fn entry_for(state: State, period: Period, now: Moment, site: Site) -> Entry {
   // **Reporting.** A half hour is reported as measured exactly when it was closed as measured.
   claim (result is :measured(_)) == (state.closed.row(period) is some(:measured(_)))
   claim if result is :measured(shown) { state.closed.row(period) == some(:measured(shown)) }

@@ -13,8 +13,16 @@ pub fn containing(at: Moment) -> Period { Period { start: at.round_down(length) 
 
 // The half hours of a local day, from midnight on.
 pub fn of_day(date: time.Date, offset: UtcOffset) -> List<Period> {
+  claim result.size == 48
+  claim every index, period in result { period.start.micros() == start_of(date, offset, index) }
+
   midnight = date.start_of_day() - 1h * offset
   List.filled_by(48, index => Period { start: midnight + length * index })
+}
+
+// When a half hour begins, in microseconds. `index` counts on from 0 at the date's local midnight.
+pub spec fn start_of(date: time.Date, offset: UtcOffset, index: Int) -> Int {
+  date.start_of_day().micros() + 1_800_000_000 * (index - 2 * offset)
 }
 
 // **Listing.** Whatever its time, a sample's half hour holds it, and is one of its local day's.

@@ -1,5 +1,6 @@
 // Reads a researcher's request. README.md describes each one.
 import time
+import ./periods { Period, UtcOffset }
 
 const max_days = 366
 
@@ -7,6 +8,26 @@ const max_days = 366
 pub data Days { first: time.Date, last: time.Date }
 
 pub fn Days.dates(self) -> List<time.Date> { @first.through(@last) }
+
+pub fn Days.periods(self, offset: UtcOffset) -> List<Period> {
+  // **Days.** They run from the first day's local midnight to the last's end, with none left out.
+  claim result.size == 48 * max(time.days_between(@first, @last) + 1, 0)
+  claim every index, period in result {
+    period.start.micros() == periods.start_of(@first, offset, index)
+  }
+
+  var all = List<Period>()
+  for done, date in @dates() {
+    invariant all.size == 48 * done
+    invariant every index, period in all {
+      period.start.micros() == periods.start_of(@first, offset, index)
+    }
+
+    all.append(periods.of_day(date, offset))
+  }
+
+  all
+}
 
 pub type Request = status | periods(Days) | days(Days) | total(Days)
 

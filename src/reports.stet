@@ -5,7 +5,6 @@ import ./coverage { Percent }
 import ./entries { Entry, Uptake }
 import ./filling { Estimate }
 import ./outcomes { Degrees, Flux, Gap, Velocity }
-import ./periods
 import ./protocol { Days, Request }
 import ./quality { Grade }
 import ./samples { Fate }
@@ -17,8 +16,7 @@ pub fn answer(state: State, request: Request, now: Moment, site: Site) -> Text {
   match request {
     :status => table_of(status_rows(state))
     :periods(days) => table_of(period_rows(state, days, now, site))
-    :days(days) =>
-      table_of(days.dates().map(date => total(state, Days { first: date, last: date }, now, site)))
+    :days(days) => table_of(day_totals(state, days, now, site))
     :total(days) => table_of([total(state, days, now, site)])
   }
 }
@@ -66,15 +64,36 @@ data PeriodRow is csv.Csv {
 }
 
 fn period_rows(state: State, days: Days, now: Moment, site: Site) -> List<PeriodRow> {
+  spec all = entries.of_days(state, days, now, site)
+
+  claim result.size == all.size
+  claim every index, row in result { shows(row, all[index]) }
+  claim every index, row in result { time.days_between(days.first, row.date) == index / 48 }
+
+  dates = days.dates()
   var rows = List<PeriodRow>()
-  for date in days.dates() {
-    for index, period in periods.of_day(date, site.utc_offset) {
-      start = "{(index / 2).zero_pad(2)}:{(30 * (index % 2)).zero_pad(2)}"
-      rows.push(period_row(date, start, entries.entry_for(state, period, now, site)))
-    }
+  for index, entry in entries.of_days(state, days, now, site) {
+    start = "{(index % 48 / 2).zero_pad(2)}:{(30 * (index % 2)).zero_pad(2)}"
+    rows.push(period_row(dates[index / 48], start, entry))
   }
 
   rows
+}
+
+// Whether a row has its entry's label and numbers.
+spec fn shows(row: PeriodRow, entry: Entry) -> Bool {
+  match entry {
+    :measured(measurement) => row.status is :measured
+      and row.flux == measurement.findings.flux
+      and row.uptake == entries.uptake_of(measurement.findings.flux)
+      and (row.grade is some(:poor)) == quality.has_serious(measurement.findings.concerns)
+    :filled(_, estimate) => row.status is :filled
+      and row.flux == estimate.flux
+      and row.uptake == entries.uptake_of(estimate.flux)
+      and row.grade is none
+    :missing(_) => row.status is :missing and row.uptake is none and row.grade is none
+    :pending => row.status is :pending and row.uptake is none and row.grade is none
+  }
 }
 
 fn period_row(date: time.Date, start: Str, entry: Entry) -> PeriodRow {
@@ -84,6 +103,7 @@ fn period_row(date: time.Date, start: Str, entry: Entry) -> PeriodRow {
   claim (result.flux is not none or result.uptake is not none)
     == (result.status is :measured | :filled)
   claim (result.grade is not none) == (entry is :measured(_))
+  claim shows(result, entry) and result.date == date
 
   match entry {
     :measured(measurement) => {
@@ -132,7 +152,55 @@ fn explained(row: PeriodRow, gap: Gap) -> PeriodRow {
 
 // ## DAYS and TOTAL
 
+fn day_totals(state: State, days: Days, now: Moment, site: Site) -> List<Total> {
+  claim result.size == days.dates().size
+  claim every index, date in days.dates() {
+    result[index] == total(state, Days { first: date, last: date }, now, site)
+  }
+
+  days.dates().map(date => total(state, Days { first: date, last: date }, now, site))
+}
+
 fn total(state: State, days: Days, now: Moment, site: Site) -> Total {
-  all = days.dates().flat_map(date => periods.of_day(date, site.utc_offset))
-  totals.add_up(days, all.map(period => entries.entry_for(state, period, now, site)))
+  spec rows = period_rows(state, days, now, site)
+
+  // **Totals.** Each column is what a researcher gets by adding up PERIODS for the same dates.
+  claim result.first == days.first and result.last == days.last
+  claim result.measured == rows.count(row => row.status is :measured)
+  claim result.poor == rows.count(row => row.grade is some(:poor))
+  claim result.filled == rows.count(row => row.status is :filled)
+  claim result.missing == rows.count(row => row.status is :missing)
+  claim result.pending == rows.count(row => row.status is :pending)
+  claim result.measured_uptake == rows.sum(row => uptake_if(row, :measured))
+  claim result.filled_uptake == rows.sum(row => uptake_if(row, :filled))
+  claim (result.label is :measured) == every row in rows { row.status is :measured }
+  claim (result.uptake is none) == any row in rows { row.uptake is none }
+  claim if result.uptake is some(sum) { sum == rows.sum(row => row.uptake else 0) }
+
+  all = entries.of_days(state, days, now, site)
+  proof rows_add_up_as_entries(rows, all)
+  totals.add_up(days, all)
+}
+
+spec fn uptake_if(row: PeriodRow, status: Status) -> Uptake {
+  if row.status == status { row.uptake else 0 } else { 0 }
+}
+
+proof fn rows_add_up_as_entries(rows: [PeriodRow], all: [Entry]) {
+  require rows.size == all.size
+  require every index, row in rows { shows(row, all[index]) }
+
+  claim rows.count(row => row.status is :measured) == all.count(entry => entry is :measured(_))
+  claim rows.count(row => row.grade is some(:poor)) == all.count(entry => totals.is_poor(entry))
+  claim rows.count(row => row.status is :filled) == all.count(entry => entry is :filled(_, _))
+  claim rows.count(row => row.status is :missing) == all.count(entry => entry is :missing(_))
+  claim rows.count(row => row.status is :pending) == all.count(entry => entry is :pending)
+  claim rows.sum(row => uptake_if(row, :measured)) == all.sum(entry => totals.measured_part(entry))
+  claim rows.sum(row => uptake_if(row, :filled)) == all.sum(entry => totals.filled_part(entry))
+  claim rows.sum(row => row.uptake else 0)
+    == rows.sum(row => uptake_if(row, :measured)) + rows.sum(row => uptake_if(row, :filled))
+
+  if rows.size > 0 {
+    rows_add_up_as_entries(rows[..rows.size - 1], all[..all.size - 1])
+  }
 }

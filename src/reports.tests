@@ -43,6 +43,26 @@ test "a filled-in half hour is labeled, says why, and has no grade" {
   expect lines[98] == "2027-01-10,00:00,pending,,,,,,,,,,"
 }
 
+test "rows and totals go by the site's own midnight" {
+  (utc_offset, zone) = each((-12, "-12:00"), (-3, "-03:00"), (0, "Z"), (14, "+14:00"))
+  var state = State.new()
+  close(edit state, at("2027-01-07T23:30:00{zone}"), measured(-1, [:unsteady]))
+  close(edit state, at("2027-01-08T00:00:00{zone}"), measured(-2, [:unsteady]))
+  close(edit state, at("2027-01-09T23:30:00{zone}"), measured(-4, [:unsteady]))
+  close(edit state, at("2027-01-10T00:00:00{zone}"), measured(-8, [:unsteady]))
+  (now, site) = (midnight() + 240h, Site { utc_offset })
+
+  rows = ask(state, "PERIODS 2027-01-08 2027-01-09", now, site)[2..]
+  expect rows[0].starts_with("2027-01-08,00:00,measured,0.0432,")
+  expect rows[95].starts_with("2027-01-09,23:30,measured,0.0865,")
+  expect ask(state, "DAYS 2027-01-08 2027-01-09", now, site)[2..] == [
+    "2027-01-08,2027-01-08,incomplete,,0.0432,0.0000,1,1,0,47,0",
+    "2027-01-09,2027-01-09,incomplete,,0.0865,0.0000,1,1,0,47,0",
+  ]
+  expect ask(state, "TOTAL 2027-01-08 2027-01-09", now, site)[2..]
+    == ["2027-01-08,2027-01-09,incomplete,,0.1297,0.0000,2,2,0,94,0"]
+}
+
 test "the first and last dates can be asked for, in any time zone" {
   site = Site { utc_offset: each(-12, 14) }
   line = "PERIODS {each("0000-01-01", "9999-12-31")}"

@@ -9,17 +9,17 @@ import ./quality
 pub type Label = measured | includes_filled | incomplete
 
 pub type Total {
-  first: time.Date,
-  last: time.Date,
-  label: Label,
-  uptake: Uptake?,
-  measured_uptake: Uptake,
-  filled_uptake: Uptake,
-  measured: Size,
-  poor: Size,  // These are among the measured.
-  filled: Size,
-  missing: Size,
-  pending: Size,
+  pub readonly first: time.Date,
+  pub readonly last: time.Date,
+  pub readonly label: Label,
+  pub readonly uptake: Uptake?,
+  pub readonly measured_uptake: Uptake,
+  pub readonly filled_uptake: Uptake,
+  pub readonly measured: Size,
+  pub readonly poor: Size,  // These are among the measured.
+  pub readonly filled: Size,
+  pub readonly missing: Size,
+  pub readonly pending: Size,
 }
 
 pub Total is csv.Csv
@@ -84,14 +84,14 @@ table label_for(filled: Int, unknown: Int) -> Label {
   _ | _ => :incomplete
 }
 
-spec fn measured_part(entry: Entry) -> Uptake {
+pub spec fn measured_part(entry: Entry) -> Uptake {
   if entry is :measured(measurement) { uptake_of(measurement.findings.flux) } else { 0 }
 }
 
-spec fn filled_part(entry: Entry) -> Uptake {
+pub spec fn filled_part(entry: Entry) -> Uptake {
   if entry is :filled(_, estimate) { uptake_of(estimate.flux) } else { 0 }
 }
 
-spec fn is_poor(entry: Entry) -> Bool {
+pub spec fn is_poor(entry: Entry) -> Bool {
   entry is :measured(measurement) and quality.has_serious(measurement.findings.concerns)
 }
