@@ -30,6 +30,15 @@ fn entry_for(state: State, period: Period, now: Moment, site: Site) -> Entry {
   claim (result is :measured(_)) == (state.closed.row(period) is some(:measured(_)))
   claim if result is :measured(shown) { state.closed.row(period) == some(:measured(shown)) }
 
+  // A gap is filled in only with its own estimate, and is missing only if it has none.
+  claim if result is :filled(_, shown) { filling.estimate(state, period) == shown }
+  claim if result is :missing(_) { filling.estimate(state, period) is none }
+
+  // A closed half hour is never pending, and keeps the reason that it was closed with.
+  claim if state.closed.row(period) is some(:rejected(reason)) {
+    result is :filled(shown, _) | :missing(shown) and shown == reason
+  }
+
   gap = match state.closed.get(period) {
     some(:measured(measurement)) => return :measured(measurement)
     some(:rejected(reason)) => reason
