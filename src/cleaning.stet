@@ -2,6 +2,7 @@
 // as missing, and the others keep their times.
 import ./samples { Co2, Sample, Wind }
 import ./statistics
+import ./subsequences { is_subsequence }
 
 // A spike is this many standard deviations from the samples around it.
 const spike_deviations = 7.0
@@ -22,15 +23,10 @@ const stuck_after = 10s
 // Both of these take samples in order of time. The numbers are the smallest jumps that can be
 // spikes, so that a sensor's own noise isn't removed when the air is very steady.
 pub fn clean_wind(all: [Sample<Wind>]) -> List<Sample<Wind>> {
-  claim result.size <= all.size
+  // **Cleaning.** It returns only samples that it was given, unchanged and in their order.
+  claim is_subsequence(result, all)
 
-  // Every run is found before any is removed, since that could shorten or join another speed's. A
-  // slow thermometer often repeats, so the temperature isn't looked at.
-  var stuck = stuck_times(all, wind => wind.u)
-  stuck.add_all(stuck_times(all, wind => wind.v))
-  stuck.add_all(stuck_times(all, wind => wind.w))
-
-  var kept = without_wild(all.filter(sample => not stuck.has(sample.at)))
+  var kept = without_wild(without_stuck_wind(all))
   kept = without_spikes(kept, 0.5, wind => wind.u)
   kept = without_spikes(kept, 0.5, wind => wind.v)
   kept = without_spikes(kept, 0.5, wind => wind.w)
@@ -38,10 +34,26 @@ pub fn clean_wind(all: [Sample<Wind>]) -> List<Sample<Wind>> {
 }
 
 pub fn clean_gas(all: [Sample<Co2>]) -> List<Sample<Co2>> {
-  claim result.size <= all.size
+  claim is_subsequence(result, all)
 
-  stuck = stuck_times(all, co2 => co2)
-  without_spikes(all.filter(sample => not stuck.has(sample.at)), 1.0, co2 => co2)
+  without_spikes(without_times(all, stuck_times(all, co2 => co2)), 1.0, co2 => co2)
+}
+
+// Every run is found before any is removed, since that could shorten or join another speed's. A
+// slow thermometer often repeats, so the temperature isn't looked at.
+fn without_stuck_wind(all: [Sample<Wind>]) -> List<Sample<Wind>> {
+  claim is_subsequence(result, all)
+
+  var stuck = stuck_times(all, wind => wind.u)
+  stuck.add_all(stuck_times(all, wind => wind.v))
+  stuck.add_all(stuck_times(all, wind => wind.w))
+  without_times(all, stuck)
+}
+
+fn without_times<T: Plain>(all: [Sample<T>], times: Set<Moment>) -> List<Sample<T>> {
+  claim is_subsequence(result, all)
+
+  all.filter(sample => not times.has(sample.at))
 }
 
 // The times of the samples whose `value` is stuck.
@@ -58,22 +70,31 @@ fn stuck_times<T: Plain>(all: [Sample<T>], value: fn(T) -> F64) -> Set<Moment> {
 
 // All three limits come from the same samples, so that none depends on what another removes.
 fn without_wild(all: [Sample<Wind>]) -> List<Sample<Wind>> {
-  claim result.size <= all.size
+  claim is_subsequence(result, all)
 
   var kept = List<Sample<Wind>>()
   blocks = all.chunks_by(sample => sample.at.round_down(block_length))
   for done, block in blocks {
-    invariant kept.size <= blocks[..done].sum(earlier => earlier.size)
+    invariant is_subsequence(kept, blocks[..done].flat_map(earlier => earlier))
 
-    u = band_of(block.map(sample => sample.reading.u))
-    v = band_of(block.map(sample => sample.reading.v))
-    w = band_of(block.map(sample => sample.reading.w))
-    kept.append(block.filter(sample => {
-      u.has(sample.reading.u) and v.has(sample.reading.v) and w.has(sample.reading.w)
-    }))
+    tame = tame_in(block)
+    proof subsequences.of_joined(kept, blocks[..done].flat_map(earlier => earlier), tame, block)
+    kept.append(tame)
   }
 
   kept
+}
+
+fn tame_in(block: [Sample<Wind>]) -> List<Sample<Wind>> {
+  claim is_subsequence(result, block)
+
+  u = band_of(block.map(sample => sample.reading.u))
+  v = band_of(block.map(sample => sample.reading.v))
+  w = band_of(block.map(sample => sample.reading.w))
+
+  block.filter(sample => {
+    u.has(sample.reading.u) and v.has(sample.reading.v) and w.has(sample.reading.w)
+  })
 }
 
 // The speeds that aren't wild.
@@ -91,16 +112,18 @@ fn without_spikes<T: Plain>(
   smallest_jump: F64,
   value: fn(T) -> F64,
 ) -> List<Sample<T>> {
-  claim result.size <= all.size
+  claim is_subsequence(result, all)
 
   var kept = List<Sample<T>>()
   blocks = all.chunks_by(sample => sample.at.round_down(block_length))
   for done, block in blocks {
-    invariant kept.size <= blocks[..done].sum(earlier => earlier.size)
+    invariant is_subsequence(kept, blocks[..done].flat_map(earlier => earlier))
 
     values = block.map(sample => value(sample.reading))
     limit = max(spike_deviations * statistics.robust_deviation(values), smallest_jump)
     for index, sample in block {
+      invariant is_subsequence(kept, blocks[..done].flat_map(earlier => earlier) + block[..index])
+
       if (values[index] - local_median(values, index)).abs() <= limit { kept.push(sample) }
     }
   }
