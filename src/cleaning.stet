@@ -1,6 +1,8 @@
 // Removes the samples that a faulty instrument made. Nothing is put in their place, so they count
 // as missing, and the others keep their times.
-import ./samples { Co2, Sample, Wind }
+part proofs/cleaning
+
+import ./samples { Co2, Sample, Wind, is_in_order }
 import ./statistics
 import ./subsequences { is_subsequence }
 
@@ -26,23 +28,38 @@ pub fn clean_wind(all: [Sample<Wind>]) -> List<Sample<Wind>> {
   // **Cleaning.** It returns only samples that it was given, unchanged and in their order.
   claim is_subsequence(result, all)
 
-  var kept = without_wild(without_stuck_wind(all))
+  // **Stuck.** It returns no sample from 10 s or more in which u, v or w stayed the same.
+  claim if is_in_order(all) { has_no_stuck_wind(result, all) }
+
+  // **Wild.** Nor does it return one that's wild, among those of its five minutes that aren't
+  // stuck.
+  claim is_subsequence(result, never_wild(without_stuck_wind(all)))
+
+  moving = without_stuck_wind(all)
+  var kept = without_wild(moving)
   kept = without_spikes(kept, 0.5, wind => wind.u)
   kept = without_spikes(kept, 0.5, wind => wind.v)
   kept = without_spikes(kept, 0.5, wind => wind.w)
-  without_spikes(kept, 1.0, wind => wind.temperature)
+  kept = without_spikes(kept, 1.0, wind => wind.temperature)
+  proof subsequences.adds_nothing(kept, moving)
+  kept
 }
 
 pub fn clean_gas(all: [Sample<Co2>]) -> List<Sample<Co2>> {
   claim is_subsequence(result, all)
+  claim if is_in_order(all) { has_none_stuck(result, all, co2 => co2) }
 
-  without_spikes(without_times(all, stuck_times(all, co2 => co2)), 1.0, co2 => co2)
+  moving = without_times(all, stuck_times(all, co2 => co2))
+  kept = without_spikes(moving, 1.0, co2 => co2)
+  proof subsequences.adds_nothing(kept, moving)
+  kept
 }
 
 // Every run is found before any is removed, since that could shorten or join another speed's. A
 // slow thermometer often repeats, so the temperature isn't looked at.
 fn without_stuck_wind(all: [Sample<Wind>]) -> List<Sample<Wind>> {
   claim is_subsequence(result, all)
+  claim if is_in_order(all) { has_no_stuck_wind(result, all) }
 
   var stuck = stuck_times(all, wind => wind.u)
   stuck.add_all(stuck_times(all, wind => wind.v))
@@ -58,11 +75,24 @@ fn without_times<T: Plain>(all: [Sample<T>], times: Set<Moment>) -> List<Sample<
 
 // The times of the samples whose `value` is stuck.
 fn stuck_times<T: Plain>(all: [Sample<T>], value: fn(T) -> F64) -> Set<Moment> {
+  claim if is_in_order(all) { has_every_stuck_time(result, all, value) }
+
   var times = Set<Moment>()
-  for run in all.chunks_by(sample => value(sample.reading)) {
+  runs = all.chunks_by(sample => value(sample.reading))
+  for done, run in runs {
+    invariant every earlier in runs[..done] {
+      if is_long(earlier) {
+        every sample in earlier { times.has(sample.at) }
+      }
+    }
+
     if run[run.size - 1].at - run[0].at >= stuck_after {
       times.extend(run.map(sample => sample.at))
     }
+  }
+
+  prove if is_in_order(all) { has_every_stuck_time(times, all, value) } by {
+    stuck_samples_are_in_long_runs(all, value)
   }
 
   times
@@ -71,11 +101,14 @@ fn stuck_times<T: Plain>(all: [Sample<T>], value: fn(T) -> F64) -> Set<Moment> {
 // All three limits come from the same samples, so that none depends on what another removes.
 fn without_wild(all: [Sample<Wind>]) -> List<Sample<Wind>> {
   claim is_subsequence(result, all)
+  claim identical(result, never_wild(all))
 
   var kept = List<Sample<Wind>>()
   blocks = all.chunks_by(sample => sample.at.round_down(block_length))
   for done, block in blocks {
     invariant is_subsequence(kept, blocks[..done].flat_map(earlier => earlier))
+
+    invariant identical(kept, blocks[..done].flat_map(earlier => not_wild_in(earlier)))
 
     tame = tame_in(block)
     proof subsequences.of_joined(kept, blocks[..done].flat_map(earlier => earlier), tame, block)
@@ -87,6 +120,7 @@ fn without_wild(all: [Sample<Wind>]) -> List<Sample<Wind>> {
 
 fn tame_in(block: [Sample<Wind>]) -> List<Sample<Wind>> {
   claim is_subsequence(result, block)
+  claim identical(result, not_wild_in(block))
 
   u = band_of(block.map(sample => sample.reading.u))
   v = band_of(block.map(sample => sample.reading.v))
@@ -136,4 +170,50 @@ fn local_median(values: [F64], index: Size) -> F64 {
   width = min(2 * longest_spike + 1, values.size)
   first = (index - longest_spike).clamp(0, values.size - width)
   statistics.median(values[first..first + width])
+}
+
+// ## What the claims mean
+
+spec fn has_no_stuck_wind(kept: [Sample<Wind>], all: [Sample<Wind>]) -> Bool {
+  has_none_stuck(kept, all, wind => wind.u)
+    and has_none_stuck(kept, all, wind => wind.v)
+    and has_none_stuck(kept, all, wind => wind.w)
+}
+
+spec fn has_none_stuck<T: Plain>(kept: [Sample<T>], all: [Sample<T>], value: fn(T) -> F64) -> Bool {
+  every index in 0..all.size {
+    if is_stuck(all, index, value) {
+      every sample in kept { sample.at != all[index].at }
+    }
+  }
+}
+
+spec fn is_stuck<T: Plain>(all: [Sample<T>], index: Int, value: fn(T) -> F64) -> Bool {
+  0 <= index < all.size and any first in 0..=index {
+    any last in index..all.size { is_frozen(all, first, last, value) }
+  }
+}
+
+spec fn is_frozen<T: Plain>(all: [Sample<T>], first: Int, last: Int, value: fn(T) -> F64) -> Bool {
+  0 <= first <= last < all.size
+    and all[last].at - all[first].at >= 10s
+    and every between in first..=last { value(all[between].reading) == value(all[first].reading) }
+}
+
+spec fn never_wild(all: [Sample<Wind>]) -> [Sample<Wind>] {
+  all.chunks_by(sample => sample.at.round_down(5m)).flat_map(block => not_wild_in(block))
+}
+
+spec fn not_wild_in(block: [Sample<Wind>]) -> List<Sample<Wind>> {
+  block.filter(sample => {
+    is_tame(sample.reading.u, block.map(other => other.reading.u))
+      and is_tame(sample.reading.v, block.map(other => other.reading.v))
+      and is_tame(sample.reading.w, block.map(other => other.reading.w))
+  })
+}
+
+spec fn is_tame(speed: F64, speeds: [F64]) -> Bool {
+  if speeds.size == 0 { return true }
+  distance = (speed - statistics.median(speeds)).abs()
+  distance <= max(7.0 * statistics.robust_deviation(speeds), 2.0)
 }

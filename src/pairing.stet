@@ -1,6 +1,6 @@
 // Pairs each gust with the gas that it carried, which reaches the analyzer one tube delay later.
 // Only the samples' times are used, and never their positions in a list.
-import ./samples { Co2, Sample, Wind }
+import ./samples { Co2, Sample, Wind, is_in_order }
 
 pub data Pair { wind: Sample<Wind>, gas: Sample<Co2> }
 
@@ -45,12 +45,6 @@ fn nearest_to(gas: [Sample<Co2>], at: Moment) -> Sample<Co2>? {
   before = gas.get(next - 1) else return gas.get(next)
   after = gas.get(next) else return before
   if at - before.at <= after.at - at { before } else { after }
-}
-
-spec fn is_in_order(gas: [Sample<Co2>]) -> Bool {
-  every j in 0..gas.size {
-    every i in 0..j { gas[i].at < gas[j].at }
-  }
 }
 
 spec fn gap(a: Moment, b: Moment) -> Duration {

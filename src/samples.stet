@@ -11,6 +11,12 @@ pub data Wind { u: Speed, v: Speed, w: Speed, temperature: Celsius }
 // `at` is by the instrument's clock. When a packet arrives says nothing about when it was measured.
 pub data Sample<T> { at: Moment, reading: T }
 
+pub spec fn is_in_order<T: Plain>(all: [Sample<T>]) -> Bool {
+  every j in 0..all.size {
+    every i in 0..j { all[i].at < all[j].at }
+  }
+}
+
 // What became of a sample, or of a whole datagram.
 pub type Fate =
   | kept
