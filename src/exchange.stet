@@ -28,8 +28,55 @@ pub fn calculate(
   // However they're cleaned, paired and counted, each instrument sent 27 minutes' worth of samples.
   claim if result is :measured(_) { min(raw_wind.size, raw_gas.size) >= 27 * 60 * site.rate }
 
+  spec sound_wind = cleaning.clean_wind(raw_wind)
+  spec sound_gas = cleaning.clean_gas(raw_gas)
+  spec removed = raw_wind.size - sound_wind.size + raw_gas.size - sound_gas.size
+
+  // **Faulty samples.** Nothing about those that cleaning removes matters, except how many there
+  // were.
+  claim result == measure(period, sound_wind, sound_gas, removed, site)
+
   wind = cleaning.clean_wind(raw_wind)
   gas = cleaning.clean_gas(raw_gas)
+  measure(period, wind, gas, raw_wind.size + raw_gas.size - wind.size - gas.size, site)
+}
+
+// This isn't given the faulty samples, so no step can use one by mistake.
+fn measure(
+  period: Period,
+  wind: [Sample<Wind>],
+  gas: [Sample<Co2>],
+  faulty_samples: Size,
+  site: Site,
+) -> Outcome {
+  // **Still air.** It's this wind's own friction velocity that has to reach the site's threshold.
+  claim if result is :measured(kept) {
+    not wind.is_empty()
+      and Velocity.from_float(tilt.fit(wind).friction_velocity(wind), :down)
+        == kept.findings.friction_velocity
+      and kept.findings.friction_velocity >= site.still_below
+  }
+
+  // **Enough samples.** The coverage is what's left when the gaps are taken off, and it's 27
+  // minutes' worth. It and the flux come from the pairs at the delay that's reported.
+  claim if result is :measured(kept) {
+    kept.findings.coverage.present >= 27 * 60 * site.rate
+      and any delay: Duration { is_found_at(delay, kept.findings, period, wind, gas, site) }
+  }
+
+  // However they're paired and counted, each instrument has that many sound samples.
+  claim if result is :measured(kept) {
+    wind.size >= 27 * 60 * site.rate and any delay: Duration {
+      delay.ms() == kept.findings.delay_ms
+        and entry_times(period, gas, delay).size >= 27 * 60 * site.rate
+    }
+  }
+
+  // No half hour is measured across a silence of much over three minutes.
+  claim if coverage.has_long_silence(wind.map(sample => sample.at), period.start) {
+    result is :rejected(_)
+  }
+
   nothing = Outcome.rejected(:too_few_samples(coverage.of([], period.start, site.rate)))
   if wind.is_empty() { return nothing }
 
@@ -38,10 +85,14 @@ pub fn calculate(
   delay = found_delay else site.tube_delay
   pairs = pairing.pair(wind, gas, delay, site.reach())
   if pairs.is_empty() { return nothing }
+  proof coverage.fewer_are_still_silent(
+    pairs.map(pair => pair.wind.at),
+    wind.map(sample => sample.at),
+    period.start,
+  )
 
   flux = flux_of(pairs, axes, site)
-  all_samples = raw_wind.size + raw_gas.size
-  faulty_samples = all_samples - wind.size - gas.size
+  all_samples = wind.size + gas.size + faulty_samples
   evidence = quality.Evidence {
     steadiness: quality.steadiness(pairs, axes),
     faulty_share: F64(faulty_samples) / F64(all_samples),
@@ -80,9 +131,48 @@ fn coverage_of(
   site: Site,
 ) -> Coverage {
   claim result.present <= min(pairs.size, gas.size) and result.expected == 1800 * site.rate
+  claim result.present <= entry_times(period, gas, delay).size
+  claim if coverage.has_long_silence(pairs.map(pair => pair.wind.at), period.start) {
+    result.present < 27 * 60 * site.rate
+  }
+
+  claim result.present == sound_count(period, pairs, gas, delay, site)
 
   of_pairs = coverage.of(pairs.map(pair => pair.wind.at), period.start, site.rate)
   gas_times = gas.map(sample => sample.at - delay).filter(at => period.start <= at < period.end())
   of_gas = coverage.of(gas_times, period.start, site.rate)
   if of_gas.present < of_pairs.present { of_gas } else { of_pairs }
+}
+
+// Wind counts only if it has a pair.
+spec fn sound_count(
+  period: Period,
+  pairs: [Pair],
+  gas: [Sample<Co2>],
+  delay: Duration,
+  site: Site,
+) -> Int {
+  min(
+    coverage.present_in(pairs.map(pair => pair.wind.at), period.start, site.rate),
+    coverage.present_in(entry_times(period, gas, delay), period.start, site.rate),
+  )
+}
+
+spec fn is_found_at(
+  delay: Duration,
+  findings: Findings,
+  period: Period,
+  wind: [Sample<Wind>],
+  gas: [Sample<Co2>],
+  site: Site,
+) -> Bool {
+  pairs = pairing.pair(wind, gas, delay, site.reach())
+  findings.delay_ms == delay.ms()
+    and findings.coverage.present == sound_count(period, pairs, gas, delay, site)
+    and Flux.from_float(flux_of(pairs, tilt.fit(wind), site), :half_even) == findings.flux
+}
+
+// When each gas sample entered the tube, if that was during the half hour.
+spec fn entry_times(period: Period, gas: [Sample<Co2>], delay: Duration) -> [Moment] {
+  gas.map(sample => sample.at - delay).filter(at => period.start <= at < period.start + 30m)
 }

@@ -90,6 +90,26 @@ test "a gas sample that's near two wind samples counts once" {
   expect outcome_of(air) is :rejected(:too_few_samples(found)) and found.present <= 1800
 }
 
+test "a spike in the gas counts as missing, even if its gust is paired with the next sample" {
+  var air = record(Weather { delay: 4200ms })
+  spikes = each(360, 361)
+  for index in 0..spikes { air.gas[5 + 9 * index].reading = 900.0 }
+  outcome = outcome_of(air)
+  if spikes == 360 {
+    expect outcome is :measured(kept) and kept.findings.coverage.present == 3240
+  } else {
+    expect outcome == :rejected(:too_few_samples(Coverage { present: 3239, expected: 3600 }))
+  }
+}
+
+test "gas that entered the tube in another half hour doesn't make up for any in this one" {
+  var air = record(Weather { delay: 4200ms })
+  air.gas.retain(sample => sample.at.ms() % 4500 != 200)
+  next = forest.record(period.end(), Weather { rate: 2, delay: 4200ms }).gas[..50]
+  expect outcome_of(air) is :rejected(:too_few_samples(found)) and found.present == 3200
+  expect outcome_of(Recording { ..air, gas: air.gas + next }) == outcome_of(air)
+}
+
 test "an instrument that's silent or stuck isn't measured" {
   air = record()
   stuck = air.gas.map(sample => Sample { at: sample.at, reading: Co2(400.0) })

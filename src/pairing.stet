@@ -15,6 +15,9 @@ pub fn pair(
 
   // **Pairing.** Each wind sample is paired by its own time alone, so losing one affects no other.
   claim identical(result, wind.filter_map(gust => pair_one(gust, gas, delay, reach)))
+  claim every found in result {
+    any gust in wind { identical(gust, found.wind) }
+  }
 
   wind.filter_map(gust => pair_one(gust, gas, delay, reach))
 }
