@@ -6,7 +6,7 @@ import server/rules
 import ./exchange
 import ./periods { Period }
 import ./site { Site }
-import ./state { database, Progress }
+import ./state { database, Progress, State }
 
 const check_interval = 1s
 const retry_interval = 30s
@@ -29,6 +29,21 @@ pub fn run(site: Site) {
 }
 
 fn close(period: Period, seen: Progress, site: Site) {
+  // What's saved for a half hour was calculated from its own samples, with the site's settings.
+  claim before exchange.calculate(calculated, wind, gas, settings) {
+    calculated == period
+      and identical(settings, site)
+      and any State.samples_of(_, asked) returned raw {
+        asked == period and identical(raw.wind, wind) and identical(raw.gas, gas)
+      }
+  }
+
+  claim before State.close(_, closed, progress, saved) {
+    closed == period
+      and progress == seen
+      and any exchange.calculate(_, _, _, _) returned outcome { identical(outcome, saved) }
+  }
+
   raw = database.state().samples_of(period)
 
   // This is on another thread, so that datagrams are still read meanwhile.

@@ -29,4 +29,6 @@ pub type Fate =
   | unreadable  // The datagram has a line that isn't a sample.
   | unsigned    // The datagram wasn't signed with the tower's key.
 
-pub type Arrival = wind(Sample<Wind>) | gas(Sample<Co2>) | refused(Fate)
+pub type Refusal = Fate where it is not :kept
+
+pub type Arrival = wind(Sample<Wind>) | gas(Sample<Co2>) | refused(Refusal)

@@ -7,6 +7,7 @@ import ./outcomes { Outcome }
 import ./periods { Period }
 import ./samples { Arrival, Co2, Fate, Sample, Wind }
 import ./site { longest_delay }
+import ./subsequences { is_among }
 
 // A logger may send what it held back while its link was down. Beyond these, its clock is wrong.
 const max_age = 24h * 7
@@ -48,6 +49,27 @@ pub State is saved_state.Stored {
 // ## Receiving
 
 pub fn State.receive(edit self, arrival: Arrival, now: Moment) {
+  // **Kept.** A sample that's counted as kept is saved, unchanged, in a half hour that it belongs
+  // to.
+  claim if @kept_count() != (old self).kept_count() { @has_saved(arrival) }
+
+  // A timely one is saved in each of those that isn't closed and has a place for it.
+  claim every period: Period {
+    if (old self).has_place_for(arrival, period, now) {
+      @has_saved_in(period, arrival)
+        and @kept_count() == min((old self).kept_count() + 1, Int.max_value())
+    }
+  }
+
+  // A sample never takes the place of another.
+  claim @has_all_samples_of(old self)
+
+  // No other half hour's samples change.
+  claim every period: Period, second: Moment {
+    is_for(arrival, period)
+      or identical(@saved_in(period, second), (old self).saved_in(period, second))
+  }
+
   fate = match arrival {
     :wind(sample) => @keep_wind(sample, now)
     :gas(sample) => @keep_gas(sample, now)
@@ -100,6 +122,13 @@ fn State.keep(
 }
 
 fn insert<T: Plain>(edit sorted: List<Sample<T>>, sample: Sample<T>) -> Fate {
+  claim if result is :kept { is_among(sample, sorted) }
+  claim if (old sorted).size < 100 and every other in old sorted { other.at != sample.at } {
+    result is :kept
+  }
+
+  claim every other in old sorted { is_among(other, sorted) }
+
   index = sorted.partition_point(other => other.at < sample.at)
   if sorted.get(index)?.at == sample.at { return :repeated }
   if sorted.size >= max_samples_per_second { return :crowded }
@@ -119,8 +148,18 @@ pub fn State.ready_to_close(self, now: Moment, settle: Duration) -> List<(Period
 }
 
 pub fn State.samples_of(self, period: Period) -> Samples {
+  // It gives every sample that's saved in this half hour, and no others.
+  claim every second: Moment { has_all(result, @saved_in(period, second)) }
+  claim @has_each_of(result, period)
+
   var all = Samples {}
   for row in @seconds.all().under(period) {
+    invariant every at: Moment {
+      _rest.rows_left().has((period, at)) or has_all(all, @saved_in(period, at))
+    }
+
+    invariant @has_each_of(all, period)
+
     second = row.value()
     all.wind.extend(second.wind)
     all.gas.extend(second.gas)
@@ -133,6 +172,12 @@ pub fn State.samples_of(self, period: Period) -> Samples {
 // since, this does nothing, so that the sample isn't thrown away unused. The first time that
 // the samples are too few, it only notes that.
 pub fn State.close(edit self, period: Period, seen: Progress, outcome: Outcome) {
+  // Samples are only removed from this half hour, with none unseen, and as its outcome is saved.
+  claim every other: Period, second: Moment {
+    identical(@saved_in(other, second), (old self).saved_in(other, second))
+      or (other == period and @closed.row(period) == outcome and (old @open).row(period) == seen)
+  }
+
   if @open.get(period) != seen { return }
   if outcome is :rejected(:too_few_samples(found)) and seen.shortfall is none {
     return @open.put(period, Progress { ..seen, shortfall: found })
@@ -141,4 +186,69 @@ pub fn State.close(edit self, period: Period, seen: Progress, outcome: Outcome) 
   @closed.insert(period, outcome)
   @open.remove(period)
   _ = @seconds.remove_range(:under(period))
+}
+
+// ## What the claims mean
+
+spec fn State.saved_in(self, period: Period, second: Moment) -> Samples {
+  @seconds.row((period, second)) else Samples {}
+}
+
+spec fn State.kept_count(self) -> Int { @fates.get(:kept) else 0 }
+
+// Wind belongs to the half hour that holds its time. So does gas, and in the first 30 s it also
+// belongs to the one before.
+spec fn is_for(arrival: Arrival, period: Period) -> Bool {
+  match arrival {
+    :wind(sample) => period == periods.containing(sample.at)
+    :gas(sample) =>
+      period == periods.containing(sample.at) or period == periods.containing(sample.at - 30s)
+    :refused(_) => false
+  }
+}
+
+spec fn State.has_saved_in(self, period: Period, arrival: Arrival) -> Bool {
+  is_for(arrival, period) and match arrival {
+    :wind(sample) => is_among(sample, @saved_in(period, sample.at.round_down(1s)).wind)
+    :gas(sample) => is_among(sample, @saved_in(period, sample.at.round_down(1s)).gas)
+    :refused(_) => false
+  }
+}
+
+spec fn State.has_saved(self, arrival: Arrival) -> Bool {
+  any period: Period {
+    @closed.row(period) is none and @open.row(period) is not none and @has_saved_in(period, arrival)
+  }
+}
+
+spec fn State.has_place_for(self, arrival: Arrival, period: Period, now: Moment) -> Bool {
+  is_for(arrival, period) and @closed.row(period) is none and match arrival {
+    :wind(sample) => fits(sample.at, @saved_in(period, sample.at.round_down(1s)).wind, now)
+    :gas(sample) => fits(sample.at, @saved_in(period, sample.at.round_down(1s)).gas, now)
+    :refused(_) => false
+  }
+}
+
+spec fn fits<T: Plain>(at: Moment, others: [Sample<T>], now: Moment) -> Bool {
+  now - 168h <= at <= now + 60s and others.size < 100 and every other in others { other.at != at }
+}
+
+spec fn State.has_all_samples_of(self, before: State) -> Bool {
+  every period: Period, second: Moment {
+    has_all(@saved_in(period, second), before.saved_in(period, second))
+  }
+}
+
+spec fn State.has_each_of(self, all: Samples, period: Period) -> Bool {
+  (every sample in all.wind {
+    any second: Moment { is_among(sample, @saved_in(period, second).wind) }
+  })
+    and every sample in all.gas {
+      any second: Moment { is_among(sample, @saved_in(period, second).gas) }
+    }
+}
+
+spec fn has_all(all: Samples, some_of_them: Samples) -> Bool {
+  (every sample in some_of_them.wind { is_among(sample, all.wind) })
+    and every sample in some_of_them.gas { is_among(sample, all.gas) }
 }
