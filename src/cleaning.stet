@@ -25,11 +25,13 @@ const stuck_after = 10s
 // Both of these take samples in order of time. The numbers are the smallest jumps that can be
 // spikes, so that a sensor's own noise isn't removed when the air is very steady.
 pub fn clean_wind(all: [Sample<Wind>]) -> List<Sample<Wind>> {
+  require every i in 1..all.size { all[i - 1].at < all[i].at }
+
   // **Cleaning.** It returns only samples that it was given, unchanged and in their order.
   claim is_subsequence(result, all)
 
   // **Stuck.** It returns no sample from 10 s or more in which u, v or w stayed the same.
-  claim if is_in_order(all) { has_no_stuck_wind(result, all) }
+  claim has_no_stuck_wind(result, all)
 
   // **Wild.** Nor does it return one that's wild, among those of its five minutes that aren't
   // stuck.
@@ -46,8 +48,10 @@ pub fn clean_wind(all: [Sample<Wind>]) -> List<Sample<Wind>> {
 }
 
 pub fn clean_gas(all: [Sample<Co2>]) -> List<Sample<Co2>> {
+  require every i in 1..all.size { all[i - 1].at < all[i].at }
+
   claim is_subsequence(result, all)
-  claim if is_in_order(all) { has_none_stuck(result, all, co2 => co2) }
+  claim has_none_stuck(result, all, co2 => co2)
 
   moving = without_times(all, stuck_times(all, co2 => co2))
   kept = without_spikes(moving, 1.0, co2 => co2)
