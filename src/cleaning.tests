@@ -1,4 +1,5 @@
 import random
+import ./samples { Celsius, Speed }
 
 fn at_10_hertz<T: Plain>(readings: [T]) -> List<Sample<T>> {
   List.filled_by(readings.size, i => Sample { at: Moment.from_ms(100 * i), reading: readings[i] })
@@ -55,7 +56,7 @@ test "a reading that's stuck for ten seconds is removed" {
   expect clean_gas(gas) == gas[..200] + gas[301..]
 }
 
-// ## A plain model of the rules for wind
+// ## A plain model of the rules
 
 type Component = u | v | w
 
@@ -77,24 +78,44 @@ fn Component.set(self, edit wind: Wind, speed: F64) {
 
 fn middle(values: [F64]) -> F64 { values.sorted_by(value => value)[values.size / 2] }
 
-fn is_stuck(index: Size, all: [Sample<Wind>]) -> Bool {
-  Component.all.any(component => {
-    speed = component.of(all[index].reading)
-    var first = index, last = index
-    while first > 0 and component.of(all[first - 1].reading) == speed { first -= 1 }
-    while last + 1 < all.size and component.of(all[last + 1].reading) == speed { last += 1 }
-    all[last].at - all[first].at >= 10s
-  })
+fn is_in_frozen_run<T: Plain>(index: Size, all: [Sample<T>], value: fn(T) -> F64) -> Bool {
+  level = value(all[index].reading)
+  var first = index, last = index
+  while first > 0 and value(all[first - 1].reading) == level { first -= 1 }
+  while last + 1 < all.size and value(all[last + 1].reading) == level { last += 1 }
+  all[last].at - all[first].at >= 10s
+}
+
+fn five_minutes_around<T: Plain>(sample: Sample<T>, all: [Sample<T>]) -> List<Sample<T>> {
+  all.filter(other => other.at.ms() / 300_000 == sample.at.ms() / 300_000)
+}
+
+fn seven_deviations(values: [F64]) -> F64 {
+  median = middle(values)
+  7.0 * (1.4826 * middle(values.map(it => (it - median).abs())))
 }
 
 fn is_wild(sample: Sample<Wind>, all: [Sample<Wind>]) -> Bool {
-  five_minutes = all.filter(other => other.at.ms() / 300_000 == sample.at.ms() / 300_000)
   Component.all.any(component => {
-    values = five_minutes.map(other => component.of(other.reading))
-    median = middle(values)
-    distance = (component.of(sample.reading) - median).abs()
-    distance > 2.0 and distance > 7.0 * (1.4826 * middle(values.map(it => (it - median).abs())))
+    values = five_minutes_around(sample, all).map(other => component.of(other.reading))
+    distance = (component.of(sample.reading) - middle(values)).abs()
+    distance > 2.0 and distance > seven_deviations(values)
   })
+}
+
+// A sample is compared with the seven that are nearest to it in line, including itself.
+fn is_spike<T: Plain>(
+  sample: Sample<T>,
+  all: [Sample<T>],
+  least: F64,
+  value: fn(T) -> F64,
+) -> Bool {
+  block = five_minutes_around(sample, all)
+  values = block.map(other => value(other.reading))
+  place = block.count(other => other.at < sample.at)
+  nearest = List.filled_by(block.size, i => i).sorted_by(i => (i - place).abs())
+  distance = (values[place] - middle(nearest.first_items(7).map(i => values[i]))).abs()
+  distance > least and distance > seven_deviations(values)
 }
 
 type Position = Size where it < 90
@@ -139,15 +160,34 @@ test "stuck samples are removed, then wild ones, and then spikes" (faults: Fault
   wind = wind_with(faults, is_gusty)
   var moving = List<Sample<Wind>>()
   for index, sample in wind {
-    if not is_stuck(index, wind) { moving.push(sample) }
+    if not Component.all.any(part => is_in_frozen_run(index, wind, it => part.of(it))) {
+      moving.push(sample)
+    }
   }
 
   var expected = moving.filter(sample => not is_wild(sample, moving))
   for component in Component.all {
-    expected = without_spikes(expected, 0.5, it => component.of(it))
+    expected =
+      expected.filter(sample => not is_spike(sample, expected, 0.5, it => component.of(it)))
   }
 
   expect clean_wind(wind) == expected
+}
+
+test "stuck gas is removed, and then spikes" (faults: Faults, is_gusty: Bool) {
+  gas = wind_with(faults.map(fault => Fault { ..fault, component: :v }), is_gusty)
+    .map(sample => Sample { at: sample.at, reading: Co2(400.0 + sample.reading.v) })
+  var moving = List<Sample<Co2>>()
+  for index, sample in gas {
+    if not is_in_frozen_run(index, gas, co2 => co2) { moving.push(sample) }
+  }
+
+  expect clean_gas(gas) == moving.filter(sample => not is_spike(sample, moving, 1.0, co2 => co2))
+}
+
+test "a median is the middle of the sorted values, or the larger of two" (first: i8, rest: [i8]) {
+  values = [F64(first)] + rest.map(value => F64(value))
+  expect statistics.median(values) == middle(values)
 }
 
 test "each speed is stuck by its own run, even where another's covers most of it" {
@@ -165,4 +205,84 @@ test "a speed that's frozen at zero is stuck, whichever sign it's written with" 
   }
 
   expect clean_wind(wind) == wind[..40] + wind[46..]
+}
+
+// ## The limits, at their edges
+
+// Goes down, level and up in turn. So near any level sample the median is 0, and the robust
+// deviation is 1.4826 times `size`.
+fn ripple(index: Int, size: F64) -> F64 { size * F64(index % 3 - 1) }
+
+const level_index = 301
+const slight = 1.0 / 64.0  // Seven deviations of this are under all of the fixed limits.
+
+fn rippling_wind(size: F64) -> List<Sample<Wind>> {
+  at_10_hertz(List.filled_by(600, index => {
+    speed = Speed(ripple(index, size))
+    Wind { u: speed, v: speed, w: speed, temperature: Celsius(speed) }
+  }))
+}
+
+test "a gas spike is over 7 deviations and over 1 µmol/mol" {
+  (size, kept, removed) = each((slight, 1.0, 1.001), (1.0, 10.378, 10.379))
+  sign = each(-1.0, 1.0)
+  var gas = at_10_hertz(List.filled_by(600, index => Co2(400.0 + ripple(index, size))))
+  gas[level_index].reading = 400.0 + sign * kept
+  expect clean_gas(gas) == gas
+  gas[level_index].reading = 400.0 + sign * removed
+  expect clean_gas(gas) == gas[..level_index] + gas[level_index + 1..]
+}
+
+test "a spike in a speed is over 7 deviations and over 0.5 m/s" {
+  (size, limit) = each((slight, 0.5), (0.125, 7.0 * 1.4826 / 8.0))
+  (component, sign) = (each(Component.all), each(-1.0, 1.0))
+  var wind = rippling_wind(size)
+  component.set(edit wind[level_index].reading, sign * limit)
+  expect clean_wind(wind) == wind
+  component.set(edit wind[level_index].reading, sign * (limit + 0.001))
+  expect clean_wind(wind) == wind[..level_index] + wind[level_index + 1..]
+}
+
+test "a spike in the temperature is over 7 deviations and over 1 °C" {
+  (size, limit) = each((slight, 1.0), (1.0, 7.0 * 1.4826))
+  var wind = rippling_wind(size)
+  wind[level_index].reading.temperature = limit
+  expect clean_wind(wind) == wind
+  wind[level_index].reading.temperature = limit + 0.001
+  expect clean_wind(wind) == wind[..level_index] + wind[level_index + 1..]
+}
+
+test "a wild speed is over 7 deviations and over 2 m/s" {
+  (size, limit) = each((slight, 2.0), (1.0, 7.0 * 1.4826))
+  (component, sign) = (each(Component.all), each(-1.0, 1.0))
+  var wind = rippling_wind(size)
+
+  // Four samples are too many for a spike.
+  for edit sample in wind[300..304] { component.set(edit sample.reading, sign * limit) }
+  expect clean_wind(wind) == wind
+  for edit sample in wind[300..304] { component.set(edit sample.reading, sign * (limit + 0.001)) }
+  expect clean_wind(wind) == wind[..300] + wind[304..]
+}
+
+test "a value is stuck after exactly ten seconds, even if the samples between were lost" {
+  (span, left) = each((9999ms, 2), (10s, 0))
+  times = [Moment.epoch(), Moment.epoch() + span]
+  expect clean_gas(times.map(at => Sample { at, reading: Co2(400.0) })).size == left
+
+  var wind = copy rippling_wind(slight)[..2]
+  wind[1].at = times[1]
+  each(Component.all).set(edit wind[1].reading, -slight)
+  expect clean_wind(wind).size == left
+}
+
+test "a spike is judged by its own five minutes, which go by the clock" {
+  // The gas is rough until 00:05, and then smooth until 00:10.
+  var gas = List.filled_by(660, index => {
+    second = 240 + index
+    size = if 300 <= second < 600 { slight } else { 1.0 }
+    Sample { at: Moment.from_seconds(second), reading: Co2(400.0 + ripple(index, size)) }
+  })
+
+  for index in [59, 60, 359, 360] { gas[index].reading = 405.0 }
+  expect clean_gas(gas) == gas[..60] + gas[61..359] + gas[360..]
 }
