@@ -1,6 +1,7 @@
 import random
 import /demo/forest { Recording, Weather }
 import ./samples { Speed }
+import ./waves
 
 const period = Period { start: Moment.epoch() }
 
@@ -39,6 +40,10 @@ test "a case that can be worked out by hand" {
   pairs = pairing.pair(air.wind, air.gas, 3s, 0s)
   expect flux_of(pairs, tilt.fit(air.wind), Site {}).to_fixed(2) == "40.07"
   expect flux_of(pairs, tilt.fit(air.wind), Site { pressure: 50.0 }).to_fixed(2) == "20.04"
+
+  for edit sample in air.wind { sample.reading.temperature = 0.0 }
+  cold_pairs = pairing.pair(air.wind, air.gas, 3s, 0s)
+  expect flux_of(cold_pairs, tilt.fit(air.wind), Site {}).to_fixed(3) == "44.032"
 }
 
 test "spikes that line up with updrafts don't change the exchange" {
@@ -76,6 +81,23 @@ test "a doubtful half hour is measured, and its grade says why it's doubtful" {
 
 test "still air isn't measured" {
   expect outcome_of(record(Weather { friction_velocity: 0.15 })) is :rejected(:still_air(_, _))
+}
+
+test "air is still under 0.2 m/s, however little under" {
+  (friction, shown) = each((0.19999, Velocity.units(199)), (0.20001, Velocity.units(200)))
+  air = waves.record(period.start, (a, _) => {
+    Wind {
+      u: Speed(3.0 - 2.0 * friction.powi(2) * a),
+      v: Speed(a / 1e6),
+      w: Speed(a),
+      temperature: 27.0,
+    }
+  }, rate: 2)
+
+  match outcome_of(air) {
+    :measured(kept) => expect shown == 0.2 and kept.findings.friction_velocity == shown
+    :rejected(gap) => expect shown == 0.199 and gap is :still_air(_, found) and found == shown
+  }
 }
 
 test "losses that are small in each instrument can be too many together" {
@@ -183,6 +205,10 @@ test "a burst of garbage has no part in a half hour" (
 ) {
   end = min(first + length, 3600)
   expect_as_if_lost(is_still, component, first, end, index => F64(garbage) + F64(index).sin())
+}
+
+test "a half hour is spiky once over 1% of both instruments' samples are faulty" {
+  expect_as_if_lost(false, :u, 100, 100 + each(72, 73), index => 50.0 + F64(index).sin())
 }
 
 type FrozenLength = Size where 21 <= it <= 3600  // from 10 s to the whole half hour

@@ -9,27 +9,54 @@ const sound = Evidence {
 }
 
 expect concerns(sound).is_empty()
-expect concerns(Evidence { ..sound, faulty_share: 0.011, tilt: -15.1 }) == [:spiky, :steep]
+expect concerns(Evidence { ..sound, faulty_share: 0.010001, tilt: -15.001 }) == [:spiky, :steep]
 expect concerns(Evidence { ..sound, was_delay_found: false }) == [:delay_assumed]
-expect concerns(Evidence { ..sound, steadiness: :drifting, flux: -101.0 }) == [:drifting, :extreme]
+
+expect concerns(Evidence { ..sound, steadiness: :drifting, flux: -100.001 })
+  == [:drifting, :extreme]
+
+expect concerns(Evidence { ..sound, tilt: 15.0, flux: 100.0 }).is_empty()
+expect concerns(Evidence { ..sound, tilt: 15.001, flux: 100.001 }) == [:steep, :extreme]
 
 expect grade([]) == :good
 expect grade([:drifting, :spiky, :steep]) == :fair
 expect grade([:spiky, :unsteady]) == :poor and grade([:extreme]) == :poor
 
-// Eddies carry 1 unit of gas, and a change of weather halfway through seems to carry `slow` more.
-fn steadiness_with(slow: F64) -> Concern? {
-  pairs = List.filled_by(1800, second => {
+// Eddies carry 1 unit of gas, and weather that changes every `spell` seconds seems to carry `slow`
+// more.
+fn pairs_with(slow: F64, spell: Int) -> List<Pair> {
+  List.filled_by(1800, second => {
     at = Moment.from_ms(1000 * second)
     eddy = if second % 2 == 0 { 1.0 } else { -1.0 }
-    half = if second < 900 { 1.0 } else { -1.0 }
-    wind = Wind { u: 3.0, v: 0.0, w: Speed(eddy + half), temperature: 27.0 }
-    co2 = Co2(400.0 + eddy + slow * half)
+    weather = if second / spell % 2 == 0 { 1.0 } else { -1.0 }
+    wind = Wind { u: 3.0, v: 0.0, w: Speed(eddy + weather), temperature: 27.0 }
+    co2 = Co2(400.0 + eddy + slow * weather)
     Pair { wind: Sample { at, reading: wind }, gas: Sample { at, reading: co2 } }
   })
+}
 
+fn steadiness_of(pairs: [Pair]) -> Concern? {
   steadiness(pairs, tilt.fit(pairs.map(pair => pair.wind)))
 }
 
-expect steadiness_with(0.42) is none and steadiness_with(0.44) == :drifting
-expect steadiness_with(-0.49) == :drifting and steadiness_with(-0.51) == :unsteady
+test "parts that disagree with the whole by over 30% are drifting, and by over 100% unsteady" {
+  spell = each(300, 900)
+  expect steadiness_of(pairs_with(0.428, spell)) is none
+  expect steadiness_of(pairs_with(0.429, spell)) == :drifting
+  expect steadiness_of(pairs_with(-0.499, spell)) == :drifting
+  expect steadiness_of(pairs_with(-0.501, spell)) == :unsteady
+}
+
+test "weather that evens out within each five minutes is steady" {
+  expect steadiness_of(pairs_with(5.0, 150)) is none
+}
+
+test "the parts go by the clock, and each counts by its number of pairs" {
+  var pairs = copy pairs_with(0.429, 300)[150..1650]
+  expect steadiness_of(pairs) == :drifting
+
+  // Ten seconds whose eddies carry ten times as much hardly move the parts' average.
+  pairs = copy pairs_with(0.0, 1800)[290..]
+  for edit pair in pairs[..10] { pair.gas.reading = 400.0 + 10.0 * (pair.gas.reading - 400.0) }
+  expect steadiness_of(pairs) is none
+}

@@ -1,4 +1,6 @@
+import math { tau }
 import /demo/forest { Weather }
+import ./samples { Speed }
 
 const slow_site = Site { rate: 2 }
 
@@ -22,6 +24,30 @@ test "a delay just outside the search isn't mistaken for its end" {
 
 test "a chance peak isn't taken for the delay" {
   expect delay_found(each(Weather { flux: 0.0 }, Weather { delay: 28s })) is none
+}
+
+// The gas follows one wave of the updrafts 4 s later, and has another that's unrelated to them.
+fn delay_with_correlation(correlation: F64) -> Duration? {
+  var wind = List<Sample<Wind>>(), gas = List<Sample<Co2>>()
+  for index in 0..3600 {
+    (at, t) = (Moment.from_ms(500 * index), F64(index) / 2.0)
+    (related, unrelated) = ((tau * t / 20.0).sin(), (tau * t / 12.0).sin())
+    co2 = 400.0 + 3.0 * (correlation * related + (1.0 - correlation.powi(2)).sqrt() * unrelated)
+    wind.push(Sample { at, reading: Wind { u: 3.0, v: 0.0, w: Speed(related), temperature: 27.0 } })
+    gas.push(Sample { at: at + 4s, reading: Co2(co2) })
+  }
+
+  find_delay(wind, gas, tilt.fit(wind), slow_site)
+}
+
+test "a delay is found only if its correlation is over 0.15" {
+  sign = each(-1.0, 1.0)
+  expect delay_with_correlation(sign * 0.1501) == 4s
+  expect delay_with_correlation(sign * 0.1499) is none
+}
+
+test "a delay that's exactly at an end of the search isn't used" {
+  expect delay_found(Weather { delay: each(0s, 10s) }) is none
 }
 
 test "with no gas there's no delay" {
