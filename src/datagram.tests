@@ -15,6 +15,22 @@ test "an instrument's error code loses only its own sample" {
   expect parse("{line}\n{gas_line}") == [:refused(:implausible), gas_arrival()]
 }
 
+test "a value may be at either end of its range, but not past it" {
+  (form, end, past) = each(
+    ("wind T X 0 0 27", "100", "100.001"),
+    ("wind T X 0 0 27", "-100", "-100.001"),
+    ("wind T 0 X 0 27", "100", "100.001"),
+    ("wind T 0 0 X 27", "-100", "-100.001"),
+    ("wind T 0 0 0 X", "70", "70.001"),
+    ("wind T 0 0 0 X", "-60", "-60.001"),
+    ("gas T X", "5000", "5000.001"),
+    ("gas T X", "100", "99.999"),
+  )
+  line = form.replace("T", "1970-01-01T00:00:01Z")
+  expect parse(line.replace("X", end)) is [:wind(_) | :gas(_)]
+  expect parse(line.replace("X", past)) == [:refused(:implausible)]
+}
+
 test "a line that isn't a sample loses the whole datagram" {
   line = each("hello", "gas noon 400", "gas 1970-01-01T00:00:01Z", "{gas_line} 7")
   expect parse("{line}\n{gas_line}") == [:refused(:unreadable)]

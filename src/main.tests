@@ -65,6 +65,40 @@ test "samples that arrive while the disk is full are saved once there's room" {
   })
 }
 
+test "samples are saved within about a second" {
+  with_server(() => {
+    wait(100ms * each(0..10))
+    send_datagram(gas_line(Clock.now()))
+    wait(1100ms)
+    power_loss()
+    start([])
+    expect ask("reader", "STATUS").has("kept,1")
+  })
+}
+
+test "while saves fail, 200,000 samples can wait, and no more" {
+  set_time_limit(120s)
+  (count, saved) = each((200_000, 200_000), (200_001, 0))
+  with_server(() => {
+    set_disk_fault(:full)
+
+    // These are too old to keep, which makes them quick to save.
+    send_lines(List.filled(count, "gas 2000-01-01T00:00:00Z 400\n"))
+    wait(5s)
+    set_disk_fault(:ok)
+    wait(5s)
+    expect ask("reader", "STATUS").has("too_old,{saved}")
+  })
+}
+
+test "five minutes of silence close a connection" {
+  with_server(() => {
+    expect ask("reader", "STATUS").has("kept,0")
+    expect not write_bytes("reader", "", 299s).is_closed()
+    expect write_bytes("reader", "", 2s).is_closed()
+  })
+}
+
 test "a line that isn't a request closes the connection" {
   with_server(() => {
     reply = write_bytes("stranger", "{each("HELLO", "x".repeat(300))}\nSTATUS\n", 1s)
@@ -296,5 +330,12 @@ test "without a key, the collector won't take samples from other machines" {
     host = each("0.0.0.0", "", "192.0.2.7", "[::]")
     ended = scenarios.run_command("--samples {host}:8091 --listen 127.0.0.1:8090 --data data")
     expect ended.exit_code == 2 and ended.stderr.contains("TOWER_KEY")
+  })
+}
+
+test "the collector won't search for a delay beyond the 30 s of gas that it keeps" {
+  scenarios.run(main, autostart: false, () => {
+    ended = scenarios.run_command("{default_site} --tube-delay 25s --delay-margin 5001ms")
+    expect ended.exit_code == 2 and ended.stderr.contains("at most 30s")
   })
 }

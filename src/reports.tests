@@ -43,6 +43,22 @@ test "a filled-in half hour is labeled, says why, and has no grade" {
   expect lines[98] == "2027-01-10,00:00,pending,,,,,,,,,,"
 }
 
+test "a half hour with no samples is pending until the wait for stragglers is over" {
+  (settle, site) = each((2m, Site {}), (7s, Site { settle: 7s }))
+  over = midnight() + 30m + settle
+  expect cells(ask(State.new(), "PERIODS 2027-01-08", over - 1ms, site)[2])[2] == "pending"
+  expect cells(ask(State.new(), "PERIODS 2027-01-08", over, site)[2])[2] == "missing"
+}
+
+test "every row has its own date and time, across the end of a month" {
+  rows = ask(State.new(), "PERIODS 2028-02-28 2028-03-01", midnight())[2..]
+  expect rows.size == 3 * 48
+  for index, row in rows {
+    stamp = time.format_ms(at("2028-02-28T00:00:00Z") + 30m * index)
+    expect cells(row)[..2] == [stamp[..10], stamp[11..16]]
+  }
+}
+
 test "rows and totals go by the site's own midnight" {
   (utc_offset, zone) = each((-12, "-12:00"), (-3, "-03:00"), (0, "Z"), (14, "+14:00"))
   var state = State.new()

@@ -7,19 +7,26 @@ const now = Moment.from_ms(1_800_000_000_000)
 
 fn gas_at(at: Moment, reading: Co2 = 400.0) -> Arrival { :gas(Sample { at, reading }) }
 
+fn wind_at(at: Moment) -> Arrival {
+  :wind(Sample { at, reading: Wind { u: 3.0, v: 0.0, w: 0.0, temperature: 27.0 } })
+}
+
 test "a sample from a clock that's far out is refused" {
   var state = State {}
-  for at in [now - 24h * 7 - 1ms, now - 24h * 7, now + 1m, now + 61s] {
-    state.receive(gas_at(at), now)
+  is_wind = each(false, true)
+  for at in [now - 24h * 7 - 1ms, now - 24h * 7, now + 1m, now + 1m + 1ms] {
+    state.receive(if is_wind { wind_at(at) } else { gas_at(at) }, now)
   }
 
   expect state.fates == Map.of_pairs([(Fate.too_old, 1), (Fate.kept, 2), (Fate.in_future, 1)])
 }
 
-test "a flood can't fill a second without limit" {
+test "a flood can't fill a second without limit, or crowd out the other instrument" {
   var state = State {}
   for ms in 0..1000 { state.receive(gas_at(now + 1ms * ms), now) }
   expect state.fates == Map.of_pairs([(Fate.kept, 100), (Fate.crowded, 900)])
+  for ms in 0..1001 { state.receive(wind_at(now + 1ms * ms), now) }
+  expect state.fates == Map.of_pairs([(Fate.kept, 201), (Fate.crowded, 1800)])
 }
 
 const last_period = Period { start: now - 30m }
@@ -53,14 +60,38 @@ test "gas that may have been in the tube goes to both half hours, whichever clos
   expect state.samples_of(second).gas.size == if second == last_period { 1 } else { 2 }
 }
 
+test "gas that's late for its own half hour is kept only if the one before can still use it" {
+  var state = State {}
+  state.receive(gas_at(now + 1m), now + 1m)
+  state.close_all(now + 1h)
+  for at in [now + 29_999ms, now + 30s] { state.receive(gas_at(at), now + 1h) }
+  expect state.fates == Map.of_pairs([(Fate.kept, 2), (Fate.late, 1)])
+  expect state.samples_of(last_period).gas.map(sample => sample.at) == [now + 29_999ms]
+}
+
+fn is_allowed(change: fn(edit State)) -> Bool {
+  var before = State {}
+  before.closed.put(last_period, some_outcome)
+  var after = copy before, tx = saved_state.fake_tx("", now)
+  change(edit after)
+  saved_state.run_rules(before, after, edit tx)
+  tx.broken_rule is none
+}
+
+test "a change that alters or removes a closed half hour is refused" {
+  expect is_allowed(state => state.closed.put(Period { start: now }, too_few))
+  expect not is_allowed(state => state.closed.put(last_period, too_few))
+  expect not is_allowed(state => state.closed.remove(last_period))
+}
+
 test "a half hour closes once it has ended and gone quiet, and then takes no more samples" {
   var state = State {}
   state.receive(gas_at(now - 10m), now - 10m)
-  expect state.ready_to_close(now + 149s, 2m).is_empty()
+  expect state.ready_to_close(now + 150s - 1ms, 2m).is_empty()
   expect state.ready_to_close(now + 150s, 2m).size == 1
 
   state.receive(gas_at(now - 9m), now + 1h)
-  expect state.ready_to_close(now + 1h + 119s, 2m).is_empty()
+  expect state.ready_to_close(now + 1h + 2m - 1ms, 2m).is_empty()
   state.close_all(now + 1h + 2m)
   state.receive(gas_at(now - 8m), now + 2h)
   expect state.fates.get(:late) == 1
@@ -80,7 +111,7 @@ test "a half hour with too few samples waits a day for the rest" {
   var state = State {}
   state.receive(gas_at(now - 10m), now + 1h)
   state.close_all(now + 2h, too_few)
-  expect state.ready_to_close(now + 25h - 1s, 2m).is_empty()
+  expect state.ready_to_close(now + 25h - 1ms, 2m).is_empty()
 
   // More samples bring another try, without waiting for the day to pass.
   state.receive(gas_at(now - 9m), now + 3h)
@@ -117,9 +148,7 @@ test "however a time is written, its sample is treated as that millisecond's" (s
   var state = State {}, expected = State {}
   for stamp in stamps {
     for arrival in datagram.parse(stamp.line()) { state.receive(arrival, now) }
-
-    wind = Sample { at: stamp.at(), reading: Wind { u: 3.0, v: 0.0, w: 0.0, temperature: 27.0 } }
-    expected.receive(if stamp.is_wind { :wind(wind) } else { gas_at(stamp.at()) }, now)
+    expected.receive(if stamp.is_wind { wind_at(stamp.at()) } else { gas_at(stamp.at()) }, now)
   }
 
   expect state.fates == expected.fates
