@@ -16,6 +16,11 @@ pub data Weather {
   direction: F64 = 120.0,        // degrees from the sensor's u axis to the wind
   delay: Duration = 4s,
   rate: Int = 10,  // samples a second
+
+  // With these defaults the forest is kinder than a real one. They don't change its exchange.
+  correlation: F64 = 1.0,  // of updrafts with the gas, apart from its drift, and with the gusts
+  drift: F64 = 0.0,        // µmol/mol that the gas rises by over the half hour
+  jitter: Duration = 0s,   // how far a stamp may be from when its sample was read
 }
 
 pub data Recording { wind: List<Sample<Wind>>, gas: List<Sample<Co2>> }
@@ -25,15 +30,27 @@ pub fn record(start: Moment, weather: Weather) -> Recording {
   var rng = random.new(start.ms()), wind = List<Sample<Wind>>(), gas = List<Sample<Co2>>()
   drag = weather.friction_velocity.powi(2) / updraft_deviation
   co2_swing = weather.flux / moles_per_cubic_meter / updraft_deviation
-  for index, eddy in eddies(edit rng, 1800 * weather.rate, weather.rate) {
+  count = 1800 * weather.rate
+  updrafts = eddies(edit rng, count, weather.rate)
+
+  // These have their own numbers, so that they leave the rest of a recording as it is.
+  var rough = random.new(start.ms() + 1)
+  stray_share = (weather.correlation.powi(-2) - 1.0).sqrt()
+  stray_gusts = unrelated_to(updrafts, eddies(edit rough, count, weather.rate))
+  stray_gas = unrelated_to(updrafts, eddies(edit rough, count, weather.rate))
+  ramp = unrelated_to(updrafts, List.filled_by(count, index => F64(index) / F64(count) - 0.5))
+
+  for index, eddy in updrafts {
     at = start + Duration.from_ms(1000 * index / weather.rate)
-    along = 3.0 - drag * eddy + 0.1 * rng.normal()
+    along = 3.0 - drag * (eddy + stray_share * stray_gusts[index]) + 0.1 * rng.normal()
     across = 0.3 * rng.normal()
     temperature = 27.0 + 0.2 * eddy
     reading = as_sensed(weather, along, across, updraft_deviation * eddy, temperature)
-    wind.push(Sample { at, reading })
-    co2 = Co2(410.0 + co2_swing * eddy + 0.05 * rng.normal())
-    gas.push(Sample { at: at + weather.delay, reading: co2 })
+    wind.push(Sample { at: jittered(edit rough, at, weather.jitter), reading })
+
+    level = 410.0 + weather.drift * ramp[index]
+    co2 = Co2(level + co2_swing * (eddy + stray_share * stray_gas[index]) + 0.05 * rng.normal())
+    gas.push(Sample { at: jittered(edit rough, at + weather.delay, weather.jitter), reading: co2 })
   }
 
   Recording { wind, gas }
@@ -51,6 +68,17 @@ fn eddies(edit rng: random.Rng, count: Int, rate: Int) -> List<F64> {
   mean = levels.sum() / F64(count)
   deviation = (levels.sum(it => (it - mean).powi(2)) / F64(count)).sqrt()
   levels.map(it => (it - mean) / deviation)
+}
+
+// Takes out whatever goes with the updrafts by chance, which would add to the exchange.
+fn unrelated_to(updrafts: [F64], levels: [F64]) -> List<F64> {
+  count = levels.size
+  share = List.filled_by(count, index => levels[index] * updrafts[index]).sum() / F64(count)
+  List.filled_by(count, index => levels[index] - share * updrafts[index])
+}
+
+fn jittered(edit rng: random.Rng, at: Moment, jitter: Duration) -> Moment {
+  at - jitter + 1ms * rng.below(2 * jitter.ms() + 1)
 }
 
 fn as_sensed(weather: Weather, along: F64, across: F64, up: F64, temperature: F64) -> Wind {

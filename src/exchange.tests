@@ -224,3 +224,85 @@ test "a frozen speed has no part in a half hour" (
   first = min(start, 3600 - length)
   expect_as_if_lost(is_still, component, first, first + length, _ => F64(speed) / 10.0)
 }
+
+// ## A forest that's as rough as a real one
+
+type Correlation = Int where 30 <= it <= 40  // hundredths
+type Jitter = Int where 0 <= it <= 100       // ms, which is up to a fifth of an interval
+type Drift = Int where -20 <= it <= 20       // µmol/mol
+
+data Roughness { correlation: Correlation, jitter: Jitter, drift: Drift, which: u16 }
+
+// Each half hour has different eddies.
+fn Roughness.period(self) -> Period { Period { start: period.start + 30m * Int(@which) } }
+
+fn Roughness.record(self, weather: Weather) -> Recording {
+  (correlation, drift, jitter) = (F64(@correlation) / 100.0, F64(@drift), 1ms * @jitter)
+  forest.record(@period().start, Weather { ..weather, rate: 2, correlation, drift, jitter })
+}
+
+fn Roughness.outcome_of(self, air: Recording) -> Outcome {
+  calculate(@period(), air.wind, air.gas, slow_site)
+}
+
+// The gas after a half hour's end begins a new five minutes, so it has its own deviation. That
+// comes from just a few seconds, and may be so small that an eddy is taken for a spike.
+fn Roughness.spikes_past_end(self, air: Recording) -> Int {
+  past_end = air.gas.filter(sample => sample.at >= @period().end())
+  past_end.size - cleaning.clean_gas(past_end).size
+}
+
+test "the gas past a half hour's end is judged by its own deviation" {
+  rough = Roughness { correlation: 30, jitter: 0, drift: 19, which: 33_843 }
+  air = rough.record(Weather {})
+  expect rough.spikes_past_end(air) == 1
+  expect rough.outcome_of(air) is :measured(kept) and kept.findings.faulty_samples == 1
+}
+
+test "the rough forest's updrafts and gas are as weakly related as it says" {
+  air = Roughness { correlation: 30, jitter: 100, drift: 0, which: 0 }.record(Weather {})
+  pairs = pairing.pair(air.wind, air.gas, 4s, 200ms)
+  deviation = statistics.deviation(pairs, pair => pair.gas.reading)
+  expect (tube.transport(pairs, tilt.fit(air.wind)) / (0.6 * deviation) + 0.3).abs() < 0.01
+  expect pairs.count(pair => pair.gas.at - pair.wind.at != 4s) > 3500
+}
+
+// A drift that's large beside the eddies can hide the delay (see NOTES.md).
+test "in a rough forest, an exchange is right unless it's marked as having no delay" (
+  rough: Roughness,
+  is_day: Bool,
+) {
+  flux = if is_day { -20 } else { 6 }
+  air = rough.record(Weather { flux: F64(flux) })
+  :measured(kept) = rough.outcome_of(air) else panic("it wasn't measured")
+  found = kept.findings
+  expect found.faulty_samples == rough.spikes_past_end(air) and found.coverage.percent() >= 99.8
+  expect (found.friction_velocity - 0.5).abs() <= 0.01 and (found.tilt - 4).abs() <= 0.2
+
+  if found.concerns.has(:delay_assumed) {
+    expect 2 * rough.drift.abs() > flux.abs() and found.grade() == :poor
+  } else {
+    expect found.delay_ms == 4000 and (found.flux - Flux.units(100 * flux)).abs() <= 0.2
+  }
+}
+
+test "in a rough forest, still air isn't measured" (rough: Roughness) {
+  air = rough.record(Weather { flux: 6.0, friction_velocity: 0.18 })
+  expect rough.outcome_of(air) is :rejected(:still_air(_, _))
+}
+
+test "in a rough forest, spikes and lost packets shift nothing" (given: Roughness) {
+  rough = Roughness { ..given, drift: given.drift / 4 }
+  var air = rough.record(Weather {}), rng = random.new(rough.which)
+  air.wind.retain(_ => rng.chance(0.98))
+  air.gas.retain(_ => rng.chance(0.98))
+  for index in 100..3400 by 200 {
+    air.wind[index].reading.w = 15.0
+    air.gas[index].reading += 60.0
+  }
+
+  :measured(kept) = rough.outcome_of(air) else panic("it wasn't measured")
+  expect kept.findings.delay_ms == 4000
+    and kept.findings.faulty_samples == 34 + rough.spikes_past_end(air)
+  expect (kept.findings.flux + 20).abs() <= 1.5
+}

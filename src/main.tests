@@ -1,4 +1,5 @@
 // These tests run the real main on a simulated network, disk and clock.
+import random
 import tasks
 import time
 import server/scenarios {
@@ -170,6 +171,19 @@ test "a half hour that's stamped in microseconds is measured as if it weren't" {
   lines = waves.record(noon(), waves.breeze).lines()
   finer = List.filled_by(lines.size, i => lines[i].replace("Z", "{(i * 37 % 1000).zero_pad(3)}Z"))
   expect_row(each(lines, finer), "measured,-20.80,good,,100.0,0.507,4000,4.8,0")
+}
+
+test "a rough forest is measured with the default settings, from datagrams in any order" {
+  with_server(default_site, () => {
+    weather = Weather { correlation: 0.3, drift: 8.0, jitter: 20ms, delay: 4300ms }
+    var lines = forest.record(noon(), weather).lines(), rng = random.new(5)
+    rng.shuffle(edit lines)
+    send_lines(lines)
+    wait(130s)
+    row = noon_row()
+    expect row[2] == "measured" and row[5] == "good" and row[9] == "4300" and row[11] == "0"
+    expect row[4].to_float() is some(flux) and (flux + 20.0).abs() < 0.1
+  })
 }
 
 test "digits past the millisecond are dropped, and never rounded" {
