@@ -79,6 +79,32 @@ test "a doubtful half hour is measured, and its grade says why it's doubtful" {
   expect blocked_tube.delay_ms == 3000
 }
 
+test "it's the half hour's own tilt and flux that are held to their limits" {
+  expect findings_of(record(Weather { tilt: 14.9, flux: 99.5 })).concerns.is_empty()
+  expect findings_of(record(Weather { tilt: -15.1, flux: -100.5 })).concerns == [:steep, :extreme]
+}
+
+test "a change of weather halfway through lowers the grade" {
+  // The eddies carry -0.5, and the change seems to carry 0.4 times its size.
+  (change, note) = each((0.2, ""), (-1.0, "drifting"), (0.9, "unsteady"))
+  var air = record(Weather { tilt: 0.0 })
+  for index in 0..3600 {
+    half = if index < 1800 { 1.0 } else { -1.0 }
+    air.wind[index].reading.w += 0.4 * half
+    air.gas[index].reading += change * half
+  }
+
+  expect (findings_of(air).concerns.first()?.name else "") == note
+}
+
+test "a faster wind sensor's extra samples don't make up for lost gas" {
+  var air = forest.record(period.start, Weather { rate: 4 })
+  air.gas.retain(sample => sample.at.ms() % 500 == 0)
+  expect findings_of(air).coverage.present == 3600
+  air.gas.retain(sample => sample.at.ms() % 4000 != 1000)
+  expect outcome_of(air) == :rejected(:too_few_samples(Coverage { present: 3150, expected: 3600 }))
+}
+
 test "still air isn't measured" {
   expect outcome_of(record(Weather { friction_velocity: 0.15 })) is :rejected(:still_air(_, _))
 }

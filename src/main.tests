@@ -243,6 +243,31 @@ test "a minute of frozen vertical wind is left out, and lowers the grade" {
   expect_row(air.lines(), "measured,-20.80,fair,spiky,96.6,0.507,4000,4.8,600")
 }
 
+test "another site's time zone and pressure reach its rows and its totals" {
+  with_server("{command_line} --utc-offset 8 --pressure 50", () => {
+    // Noon in Brazil is the next midnight there, and its air has half as much gas.
+    send_lines(waves.record(noon(), waves.breeze, rate: 1).lines())
+    wait(10s)
+    date = time.date(noon() + 24h)
+    expect ask("reader", "PERIODS {date}")[2].starts_with("{date},00:00,measured,0.2248,-10.40,")
+    expect ask("reader", "{each("DAYS", "TOTAL")} {date}")[2]
+      == "{date},{date},incomplete,,0.2248,0.0000,1,0,0,47,0"
+  })
+}
+
+test "a half hour is pending for 2 minutes after its end, and 30 s more if it has samples" {
+  with_server("{default_site} --rate 1", () => {
+    end = time.date(Clock.now() + 48h).start_of_day() + 4h + 30m
+    move_clock(end - Clock.now())
+    (is_sent, delay, status) = each((false, 120s, "missing"), (true, 150s, "measured"))
+    if is_sent { send_lines(recorded_lines(end - 30m)) }
+    wait(end + delay - 1s - Clock.now())
+    expect ask("reader", "PERIODS {time.date(end)}")[2].contains(",00:00,pending,")
+    wait(3s)
+    expect ask("reader", "PERIODS {time.date(end)}")[2].contains(",00:00,{status},")
+  })
+}
+
 test "a mistake in the dates leaves the connection open" {
   with_server(() => {
     expect ask("reader", "PERIODS yesterday") == ["ERR dates"]

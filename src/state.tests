@@ -112,6 +112,10 @@ test "a half hour with too few samples waits a day for the rest" {
   state.receive(gas_at(now - 10m), now + 1h)
   state.close_all(now + 2h, too_few)
   expect state.ready_to_close(now + 25h - 1ms, 2m).is_empty()
+  expect state.ready_to_close(now + 25h, 2m).size == 1
+
+  // A site that always waits longer than that still does.
+  expect state.ready_to_close(now + 31h - 1ms, 30h).is_empty()
 
   // More samples bring another try, without waiting for the day to pass.
   state.receive(gas_at(now - 9m), now + 3h)

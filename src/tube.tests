@@ -33,7 +33,10 @@ fn delay_with_correlation(correlation: F64) -> Duration? {
     (at, t) = (Moment.from_ms(500 * index), F64(index) / 2.0)
     (related, unrelated) = ((tau * t / 20.0).sin(), (tau * t / 12.0).sin())
     co2 = 400.0 + 3.0 * (correlation * related + (1.0 - correlation.powi(2)).sqrt() * unrelated)
-    wind.push(Sample { at, reading: Wind { u: 3.0, v: 0.0, w: Speed(related), temperature: 27.0 } })
+
+    // The sensor leans by 37 degrees, so its own w has only 0.8 of each updraft.
+    (u, w) = (Speed(2.4 - 0.6 * related), Speed(1.8 + 0.8 * related))
+    wind.push(Sample { at, reading: Wind { u, v: 0.0, w, temperature: 27.0 } })
     gas.push(Sample { at: at + 4s, reading: Co2(co2) })
   }
 
