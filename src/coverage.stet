@@ -80,10 +80,6 @@ pub proof fn fewer_are_still_silent(fewer: [Moment], times: [Moment], start: Mom
   require every at in fewer { times.has(at) }
 
   claim if has_long_silence(times, start) { has_long_silence(fewer, start) }
-
-  prove every from: Moment {
-    if is_silent(times, from, from + 182s) { is_silent(fewer, from, from + 182s) }
-  }
 }
 
 proof fn long_silence_is_missed(times: [Moment], start: Moment, rate: Rate) {

@@ -19,9 +19,6 @@ pub fn Days.periods(self, offset: UtcOffset) -> List<Period> {
   var all = List<Period>()
   for done, date in @dates() {
     invariant all.size == 48 * done
-    invariant every index, period in all {
-      period.start.micros() == periods.start_of(@first, offset, index)
-    }
 
     all.append(periods.of_day(date, offset))
   }

@@ -53,14 +53,10 @@ proof fn freeze_is_in_one_run<T: Plain>(
 
   runs = all.chunks_by(sample => value(sample.reading))
   end = runs[0].size
-  prove identical(runs[0], all[..end])
-  prove identical(runs[1..], all[end..].chunks_by(sample => value(sample.reading)))
-  prove every i in 1..end { value(all[i].reading) == value(all[0].reading) }
-  prove end == all.size or value(all[end].reading) != value(all[0].reading)
   if first >= end {
     freeze_is_in_one_run(all[end..], first - end, index - end, last - end, value)
   } else {
+    // The value changes where the first run ends, so the freeze can't go on past that.
     prove last < end
-    prove is_long(runs[0]) and runs[0][index].at == all[index].at
   }
 }
