@@ -5,6 +5,11 @@
    what's stuck within a half hour. If a freeze has under 10 s on one side of :00 or :30, that part
    is kept, unless it's wild. Following it would mean keeping some of a half hour's raw samples
    after it's closed, and one half hour's row could then depend on its neighbor's wind.
+2. **Should the gas's drift be taken out before the delay is looked for?** It isn't, so a drift
+   that's large beside the eddies hides the delay. In the made-up forest, a flux of 6 µmol/m²/s with
+   a correlation of 0.3 and a rise of 10 µmol/mol is `poor`, with `delay_assumed`. With
+   `--tube-delay` 1 s out, it came out between 1 and 4, and that still counts in totals. Taking the
+   drift out would change which half hours are poor, and what they measure.
 
 ## Rules that must always hold
 1. A half hour with still air is never reported as measured.
@@ -33,17 +38,23 @@
 - Samples are saved about once a second, so a crash can lose the latest. While saves fail, up to
   200,000 wait in memory.
 - A spike is a run of up to 3 samples that's over 7 robust standard deviations from its neighbors,
-  and over 0.5 m/s, 1 °C or 1 µmol/mol.
+  and over 0.5 m/s, 1 °C or 1 µmol/mol. It's compared with the median of the 7 samples around it,
+  within its five minutes.
 - A value is stuck if the first and last samples of its run are at least 10 s apart, even if some
   between them were lost.
 - The five minutes for a median or a deviation go by the clock, from :00, :05 and so on. Of two
   middle values, the median is the larger.
+- Gas from a half hour's first 30 s also goes to the one before, since it may have been in the tube.
+  There it has a deviation of its own, and counts in `faulty_samples` if it's removed. It's counted
+  as kept if either half hour takes it.
 
 ### Half hours
 - The exchange includes neither gas that builds up under the canopy, nor fast eddies that the tube
   smooths away.
 - Air is still if its friction velocity is under 0.2 m/s, by day or night, which a site can change.
   Samples are too few if more than a tenth are missing.
+- A gap of over 1.5 times the time between samples counts as a loss, even if it's only jitter. So
+  stamps that jitter by 0.4 of that time cost about a tenth of the coverage.
 - Raw samples are removed once their half hour is closed, so a changed setting applies only to half
   hours that are closed afterward.
 - A half hour is closed once 30 s have passed since its end, and then `--settle` with no new sample.
@@ -52,7 +63,7 @@
   So it, or one that had no samples, can still become measured if a logger sends its backlog.
 - A pair's corrected times may differ by 0.6 of the time between samples.
 - The delay is searched for in steps of one sample. If the best is at an end of the search, or its
-  correlation is no more than 0.15, `--tube-delay` is used.
+  correlation is no more than 0.15, `--tube-delay` is used. The gas's drift counts against that.
 - If samples are too few and the air is still, the reason given is `too_few_samples`.
 - A grade is that of the worst note, and `good` if there's none:
 

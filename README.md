@@ -74,24 +74,56 @@ A total's `label` is `measured`, `includes_filled` or `incomplete`, and an incom
 `uptake`. Each gives its measured and filled parts separately, and counts its half hours by status.
 
 ## What's proved
-- Once a half hour's friction velocity and coverage are calculated, it's judged measured exactly when
-  they reach the site's threshold and 90%. And whatever that calculation does, it's never measured
-  from fewer than 27 minutes' worth of either instrument's samples.
-- A half hour's row says `measured` only if it was saved as measured, and a row with an estimate
-  says `filled`. A row with neither label has no uptake or flux.
-- A total counts and sums its measured and its filled half hours exactly, and separately. It's labeled
-  `measured` only if all of them were, and has no uptake if any is missing or pending.
-- For a given delay, each wind sample is paired with the gas sample nearest its corrected time, if
-  one is near enough. Losing any samples leaves every pair of the remaining ones as it was. That the
-  gas is in order of time is checked on every call.
+**Saving samples**
 - The half hour that's worked out for a time holds that time, and is one of its local day's 48.
-  Reading the time from a stamp, and saving the sample there, are only tested.
-- No change to the saved data alters or removes a closed half hour. That relies on the store's
-  library, and is also checked at each save.
+- A sample that's counted as kept is saved, unchanged, in that half hour, or if it's gas from the
+  first 30 s, in that one or the one before. A timely sample is saved in each of those that's still
+  open, unless its time is taken or its second is full. Reading a sample from its line is only
+  tested.
+- Receiving a sample never removes another. Closing a half hour removes only its own, and only as
+  its outcome is saved. That outcome is calculated from its own saved samples, with the site's
+  settings. When it's closed, and that a sample which arrives meanwhile keeps it open, are only
+  tested.
+- No change to the saved data alters or removes a closed half hour. That's also checked at each
+  save.
 
-The rest is only tested. That includes all of the floating-point work (stuck and wild samples, spikes,
-tilt, delay, friction velocity, flux and grades), the conversion to grams, the estimates, that each
-sample, outcome and row goes with the right half hour, writing the CSV, signatures, and surviving
-crashes. The tests use a made-up forest whose exchange is known, and a plain model of the rules for
-stuck and wild wind. **It hasn't been compared with a real tower's data, or with other flux
-software.**
+**Measuring**
+- Cleaning returns only samples that it was given, unchanged and in their order, with none that's
+  stuck within its half hour and no wind that's wild. The median and deviation that say what's wild
+  are only tested. So are finding spikes, and that sound samples aren't removed. That samples are in
+  order of time is checked on every call.
+- A half hour's outcome comes only from the samples that cleaning returns, and how many it removed.
+- For a given delay, each wind sample is paired with the gas sample nearest its corrected time, if
+  one is near enough. Losing any samples leaves every pair of the remaining ones as it was. A
+  measured half hour's flux and coverage come from those pairs, at the delay that it reports.
+- A half hour is never measured from fewer than 27 minutes' worth of either instrument's cleaned
+  samples, counting only gas that entered the tube during it, or across 182 s with no cleaned wind.
+  Its coverage is the lesser of the pairs' and the gas's, with each gap's lost samples taken off.
+- It's never measured if the friction velocity that's calculated from its cleaned wind is under the
+  site's threshold. Once that and the coverage are calculated, it's judged measured exactly when
+  they reach the threshold and 90%. That a sound half hour gets that far is only tested.
+- A grade is that of the worst note. Which notes a half hour gets is only tested.
+
+**Reporting**
+- The rows for some dates are those of each of their half hours, in order, by the site's own
+  midnight. One says `measured` exactly if its half hour was saved as measured, and then has the
+  saved flux. One with an estimate says `filled`, and one with neither label has no uptake or flux.
+- An estimate is the mean of the good and fair measured half hours at the same time of day, in the
+  nearest of the three windows that has any. A half hour is `missing` only if there are none.
+- A row's uptake is its flux in grams, to the nearest 0.0001.
+- Each count and sum in a total, including `poor`, is what you get by adding up the rows for the
+  same dates at the same moment. It's labeled `measured` exactly if all of them are, and has no
+  uptake exactly if one of them has none.
+
+These proofs are about calls that return, and those on saved data rely on the store's library.
+
+## What's only tested
+Everything else. That includes the floating-point work (medians, spikes, tilt, delay, friction
+velocity and flux), reading requests and passing them on, a row's other cells, writing the CSV,
+signatures, and surviving crashes.
+
+The tests use a plain model of the rules for stuck, wild and spiked samples, and try the limits for
+samples, pairs, delays, grades and closing on both sides of their edges. They also use a made-up
+forest whose exchange is known. Its roughest form has a correlation of 0.3 to 0.4 between updrafts
+and gas, gas that drifts by up to 20 µmol/mol, and stamps that jitter by a fifth of the time between
+samples. **It hasn't been compared with a real tower's data, or with other flux software.**
