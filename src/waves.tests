@@ -8,6 +8,9 @@ pub fn breeze(a: F64, b: F64) -> Wind { wind_of(3.0 - a / 2.0 + b, b / 2.0, 0.25
 
 pub fn calm(a: F64, b: F64) -> Wind { wind_of(0.8 - a / 10.0, b / 10.0, a / 10.0) }
 
+// The air goes to and fro, and its slight updrafts have nothing to do with that.
+pub fn wandering(a: F64, b: F64) -> Wind { wind_of(0.05 + b / 2.0, b / 10.0, 0.03 + a / 20.0) }
+
 fn wind_of(u: F64, v: F64, w: F64) -> Wind {
   Wind { u: Speed(u), v: Speed(v), w: Speed(w), temperature: Celsius(27.0) }
 }
