@@ -81,7 +81,7 @@ fn jittered(edit rng: random.Rng, at: Moment, jitter: Duration) -> Moment {
   at - jitter + 1ms * rng.below(2 * jitter.ms() + 1)
 }
 
-fn as_sensed(weather: Weather, along: F64, across: F64, up: F64, temperature: F64) -> Wind {
+pub fn as_sensed(weather: Weather, along: F64, across: F64, up: F64, temperature: F64) -> Wind {
   (tilt, direction) = (weather.tilt.to_radians(), weather.direction.to_radians())
   level = along * tilt.cos() - up * tilt.sin()
   Wind {

@@ -57,6 +57,12 @@ fn measure(
       and kept.findings.friction_velocity >= site.still_below
   }
 
+  // Whatever tilt is found, the sensor itself has to have felt the air go up and down that much.
+  claim if result is :measured(_) {
+    Velocity.from_float(statistics.deviation(wind, sample => sample.reading.w), :down) is some(felt)
+      and felt >= site.still_below
+  }
+
   // **Enough samples.** The coverage is what's left when the gaps are taken off, and it's 27
   // minutes' worth. It and the flux come from the pairs at the delay that's reported.
   claim if result is :measured(kept) {

@@ -126,6 +126,39 @@ test "air is still under 0.2 m/s, however little under" {
   }
 }
 
+type LightWind = Int where 0 <= it <= 10    // It's squared, and then in cm/s.
+type ZeroError = Int where -10 <= it <= 10  // cm/s
+type Lean = Int where -10 <= it <= 10       // degrees
+type Wander = Int where 1 <= it <= 60       // cm/s. With none, the sensor would look stuck.
+
+data LightAir { mean: LightWind, zero_error: ZeroError, lean: Lean, wander: Wander, direction: u8 }
+
+// Updrafts have the deviation `updrafts`, and gusts that go with them give the air its `friction`.
+fn LightAir.record(self, updrafts: F64, friction: F64) -> Recording {
+  weather = Weather { tilt: F64(@lean), direction: F64(@direction) }
+  waves.record(period.start, (a, b) => {
+    (eddy, wander) = (a * 2.0.sqrt(), F64(@wander) / 100.0 * b * 2.0.sqrt())
+    along = F64(@mean * @mean) / 100.0 + wander - friction.powi(2) / updrafts * eddy
+    wind = forest.as_sensed(weather, along, b / 100.0, updrafts * eddy, 27.0)
+    Wind { ..wind, w: Speed(wind.w + F64(@zero_error) / 100.0) }
+  }, rate: 2)
+}
+
+test "still air isn't measured, however it wanders and the sensor is set" (air: LightAir) {
+  outcome = outcome_of(air.record(updrafts: 0.1, friction: each(0.0, 0.08)))
+  expect outcome is :rejected(:still_air(_, shown)) and shown < 0.2
+}
+
+test "air that's barely stirred enough is measured, however the sensor leans" (
+  mean: LightWind,
+  lean: Lean,
+  wander: Wander,
+) {
+  air = LightAir { mean: max(mean, 1), zero_error: 0, lean, wander, direction: 30 }
+  expect (findings_of(air.record(updrafts: 0.26, friction: 0.21)).friction_velocity - 0.21).abs()
+    <= 0.001
+}
+
 test "losses that are small in each instrument can be too many together" {
   air = record()
   outcome = outcome_of(Recording { wind: air.wind[216..], gas: air.gas[..3384] })
