@@ -53,6 +53,8 @@
   smooths away.
 - Air is still if its friction velocity is under 0.2 m/s, by day or night, which a site can change.
   Samples are too few if more than a tenth are missing.
+- It's also still if the standard deviation of the sensor's own w is under that threshold, since the
+  tilt can't be trusted in such air. `ustar` is then the lesser of the two.
 - A gap of over 1.5 times the time between samples counts as a loss, even if it's only jitter. So
   stamps that jitter by 0.4 of that time cost about a tenth of the coverage.
 - Raw samples are removed once their half hour is closed, so a changed setting applies only to half

@@ -59,8 +59,7 @@ fn measure(
 
   // Whatever tilt is found, the sensor itself has to have felt the air go up and down that much.
   claim if result is :measured(_) {
-    Velocity.from_float(statistics.deviation(wind, sample => sample.reading.w), :down) is some(felt)
-      and felt >= site.still_below
+    Velocity.from_float(tilt.felt_updrafts(wind), :down) is some(felt) and felt >= site.still_below
   }
 
   // **Enough samples.** The coverage is what's left when the gaps are taken off, and it's 27
@@ -110,9 +109,7 @@ fn measure(
   findings = Findings {
     flux: Flux.from_float(flux, :half_even) else panic("the samples' ranges bound the flux"),
     coverage: coverage_of(period, pairs, gas, delay, site),
-    // Rounding up could lift still air over the threshold.
-    friction_velocity: Velocity.from_float(axes.friction_velocity(wind), :down)
-      else panic("speeds are bounded"),
+    friction_velocity: friction_of(wind, axes, site),
     delay_ms: delay.ms(),
     tilt: Degrees.from_float(axes.tilt, :half_even) else panic("an angle is bounded"),
     faulty_samples,
@@ -126,6 +123,22 @@ fn flux_of(pairs: [Pair], axes: Axes, site: Site) -> F64 {
   kelvin = statistics.mean(pairs, pair => pair.wind.reading.temperature) + zero_celsius
   moles_per_cubic_meter = 1000.0 * site.pressure / (gas_constant * kelvin)
   moles_per_cubic_meter * tube.transport(pairs, axes)
+}
+
+// With almost no mean wind the tilt can come out as anything, and correcting for it then turns
+// level gusts into updrafts. Real friction is no more than the updrafts' deviation, so if the
+// sensor hardly felt any, that's its limit.
+fn friction_of(wind: [Sample<Wind>], axes: Axes, site: Site) -> Velocity {
+  require not wind.is_empty()
+
+  friction = rounded_down(axes.friction_velocity(wind))
+  felt = rounded_down(tilt.felt_updrafts(wind))
+  if felt < site.still_below { min(friction, felt) } else { friction }
+}
+
+// Rounding up could lift still air over the threshold.
+fn rounded_down(speed: F64) -> Velocity {
+  Velocity.from_float(speed, :down) else panic("speeds are bounded")
 }
 
 // One gas sample can be the nearest to two wind samples, so the gas is also counted by itself.

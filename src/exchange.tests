@@ -149,6 +149,18 @@ test "still air isn't measured, however it wanders and the sensor is set" (air: 
   expect outcome is :rejected(:still_air(_, shown)) and shown < 0.2
 }
 
+test "still air with no mean wind isn't measured" {
+  air = LightAir { mean: 0, zero_error: 0, lean: 0, wander: 30, direction: 0 }
+  expect outcome_of(air.record(updrafts: 0.1, friction: 0.0)) is :rejected(:still_air(_, _))
+}
+
+test "however much friction there seems to be, the sensor has to feel updrafts of 0.2 m/s" {
+  air = LightAir { mean: 10, zero_error: 0, lean: 0, wander: 30, direction: 0 }
+  expect outcome_of(air.record(updrafts: 0.1999, friction: 0.25)) is :rejected(:still_air(_, shown))
+    and shown == 0.199
+  expect findings_of(air.record(updrafts: 0.2001, friction: 0.2505)).friction_velocity == 0.25
+}
+
 test "air that's barely stirred enough is measured, however the sensor leans" (
   mean: LightWind,
   lean: Lean,

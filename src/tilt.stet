@@ -1,7 +1,7 @@
 // Corrects for a tilted wind sensor, by the usual double rotation. Over half an hour the air goes
 // neither up nor down, so any mean updraft is really the sensor leaning into the wind.
 import ./samples { Sample, Wind }
-import ./statistics { covariance, mean }
+import ./statistics { covariance, deviation, mean }
 
 // A direction of length 1, in the sensor's own axes.
 pub type Axis { u: F64, v: F64, w: F64 }
@@ -34,4 +34,11 @@ pub fn Axes.friction_velocity(self, wind: [Sample<Wind>]) -> F64 {
   along = covariance(wind, it => @along.speed(it.reading), it => @up.speed(it.reading))
   across = covariance(wind, it => @across.speed(it.reading), it => @up.speed(it.reading))
   along.hypot(across).sqrt()
+}
+
+// The standard deviation of the sensor's own w, in m/s, with no correction for its tilt.
+pub fn felt_updrafts(wind: [Sample<Wind>]) -> F64 {
+  require not wind.is_empty()
+
+  deviation(wind, sample => sample.reading.w)
 }
