@@ -248,6 +248,15 @@ test "a minute of frozen vertical wind is left out, and lowers the grade" {
   expect_row(air.lines(), "measured,-20.80,fair,spiky,96.6,0.507,4000,4.8,600")
 }
 
+test "ten minutes of frozen vertical wind aren't measured, though there's a spike every 8 s" {
+  var air = waves.record(noon(), waves.breeze)
+  for index in 6000..12_000 {
+    air.wind[index].reading.w = if index % 80 == 40 { 9.0 } else { 0.5 }
+  }
+
+  expect_row(air.lines(), "missing,,,too_few_samples,66.6,,,,")
+}
+
 test "another site's time zone and pressure reach its rows and its totals" {
   with_server("{command_line} --utc-offset 8 --pressure 50", () => {
     // Noon in Brazil is the next midnight there, and its air has half as much gas.
