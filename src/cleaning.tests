@@ -56,6 +56,24 @@ test "a reading that's stuck for ten seconds is removed" {
   expect clean_gas(gas) == gas[..200] + gas[301..]
 }
 
+type Spell = Size where 34 <= it <= 200  // frozen samples between spikes
+type SpikeLength = Size where 1 <= it <= 3
+type SpikeCount = Size where 2 <= it <= 12
+
+test "frozen gas is removed, with any spikes that break it up" (
+  spell: Spell,
+  length: SpikeLength,
+  spikes: SpikeCount,
+) {
+  var gas = noisy_gas(6000)
+  (first, end) = (2500, 2500 + spikes * (spell + length) + spell)
+  for index in first..end {
+    gas[index].reading = if (index - first) % (spell + length) < spell { 401.0 } else { 900.0 }
+  }
+
+  expect clean_gas(gas) == gas[..first] + gas[end..]
+}
+
 // ## A plain model of the rules
 
 type Component = u | v | w

@@ -296,6 +296,27 @@ test "a frozen speed has no part in a half hour" (
   expect_as_if_lost(is_still, component, first, first + length, _ => F64(speed) / 10.0)
 }
 
+type Spell = Size where 8 <= it <= 40  // frozen samples between bursts
+type Burst = Size where 1 <= it <= 6
+type Bursts = Size where 2 <= it <= 60
+
+test "a frozen speed has no part in a half hour, however it's broken up by garbage" (
+  is_still: Bool,
+  component: Component,
+  start: Position,
+  spell: Spell,
+  burst: Burst,
+  bursts: Bursts,
+  speed: Ordinary,
+  garbage: Garbage,
+) {
+  length = bursts * (spell + burst) + spell
+  first = min(start, 3600 - length)
+  expect_as_if_lost(is_still, component, first, first + length, index => {
+    if (index - first) % (spell + burst) < spell { F64(speed) / 10.0 } else { F64(garbage) }
+  })
+}
+
 // ## A forest that's as rough as a real one
 
 type Correlation = Int where 30 <= it <= 40  // hundredths
