@@ -41,7 +41,7 @@
   and over 0.5 m/s, 1 °C or 1 µmol/mol. It's compared with the median of the 7 samples around it,
   within its five minutes.
 - A value is stuck if the first and last samples of its run are at least 10 s apart, even if some
-  between them were lost.
+  between them were lost, wild or spikes. Those between them are removed too.
 - The five minutes for a median or a deviation go by the clock, from :00, :05 and so on. Of two
   middle values, the median is the larger.
 - Gas from a half hour's first 30 s also goes to the one before, since it may have been in the tube.

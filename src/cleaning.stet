@@ -22,8 +22,7 @@ const longest_spike = 3
 // Real air never gives exactly the same reading for this long.
 const stuck_after = 10s
 
-// Both of these take samples in order of time. The numbers are the smallest jumps that can be
-// spikes, so that a sensor's own noise isn't removed when the air is very steady.
+// Both of these take samples in order of time.
 pub fn clean_wind(all: [Sample<Wind>]) -> List<Sample<Wind>> {
   require every i in 1..all.size { all[i - 1].at < all[i].at }
 
@@ -38,11 +37,7 @@ pub fn clean_wind(all: [Sample<Wind>]) -> List<Sample<Wind>> {
   claim is_subsequence(result, never_wild(without_stuck_wind(all)))
 
   moving = without_stuck_wind(all)
-  var kept = without_wild(moving)
-  kept = without_spikes(kept, 0.5, wind => wind.u)
-  kept = without_spikes(kept, 0.5, wind => wind.v)
-  kept = without_spikes(kept, 0.5, wind => wind.w)
-  kept = without_spikes(kept, 1.0, wind => wind.temperature)
+  kept = without_wind_outliers(moving)
   proof subsequences.adds_nothing(kept, moving)
   kept
 }
@@ -53,53 +48,91 @@ pub fn clean_gas(all: [Sample<Co2>]) -> List<Sample<Co2>> {
   claim is_subsequence(result, all)
   claim has_none_stuck(result, all, co2 => co2)
 
-  moving = without_times(all, stuck_times(all, co2 => co2))
-  kept = without_spikes(moving, 1.0, co2 => co2)
+  moving = outside_of(all, freezes_of(all, without_gas_outliers(all), co2 => co2))
+  kept = without_gas_outliers(moving)
   proof subsequences.adds_nothing(kept, moving)
   kept
 }
 
-// Every run is found before any is removed, since that could shorten or join another speed's. A
+// In both of these, the numbers are the smallest jumps that can be spikes, so that a sensor's own
+// noise isn't removed when the air is very steady.
+fn without_wind_outliers(all: [Sample<Wind>]) -> List<Sample<Wind>> {
+  claim is_subsequence(result, all)
+  claim is_subsequence(result, never_wild(all))
+
+  var kept = without_wild(all)
+  kept = without_spikes(kept, 0.5, wind => wind.u)
+  kept = without_spikes(kept, 0.5, wind => wind.v)
+  kept = without_spikes(kept, 0.5, wind => wind.w)
+  without_spikes(kept, 1.0, wind => wind.temperature)
+}
+
+fn without_gas_outliers(all: [Sample<Co2>]) -> List<Sample<Co2>> {
+  claim is_subsequence(result, all)
+
+  without_spikes(all, 1.0, co2 => co2)
+}
+
+// Every freeze is found before any is removed, since that could shorten or join another speed's. A
 // slow thermometer often repeats, so the temperature isn't looked at.
 fn without_stuck_wind(all: [Sample<Wind>]) -> List<Sample<Wind>> {
   claim is_subsequence(result, all)
   claim if is_in_order(all) { has_no_stuck_wind(result, all) }
 
-  var stuck = stuck_times(all, wind => wind.u)
-  stuck.add_all(stuck_times(all, wind => wind.v))
-  stuck.add_all(stuck_times(all, wind => wind.w))
-  without_times(all, stuck)
+  ordinary = without_wind_outliers(all)
+  u = freezes_of(all, ordinary, wind => wind.u)
+  v = freezes_of(all, ordinary, wind => wind.v)
+  w = freezes_of(all, ordinary, wind => wind.w)
+  outside_of(all, u + v + w)
 }
 
-fn without_times<T: Plain>(all: [Sample<T>], times: Set<Moment>) -> List<Sample<T>> {
+// A time in which a value was stuck. Both ends are included.
+type Freeze { first: Moment, last: Moment }
+
+fn is_during(at: Moment, freezes: [Freeze]) -> Bool {
+  freezes.any(freeze => freeze.first <= at <= freeze.last)
+}
+
+fn outside_of<T: Plain>(all: [Sample<T>], freezes: [Freeze]) -> List<Sample<T>> {
   claim is_subsequence(result, all)
+  claim every sample in result { not is_during(sample.at, freezes) }
 
-  all.filter(sample => not times.has(sample.at))
+  all.filter(sample => not is_during(sample.at, freezes))
 }
 
-// The times of the samples whose `value` is stuck.
-fn stuck_times<T: Plain>(all: [Sample<T>], value: fn(T) -> F64) -> Set<Moment> {
+// `ordinary` is `all` without its outliers. Those count as missing, so they don't end a freeze any
+// more than a lost packet does.
+fn freezes_of<T: Plain>(
+  all: [Sample<T>],
+  ordinary: [Sample<T>],
+  value: fn(T) -> F64,
+) -> List<Freeze> {
   claim if is_in_order(all) { has_every_stuck_time(result, all, value) }
 
-  var times = Set<Moment>()
+  long_runs(all, value) + long_runs(ordinary, value)
+}
+
+fn long_runs<T: Plain>(all: [Sample<T>], value: fn(T) -> F64) -> List<Freeze> {
+  claim if is_in_order(all) { has_every_stuck_time(result, all, value) }
+
+  var freezes = List<Freeze>()
   runs = all.chunks_by(sample => value(sample.reading))
   for done, run in runs {
     invariant every earlier in runs[..done] {
       if is_long(earlier) {
-        every sample in earlier { times.has(sample.at) }
+        freezes.has(Freeze { first: earlier[0].at, last: earlier[earlier.size - 1].at })
       }
     }
 
-    if run[run.size - 1].at - run[0].at >= stuck_after {
-      times.extend(run.map(sample => sample.at))
-    }
+    (first, last) = (run[0].at, run[run.size - 1].at)
+    if last - first >= stuck_after { freezes.push(Freeze { first, last }) }
   }
 
-  prove if is_in_order(all) { has_every_stuck_time(times, all, value) } by {
+  prove if is_in_order(all) { has_every_stuck_time(freezes, all, value) } by {
     stuck_samples_are_in_long_runs(all, value)
   }
 
-  times
+  freezes
 }
 
 // All three limits come from the same samples, so that none depends on what another removes.

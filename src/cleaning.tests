@@ -96,12 +96,15 @@ fn Component.set(self, edit wind: Wind, speed: F64) {
 
 fn middle(values: [F64]) -> F64 { values.sorted_by(value => value)[values.size / 2] }
 
-fn is_in_frozen_run<T: Plain>(index: Size, all: [Sample<T>], value: fn(T) -> F64) -> Bool {
-  level = value(all[index].reading)
-  var first = index, last = index
-  while first > 0 and value(all[first - 1].reading) == level { first -= 1 }
-  while last + 1 < all.size and value(all[last + 1].reading) == level { last += 1 }
-  all[last].at - all[first].at >= 10s
+// Whether the same value is all that `among` has for 10 s or more around `at`.
+fn is_frozen_at<T: Plain>(at: Moment, among: [Sample<T>], value: fn(T) -> F64) -> Bool {
+  var first = among.find_last_where(sample => sample.at <= at) else return false
+  var last = among.find_where(sample => sample.at >= at) else return false
+  level = value(among[first].reading)
+  if value(among[last].reading) != level { return false }
+  while first > 0 and value(among[first - 1].reading) == level { first -= 1 }
+  while last + 1 < among.size and value(among[last + 1].reading) == level { last += 1 }
+  among[last].at - among[first].at >= 10s
 }
 
 fn five_minutes_around<T: Plain>(sample: Sample<T>, all: [Sample<T>]) -> List<Sample<T>> {
@@ -174,33 +177,40 @@ fn wind_with(faults: Faults, is_gusty: Bool) -> List<Sample<Wind>> {
   wind
 }
 
+fn ordinary_wind(all: [Sample<Wind>]) -> List<Sample<Wind>> {
+  var kept = all.filter(sample => not is_wild(sample, all))
+  for component in Component.all {
+    kept = kept.filter(sample => not is_spike(sample, kept, 0.5, it => component.of(it)))
+  }
+
+  kept
+}
+
+fn ordinary_gas(all: [Sample<Co2>]) -> List<Sample<Co2>> {
+  all.filter(sample => not is_spike(sample, all, 1.0, co2 => co2))
+}
+
 test "stuck samples are removed, then wild ones, and then spikes" (faults: Faults, is_gusty: Bool) {
   wind = wind_with(faults, is_gusty)
-  var moving = List<Sample<Wind>>()
-  for index, sample in wind {
-    if not Component.all.any(part => is_in_frozen_run(index, wind, it => part.of(it))) {
-      moving.push(sample)
+  var moving = copy wind
+  for among in [wind, ordinary_wind(wind)] {
+    for component in Component.all {
+      moving.retain(sample => not is_frozen_at(sample.at, among, it => component.of(it)))
     }
   }
 
-  var expected = moving.filter(sample => not is_wild(sample, moving))
-  for component in Component.all {
-    expected =
-      expected.filter(sample => not is_spike(sample, expected, 0.5, it => component.of(it)))
-  }
-
-  expect clean_wind(wind) == expected
+  expect clean_wind(wind) == ordinary_wind(moving)
 }
 
 test "stuck gas is removed, and then spikes" (faults: Faults, is_gusty: Bool) {
   gas = wind_with(faults.map(fault => Fault { ..fault, component: :v }), is_gusty)
     .map(sample => Sample { at: sample.at, reading: Co2(400.0 + sample.reading.v) })
-  var moving = List<Sample<Co2>>()
-  for index, sample in gas {
-    if not is_in_frozen_run(index, gas, co2 => co2) { moving.push(sample) }
+  var moving = copy gas
+  for among in [gas, ordinary_gas(gas)] {
+    moving.retain(sample => not is_frozen_at(sample.at, among, co2 => co2))
   }
 
-  expect clean_gas(gas) == moving.filter(sample => not is_spike(sample, moving, 1.0, co2 => co2))
+  expect clean_gas(gas) == ordinary_gas(moving)
 }
 
 test "a median is the middle of the sorted values, or the larger of two" (first: i8, rest: [i8]) {

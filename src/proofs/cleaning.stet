@@ -2,12 +2,12 @@
 part of cleaning
 
 spec fn has_every_stuck_time<T: Plain>(
-  times: Set<Moment>,
+  freezes: [Freeze],
   all: [Sample<T>],
   value: fn(T) -> F64,
 ) -> Bool {
   every index in 0..all.size {
-    if is_stuck(all, index, value) { times.has(all[index].at) }
+    if is_stuck(all, index, value) { is_during(all[index].at, freezes) }
   }
 }
 
@@ -35,7 +35,7 @@ proof fn stuck_samples_are_in_long_runs<T: Plain>(all: [Sample<T>], value: fn(T)
 
 spec fn is_in_long_run<T: Plain>(all: [Sample<T>], at: Moment, value: fn(T) -> F64) -> Bool {
   any run in all.chunks_by(sample => value(sample.reading)) {
-    is_long(run) and any sample in run { sample.at == at }
+    is_long(run) and run[0].at <= at <= run[run.size - 1].at
   }
 }
 
