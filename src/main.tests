@@ -257,6 +257,12 @@ test "ten minutes of frozen vertical wind aren't measured, though there's a spik
   expect_row(air.lines(), "missing,,,too_few_samples,66.6,,,,")
 }
 
+test "two spikes in the gas are removed, though there's only one sample between them" {
+  var air = waves.record(noon(), waves.breeze)
+  for index in [6050, 6051, 6053, 6054] { air.gas[index].reading = 900.0 }
+  expect_row(air.lines(), "measured,-20.80,good,,99.9,0.507,4000,4.8,4")
+}
+
 test "another site's time zone and pressure reach its rows and its totals" {
   with_server("{command_line} --utc-offset 8 --pressure 50", () => {
     // Noon in Brazil is the next midnight there, and its air has half as much gas.
