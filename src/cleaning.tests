@@ -23,6 +23,25 @@ test "a spike of up to three samples is removed, wherever it is, and the rest ke
   expect clean_gas(gas) == gas[..first] + gas[first + length..]
 }
 
+type SpikeLength = Size where 1 <= it <= 3
+type Lull = Size where 1 <= it <= 6                                  // sound samples after a spike
+type Jump = Int where -200 <= it <= 200 and (it <= -30 or it >= 30)  // µmol/mol
+type Cluster = List<(SpikeLength, Jump, Lull)> where it.size <= 10
+type Place = Size where 2900 <= it <= 3010  // A new five minutes begins at 3000.
+
+test "spikes are removed however close they are, and nothing else is" (
+  cluster: Cluster,
+  at: Place,
+) {
+  var gas = noisy_gas(3600), first: Size = at
+  for (length, jump, lull) in cluster {
+    for edit sample in gas[first..first + length] { sample.reading += F64(jump) }
+    first += length + lull
+  }
+
+  expect clean_gas(gas) == gas.filter(sample => (sample.reading - 400.0).abs() < 10.0)
+}
+
 test "a longer puff of gas is real" {
   var gas = noisy_gas(600)
   for index in 250..254 { gas[index].reading += 50.0 }
@@ -57,7 +76,6 @@ test "a reading that's stuck for ten seconds is removed" {
 }
 
 type Spell = Size where 34 <= it <= 200  // frozen samples between spikes
-type SpikeLength = Size where 1 <= it <= 3
 type SpikeCount = Size where 2 <= it <= 12
 
 test "frozen gas is removed, with any spikes that break it up" (
