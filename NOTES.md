@@ -38,8 +38,9 @@
 - Samples are saved about once a second, so a crash can lose the latest. While saves fail, up to
   200,000 wait in memory.
 - A spike is a run of up to 3 samples that's over 7 robust standard deviations from its neighbors,
-  and over 0.5 m/s, 1 °C or 1 µmol/mol. It's compared with the median of the 7 samples around it,
-  within its five minutes.
+  and over 0.5 m/s, 1 °C or 1 µmol/mol. Within each five minutes, the first to go are those that are
+  that far from its median and from the samples on both sides of their run. Each of the rest is then
+  compared with the median of the 7 samples around it.
 - A value is stuck if the first and last samples of its run are at least 10 s apart, even if some
   between them were lost, wild or spikes. Those between them are removed too.
 - The five minutes for a median or a deviation go by the clock, from :00, :05 and so on. Of two

@@ -168,15 +168,16 @@ fn tame_in(block: [Sample<Wind>]) -> List<Sample<Wind>> {
   })
 }
 
-// The speeds that aren't wild.
+// The values that are within `limit` of a block's median.
 type Band { median: F64, limit: F64 }
 
+// The speeds that aren't wild.
 fn band_of(speeds: [F64]) -> Band {
   limit = max(wild_deviations * statistics.robust_deviation(speeds), wild_speed)
   Band { median: statistics.median(speeds), limit }
 }
 
-fn Band.has(self, speed: F64) -> Bool { (speed - @median).abs() <= @limit }
+fn Band.has(self, value: F64) -> Bool { (value - @median).abs() <= @limit }
 
 fn without_spikes<T: Plain>(
   all: [Sample<T>],
@@ -190,16 +191,65 @@ fn without_spikes<T: Plain>(
   for done, block in blocks {
     invariant is_subsequence(kept, blocks[..done].flat_map(earlier => earlier))
 
-    values = block.map(sample => value(sample.reading))
-    limit = max(spike_deviations * statistics.robust_deviation(values), smallest_jump)
-    for index, sample in block {
-      invariant is_subsequence(kept, blocks[..done].flat_map(earlier => earlier) + block[..index])
-
-      if (values[index] - local_median(values, index)).abs() <= limit { kept.push(sample) }
-    }
+    smooth = smooth_in(block, smallest_jump, value)
+    proof subsequences.of_joined(kept, blocks[..done].flat_map(earlier => earlier), smooth, block)
+    kept.append(smooth)
   }
 
   kept
+}
+
+// Spikes that are close together would outvote the samples between them in a local median. So those
+// that stand out from the whole block are removed first.
+fn smooth_in<T: Plain>(
+  block: [Sample<T>],
+  smallest_jump: F64,
+  value: fn(T) -> F64,
+) -> List<Sample<T>> {
+  claim is_subsequence(result, block)
+
+  values = block.map(sample => value(sample.reading))
+  limit = max(spike_deviations * statistics.robust_deviation(values), smallest_jump)
+  band = Band { median: statistics.median(values), limit }
+  rest = without_indexes(block, index => is_brief_jump(values, index, band))
+
+  rest_values = rest.map(sample => value(sample.reading))
+  without_indexes(
+    rest,
+    index => (rest_values[index] - local_median(rest_values, index)).abs() > limit,
+  )
+}
+
+fn without_indexes<T: Plain>(all: [Sample<T>], is_removed: fn(Size) -> Bool) -> List<Sample<T>> {
+  claim is_subsequence(result, all)
+
+  var kept = List<Sample<T>>()
+  for index, sample in all {
+    invariant is_subsequence(kept, all[..index])
+
+    if not is_removed(index) { kept.push(sample) }
+  }
+
+  kept
+}
+
+// Whether a value is in a short run that's outside the band, and is as far from both of that run's
+// neighbors. The tip of a real puff is outside the band too, but its neighbors are near.
+fn is_brief_jump(values: [F64], index: Size, band: Band) -> Bool {
+  if band.has(values[index]) { return false }
+
+  var first: Size = index, end: Size = index + 1
+  while end - first <= longest_spike and first > 0 and not band.has(values[first - 1]) {
+    first -= 1
+  }
+
+  while end - first <= longest_spike and end < values.size and not band.has(values[end]) {
+    end += 1
+  }
+
+  neighbors = values[..first].last_items(1) + values[end..].first_items(1)
+  end - first <= longest_spike
+    and neighbors.all(neighbor => (values[index] - neighbor).abs() > band.limit)
 }
 
 // The window stays whole at the ends of the list, so that a spike there is still outvoted.

@@ -48,6 +48,15 @@ test "a longer puff of gas is real" {
   expect clean_gas(gas) == gas
 }
 
+test "the tip of a puff that builds up is real, however brief it is" {
+  var gas = noisy_gas(600)
+  for index, level in [402.0, 404.0, 406.0, 409.0, 406.0, 404.0, 402.0] {
+    gas[250 + index].reading = level
+  }
+
+  expect clean_gas(gas) == gas
+}
+
 test "a spike in any of the wind's values removes that sample" {
   var rng = random.new(2)
   var wind = at_10_hertz(List.filled_by(600, _ => Wind {
@@ -142,19 +151,40 @@ fn is_wild(sample: Sample<Wind>, all: [Sample<Wind>]) -> Bool {
   })
 }
 
+// Whether it's in a run of up to three that's far from the median, and is far from the run's
+// neighbors too.
+fn stands_out(place: Size, values: [F64], limit: F64) -> Bool {
+  median = middle(values)
+  near = List.filled_by(values.size, i => i).filter(i => (values[i] - median).abs() <= limit)
+  before = near.last_where(i => i <= place) else -1
+  after = near.first_where(i => i >= place) else values.size
+  1 <= after - before - 1 <= 3
+    and [before, after].filter_map(i => values.get(i)).all(it => (values[place] - it).abs() > limit)
+}
+
 // A sample is compared with the seven that are nearest to it in line, including itself.
-fn is_spike<T: Plain>(
-  sample: Sample<T>,
-  all: [Sample<T>],
-  least: F64,
-  value: fn(T) -> F64,
-) -> Bool {
-  block = five_minutes_around(sample, all)
-  values = block.map(other => value(other.reading))
-  place = block.count(other => other.at < sample.at)
-  nearest = List.filled_by(block.size, i => i).sorted_by(i => (i - place).abs())
-  distance = (values[place] - middle(nearest.first_items(7).map(i => values[i]))).abs()
-  distance > least and distance > seven_deviations(values)
+fn is_outvoted(place: Size, values: [F64], limit: F64) -> Bool {
+  nearest = List.filled_by(values.size, i => i).sorted_by(i => (i - place).abs())
+  (values[place] - middle(nearest.first_items(7).map(i => values[i]))).abs() > limit
+}
+
+fn despiked<T: Plain>(all: [Sample<T>], least: F64, value: fn(T) -> F64) -> List<Sample<T>> {
+  var kept = copy all
+  for is_first_look in [true, false] {
+    kept = kept.filter(sample => {
+      spread = seven_deviations(five_minutes_around(sample, all).map(it => value(it.reading)))
+      block = five_minutes_around(sample, kept)
+      (values, limit) = (block.map(other => value(other.reading)), max(spread, least))
+      place = block.count(other => other.at < sample.at)
+      not if is_first_look {
+        stands_out(place, values, limit)
+      } else {
+        is_outvoted(place, values, limit)
+      }
+    })
+  }
+
+  kept
 }
 
 type Position = Size where it < 90
@@ -197,16 +227,12 @@ fn wind_with(faults: Faults, is_gusty: Bool) -> List<Sample<Wind>> {
 
 fn ordinary_wind(all: [Sample<Wind>]) -> List<Sample<Wind>> {
   var kept = all.filter(sample => not is_wild(sample, all))
-  for component in Component.all {
-    kept = kept.filter(sample => not is_spike(sample, kept, 0.5, it => component.of(it)))
-  }
+  for component in Component.all { kept = despiked(kept, 0.5, it => component.of(it)) }
 
   kept
 }
 
-fn ordinary_gas(all: [Sample<Co2>]) -> List<Sample<Co2>> {
-  all.filter(sample => not is_spike(sample, all, 1.0, co2 => co2))
-}
+fn ordinary_gas(all: [Sample<Co2>]) -> List<Sample<Co2>> { despiked(all, 1.0, co2 => co2) }
 
 test "stuck samples are removed, then wild ones, and then spikes" (faults: Faults, is_gusty: Bool) {
   wind = wind_with(faults, is_gusty)
