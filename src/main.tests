@@ -79,7 +79,7 @@ test "samples are saved within about a second" {
 
 test "while saves fail, 200,000 samples can wait, and no more" {
   set_time_limit(120s)
-  (count, saved) = each((200_000, 200_000), (200_001, 0))
+  (count, saved) = each((200_000, 200_000), (200_001, 200_000))
   with_server(() => {
     set_disk_fault(:full)
 
@@ -89,6 +89,22 @@ test "while saves fail, 200,000 samples can wait, and no more" {
     set_disk_fault(:ok)
     wait(5s)
     expect ask("reader", "STATUS").has("too_old,{saved}")
+  })
+}
+
+test "while saves fail, a flood of what's refused doesn't cost the samples that are waiting" {
+  set_time_limit(120s)
+  with_server(() => {
+    set_disk_fault(:full)
+    send_datagram(gas_line(Clock.now()))
+    send_lines(List.filled(200_001, "gas 2000-01-01T00:00:00Z NaN\n"))
+    wait(5s)
+    send_datagram(gas_line(Clock.now()))
+    wait(5s)
+    set_disk_fault(:ok)
+    wait(5s)
+    status = ask("reader", "STATUS")
+    for row in ["kept,2", "implausible,200001"] { expect status.has(row) }
   })
 }
 
