@@ -7,42 +7,36 @@ import ./datagram
 import ./samples { Arrival }
 import ./signing { Trust }
 import ./state { database }
+import ./unsaved { Unsaved }
 
 const max_datagram_size = 65_536
 const save_interval = 1s
 const save_timeout = 10s
 const max_batch_size = 10_000
 
-// While saves fail, this many samples wait for the next try. That's over half an hour's worth.
-const max_unsaved = 200_000
-
 // Runs until it's canceled.
 pub fn run(socket: net.Socket, trust: Trust) {
-  var unsaved = List<Arrival>()
+  var unsaved = Unsaved()
   while not tasks.is_canceled() {
-    unsaved.append(receive_batch(socket, trust))
-    if unsaved.is_empty() or save(unsaved) {
-      unsaved.clear()
-    } else if unsaved.size > max_unsaved {
-      Log.line("dropped {unsaved.size} samples that couldn't be saved")
-      unsaved.clear()
-    }
+    receive_batch(socket, trust, edit unsaved)
+    if not unsaved.is_empty() and save(unsaved) { unsaved = Unsaved() }
   }
 }
 
-fn receive_batch(socket: net.Socket, trust: Trust) -> List<Arrival> {
+fn receive_batch(socket: net.Socket, trust: Trust, edit unsaved: Unsaved) {
+  enough = unsaved.samples.size + max_batch_size
   tasks.limit_waits(save_interval, () => {
-    var batch = List<Arrival>(), bytes = List<u8>()
-    while batch.size < max_batch_size {
+    var bytes = List<u8>()
+    while unsaved.samples.size < enough {
       bytes.clear()
       match Udp.receive(socket, edit bytes, max_datagram_size) {
-        :ok(_, _) => batch.append(arrivals_in(bytes, trust))
+        :ok(_, _) => {
+          for arrival in arrivals_in(bytes, trust) { unsaved.add(arrival) }
+        }
         :timed_out | :canceled => break
         :refused | :closed | :malformed => panic("the socket for samples has failed")
       }
     }
-
-    batch
   })
 }
 
@@ -51,13 +45,17 @@ fn arrivals_in(bytes: [u8], trust: Trust) -> List<Arrival> {
 }
 
 // Returns false if the samples may not have been saved. Saving one twice does no harm.
-fn save(arrivals: [Arrival]) -> Bool {
+fn save(unsaved: Unsaved) -> Bool {
   // A shutdown cancels this task, and the last batch still has to be saved.
   tasks.uncanceled(save_timeout, () => database.change(rules.no_caller(), (state, tx) => {
-    for arrival in arrivals { state.receive(arrival, tx.now) }
+    for arrival in unsaved.samples { state.receive(arrival, tx.now) }
   })) catch e {
-    Log.line("can't save {arrivals.size} samples: {e}")
+    Log.line("can't save {unsaved.samples.size} samples: {e}")
     return false
+  }
+
+  if unsaved.dropped > 0 {
+    Log.line("dropped {unsaved.dropped} samples while saves were failing")
   }
 
   true
