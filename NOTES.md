@@ -36,7 +36,8 @@
 - A value that isn't a number, or is outside ±100 m/s, -60 to 70 °C or 100 to 5,000 µmol/mol, loses
   its sample. A line that isn't a sample loses its whole datagram.
 - Samples are saved about once a second, so a crash can lose the latest. While saves fail, up to
-  200,000 wait in memory.
+  200,000 wait in memory, including any that were sent twice. Later ones are dropped, which is
+  logged, and isn't in STATUS.
 - A spike is a run of up to 3 samples that's over 7 robust standard deviations from its neighbors,
   and over 0.5 m/s, 1 °C or 1 µmol/mol. Within each five minutes, the first to go are those that are
   that far from its median and from the samples on both sides of their run. Each of the rest is then

@@ -49,6 +49,7 @@ fn save(unsaved: Unsaved) -> Bool {
   // A shutdown cancels this task, and the last batch still has to be saved.
   tasks.uncanceled(save_timeout, () => database.change(rules.no_caller(), (state, tx) => {
     for arrival in unsaved.samples { state.receive(arrival, tx.now) }
+    for reason, count in unsaved.refusals { state.count_refused(reason, count) }
   })) catch e {
     Log.line("can't save {unsaved.samples.size} samples: {e}")
     return false

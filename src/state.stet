@@ -5,7 +5,7 @@ import server/store
 import ./coverage { Coverage }
 import ./outcomes { Outcome }
 import ./periods { Period }
-import ./samples { Arrival, Co2, Fate, Sample, Wind }
+import ./samples { Arrival, Co2, Fate, Refusal, Sample, Wind }
 import ./site { longest_delay }
 import ./subsequences { is_among }
 
@@ -77,6 +77,10 @@ pub fn State.receive(edit self, arrival: Arrival, now: Moment) {
   }
 
   @fates.increment(fate)
+}
+
+pub fn State.count_refused(edit self, reason: Refusal, count: Int) {
+  @fates.get_or_insert(reason, 0) += count
 }
 
 fn clock_fault(at: Moment, now: Moment) -> Fate? {

@@ -1,10 +1,15 @@
 // What has arrived, and isn't saved yet.
-import ./samples { Arrival }
+import ./samples { Arrival, Refusal }
 
 // While saves fail, this many samples wait for the next try. That's over half an hour's worth.
 const max_samples = 200_000
 
-pub type Unsaved { pub readonly samples: List<Arrival> = [], pub readonly dropped: Int = 0 }
+// Refusals are only counted, since a stranger can cause any number of them.
+pub type Unsaved {
+  pub readonly samples: List<Arrival> = [],
+  pub readonly refusals: Map<Refusal, Int> = Map(),
+  pub readonly dropped: Int = 0,  // samples that there was no room for
+}
 
 pub fn Unsaved.new() -> Unsaved { Unsaved {} }
 
@@ -19,11 +24,11 @@ pub fn Unsaved.add(edit self, arrival: Arrival) {
       + if arrival is not :refused(_) and (old @samples).size < 200_000 { 1 } else { 0 }
   claim if @samples.size > (old @samples).size { identical(@samples.last(), some(arrival)) }
 
-  @samples.push(arrival)
-  if @samples.size > max_samples {
-    @dropped += @samples.size
-    @samples.clear()
+  match arrival {
+    :refused(reason) => @refusals.increment(reason)
+    _ if @samples.size < max_samples => @samples.push(arrival)
+    else => @dropped += 1
   }
 }
 
-pub fn Unsaved.is_empty(self) -> Bool { @samples.is_empty() and @dropped == 0 }
+pub fn Unsaved.is_empty(self) -> Bool { @samples.is_empty() and @refusals.is_empty() }
