@@ -202,6 +202,16 @@ test "a rough forest is measured with the default settings, from datagrams in an
   })
 }
 
+test "the delay is found on a night when the gas builds up" {
+  with_server(default_site, () => {
+    send_lines(forest.record(noon(), Weather { flux: 6.0, correlation: 0.3, drift: 10.0 }).lines())
+    wait(130s)
+    row = noon_row()
+    expect row[2] == "measured" and row[9] == "4000"
+    expect row[4].to_float() is some(flux) and (flux - 6.0).abs() < 0.1
+  })
+}
+
 test "digits past the millisecond are dropped, and never rounded" {
   with_server(() => {
     yesterday = time.date(Clock.now() - 24h)
