@@ -359,23 +359,14 @@ test "the rough forest's updrafts and gas are as weakly related as it says" {
   expect pairs.count(pair => pair.gas.at - pair.wind.at != 4s) > 3500
 }
 
-// A drift that's large beside the eddies can hide the delay (see NOTES.md).
-test "in a rough forest, an exchange is right unless it's marked as having no delay" (
-  rough: Roughness,
-  is_day: Bool,
-) {
+test "in a rough forest, the delay and the exchange are right" (rough: Roughness, is_day: Bool) {
   flux = if is_day { -20 } else { 6 }
   air = rough.record(Weather { flux: F64(flux) })
   :measured(kept) = rough.outcome_of(air) else panic("it wasn't measured")
   found = kept.findings
   expect found.faulty_samples == rough.spikes_past_end(air) and found.coverage.percent() >= 99.8
   expect (found.friction_velocity - 0.5).abs() <= 0.01 and (found.tilt - 4).abs() <= 0.2
-
-  if found.concerns.has(:delay_assumed) {
-    expect 2 * rough.drift.abs() > flux.abs() and found.grade() == :poor
-  } else {
-    expect found.delay_ms == 4000 and (found.flux - Flux.units(100 * flux)).abs() <= 0.2
-  }
+  expect found.delay_ms == 4000 and (found.flux - Flux.units(100 * flux)).abs() <= 0.2
 }
 
 test "in a rough forest, still air isn't measured" (rough: Roughness) {

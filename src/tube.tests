@@ -26,6 +26,21 @@ test "a chance peak isn't taken for the delay" {
   expect delay_found(each(Weather { flux: 0.0 }, Weather { delay: 28s })) is none
 }
 
+type Rise = Int where -60 <= it <= 60  // µmol/mol in the half hour
+type Lift = Int where -30 <= it <= 30  // cm/s that the updrafts rise by meanwhile
+
+test "a steady rise in the gas neither hides a delay nor makes one up" (rise: Rise, lift: Lift) {
+  (flux, delay) = each((6.0, some(4s)), (-6.0, some(4s)), (0.0, none))
+  var air = forest.record(Moment.epoch(), Weather { flux, correlation: 0.3, rate: 2 })
+  for index in 0..3600 {
+    progress = F64(index) / 3600.0 - 0.5
+    air.gas[index].reading += F64(rise) * progress
+    air.wind[index].reading.w += F64(lift) / 100.0 * progress
+  }
+
+  expect find_delay(air.wind, air.gas, tilt.fit(air.wind), slow_site) == delay
+}
+
 // The gas follows one wave of the updrafts 4 s later, and has another that's unrelated to them.
 fn delay_with_correlation(correlation: F64) -> Duration? {
   var wind = List<Sample<Wind>>(), gas = List<Sample<Co2>>()
