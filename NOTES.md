@@ -5,11 +5,6 @@
    what's stuck within a half hour. If a freeze has under 10 s on one side of :00 or :30, that part
    is kept, unless it's wild. Following it would mean keeping some of a half hour's raw samples
    after it's closed, and one half hour's row could then depend on its neighbor's wind.
-2. **Should the gas's drift be taken out before the delay is looked for?** It isn't, so a drift
-   that's large beside the eddies hides the delay. In the made-up forest, a flux of 6 µmol/m²/s with
-   a correlation of 0.3 and a rise of 10 µmol/mol is `poor`, with `delay_assumed`. With
-   `--tube-delay` 1 s out, it came out between 1 and 4, and that still counts in totals. Taking the
-   drift out would change which half hours are poor, and what they measure.
 
 ## Rules that must always hold
 1. A half hour with still air is never reported as measured.
@@ -67,7 +62,9 @@
   So it, or one that had no samples, can still become measured if a logger sends its backlog.
 - A pair's corrected times may differ by 0.6 of the time between samples.
 - The delay is searched for in steps of one sample. If the best is at an end of the search, or its
-  correlation is no more than 0.15, `--tube-delay` is used. The gas's drift counts against that.
+  correlation is no more than 0.15, `--tube-delay` is used.
+- The straight line that fits the gas best is taken out for that search, but not for the flux. A
+  drift that's large and far from straight can still hide the delay.
 - If samples are too few and the air is still, the reason given is `too_few_samples`.
 - A grade is that of the worst note, and `good` if there's none:
 

@@ -10,19 +10,22 @@ const weakest_correlation = 0.15
 
 // Returns the delay at which updrafts and gas vary together most strongly, in either direction.
 // Returns none if that could be chance, or if it's at an end of the search, where it isn't a peak
-// but only a slope.
+// but only a slope. The gas's drift is left out, since at night it can dwarf the eddies.
 pub fn find_delay(wind: [Sample<Wind>], gas: [Sample<Co2>], axes: Axes, site: Site) -> Duration? {
+  if gas.is_empty() { return none }
+
+  drift = drift_of(gas)
   delays = delays_to_try(site)
   strengths = delays.map(delay => {
     pairs = pairing.pair(wind, gas, delay, site.reach())
-    if pairs.is_empty() { 0.0 } else { transport(pairs, axes).abs() }
+    if pairs.is_empty() { 0.0 } else { strength_of(pairs, axes, drift) }
   })
 
   best = try strengths.find_max_by(strength => strength)
   if best == 0 or best == delays.size - 1 { return none }
 
   updraft_deviation = statistics.deviation(wind, sample => axes.up.speed(sample.reading))
-  gas_deviation = statistics.deviation(gas, sample => sample.reading)
+  gas_deviation = statistics.deviation(gas, sample => drift.removed_from(sample))
   stands_out = strengths[best] > weakest_correlation * updraft_deviation * gas_deviation
   if stands_out { delays[best] } else { none }
 }
@@ -32,6 +35,35 @@ pub fn transport(pairs: [Pair], axes: Axes) -> F64 {
   require not pairs.is_empty()
 
   statistics.covariance(pairs, pair => axes.up.speed(pair.wind.reading), pair => pair.gas.reading)
+}
+
+fn strength_of(pairs: [Pair], axes: Axes, drift: Drift) -> F64 {
+  require not pairs.is_empty()
+
+  statistics
+    .covariance(
+      pairs,
+      pair => axes.up.speed(pair.wind.reading),
+      pair => drift.removed_from(pair.gas),
+    )
+    .abs()
+}
+
+// The steady rise that fits the gas best, in µmol/mol.
+type Drift { since: Moment, per_second: F64 }
+
+fn drift_of(gas: [Sample<Co2>]) -> Drift {
+  require not gas.is_empty()
+
+  since = gas[0].at
+  points = gas.map(sample => ((sample.at - since).float_seconds(), sample.reading))
+  spread = statistics.covariance(points, point => point.0, point => point.0)
+  rise = statistics.covariance(points, point => point.0, point => point.1)
+  Drift { since, per_second: if spread > 0.0 { rise / spread } else { 0.0 } }
+}
+
+fn Drift.removed_from(self, sample: Sample<Co2>) -> F64 {
+  sample.reading - @per_second * (sample.at - @since).float_seconds()
 }
 
 fn delays_to_try(site: Site) -> List<Duration> {
