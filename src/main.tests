@@ -7,7 +7,7 @@ import server/scenarios {
 }
 import /demo/forest { Weather }
 import ./periods
-import ./samples { Wind }
+import ./samples { Co2, Sample, Wind }
 import ./waves
 
 with scenarios
@@ -210,6 +210,15 @@ test "the delay is found on a night when the gas builds up" {
     expect row[2] == "measured" and row[9] == "4000"
     expect row[4].to_float() is some(flux) and (flux - 6.0).abs() < 0.1
   })
+}
+
+test "a puff of gas in the next half hour doesn't change this one" {
+  var air = waves.record(noon(), waves.breeze)
+  for index in 150..250 {
+    air.gas.push(Sample { at: noon() + 30m + 100ms * index, reading: Co2(450.0 + F64(index)) })
+  }
+
+  expect_row(air.lines(), "measured,-20.80,good,,100.0,0.507,4000,4.8,0")
 }
 
 test "digits past the millisecond are dropped, and never rounded" {
