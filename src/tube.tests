@@ -41,6 +41,26 @@ test "a steady rise in the gas neither hides a delay nor makes one up" (rise: Ri
   expect find_delay(air.wind, air.gas, tilt.fit(air.wind), slow_site) == delay
 }
 
+type Delay = Int where 1 <= it <= 19  // half seconds
+
+test "gas that entered the tube in another half hour has no say in the delay" (
+  halves: Delay,
+  earlier: Co2,
+  later: Co2,
+) {
+  air = forest.record(Moment.epoch(), Weather { delay: 500ms * halves, correlation: 0.3, rate: 2 })
+  gas = List.filled_by(3660, index => {
+    other = Sample {
+      at: Moment.from_ms(500 * index),
+      reading: if index < halves { earlier } else { later },
+    }
+
+    air.gas.get(index - halves) else other
+  })
+
+  expect find_delay(air.wind, gas, tilt.fit(air.wind), slow_site) == 500ms * halves
+}
+
 // The gas follows one wave of the updrafts 4 s later, and has another that's unrelated to them.
 fn delay_with_correlation(correlation: F64) -> Duration? {
   var wind = List<Sample<Wind>>(), gas = List<Sample<Co2>>()
