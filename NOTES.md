@@ -63,8 +63,9 @@
 - A pair's corrected times may differ by 0.6 of the time between samples.
 - The delay is searched for in steps of one sample. If the best is at an end of the search, or its
   correlation is no more than 0.15, `--tube-delay` is used.
-- The straight line that fits the gas best is taken out for that search, but not for the flux. A
-  drift that's large and far from straight can still hide the delay.
+- That search uses only gas that's from this half hour at every delay that's tried. The straight
+  line that fits it best is taken out for the search, but not for the flux. A drift that's large and
+  far from straight can still hide the delay.
 - If samples are too few and the air is still, the reason given is `too_few_samples`.
 - A grade is that of the worst note, and `good` if there's none:
 

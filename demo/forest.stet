@@ -31,14 +31,16 @@ pub fn record(start: Moment, weather: Weather) -> Recording {
   drag = weather.friction_velocity.powi(2) / updraft_deviation
   co2_swing = weather.flux / moles_per_cubic_meter / updraft_deviation
   count = 1800 * weather.rate
-  updrafts = eddies(edit rng, count, weather.rate)
+
+  // The updrafts have no trend, so the gas's drift adds nothing to the exchange.
+  ramp = List.filled_by(count, index => F64(index) / F64(count) - 0.5)
+  updrafts = standardized(unrelated_to(standardized(ramp), eddies(edit rng, count, weather.rate)))
 
   // These have their own numbers, so that they leave the rest of a recording as it is.
   var rough = random.new(start.ms() + 1)
   stray_share = (weather.correlation.powi(-2) - 1.0).sqrt()
   stray_gusts = unrelated_to(updrafts, eddies(edit rough, count, weather.rate))
   stray_gas = unrelated_to(updrafts, eddies(edit rough, count, weather.rate))
-  ramp = unrelated_to(updrafts, List.filled_by(count, index => F64(index) / F64(count) - 0.5))
 
   for index, eddy in updrafts {
     at = start + Duration.from_ms(1000 * index / weather.rate)
@@ -65,16 +67,20 @@ fn eddies(edit rng: random.Rng, count: Int, rate: Int) -> List<F64> {
     levels.push(level)
   }
 
-  mean = levels.sum() / F64(count)
-  deviation = (levels.sum(it => (it - mean).powi(2)) / F64(count)).sqrt()
+  standardized(levels)
+}
+
+fn standardized(levels: [F64]) -> List<F64> {
+  mean = levels.sum() / F64(levels.size)
+  deviation = (levels.sum(it => (it - mean).powi(2)) / F64(levels.size)).sqrt()
   levels.map(it => (it - mean) / deviation)
 }
 
-// Takes out whatever goes with the updrafts by chance, which would add to the exchange.
-fn unrelated_to(updrafts: [F64], levels: [F64]) -> List<F64> {
+// Takes out whatever goes with `others` by chance. Those have a mean of 0 and a variance of 1.
+fn unrelated_to(others: [F64], levels: [F64]) -> List<F64> {
   count = levels.size
-  share = List.filled_by(count, index => levels[index] * updrafts[index]).sum() / F64(count)
-  List.filled_by(count, index => levels[index] - share * updrafts[index])
+  share = List.filled_by(count, index => levels[index] * others[index]).sum() / F64(count)
+  List.filled_by(count, index => levels[index] - share * others[index])
 }
 
 fn jittered(edit rng: random.Rng, at: Moment, jitter: Duration) -> Moment {

@@ -345,7 +345,7 @@ fn Roughness.spikes_past_end(self, air: Recording) -> Int {
 }
 
 test "the gas past a half hour's end is judged by its own deviation" {
-  rough = Roughness { correlation: 30, jitter: 0, drift: 19, which: 33_843 }
+  rough = Roughness { correlation: 30, jitter: 0, drift: 19, which: 194 }
   air = rough.record(Weather {})
   expect rough.spikes_past_end(air) == 1
   expect rough.outcome_of(air) is :measured(kept) and kept.findings.faulty_samples == 1
@@ -367,6 +367,12 @@ test "in a rough forest, the delay and the exchange are right" (rough: Roughness
   expect found.faulty_samples == rough.spikes_past_end(air) and found.coverage.percent() >= 99.8
   expect (found.friction_velocity - 0.5).abs() <= 0.01 and (found.tilt - 4).abs() <= 0.2
   expect found.delay_ms == 4000 and (found.flux - Flux.units(100 * flux)).abs() <= 0.2
+}
+
+test "a night's delay is found in a half hour whose updrafts began with a trend" {
+  rough = Roughness { correlation: 30, jitter: 0, drift: -13, which: 9 }
+  outcome = rough.outcome_of(rough.record(Weather { flux: 6.0 }))
+  expect outcome is :measured(kept) and kept.findings.delay_ms == 4000
 }
 
 test "in a rough forest, still air isn't measured" (rough: Roughness) {

@@ -253,7 +253,7 @@ test "four samples of 99.99 don't make still air measured" {
 
 test "calm air that wanders isn't measured, though the sensor's zero is 3 cm/s out" {
   air = waves.record(noon(), waves.wandering)
-  expect_row(air.lines(), "missing,,,still_air,100.0,0.035,,,")
+  expect_row(air.lines(), "missing,,,still_air,99.9,0.035,,,")
 }
 
 test "five seconds of garbage are left out of a breezy half hour" {

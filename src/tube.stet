@@ -11,11 +11,23 @@ const weakest_correlation = 0.15
 // Returns the delay at which updrafts and gas vary together most strongly, in either direction.
 // Returns none if that could be chance, or if it's at an end of the search, where it isn't a peak
 // but only a slope. The gas's drift is left out, since at night it can dwarf the eddies.
-pub fn find_delay(wind: [Sample<Wind>], gas: [Sample<Co2>], axes: Axes, site: Site) -> Duration? {
+pub fn find_delay(
+  wind: [Sample<Wind>],
+  all_gas: [Sample<Co2>],
+  axes: Axes,
+  site: Site,
+) -> Duration? {
+  require not wind.is_empty()
+
+  delays = delays_to_try(site)
+
+  // Gas outside these times may have entered the tube in another half hour.
+  earliest = wind[0].at + delays[delays.size - 1]
+  latest = wind[wind.size - 1].at + delays[0]
+  gas = all_gas.filter(sample => earliest <= sample.at <= latest)
   if gas.is_empty() { return none }
 
   drift = drift_of(gas)
-  delays = delays_to_try(site)
   strengths = delays.map(delay => {
     pairs = pairing.pair(wind, gas, delay, site.reach())
     if pairs.is_empty() { 0.0 } else { strength_of(pairs, axes, drift) }

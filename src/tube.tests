@@ -61,10 +61,11 @@ test "gas that entered the tube in another half hour has no say in the delay" (
   expect find_delay(air.wind, gas, tilt.fit(air.wind), slow_site) == 500ms * halves
 }
 
-// The gas follows one wave of the updrafts 4 s later, and has another that's unrelated to them.
+// The gas follows one wave of the updrafts 4 s later, and has another that's unrelated to them. The
+// search leaves out 10 s, so there's that much more, and it sees only whole waves.
 fn delay_with_correlation(correlation: F64) -> Duration? {
   var wind = List<Sample<Wind>>(), gas = List<Sample<Co2>>()
-  for index in 0..3600 {
+  for index in 0..3620 {
     (at, t) = (Moment.from_ms(500 * index), F64(index) / 2.0)
     (related, unrelated) = ((tau * t / 20.0).sin(), (tau * t / 12.0).sin())
     co2 = 400.0 + 3.0 * (correlation * related + (1.0 - correlation.powi(2)).sqrt() * unrelated)
