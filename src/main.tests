@@ -401,6 +401,20 @@ test "a half hour that an outage cut short is measured once the rest arrives" {
   })
 }
 
+test "a half hour isn't closed without the samples that waited for the disk" {
+  with_server(() => {
+    lines = recorded_lines(noon())
+    send_lines(lines[..3500])
+    wait(2s)
+    set_disk_fault(:full)
+    send_lines(lines[3500..])
+    wait(2s + 250ms * each(0..12))
+    set_disk_fault(:ok)
+    wait(40s)
+    expect noon_row()[2] == "measured" and noon_row()[7] == "100.0"
+  })
+}
+
 test "with a key, only a datagram that's signed with it is read" {
   with_server(variables: ["TOWER_KEY=a key for the tests"], () => {
     // This signature was made by Python's hmac.
