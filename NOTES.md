@@ -1,10 +1,26 @@
 # Notes
 
 ## Open questions
-1. **Should a freeze be followed from one half hour into the next?** It isn't, so rule 8 holds for
+1. **Should gas have a rule for wild samples, as wind does?** A run of four or more is taken for a
+   real puff, however large it is. Four samples of 900 µmol/mol turned a flux of -20 into -4.9, and
+   four of 4,999 turned it into +62.6. Both were `poor`. A rule like the wind's would remove them,
+   along with any real puff that's as large.
+2. **Should poor half hours be estimated in totals?** They count as measured, so those two fluxes
+   reach the day's uptake. So does a calm half hour with 160 s of garbage from the wind sensor,
+   which is too long to be wild, and comes out `measured` and `poor`. Estimating them would also
+   replace many sound half hours at dawn and dusk.
+3. **Should a freeze be followed from one half hour into the next?** It isn't, so rule 8 holds for
    what's stuck within a half hour. If a freeze has under 10 s on one side of :00 or :30, that part
-   is kept, unless it's wild. Following it would mean keeping some of a half hour's raw samples
-   after it's closed, and one half hour's row could then depend on its neighbor's wind.
+   is kept, unless it's wild. One that was 1.9 m/s out lifted a friction velocity of 0.150 to 0.217,
+   so still air was `measured` and `good`. A whole freeze of under 10 s does the same. Following it
+   would mean keeping some of a half hour's raw samples after it's closed, and one half hour's row
+   could then depend on its neighbor's wind.
+4. **Should the gas's drift be taken out of the flux?** It's only taken out to find the delay. With
+   a rise of 10 µmol/mol, ten nights with a flux of 6 came out between 1.9 and 11.5, and the good
+   ones between 5.1 and 8.5. Taking it out would steady them, but lose what slow eddies carry.
+5. **Should the delay be found more finely than one sample?** If the instruments are half a beat
+   apart and their stamps jitter, the flux is low and still `good`: by 2.5% at 10 samples a second,
+   and by 9% to 16% at 2. Half steps would help, but the search would take twice as long.
 
 ## Rules that must always hold
 1. A half hour with still air is never reported as measured.

@@ -38,13 +38,15 @@ datagram has to begin with a line that has the HMAC-SHA-256 of the rest under th
 Stuck samples are removed first, then wild ones, and then spikes. Each counts as missing.
 
 A wind sample is **stuck** if any one of u, v and w stays exactly the same for 10 s, whatever the
-others do, and so is a gas sample whose reading does. A steady temperature doesn't count. Each half
-hour is cleaned by itself, so under 10 s of a freeze at its start or end isn't seen as stuck.
+others do, and so is a gas sample whose reading does. A spike or a wild sample doesn't end a freeze,
+but a flicker in the last digit does. A steady temperature doesn't count. Each half hour is cleaned
+by itself, so under 10 s of a freeze at its start or end isn't seen as stuck.
 
 A wind sample is **wild** if its u, v or w is more than 7 robust standard deviations, and also more
 than 2 m/s, from that value's median over its five minutes, however long the run lasts. A burst
 can't always be told from a gust. So garbage that's smaller than that, or that fills half of the
-five minutes, isn't caught, and a real gust that far out is lost too.
+five minutes, isn't caught, and a real gust that far out is lost too. Gas and temperature are never
+wild, so their garbage is only caught in runs of up to three samples, as spikes.
 
 ## Reading results
 A request is one line. The reply is `OK n`, a header and n rows, or else `ERR` and one of `unknown`,
@@ -84,14 +86,16 @@ A total's `label` is `measured`, `includes_filled` or `incomplete`, and an incom
   its outcome is saved. That outcome is calculated from its own saved samples, with the site's
   settings. When it's closed, and that a sample which arrives meanwhile keeps it open, are only
   tested.
+- While samples wait to be saved, no arrival removes one of them. Each gets a place until 200,000
+  are waiting, and what's refused as it's read takes none. Saving them is only tested.
 - No change to the saved data alters or removes a closed half hour. That's also checked at each
   save.
 
 **Measuring**
 - Cleaning returns only samples that it was given, unchanged and in their order, with none that's
   stuck within its half hour and no wind that's wild. The median and deviation that say what's wild
-  are only tested. So are finding spikes, and that sound samples aren't removed. That samples are in
-  order of time is checked on every call.
+  are only tested. So are finding spikes, following a freeze through spikes and wild samples, and
+  that sound samples aren't removed. That samples are in order of time is checked on every call.
 - A half hour's outcome comes only from the samples that cleaning returns, and how many it removed.
 - For a given delay, each wind sample is paired with the gas sample nearest its corrected time, if
   one is near enough. Losing any samples leaves every pair of the remaining ones as it was. A
@@ -100,8 +104,9 @@ A total's `label` is `measured`, `includes_filled` or `incomplete`, and an incom
   samples, counting only gas that entered the tube during it, or across 182 s with no cleaned wind.
   Its coverage is the lesser of the pairs' and the gas's, with each gap's lost samples taken off.
 - It's never measured if the friction velocity that's calculated from its cleaned wind is under the
-  site's threshold. Once that and the coverage are calculated, it's judged measured exactly when
-  they reach the threshold and 90%. That a sound half hour gets that far is only tested.
+  site's threshold, or if the standard deviation of that wind's w is. Once its `ustar` and coverage
+  are calculated, it's judged measured exactly when they reach the threshold and 90%. That a sound
+  half hour gets that far is only tested.
 - A grade is that of the worst note. Which notes a half hour gets is only tested.
 
 **Reporting**
@@ -118,9 +123,9 @@ A total's `label` is `measured`, `includes_filled` or `incomplete`, and an incom
 These proofs are about calls that return, and those on saved data rely on the store's library.
 
 ## What's only tested
-Everything else. That includes the floating-point work (medians, spikes, tilt, delay, friction
-velocity and flux), reading requests and passing them on, a row's other cells, writing the CSV,
-signatures, and surviving crashes.
+Everything else. That includes the floating-point work (medians, deviations, spikes, tilt, delay,
+friction velocity and flux), reading requests and passing them on, a row's other cells, writing the
+CSV, signatures, and surviving crashes.
 
 The tests use a plain model of the rules for stuck, wild and spiked samples, and try the limits for
 samples, pairs, delays, grades and closing on both sides of their edges. They also use a made-up
