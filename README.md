@@ -45,8 +45,8 @@ by itself, so under 10 s of a freeze at its start or end isn't seen as stuck.
 A wind sample is **wild** if its u, v or w is more than 7 robust standard deviations, and also more
 than 2 m/s, from that value's median over its five minutes, however long the run lasts. A burst
 can't always be told from a gust. So garbage that's smaller than that, or that fills half of the
-five minutes, isn't caught, and a real gust that far out is lost too. Gas and temperature are never
-wild, so their garbage is only caught in runs of up to three samples, as spikes.
+five minutes, isn't caught, and a real gust that far out is lost too. There's no such rule for gas
+or temperature, so garbage in those is only caught in runs of up to three samples, as spikes.
 
 ## Reading results
 A request is one line. The reply is `OK n`, a header and n rows, or else `ERR` and one of `unknown`,
