@@ -317,6 +317,10 @@ test "a frozen speed has no part in a half hour, however it's broken up by garba
   })
 }
 
+test "a broken freeze is found even if it's long enough to make its garbage look ordinary" {
+  expect_as_if_lost(false, :v, 0, 305, index => if index % 11 < 8 { 0.0 } else { 20.0 })
+}
+
 // ## A forest that's as rough as a real one
 
 type Correlation = Int where 30 <= it <= 40  // hundredths
