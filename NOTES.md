@@ -54,7 +54,9 @@
   that far from its median and from the samples on both sides of their run. Each of the rest is then
   compared with the median of the 7 samples around it.
 - A value is stuck if the first and last samples of its run are at least 10 s apart, even if some
-  between them were lost, wild or spikes. Those between them are removed too.
+  between them were lost.
+- A run goes on through a jump of over 0.5 m/s or 1 µmol/mol, if the value is back within 10 s and
+  the jump has fewer samples than the two parts around it. If the run is stuck, its jumps go too.
 - The five minutes for a median or a deviation go by the clock, from :00, :05 and so on. Of two
   middle values, the median is the larger.
 - Gas from a half hour's first 30 s also goes to the one before, since it may have been in the tube.

@@ -38,9 +38,9 @@ datagram has to begin with a line that has the HMAC-SHA-256 of the rest under th
 Stuck samples are removed first, then wild ones, and then spikes. Each counts as missing.
 
 A wind sample is **stuck** if any one of u, v and w stays exactly the same for 10 s, whatever the
-others do, and so is a gas sample whose reading does. A spike or a wild sample doesn't end a freeze,
-but a flicker in the last digit does. A steady temperature doesn't count. Each half hour is cleaned
-by itself, so under 10 s of a freeze at its start or end isn't seen as stuck.
+others do, and so is a gas sample whose reading does. A brief jump, such as a spike, doesn't end a
+freeze, but a flicker in the last digit does. A steady temperature doesn't count. Each half hour is
+cleaned by itself, so under 10 s of a freeze at its start or end isn't seen as stuck.
 
 A wind sample is **wild** if its u, v or w is more than 7 robust standard deviations, and also more
 than 2 m/s, from that value's median over its five minutes, however long the run lasts. A burst
@@ -94,8 +94,8 @@ A total's `label` is `measured`, `includes_filled` or `incomplete`, and an incom
 **Measuring**
 - Cleaning returns only samples that it was given, unchanged and in their order, with none that's
   stuck within its half hour and no wind that's wild. The median and deviation that say what's wild
-  are only tested. So are finding spikes, following a freeze through spikes and wild samples, and
-  that sound samples aren't removed. That samples are in order of time is checked on every call.
+  are only tested. So are finding spikes, following a freeze through a jump, and that sound samples
+  aren't removed. That samples are in order of time is checked on every call.
 - A half hour's outcome comes only from the samples that cleaning returns, and how many it removed.
 - For a given delay, each wind sample is paired with the gas sample nearest its corrected time, if
   one is near enough. Losing any samples leaves every pair of the remaining ones as it was. A

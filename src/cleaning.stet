@@ -22,6 +22,12 @@ const longest_spike = 3
 // Real air never gives exactly the same reading for this long.
 const stuck_after = 10s
 
+// These are the smallest jumps that can be faults, so that a sensor's own noise isn't taken for one
+// when the air is very steady.
+const speed_jump = 0.5
+const temperature_jump = 1.0
+const gas_jump = 1.0
+
 // Both of these take samples in order of time.
 pub fn clean_wind(all: [Sample<Wind>]) -> List<Sample<Wind>> {
   require every i in 1..all.size { all[i - 1].at < all[i].at }
@@ -37,7 +43,11 @@ pub fn clean_wind(all: [Sample<Wind>]) -> List<Sample<Wind>> {
   claim is_subsequence(result, never_wild(without_stuck_wind(all)))
 
   moving = without_stuck_wind(all)
-  kept = without_wind_outliers(moving)
+  var kept = without_wild(moving)
+  kept = without_spikes(kept, speed_jump, wind => wind.u)
+  kept = without_spikes(kept, speed_jump, wind => wind.v)
+  kept = without_spikes(kept, speed_jump, wind => wind.w)
+  kept = without_spikes(kept, temperature_jump, wind => wind.temperature)
   proof subsequences.adds_nothing(kept, moving)
   kept
 }
@@ -48,29 +58,10 @@ pub fn clean_gas(all: [Sample<Co2>]) -> List<Sample<Co2>> {
   claim is_subsequence(result, all)
   claim has_none_stuck(result, all, co2 => co2)
 
-  moving = outside_of(all, freezes_of(all, without_gas_outliers(all), co2 => co2))
-  kept = without_gas_outliers(moving)
+  moving = outside_of(all, freezes_of(all, gas_jump, co2 => co2))
+  kept = without_spikes(moving, gas_jump, co2 => co2)
   proof subsequences.adds_nothing(kept, moving)
   kept
-}
-
-// In both of these, the numbers are the smallest jumps that can be spikes, so that a sensor's own
-// noise isn't removed when the air is very steady.
-fn without_wind_outliers(all: [Sample<Wind>]) -> List<Sample<Wind>> {
-  claim is_subsequence(result, all)
-  claim is_subsequence(result, never_wild(all))
-
-  var kept = without_wild(all)
-  kept = without_spikes(kept, 0.5, wind => wind.u)
-  kept = without_spikes(kept, 0.5, wind => wind.v)
-  kept = without_spikes(kept, 0.5, wind => wind.w)
-  without_spikes(kept, 1.0, wind => wind.temperature)
-}
-
-fn without_gas_outliers(all: [Sample<Co2>]) -> List<Sample<Co2>> {
-  claim is_subsequence(result, all)
-
-  without_spikes(all, 1.0, co2 => co2)
 }
 
 // Every freeze is found before any is removed, since that could shorten or join another speed's. A
@@ -79,10 +70,9 @@ fn without_stuck_wind(all: [Sample<Wind>]) -> List<Sample<Wind>> {
   claim is_subsequence(result, all)
   claim if is_in_order(all) { has_no_stuck_wind(result, all) }
 
-  ordinary = without_wind_outliers(all)
-  u = freezes_of(all, ordinary, wind => wind.u)
-  v = freezes_of(all, ordinary, wind => wind.v)
-  w = freezes_of(all, ordinary, wind => wind.w)
+  u = freezes_of(all, speed_jump, wind => wind.u)
+  v = freezes_of(all, speed_jump, wind => wind.v)
+  w = freezes_of(all, speed_jump, wind => wind.w)
   outside_of(all, u + v + w)
 }
 
@@ -100,16 +90,41 @@ fn outside_of<T: Plain>(all: [Sample<T>], freezes: [Freeze]) -> List<Sample<T>> 
   all.filter(sample => not is_during(sample.at, freezes))
 }
 
-// `ordinary` is `all` without its outliers. Those count as missing, so they don't end a freeze any
-// more than a lost packet does.
-fn freezes_of<T: Plain>(
-  all: [Sample<T>],
-  ordinary: [Sample<T>],
-  value: fn(T) -> F64,
-) -> List<Freeze> {
+// A brief jump doesn't end a freeze, any more than a lost packet does. That can't be left to the
+// rules for spikes and wild samples, since a freeze distorts the deviation that they go by.
+fn freezes_of<T: Plain>(all: [Sample<T>], smallest_jump: F64, value: fn(T) -> F64) -> List<Freeze> {
   claim if is_in_order(all) { has_every_stuck_time(result, all, value) }
 
-  long_runs(all, value) + long_runs(ordinary, value)
+  long_runs(all, value) + long_runs(without_interruptions(all, smallest_jump, value), value)
+}
+
+fn without_interruptions<T: Plain>(
+  all: [Sample<T>],
+  smallest_jump: F64,
+  value: fn(T) -> F64,
+) -> List<Sample<T>> {
+  runs = all.chunks_by(sample => value(sample.reading))
+  var kept = List<Sample<T>>(), index: Size = 0
+  while index < runs.size {
+    run = runs[index]
+    kept.extend(run)
+    index += 1
+
+    // The next run that's near this one's value resumes it, if it's equal and they outnumber those
+    // between.
+    (level, deadline) = (value(run[0].reading), run[run.size - 1].at + stuck_after)
+    var between = 0
+    for next in index..runs.size {
+      first = runs[next][0]
+      distance = (value(first.reading) - level).abs()
+      if first.at >= deadline { break }
+      if distance == 0.0 and between < run.size + runs[next].size { index = next }
+      if distance <= smallest_jump { break }
+      between += runs[next].size
+    }
+  }
+
+  kept
 }
 
 fn long_runs<T: Plain>(all: [Sample<T>], value: fn(T) -> F64) -> List<Freeze> {

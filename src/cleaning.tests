@@ -123,6 +123,17 @@ fn Component.set(self, edit wind: Wind, speed: F64) {
 
 fn middle(values: [F64]) -> F64 { values.sorted_by(value => value)[values.size / 2] }
 
+// Leaves out each jump from a value that's soon back to it.
+fn uninterrupted<T: Plain>(all: [Sample<T>], least: F64, value: fn(T) -> F64) -> List<Sample<T>> {
+  level = value((all.first() else return []).reading)
+  end = all.find_where(it => value(it.reading) != level) else return copy all
+  rest = all[end..]
+  jump = rest.find_where(it => (value(it.reading) - level).abs() <= least) else rest.size
+  resumed = rest[jump..].find_where(it => value(it.reading) != level) else (rest.size - jump)
+  is_brief = resumed > 0 and jump < end + resumed and rest[jump].at - all[end - 1].at < 10s
+  all[..end] + uninterrupted(if is_brief { rest[jump..] } else { rest }, least, value)
+}
+
 // Whether the same value is all that `among` has for 10 s or more around `at`.
 fn is_frozen_at<T: Plain>(at: Moment, among: [Sample<T>], value: fn(T) -> F64) -> Bool {
   var first = among.find_last_where(sample => sample.at <= at) else return false
@@ -225,36 +236,29 @@ fn wind_with(faults: Faults, is_gusty: Bool) -> List<Sample<Wind>> {
   wind
 }
 
-fn ordinary_wind(all: [Sample<Wind>]) -> List<Sample<Wind>> {
-  var kept = all.filter(sample => not is_wild(sample, all))
-  for component in Component.all { kept = despiked(kept, 0.5, it => component.of(it)) }
-
-  kept
-}
-
-fn ordinary_gas(all: [Sample<Co2>]) -> List<Sample<Co2>> { despiked(all, 1.0, co2 => co2) }
-
 test "stuck samples are removed, then wild ones, and then spikes" (faults: Faults, is_gusty: Bool) {
   wind = wind_with(faults, is_gusty)
   var moving = copy wind
-  for among in [wind, ordinary_wind(wind)] {
-    for component in Component.all {
+  for component in Component.all {
+    for among in [wind, uninterrupted(wind, 0.5, it => component.of(it))] {
       moving.retain(sample => not is_frozen_at(sample.at, among, it => component.of(it)))
     }
   }
 
-  expect clean_wind(wind) == ordinary_wind(moving)
+  var expected = moving.filter(sample => not is_wild(sample, moving))
+  for component in Component.all { expected = despiked(expected, 0.5, it => component.of(it)) }
+  expect clean_wind(wind) == expected
 }
 
 test "stuck gas is removed, and then spikes" (faults: Faults, is_gusty: Bool) {
   gas = wind_with(faults.map(fault => Fault { ..fault, component: :v }), is_gusty)
     .map(sample => Sample { at: sample.at, reading: Co2(400.0 + sample.reading.v) })
   var moving = copy gas
-  for among in [gas, ordinary_gas(gas)] {
+  for among in [gas, uninterrupted(gas, 1.0, co2 => co2)] {
     moving.retain(sample => not is_frozen_at(sample.at, among, co2 => co2))
   }
 
-  expect clean_gas(gas) == ordinary_gas(moving)
+  expect clean_gas(gas) == despiked(moving, 1.0, co2 => co2)
 }
 
 test "a median is the middle of the sorted values, or the larger of two" (first: i8, rest: [i8]) {
@@ -345,6 +349,17 @@ test "a value is stuck after exactly ten seconds, even if the samples between we
   wind[1].at = times[1]
   each(Component.all).set(edit wind[1].reading, -slight)
   expect clean_wind(wind).size == left
+}
+
+test "a freeze goes on through a jump of over 1 µmol/mol, that's shorter than what's around it" {
+  (jump, length, is_stuck) = each((1.001, 79, true), (1.0, 79, false), (1.001, 80, false))
+  var gas = noisy_gas(600)
+  end = 280 + length
+  for index in 200..end {
+    gas[index].reading = if 240 <= index < end - 40 { 400.0 + jump } else { 400.0 }
+  }
+
+  expect clean_gas(gas) == if is_stuck { gas[..200] + gas[end..] } else { gas }
 }
 
 test "a spike is judged by its own five minutes, which go by the clock" {
