@@ -3,9 +3,9 @@
 ## Open questions
 1. **Should gas have a rule for wild samples, as wind does?** A run of four or more is taken for a
    real puff, however large it is. Four samples of 900 µmol/mol turned a flux of -20 into -4.9, and
-   four of 4,999 turned it into +62.6. Both were `poor`. A rule like the wind's would remove them,
-   along with any real puff that's as large.
-2. **Should poor half hours be estimated in totals?** They count as measured, so those two fluxes
+   four of 4,999 turned it into +62.6. Both were `poor`, but 2 s that were 60 too high gave -15 and
+   `good`. A rule like the wind's would remove them all, along with any real puff that's as large.
+2. **Should poor half hours be estimated in totals?** They count as measured, so the poor fluxes above
    reach the day's uptake. So does a calm half hour with 160 s of garbage from the wind sensor,
    which is too long to be wild, and comes out `measured` and `poor`. Estimating them would also
    replace many sound half hours at dawn and dusk.
