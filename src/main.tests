@@ -1,4 +1,5 @@
 // These tests run the real main on a simulated network, disk and clock.
+import math { tau }
 import random
 import tasks
 import time
@@ -210,6 +211,18 @@ test "the delay is found on a night when the gas builds up" {
     expect row[2] == "measured" and row[9] == "4000"
     expect row[4].to_float() is some(flux) and (flux - 6.0).abs() < 0.1
   })
+}
+
+test "gas that builds up or falls steadily isn't taken for exchange, though the air swells" {
+  per_second = each(0.0, 1.0 / 300.0, 1.0 / 60.0, -1.0 / 60.0)
+  var air = waves.record(noon(), waves.breeze)
+  for index in 0..18_000 {
+    t = F64(index) / 10.0
+    air.wind[index].reading.w += 0.1 * (tau * t / 1800.0).sin()
+    air.gas[index].reading += per_second * t
+  }
+
+  expect_row(air.lines(), "measured,-20.78,good,,100.0,0.507,4000,4.8,0")
 }
 
 test "a puff of gas in the next half hour doesn't change this one" {
