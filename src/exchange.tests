@@ -399,3 +399,76 @@ test "in a rough forest, spikes and lost packets shift nothing" (given: Roughnes
     and kept.findings.faulty_samples == 34 + rough.spikes_past_end(air)
   expect (kept.findings.flux + 20).abs() <= 1.5
 }
+
+// ## Drift
+
+type Rise = Int where -100 <= it <= 100  // µmol/mol in the half hour
+type Lift = Int where -50 <= it <= 50    // cm/s that the updrafts rise by meanwhile
+type Outage = Size where it <= 200       // gas samples that are lost in a row
+
+// Real updrafts have a trend of their own, and real samples aren't evenly spread.
+data Uneven { rough: Roughness, lift: Lift, outage_at: Position, outage: Outage }
+
+fn Uneven.record(self, flux: F64) -> Recording {
+  var air = @rough.record(Weather { flux }), rng = random.new(@rough.which)
+  for index, edit sample in air.wind {
+    sample.reading.w += F64(@lift) / 100.0 * (F64(index) / 3600.0 - 0.5)
+  }
+
+  air.gas.remove_range(@outage_at, min(@outage_at + @outage, 3600))
+  air.wind.retain(_ => rng.chance(0.99))
+  air
+}
+
+// This skips cleaning, so that the same samples are kept whatever the gas does.
+fn Uneven.findings_of(self, air: Recording) -> Findings {
+  :measured(kept) =
+    measure(@rough.period(), air.wind, air.gas, 0, slow_site) else panic("it wasn't measured")
+  kept.findings
+}
+
+test "with the same samples kept, a steady drift changes neither flux nor grade" (
+  uneven: Uneven,
+  rise: Rise,
+) {
+  var air = uneven.record(flux: each(-20.0, 6.0, 0.0))
+  level = uneven.findings_of(air)
+  for edit sample in air.gas {
+    sample.reading += F64(rise) * (sample.at - uneven.rough.period().start).float_seconds() / 1800.0
+  }
+
+  drifted = uneven.findings_of(air)
+  expect (drifted.flux - level.flux).abs() <= 0.01
+  expect Findings { ..drifted, flux: level.flux } == level
+}
+
+// A plain model of the flux. A line through the gas accounts for some of the covariance, by way of
+// the updrafts' own trend, and that's taken off.
+fn flux_without_line(pairs: [Pair], axes: Axes) -> F64 {
+  points = pairs.map(pair => {
+    seconds = (pair.gas.at - pairs[0].gas.at).float_seconds()
+    (axes.up.speed(pair.wind.reading), F64(pair.gas.reading), seconds)
+  })
+
+  both = statistics.covariance(points, ((up, _, _)) => up, ((_, gas, _)) => gas)
+  lift = statistics.covariance(points, ((up, _, _)) => up, ((_, _, time)) => time)
+  rise = statistics.covariance(points, ((_, gas, _)) => gas, ((_, _, time)) => time)
+  spread = statistics.deviation(points, ((_, _, time)) => time).powi(2)
+  40.071 * (both - lift * rise / spread)
+}
+
+test "the line that's taken out is the one that fits the paired gas best" (
+  uneven: Uneven,
+  bend: Rise,
+) {
+  var air = uneven.record(flux: -20.0)
+
+  // With a curved drift, the best line depends on which gas it's fitted to.
+  for index, edit sample in air.gas { sample.reading += F64(bend) * (F64(index) / 3600.0).powi(2) }
+  air.wind.remove_range(0, 40)
+
+  found = uneven.findings_of(air)
+  pairs = pairing.pair(air.wind, air.gas, 1ms * found.delay_ms, 300ms)
+  expected = flux_without_line(pairs, tilt.fit(air.wind))
+  expect (F64(found.flux.units) / 100.0 - expected).abs() <= 0.01
+}
