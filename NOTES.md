@@ -15,10 +15,7 @@
    so still air was `measured` and `good`. A whole freeze of under 10 s does the same. Following it
    would mean keeping some of a half hour's raw samples after it's closed, and one half hour's row
    could then depend on its neighbor's wind.
-4. **Should the gas's drift be taken out of the flux?** It's only taken out to find the delay. With
-   a rise of 10 µmol/mol, ten nights with a flux of 6 came out between 1.9 and 11.5, and the good
-   ones between 5.1 and 8.5. Taking it out would steady them, but lose what slow eddies carry.
-5. **Should the delay be found more finely than one sample?** If the instruments are half a beat
+4. **Should the delay be found more finely than one sample?** If the instruments are half a beat
    apart and their stamps jitter, the flux is low and still `good`: by 2.5% at 10 samples a second,
    and by 9% to 16% at 2. Half steps would help, but the search would take twice as long.
 
@@ -35,6 +32,8 @@
    time is written.
 8. A wild or stuck wind sample has no part in any half hour's friction velocity, tilt, delay or
    flux.
+9. With the same samples kept, a steady drift in the gas changes neither flux nor grade, beyond
+   rounding.
 
 ## Other rules
 ### Samples
@@ -82,8 +81,9 @@
 - The delay is searched for in steps of one sample. If the best is at an end of the search, or its
   correlation is no more than 0.15, `--tube-delay` is used.
 - That search uses only gas that's from this half hour at every delay that's tried. The straight
-  line that fits it best is taken out for the search, but not for the flux. A drift that's large and
-  far from straight can still hide the delay.
+  line that fits that gas best is taken out for the search. A drift that's large and far from
+  straight can still hide the delay.
+- The flux's drift is fitted by the gas's own stamps, and a sample that's in two pairs counts twice.
 - If samples are too few and the air is still, the reason given is `too_few_samples`.
 - A grade is that of the worst note, and `good` if there's none:
 

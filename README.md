@@ -48,6 +48,13 @@ can't always be told from a gust. So garbage that's smaller than that, or that f
 five minutes, isn't caught, and a real gust that far out is lost too. There's no such rule for gas
 or temperature, so garbage in those is only caught in runs of up to three samples, as spikes.
 
+## Drift
+Gas builds up at night and falls in the morning, and that isn't exchange. So the straight line in
+time that best fits a half hour's paired gas, by least squares, is taken out. The flux and its
+five-minute parts, for the notes `drifting` and `unsteady`, all come from the gas without that one
+line. This loses a little of what the slowest eddies carry, and a curved drift is only partly
+removed.
+
 ## Reading results
 A request is one line. The reply is `OK n`, a header and n rows, or else `ERR` and one of `unknown`,
 `dates`, `long` and `busy`. Dates are local, and a request may cover up to 366 days.
@@ -124,8 +131,8 @@ These proofs are about calls that return, and those on saved data rely on the st
 
 ## What's only tested
 Everything else. That includes the floating-point work (medians, deviations, spikes, tilt, delay,
-friction velocity and flux), reading requests and passing them on, a row's other cells, writing the
-CSV, signatures, and surviving crashes.
+drift, friction velocity and flux), reading requests and passing them on, a row's other cells,
+writing the CSV, signatures, and surviving crashes.
 
 The tests use a plain model of the rules for stuck, wild and spiked samples, and try the limits for
 samples, pairs, delays, grades and closing on both sides of their edges. They also use a made-up

@@ -63,7 +63,8 @@ fn measure(
   }
 
   // **Enough samples.** The coverage is what's left when the gaps are taken off, and it's 27
-  // minutes' worth. It and the flux come from the pairs at the delay that's reported.
+  // minutes' worth. It, the flux and the gas's drift come from the pairs at the delay that's
+  // reported.
   claim if result is :measured(kept) {
     kept.findings.coverage.present >= 27 * 60 * site.rate
       and any delay: Duration { is_found_at(delay, kept.findings, period, wind, gas, site) }
@@ -96,10 +97,11 @@ fn measure(
     period.start,
   )
 
-  flux = flux_of(pairs, axes, site)
+  drift = tube.drift_of(pairs.map(pair => pair.gas))
+  flux = flux_of(pairs, axes, drift, site)
   all_samples = wind.size + gas.size + faulty_samples
   evidence = quality.Evidence {
-    steadiness: quality.steadiness(pairs, axes),
+    steadiness: quality.steadiness(pairs, axes, drift),
     faulty_share: F64(faulty_samples) / F64(all_samples),
     tilt: axes.tilt,
     was_delay_found: found_delay is not none,
@@ -119,10 +121,10 @@ fn measure(
   outcomes.judge(findings, site.still_below)
 }
 
-fn flux_of(pairs: [Pair], axes: Axes, site: Site) -> F64 {
+fn flux_of(pairs: [Pair], axes: Axes, drift: tube.Drift, site: Site) -> F64 {
   kelvin = statistics.mean(pairs, pair => pair.wind.reading.temperature) + zero_celsius
   moles_per_cubic_meter = 1000.0 * site.pressure / (gas_constant * kelvin)
-  moles_per_cubic_meter * tube.transport(pairs, axes)
+  moles_per_cubic_meter * tube.transport(pairs, axes, drift)
 }
 
 // With almost no mean wind the tilt can come out as anything, and correcting for it then turns
@@ -186,9 +188,10 @@ spec fn is_found_at(
   site: Site,
 ) -> Bool {
   pairs = pairing.pair(wind, gas, delay, site.reach())
+  drift = tube.drift_of(pairs.map(pair => pair.gas))
   findings.delay_ms == delay.ms()
     and findings.coverage.present == sound_count(period, pairs, gas, delay, site)
-    and Flux.from_float(flux_of(pairs, tilt.fit(wind), site), :half_even) == findings.flux
+    and Flux.from_float(flux_of(pairs, tilt.fit(wind), drift, site), :half_even) == findings.flux
 }
 
 // When each gas sample entered the tube, if that was during the half hour.

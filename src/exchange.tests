@@ -8,6 +8,8 @@ const period = Period { start: Moment.epoch() }
 // Two samples a second, and a narrow search, keep these tests quick.
 const slow_site = Site { rate: 2, tube_delay: 3s, delay_margin: 2s }
 
+const no_drift = tube.Drift { since: period.start, per_second: 0.0 }
+
 fn record(weather: Weather = Weather {}) -> Recording {
   forest.record(period.start, Weather { ..weather, rate: 2 })
 }
@@ -38,12 +40,13 @@ test "a case that can be worked out by hand" {
   }
 
   pairs = pairing.pair(air.wind, air.gas, 3s, 0s)
-  expect flux_of(pairs, tilt.fit(air.wind), Site {}).to_fixed(2) == "40.07"
-  expect flux_of(pairs, tilt.fit(air.wind), Site { pressure: 50.0 }).to_fixed(2) == "20.04"
+  expect flux_of(pairs, tilt.fit(air.wind), no_drift, Site {}).to_fixed(2) == "40.07"
+  expect flux_of(pairs, tilt.fit(air.wind), no_drift, Site { pressure: 50.0 }).to_fixed(2)
+    == "20.04"
 
   for edit sample in air.wind { sample.reading.temperature = 0.0 }
   cold_pairs = pairing.pair(air.wind, air.gas, 3s, 0s)
-  expect flux_of(cold_pairs, tilt.fit(air.wind), Site {}).to_fixed(3) == "44.032"
+  expect flux_of(cold_pairs, tilt.fit(air.wind), no_drift, Site {}).to_fixed(3) == "44.032"
 }
 
 test "spikes that line up with updrafts don't change the exchange" {
@@ -85,8 +88,9 @@ test "it's the half hour's own tilt and flux that are held to their limits" {
 }
 
 test "a change of weather halfway through lowers the grade" {
-  // The eddies carry -0.5, and the change seems to carry 0.4 times its size.
-  (change, note) = each((0.2, ""), (-1.0, "drifting"), (0.9, "unsteady"))
+  // The eddies carry -0.5. The change seems to carry 0.4 times its size, but three quarters of that
+  // goes with the drift.
+  (change, note) = each((0.8, ""), (-4.0, "drifting"), (3.6, "unsteady"))
   var air = record(Weather { tilt: 0.0 })
   for index in 0..3600 {
     half = if index < 1800 { 1.0 } else { -1.0 }
@@ -359,7 +363,8 @@ test "the rough forest's updrafts and gas are as weakly related as it says" {
   air = Roughness { correlation: 30, jitter: 100, drift: 0, which: 0 }.record(Weather {})
   pairs = pairing.pair(air.wind, air.gas, 4s, 200ms)
   deviation = statistics.deviation(pairs, pair => pair.gas.reading)
-  expect (tube.transport(pairs, tilt.fit(air.wind)) / (0.6 * deviation) + 0.3).abs() < 0.01
+  expect (tube.transport(pairs, tilt.fit(air.wind), no_drift) / (0.6 * deviation) + 0.3).abs()
+    < 0.01
   expect pairs.count(pair => pair.gas.at - pair.wind.at != 4s) > 3500
 }
 

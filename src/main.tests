@@ -281,7 +281,7 @@ test "five seconds of garbage are left out of a breezy half hour" {
 test "a wind that really picks up isn't taken for garbage" {
   var air = waves.record(noon(), waves.breeze)
   for edit sample in air.wind[9000..] { sample.reading.u += 10.0 }
-  expect_row(air.lines(), "measured,-20.34,good,,100.0,1.016,4000,1.8,0")
+  expect_row(air.lines(), "measured,-20.31,good,,100.0,1.016,4000,1.8,0")
 }
 
 test "a half hour whose vertical wind is frozen isn't measured" {
@@ -308,7 +308,7 @@ test "ten minutes of frozen vertical wind aren't measured, though there's a spik
 test "two spikes in the gas are removed, though there's only one sample between them" {
   var air = waves.record(noon(), waves.breeze)
   for index in [6050, 6051, 6053, 6054] { air.gas[index].reading = 900.0 }
-  expect_row(air.lines(), "measured,-20.80,good,,99.9,0.507,4000,4.8,4")
+  expect_row(air.lines(), "measured,-20.79,good,,99.9,0.507,4000,4.8,4")
 }
 
 test "another site's time zone and pressure reach its rows and its totals" {

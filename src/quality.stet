@@ -1,7 +1,7 @@
 // Grades a measured half hour, by what there is to doubt about it.
 import ./pairing { Pair }
 import ./tilt { Axes }
-import ./tube
+import ./tube { Drift }
 
 pub type Grade = good | fair | poor
 
@@ -47,13 +47,13 @@ pub spec fn has_serious(found: [Concern]) -> Bool {
 }
 
 // Foken and Wichura's test. If the weather held, short parts of the half hour carry as much gas on
-// average as the whole does.
-pub fn steadiness(pairs: [Pair], axes: Axes) -> Concern? {
+// average as the whole does. `drift` is the whole's, and the parts don't get lines of their own.
+pub fn steadiness(pairs: [Pair], axes: Axes, drift: Drift) -> Concern? {
   require not pairs.is_empty()
 
-  whole = tube.transport(pairs, axes)
+  whole = tube.transport(pairs, axes, drift)
   parts = pairs.chunks_by(pair => pair.wind.at.round_down(5m))
-  average = parts.sum(part => tube.transport(part, axes) * F64(part.size)) / F64(pairs.size)
+  average = parts.sum(part => tube.transport(part, axes, drift) * F64(part.size)) / F64(pairs.size)
   difference = (average - whole).abs()
   if difference > whole.abs() { return :unsteady }
   if difference > 0.3 * whole.abs() { :drifting } else { none }

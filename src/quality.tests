@@ -36,7 +36,8 @@ fn pairs_with(slow: F64, spell: Int) -> List<Pair> {
 }
 
 fn steadiness_of(pairs: [Pair]) -> Concern? {
-  steadiness(pairs, tilt.fit(pairs.map(pair => pair.wind)))
+  no_drift = Drift { since: Moment.epoch(), per_second: 0.0 }
+  steadiness(pairs, tilt.fit(pairs.map(pair => pair.wind)), no_drift)
 }
 
 test "parts that disagree with the whole by over 30% are drifting, and by over 100% unsteady" {

@@ -30,7 +30,7 @@ pub fn find_delay(
   drift = drift_of(gas)
   strengths = delays.map(delay => {
     pairs = pairing.pair(wind, gas, delay, site.reach())
-    if pairs.is_empty() { 0.0 } else { strength_of(pairs, axes, drift) }
+    if pairs.is_empty() { 0.0 } else { transport(pairs, axes, drift).abs() }
   })
 
   best = try strengths.find_max_by(strength => strength)
@@ -42,29 +42,23 @@ pub fn find_delay(
   if stands_out { delays[best] } else { none }
 }
 
-// How updrafts and gas vary together, in m/s times µmol/mol. It's positive if gas is going up.
-pub fn transport(pairs: [Pair], axes: Axes) -> F64 {
+// How updrafts and gas vary together, in m/s times µmol/mol. It's positive if gas is going up. Any
+// trend in the updrafts would make the gas's drift look like exchange, so that's left out.
+pub fn transport(pairs: [Pair], axes: Axes, drift: Drift) -> F64 {
   require not pairs.is_empty()
 
-  statistics.covariance(pairs, pair => axes.up.speed(pair.wind.reading), pair => pair.gas.reading)
+  statistics.covariance(
+    pairs,
+    pair => axes.up.speed(pair.wind.reading),
+    pair => drift.removed_from(pair.gas),
+  )
 }
 
-fn strength_of(pairs: [Pair], axes: Axes, drift: Drift) -> F64 {
-  require not pairs.is_empty()
+// A steady rise in the gas, in µmol/mol.
+pub data Drift { since: Moment, per_second: F64 }
 
-  statistics
-    .covariance(
-      pairs,
-      pair => axes.up.speed(pair.wind.reading),
-      pair => drift.removed_from(pair.gas),
-    )
-    .abs()
-}
-
-// The steady rise that fits the gas best, in µmol/mol.
-type Drift { since: Moment, per_second: F64 }
-
-fn drift_of(gas: [Sample<Co2>]) -> Drift {
+// The straight line in time that fits the gas best, by least squares.
+pub fn drift_of(gas: [Sample<Co2>]) -> Drift {
   require not gas.is_empty()
 
   since = gas[0].at
