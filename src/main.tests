@@ -311,6 +311,17 @@ test "two spikes in the gas are removed, though there's only one sample between 
   expect_row(air.lines(), "measured,-20.79,good,,99.9,0.507,4000,4.8,4")
 }
 
+test "a burst of gas is left out, however long it lasts, but a smaller puff stays in" {
+  (added, first, end, row) = each(
+    (60.0, 6040, 6060, "measured,-20.78,good,,99.8,0.507,4000,4.8,20"),
+    (15.0, 6040, 6060, "measured,-20.15,good,,100.0,0.507,4000,4.8,0"),
+    (90.0, 6050, 7250, "measured,-20.80,fair,spiky,93.3,0.507,4000,4.8,1200"),
+  )
+  var air = waves.record(noon(), waves.breeze)
+  for edit sample in air.gas[first..end] { sample.reading += added }
+  expect_row(air.lines(), row)
+}
+
 test "another site's time zone and pressure reach its rows and its totals" {
   with_server("{command_line} --utc-offset 8 --pressure 50", () => {
     // Noon in Brazil is the next midnight there, and its air has half as much gas.
