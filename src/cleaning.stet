@@ -40,7 +40,7 @@ pub fn clean_wind(all: [Sample<Wind>]) -> List<Sample<Wind>> {
 
   // **Wild.** Nor does it return one that's wild, among those of its five minutes that aren't
   // stuck.
-  claim is_subsequence(result, never_wild(without_stuck_wind(all)))
+  claim is_subsequence(result, never_wild_wind(without_stuck_wind(all)))
 
   moving = without_stuck_wind(all)
   var kept = without_wild(moving)
@@ -57,8 +57,9 @@ pub fn clean_gas(all: [Sample<Co2>]) -> List<Sample<Co2>> {
 
   claim is_subsequence(result, all)
   claim has_none_stuck(result, all, co2 => co2)
+  claim is_subsequence(result, never_wild_gas(without_stuck_gas(all)))
 
-  moving = outside_of(all, freezes_of(all, gas_jump, co2 => co2))
+  moving = without_stuck_gas(all)
   kept = without_spikes(moving, gas_jump, co2 => co2)
   proof subsequences.adds_nothing(kept, moving)
   kept
@@ -74,6 +75,13 @@ fn without_stuck_wind(all: [Sample<Wind>]) -> List<Sample<Wind>> {
   v = freezes_of(all, speed_jump, wind => wind.v)
   w = freezes_of(all, speed_jump, wind => wind.w)
   outside_of(all, u + v + w)
+}
+
+fn without_stuck_gas(all: [Sample<Co2>]) -> List<Sample<Co2>> {
+  claim is_subsequence(result, all)
+  claim if is_in_order(all) { has_none_stuck(result, all, co2 => co2) }
+
+  outside_of(all, freezes_of(all, gas_jump, co2 => co2))
 }
 
 // A time in which a value was stuck. Both ends are included.
@@ -153,14 +161,14 @@ fn long_runs<T: Plain>(all: [Sample<T>], value: fn(T) -> F64) -> List<Freeze> {
 // All three limits come from the same samples, so that none depends on what another removes.
 fn without_wild(all: [Sample<Wind>]) -> List<Sample<Wind>> {
   claim is_subsequence(result, all)
-  claim identical(result, never_wild(all))
+  claim identical(result, never_wild_wind(all))
 
   var kept = List<Sample<Wind>>()
   blocks = all.chunks_by(sample => sample.at.round_down(block_length))
   for done, block in blocks {
     invariant is_subsequence(kept, blocks[..done].flat_map(earlier => earlier))
 
-    invariant identical(kept, blocks[..done].flat_map(earlier => not_wild_in(earlier)))
+    invariant identical(kept, blocks[..done].flat_map(earlier => not_wild_wind_in(earlier)))
 
     tame = tame_in(block)
     proof subsequences.of_joined(kept, blocks[..done].flat_map(earlier => earlier), tame, block)
@@ -172,7 +180,7 @@ fn without_wild(all: [Sample<Wind>]) -> List<Sample<Wind>> {
 
 fn tame_in(block: [Sample<Wind>]) -> List<Sample<Wind>> {
   claim is_subsequence(result, block)
-  claim identical(result, not_wild_in(block))
+  claim identical(result, not_wild_wind_in(block))
 
   u = band_of(block.map(sample => sample.reading.u))
   v = band_of(block.map(sample => sample.reading.v))
@@ -302,20 +310,28 @@ spec fn is_frozen<T: Plain>(all: [Sample<T>], first: Int, last: Int, value: fn(T
     and every between in first..=last { value(all[between].reading) == value(all[first].reading) }
 }
 
-spec fn never_wild(all: [Sample<Wind>]) -> [Sample<Wind>] {
-  all.chunks_by(sample => sample.at.round_down(5m)).flat_map(block => not_wild_in(block))
+spec fn never_wild_wind(all: [Sample<Wind>]) -> [Sample<Wind>] {
+  all.chunks_by(sample => sample.at.round_down(5m)).flat_map(block => not_wild_wind_in(block))
 }
 
-spec fn not_wild_in(block: [Sample<Wind>]) -> List<Sample<Wind>> {
+spec fn never_wild_gas(all: [Sample<Co2>]) -> [Sample<Co2>] {
+  all.chunks_by(sample => sample.at.round_down(5m)).flat_map(block => not_wild_gas_in(block))
+}
+
+spec fn not_wild_wind_in(block: [Sample<Wind>]) -> List<Sample<Wind>> {
   block.filter(sample => {
-    is_tame(sample.reading.u, block.map(other => other.reading.u))
-      and is_tame(sample.reading.v, block.map(other => other.reading.v))
-      and is_tame(sample.reading.w, block.map(other => other.reading.w))
+    is_tame(sample.reading.u, block.map(other => other.reading.u), 2.0)
+      and is_tame(sample.reading.v, block.map(other => other.reading.v), 2.0)
+      and is_tame(sample.reading.w, block.map(other => other.reading.w), 2.0)
   })
 }
 
-spec fn is_tame(speed: F64, speeds: [F64]) -> Bool {
-  if speeds.size == 0 { return true }
-  distance = (speed - statistics.median(speeds)).abs()
-  distance <= max(7.0 * statistics.robust_deviation(speeds), 2.0)
+spec fn not_wild_gas_in(block: [Sample<Co2>]) -> List<Sample<Co2>> {
+  block.filter(sample => is_tame(sample.reading, block.map(other => other.reading), 20.0))
+}
+
+spec fn is_tame(value: F64, values: [F64], least: F64) -> Bool {
+  if values.size == 0 { return true }
+  distance = (value - statistics.median(values)).abs()
+  distance <= max(7.0 * statistics.robust_deviation(values), least)
 }

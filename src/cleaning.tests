@@ -250,15 +250,24 @@ test "stuck samples are removed, then wild ones, and then spikes" (faults: Fault
   expect clean_wind(wind) == expected
 }
 
-test "stuck gas is removed, and then spikes" (faults: Faults, is_gusty: Bool) {
+fn is_wild_gas(sample: Sample<Co2>, all: [Sample<Co2>]) -> Bool {
+  values = five_minutes_around(sample, all).map(other => F64(other.reading))
+  distance = (sample.reading - middle(values)).abs()
+  distance > 20.0 and distance > seven_deviations(values)
+}
+
+test "stuck gas is removed, then wild gas, and then spikes" (faults: Faults, is_gusty: Bool) {
+  // The limit for wild gas is ten times the wind's.
+  scale = each(1.0, 10.0)
   gas = wind_with(faults.map(fault => Fault { ..fault, component: :v }), is_gusty)
-    .map(sample => Sample { at: sample.at, reading: Co2(400.0 + sample.reading.v) })
+    .map(sample => Sample { at: sample.at, reading: Co2(1000.0 + scale * sample.reading.v) })
   var moving = copy gas
   for among in [gas, uninterrupted(gas, 1.0, co2 => co2)] {
     moving.retain(sample => not is_frozen_at(sample.at, among, co2 => co2))
   }
 
-  expect clean_gas(gas) == despiked(moving, 1.0, co2 => co2)
+  tame = moving.filter(sample => not is_wild_gas(sample, moving))
+  expect clean_gas(gas) == despiked(tame, 1.0, co2 => co2)
 }
 
 test "a median is the middle of the sorted values, or the larger of two" (first: i8, rest: [i8]) {
@@ -338,6 +347,18 @@ test "a wild speed is over 7 deviations and over 2 m/s" {
   expect clean_wind(wind) == wind
   for edit sample in wind[300..304] { component.set(edit sample.reading, sign * (limit + 0.001)) }
   expect clean_wind(wind) == wind[..300] + wind[304..]
+}
+
+test "wild gas is over 7 deviations and over 20 µmol/mol" {
+  (size, kept, removed) = each((slight, 20.0, 20.001), (4.0, 41.512, 41.513))
+  sign = each(-1.0, 1.0)
+  var gas = at_10_hertz(List.filled_by(600, index => Co2(400.0 + ripple(index, size))))
+
+  // Four samples are too many for a spike.
+  for edit sample in gas[300..304] { sample.reading = 400.0 + sign * kept }
+  expect clean_gas(gas) == gas
+  for edit sample in gas[300..304] { sample.reading = 400.0 + sign * removed }
+  expect clean_gas(gas) == gas[..300] + gas[304..]
 }
 
 test "a value is stuck after exactly ten seconds, even if the samples between were lost" {

@@ -282,6 +282,32 @@ test "a burst of garbage has no part in a half hour" (
   expect_as_if_lost(is_still, component, first, end, index => F64(garbage) + F64(index).sin())
 }
 
+type GasPosition = Size where it < 3592  // The rest are past the half hour's end.
+type GasGarbage = Int where -300 <= it <= 4000 and (it <= -25 or it >= 25)  // µmol/mol
+
+test "a burst of wild gas has no part in a half hour" (
+  first: GasPosition,
+  length: Length,
+  garbage: GasGarbage,
+) {
+  var air = record()
+  end = min(first + length, 3592)
+  lost = outcome_of(Recording { ..air, gas: air.gas[..first] + air.gas[end..] })
+  for edit sample in air.gas[first..end] { sample.reading += F64(garbage) }
+
+  expect apart_from_faults(outcome_of(air)) == apart_from_faults(lost)
+  found = findings_of(air)
+  expect found.faulty_samples == end - first and found.concerns.has(:spiky) == (end - first > 72)
+}
+
+test "the gas past a half hour's end is wild only by its own median" {
+  var air = record()
+  air.gas.append(forest.record(period.end(), Weather { rate: 2 }).gas[..52])
+  (length, faulty) = each((20, 20), (60, 0))
+  for edit sample in air.gas[3592..3592 + length] { sample.reading += 90.0 }
+  expect findings_of(air).faulty_samples == faulty
+}
+
 test "a half hour is spiky once over 1% of both instruments' samples are faulty" {
   expect_as_if_lost(false, :u, 100, 100 + each(72, 73), index => 50.0 + F64(index).sin())
 }
