@@ -1,21 +1,17 @@
 # Notes
 
 ## Open questions
-1. **Should gas have a rule for wild samples, as wind does?** A run of four or more is taken for a
-   real puff, however large it is. Four samples of 900 µmol/mol turned a flux of -20 into -4.9, and
-   four of 4,999 turned it into +62.6. Both were `poor`, but 2 s that were 60 too high gave -15 and
-   `good`. A rule like the wind's would remove them all, along with any real puff that's as large.
-2. **Should poor half hours be estimated in totals?** They count as measured, so the poor fluxes above
+1. **Should poor half hours be estimated in totals?** They count as measured, so their fluxes
    reach the day's uptake. So does a calm half hour with 160 s of garbage from the wind sensor,
    which is too long to be wild, and comes out `measured` and `poor`. Estimating them would also
    replace many sound half hours at dawn and dusk.
-3. **Should a freeze be followed from one half hour into the next?** It isn't, so rule 8 holds for
+2. **Should a freeze be followed from one half hour into the next?** It isn't, so rule 8 holds for
    what's stuck within a half hour. If a freeze has under 10 s on one side of :00 or :30, that part
    is kept, unless it's wild. One that was 1.9 m/s out lifted a friction velocity of 0.150 to 0.217,
    so still air was `measured` and `good`. A whole freeze of under 10 s does the same. Following it
    would mean keeping some of a half hour's raw samples after it's closed, and one half hour's row
    could then depend on its neighbor's wind.
-4. **Should the delay be found more finely than one sample?** If the instruments are half a beat
+3. **Should the delay be found more finely than one sample?** If the instruments are half a beat
    apart and their stamps jitter, the flux is low and still `good`: by 2.5% at 10 samples a second,
    and by 9% to 16% at 2. Half steps would help, but the search would take twice as long.
 
@@ -34,6 +30,7 @@
    flux.
 9. With the same samples kept, a steady drift in the gas changes neither flux nor grade, beyond
    rounding.
+10. A wild gas sample has no part in any delay or flux.
 
 ## Other rules
 ### Samples
@@ -59,8 +56,8 @@
 - The five minutes for a median or a deviation go by the clock, from :00, :05 and so on. Of two
   middle values, the median is the larger.
 - Gas from a half hour's first 30 s also goes to the one before, since it may have been in the tube.
-  There it has a deviation of its own, and counts in `faulty_samples` if it's removed. It's counted
-  as kept if either half hour takes it.
+  There it has a median and a deviation of its own, and counts in `faulty_samples` if it's removed.
+  It's counted as kept if either half hour takes it.
 
 ### Half hours
 - The exchange includes neither gas that builds up under the canopy, nor fast eddies that the tube

@@ -43,10 +43,13 @@ freeze, but a flicker in the last digit does. A steady temperature doesn't count
 cleaned by itself, so under 10 s of a freeze at its start or end isn't seen as stuck.
 
 A wind sample is **wild** if its u, v or w is more than 7 robust standard deviations, and also more
-than 2 m/s, from that value's median over its five minutes, however long the run lasts. A burst
-can't always be told from a gust. So garbage that's smaller than that, or that fills half of the
-five minutes, isn't caught, and a real gust that far out is lost too. There's no such rule for gas
-or temperature, so garbage in those is only caught in runs of up to three samples, as spikes.
+than 2 m/s, from that value's median over its five minutes, however long the run lasts. So is a gas
+sample that's more than 7 of them, and also more than 20 µmol/mol, from its median. A burst can't
+always be told from a gust or a puff. So garbage that's smaller than that, or that fills half of the
+five minutes, isn't caught, and a real gust or puff that far out is lost too. The 30 s of gas past a
+half hour's end has its own median and deviation, so 15 s of garbage is enough to fill half of that.
+There's no such rule for temperature, so garbage in that is only caught in runs of up to three
+samples, as spikes.
 
 ## Drift
 Gas builds up at night and falls in the morning, and that isn't exchange. So the straight line in
@@ -100,9 +103,9 @@ A total's `label` is `measured`, `includes_filled` or `incomplete`, and an incom
 
 **Measuring**
 - Cleaning returns only samples that it was given, unchanged and in their order, with none that's
-  stuck within its half hour and no wind that's wild. The median and deviation that say what's wild
-  are only tested. So are finding spikes, following a freeze through a jump, and that sound samples
-  aren't removed. That samples are in order of time is checked on every call.
+  stuck within its half hour and no wind or gas that's wild. The median and deviation that say
+  what's wild are only tested. So are finding spikes, following a freeze through a jump, and that
+  sound samples aren't removed. That samples are in order of time is checked on every call.
 - A half hour's outcome comes only from the samples that cleaning returns, and how many it removed.
 - For a given delay, each wind sample is paired with the gas sample nearest its corrected time, if
   one is near enough. Losing any samples leaves every pair of the remaining ones as it was. A

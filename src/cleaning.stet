@@ -9,14 +9,15 @@ import ./subsequences { is_subsequence }
 // A spike is this many standard deviations from the samples around it.
 const spike_deviations = 7.0
 
-// A wild wind sample is this far from its block's median, both in standard deviations and in m/s.
+// A wild sample is this far from its block's median, both in standard deviations and in its units.
 const wild_deviations = 7.0
-const wild_speed = 2.0
+const wild_speed = 2.0  // m/s
+const wild_gas = 20.0   // µmol/mol
 
 // The deviation is measured over blocks of this length, so that it follows the weather.
 const block_length = 5m
 
-// A longer run of extreme values is taken for a real puff of gas, or for a gust unless it's wild.
+// A longer run of extreme values is taken for a real gust or puff of gas, unless it's wild.
 const longest_spike = 3
 
 // Real air never gives exactly the same reading for this long.
@@ -43,7 +44,7 @@ pub fn clean_wind(all: [Sample<Wind>]) -> List<Sample<Wind>> {
   claim is_subsequence(result, never_wild_wind(without_stuck_wind(all)))
 
   moving = without_stuck_wind(all)
-  var kept = without_wild(moving)
+  var kept = without_wild_wind(moving)
   kept = without_spikes(kept, speed_jump, wind => wind.u)
   kept = without_spikes(kept, speed_jump, wind => wind.v)
   kept = without_spikes(kept, speed_jump, wind => wind.w)
@@ -60,7 +61,7 @@ pub fn clean_gas(all: [Sample<Co2>]) -> List<Sample<Co2>> {
   claim is_subsequence(result, never_wild_gas(without_stuck_gas(all)))
 
   moving = without_stuck_gas(all)
-  kept = without_spikes(moving, gas_jump, co2 => co2)
+  kept = without_spikes(without_wild_gas(moving), gas_jump, co2 => co2)
   proof subsequences.adds_nothing(kept, moving)
   kept
 }
@@ -158,46 +159,51 @@ fn long_runs<T: Plain>(all: [Sample<T>], value: fn(T) -> F64) -> List<Freeze> {
   freezes
 }
 
-// All three limits come from the same samples, so that none depends on what another removes.
-fn without_wild(all: [Sample<Wind>]) -> List<Sample<Wind>> {
+fn without_wild_wind(all: [Sample<Wind>]) -> List<Sample<Wind>> {
   claim is_subsequence(result, all)
   claim identical(result, never_wild_wind(all))
 
-  var kept = List<Sample<Wind>>()
   blocks = all.chunks_by(sample => sample.at.round_down(block_length))
-  for done, block in blocks {
-    invariant is_subsequence(kept, blocks[..done].flat_map(earlier => earlier))
-
-    invariant identical(kept, blocks[..done].flat_map(earlier => not_wild_wind_in(earlier)))
-
-    tame = tame_in(block)
-    proof subsequences.of_joined(kept, blocks[..done].flat_map(earlier => earlier), tame, block)
-    kept.append(tame)
-  }
-
-  kept
+  proof subsequences.of_each(blocks, block => not_wild_wind_in(block))
+  blocks.flat_map(block => tame_wind_in(block))
 }
 
-fn tame_in(block: [Sample<Wind>]) -> List<Sample<Wind>> {
-  claim is_subsequence(result, block)
+fn without_wild_gas(all: [Sample<Co2>]) -> List<Sample<Co2>> {
+  claim is_subsequence(result, all)
+  claim identical(result, never_wild_gas(all))
+
+  blocks = all.chunks_by(sample => sample.at.round_down(block_length))
+  proof subsequences.of_each(blocks, block => not_wild_gas_in(block))
+  blocks.flat_map(block => tame_gas_in(block))
+}
+
+// All three limits come from the same samples, so that none depends on what another removes.
+fn tame_wind_in(block: [Sample<Wind>]) -> List<Sample<Wind>> {
   claim identical(result, not_wild_wind_in(block))
 
-  u = band_of(block.map(sample => sample.reading.u))
-  v = band_of(block.map(sample => sample.reading.v))
-  w = band_of(block.map(sample => sample.reading.w))
+  u = band_of(block.map(sample => sample.reading.u), wild_speed)
+  v = band_of(block.map(sample => sample.reading.v), wild_speed)
+  w = band_of(block.map(sample => sample.reading.w), wild_speed)
 
   block.filter(sample => {
     u.has(sample.reading.u) and v.has(sample.reading.v) and w.has(sample.reading.w)
   })
 }
 
+fn tame_gas_in(block: [Sample<Co2>]) -> List<Sample<Co2>> {
+  claim identical(result, not_wild_gas_in(block))
+
+  band = band_of(block.map(sample => sample.reading), wild_gas)
+  block.filter(sample => band.has(sample.reading))
+}
+
 // The values that are within `limit` of a block's median.
 type Band { median: F64, limit: F64 }
 
-// The speeds that aren't wild.
-fn band_of(speeds: [F64]) -> Band {
-  limit = max(wild_deviations * statistics.robust_deviation(speeds), wild_speed)
-  Band { median: statistics.median(speeds), limit }
+// The values that aren't wild.
+fn band_of(values: [F64], smallest_limit: F64) -> Band {
+  limit = max(wild_deviations * statistics.robust_deviation(values), smallest_limit)
+  Band { median: statistics.median(values), limit }
 }
 
 fn Band.has(self, value: F64) -> Bool { (value - @median).abs() <= @limit }
@@ -319,15 +325,29 @@ spec fn never_wild_gas(all: [Sample<Co2>]) -> [Sample<Co2>] {
 }
 
 spec fn not_wild_wind_in(block: [Sample<Wind>]) -> List<Sample<Wind>> {
-  block.filter(sample => {
-    is_tame(sample.reading.u, block.map(other => other.reading.u), 2.0)
-      and is_tame(sample.reading.v, block.map(other => other.reading.v), 2.0)
-      and is_tame(sample.reading.w, block.map(other => other.reading.w), 2.0)
-  })
+  claim is_subsequence(result, block) by {
+    subsequences.of_filtered(block, sample => is_tame_wind(sample.reading, block))
+  }
+
+  block.filter(sample => is_tame_wind(sample.reading, block))
 }
 
 spec fn not_wild_gas_in(block: [Sample<Co2>]) -> List<Sample<Co2>> {
-  block.filter(sample => is_tame(sample.reading, block.map(other => other.reading), 20.0))
+  claim is_subsequence(result, block) by {
+    subsequences.of_filtered(block, sample => is_tame_gas(sample.reading, block))
+  }
+
+  block.filter(sample => is_tame_gas(sample.reading, block))
+}
+
+spec fn is_tame_wind(wind: Wind, block: [Sample<Wind>]) -> Bool {
+  is_tame(wind.u, block.map(other => other.reading.u), 2.0)
+    and is_tame(wind.v, block.map(other => other.reading.v), 2.0)
+    and is_tame(wind.w, block.map(other => other.reading.w), 2.0)
+}
+
+spec fn is_tame_gas(co2: Co2, block: [Sample<Co2>]) -> Bool {
+  is_tame(co2, block.map(other => other.reading), 20.0)
 }
 
 spec fn is_tame(value: F64, values: [F64], least: F64) -> Bool {

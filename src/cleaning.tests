@@ -19,7 +19,8 @@ test "a spike of up to three samples is removed, wherever it is, and the rest ke
   var gas = noisy_gas(600)
   length = each(1..=3)
   first = each(0, 250, 600 - length)
-  for index in first..first + length { gas[index].reading = 450.0 }
+  level = each(415.0, 450.0)
+  for index in first..first + length { gas[index].reading = level }
   expect clean_gas(gas) == gas[..first] + gas[first + length..]
 }
 
@@ -39,12 +40,16 @@ test "spikes are removed however close they are, and nothing else is" (
     first += length + lull
   }
 
-  expect clean_gas(gas) == gas.filter(sample => (sample.reading - 400.0).abs() < 10.0)
+  sound = gas.filter(sample => (sample.reading - 400.0).abs() < 10.0)
+  expect clean_gas(gas) == sound
+
+  // These are large enough to be wild too, so the rule for spikes is also tried by itself.
+  expect without_spikes(gas, gas_jump, co2 => co2) == sound
 }
 
-test "a longer puff of gas is real" {
+test "a longer puff of gas is real, unless it's wild" {
   var gas = noisy_gas(600)
-  for index in 250..254 { gas[index].reading += 50.0 }
+  for index in 250..254 { gas[index].reading += 15.0 }
   expect clean_gas(gas) == gas
 }
 

@@ -188,6 +188,7 @@ spec fn is_found_at(
   site: Site,
 ) -> Bool {
   pairs = pairing.pair(wind, gas, delay, site.reach())
+  if pairs.size == 0 { return false }
   drift = tube.drift_of(pairs.map(pair => pair.gas))
   findings.delay_ms == delay.ms()
     and findings.coverage.present == sound_count(period, pairs, gas, delay, site)

@@ -307,7 +307,8 @@ test "ten minutes of frozen vertical wind aren't measured, though there's a spik
 
 test "two spikes in the gas are removed, though there's only one sample between them" {
   var air = waves.record(noon(), waves.breeze)
-  for index in [6050, 6051, 6053, 6054] { air.gas[index].reading = 900.0 }
+  level = each(425.0, 900.0)
+  for index in [6050, 6051, 6053, 6054] { air.gas[index].reading = level }
   expect_row(air.lines(), "measured,-20.79,good,,99.9,0.507,4000,4.8,4")
 }
 

@@ -15,6 +15,12 @@ pub spec fn is_among<T: Exact>(item: T, items: [T]) -> Bool {
   any other in items { identical(other, item) }
 }
 
+pub proof fn of_filtered<T: Exact>(whole: [T], is_kept: fn(T) -> Bool) {
+  claim is_subsequence(whole.filter(item => is_kept(item)), whole)
+
+  if whole.size > 0 { of_filtered(whole[..whole.size - 1], is_kept) }
+}
+
 pub proof fn of_joined<T: Exact>(a: [T], whole_a: [T], b: [T], whole_b: [T]) {
   require is_subsequence(a, whole_a), is_subsequence(b, whole_b)
 
@@ -27,6 +33,18 @@ pub proof fn of_joined<T: Exact>(a: [T], whole_a: [T], b: [T], whole_b: [T]) {
     } else {
       of_joined(a, whole_a, b[..b.size - 1], earlier)
     }
+  }
+}
+
+pub proof fn of_each<T: Exact>(wholes: [[T]], part_of: fn([T]) -> List<T>) {
+  require every whole in wholes { is_subsequence(part_of(whole), whole) }
+
+  claim is_subsequence(wholes.flat_map(whole => part_of(whole)), wholes.flat_map(whole => whole))
+
+  if wholes.last() is some(last) {
+    earlier = wholes[..wholes.size - 1]
+    of_each(earlier, part_of)
+    of_joined(earlier.flat_map(it => part_of(it)), earlier.flat_map(it => it), part_of(last), last)
   }
 }
 
