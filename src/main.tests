@@ -5,8 +5,10 @@ import tasks
 import time
 import server/scenarios {
   move_clock, power_loss, send_sigterm, set_disk_fault, start, udp_connect_to, wait, write_bytes,
+  write_file,
 }
 import /demo/forest { Weather }
+import ./history
 import ./periods
 import ./samples { Co2, Sample, Wind }
 import ./waves
@@ -321,6 +323,52 @@ test "a burst of gas is left out, however long it lasts, but a smaller puff stay
   var air = waves.record(noon(), waves.breeze)
   for edit sample in air.gas[first..end] { sample.reading += added }
   expect_row(air.lines(), row)
+}
+
+// The rows of PERIODS for noon and of DAYS, each without its dates.
+fn noon_and_total(date: time.Date) -> List<Text> {
+  [
+    ask("reader", "PERIODS {date}")[26].trim_prefix("{date},12:00,"),
+    ask("reader", "DAYS {date}")[2].trim_prefix("{date},{date},"),
+  ]
+}
+
+test "a poor half hour is missing, and is filled in once there's an estimate" {
+  var air = waves.record(noon(), waves.calm)
+  for index in 6000..7600 {
+    b = (tau * F64(index) / 120.0).sin()
+    air.wind[index].reading = Wind { ..air.wind[index].reading, u: 20.0 + b, w: 9.0 + b }
+  }
+
+  with_server(default_site, () => {
+    send_lines(air.lines())
+    wait(130s)
+    expect noon_and_total(past_day()) == [
+      "missing,,,poor,steep delay_assumed,99.9,2.168,5000,17.7,0,,-2.20",
+      "incomplete,,0.0000,0.0000,0,1,0,48,0",
+    ]
+
+    send_lines(waves.record(noon() - 24h, waves.breeze).lines())
+    wait(130s)
+    expect noon_and_total(past_day()) == [
+      "filled,0.4497,-20.80,poor,steep delay_assumed,99.9,2.168,5000,17.7,0,1,-2.20",
+      "incomplete,,0.0000,0.4497,0,1,1,47,0",
+    ]
+  })
+}
+
+// A release that left the drift in the flux saved this, from the two half hours of the test above.
+const old_data: [(Str, [u8])] = embed "../test/old_data/"
+
+test "an older release's poor half hour keeps its numbers, and is filled in" {
+  scenarios.run(main, autostart: false, () => {
+    for (name, contents) in old_data { write_file("data/{name}", contents) }
+    start(default_site.words().map(word => "{word}"))
+    expect noon_and_total(time.date(history.at("2027-01-07T16:00:00Z"))) == [
+      "filled,0.4497,-20.80,poor,steep delay_assumed,99.9,2.168,5000,17.7,0,1,-2.23",
+      "incomplete,,0.0000,0.4497,0,1,1,47,0",
+    ]
+  })
 }
 
 test "another site's time zone and pressure reach its rows and its totals" {

@@ -1,0 +1,2 @@
+
+973783557 2777867 18 2 2292

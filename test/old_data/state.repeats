@@ -1,0 +1,2 @@
+6Ôåbk–ÇÞ\/
+ð«âSîE‹5ÿ¡*°õÈ<Ý"tÉ@³
