@@ -3,6 +3,7 @@ import ./filling { Estimate }
 import ./outcomes { Flux, Gap, Measurement }
 import ./periods { Period }
 import ./protocol { Days }
+import ./quality
 import ./site { Site }
 import ./state { State }
 
@@ -26,8 +27,11 @@ pub fn of_days(state: State, days: Days, now: Moment, site: Site) -> List<Entry>
 }
 
 fn entry_for(state: State, period: Period, now: Moment, site: Site) -> Entry {
-  // **Reporting.** A half hour is reported as measured exactly when it was closed as measured.
-  claim (result is :measured(_)) == (state.closed.row(period) is some(:measured(_)))
+  // **Reporting.** A half hour is reported as measured exactly when it was closed as measured, and
+  // isn't poor.
+  claim (result is :measured(_))
+    == (state.closed.row(period) is some(:measured(saved))
+      and not quality.has_serious(saved.findings.concerns))
   claim if result is :measured(shown) { state.closed.row(period) == some(:measured(shown)) }
 
   // A gap is filled in only with its own estimate, and is missing only if it has none.

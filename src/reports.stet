@@ -68,6 +68,10 @@ fn period_rows(state: State, days: Days, now: Moment, site: Site) -> List<Period
 
   claim result.size == all.size
   claim every index, row in result { shows(row, all[index]) }
+  claim every row in result {
+    (row.status is :measured) == (row.grade is some(:good | :fair))
+  }
+
   claim every index, row in result { time.days_between(days.first, row.date) == index / 48 }
 
   dates = days.dates()

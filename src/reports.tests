@@ -149,4 +149,31 @@ test "a day's total is the sum of the rows that a researcher sees" (given: List<
   expect day[3].is_empty() == rows.any(row => row[3].is_empty())
 }
 
+type Slot = Int where 0 <= it < 3 * 48
+
+test "whatever its flux, a poor half hour adds to totals and estimates as still air does" (
+  given: List<(Slot, i16, List<quality.Concern>)>,
+) {
+  var with_poor = State.new(), with_still = State.new(), poor = 0
+  slots = Map.of(given, ((slot, units, concerns)) => (slot, (Flux.units(units), copy concerns)))
+  for slot, (flux, concerns) in slots {
+    is_poor = concerns.any(concern => concern is :unsteady | :delay_assumed | :extreme)
+    (start, outcome) = (midnight() + 30m * slot, measured(flux, concerns))
+    close(edit with_poor, start, outcome)
+    close(edit with_still, start, if is_poor { still_air } else { outcome })
+    if is_poor { poor += 1 }
+  }
+
+  (dates, now) = ("2027-01-08 2027-01-10", midnight() + 240h)
+  var expected = cells(ask(with_still, "TOTAL {dates}", now)[2])
+  expected[7] = "{poor}"
+  expect cells(ask(with_poor, "TOTAL {dates}", now)[2]) == expected
+
+  // These are each row's status, uptake, flux and days_used.
+  expect ask(with_poor, "PERIODS {dates}", now)[2..].map(row => picked(row, [2, 3, 4, 12]))
+    == ask(with_still, "PERIODS {dates}", now)[2..].map(row => picked(row, [2, 3, 4, 12]))
+}
+
+fn picked(line: Str, columns: [Int]) -> List<Text> { columns.map(column => cells(line)[column]) }
+
 fn cells(line: Str) -> List<Text> { line.split(',').map(cell => "{cell}") }
