@@ -1,17 +1,13 @@
 # Notes
 
 ## Open questions
-1. **Should poor half hours be estimated in totals?** They count as measured, so their fluxes
-   reach the day's uptake. So does a calm half hour with 160 s of garbage from the wind sensor,
-   which is too long to be wild, and comes out `measured` and `poor`. Estimating them would also
-   replace many sound half hours at dawn and dusk.
-2. **Should a freeze be followed from one half hour into the next?** It isn't, so rule 8 holds for
+1. **Should a freeze be followed from one half hour into the next?** It isn't, so rule 8 holds for
    what's stuck within a half hour. If a freeze has under 10 s on one side of :00 or :30, that part
    is kept, unless it's wild. One that was 1.9 m/s out lifted a friction velocity of 0.150 to 0.217,
    so still air was `measured` and `good`. A whole freeze of under 10 s does the same. Following it
    would mean keeping some of a half hour's raw samples after it's closed, and one half hour's row
    could then depend on its neighbor's wind.
-3. **Should the delay be found more finely than one sample?** If the instruments are half a beat
+2. **Should the delay be found more finely than one sample?** If the instruments are half a beat
    apart and their stamps jitter, the flux is low and still `good`: by 2.5% at 10 samples a second,
    and by 9% to 16% at 2. Half steps would help, but the search would take twice as long.
 
@@ -31,6 +27,7 @@
 9. With the same samples kept, a steady drift in the gas changes neither flux nor grade, beyond
    rounding.
 10. A wild gas sample has no part in any delay or flux.
+11. A poor half hour's own flux is never part of a total or an estimate.
 
 ## Other rules
 ### Samples
@@ -68,8 +65,9 @@
   tilt can't be trusted in such air. `ustar` is then the lesser of the two.
 - A gap of over 1.5 times the time between samples counts as a loss, even if it's only jitter. So
   stamps that jitter by 0.4 of that time cost about a tenth of the coverage.
-- Raw samples are removed once their half hour is closed, so a changed setting applies only to half
-  hours that are closed afterward.
+- Raw samples are removed once their half hour is closed, so a changed setting or a new release's
+  calculation applies only to half hours that are closed afterward. An older good or fair one keeps
+  any drift or wild gas that's in its flux, and still feeds totals and estimates.
 - A half hour is closed once 30 s have passed since its end, and then `--settle` with no new sample.
   Samples for a closed one are refused as late.
 - One with too few samples is reported as such, but stays open until a day passes with no new sample.
@@ -97,5 +95,4 @@
 - An estimate is the mean of the good and fair half hours at the same time of day within 7 days, or
   if there are none within 14, and then 30. That applies before the tower's first day, too.
 - Estimates are made at each request, so they and their totals can change for about 30 days.
-- Poor half hours count as measured in totals, and the `poor` column says how many there are.
 - A line that isn't a request closes the connection, and so do 5 minutes of silence.

@@ -74,16 +74,21 @@ the same exchange in µmol/m²/s, with the field's usual sign, so it's negative 
 
 | A half hour's `status` | Means |
 |-|-|
-| `measured` | Its `grade` is `good`, `fair` or `poor`, and `notes` says why (see NOTES.md). |
-| `filled` | It's an estimate, from the same time on `days_used` nearby days. `notes` says `still_air`, `too_few_samples` or `no_samples`. |
-| `missing` | It wasn't measured either, and there's nothing to estimate it from. |
+| `measured` | Its `grade` is `good` or `fair`, and `notes` says why (see NOTES.md). |
+| `filled` | It's an estimate, from the same time on `days_used` nearby days. Either its `grade` is `poor`, or `notes` says `still_air`, `too_few_samples` or `no_samples`. |
+| `missing` | It's poor or wasn't measured, and there's nothing to estimate it from. |
 | `pending` | It isn't over, or its samples are still being collected. |
 
 `coverage` is the percentage of samples that could be used, `ustar` is the friction velocity in m/s,
 `tilt` is in degrees, and `faulty_samples` counts those that were stuck, wild or spikes.
 
+A poor half hour is never `measured`, even if it's near zero at dusk. Its `uptake`, `flux` and
+`days_used` are its estimate's, or empty. Its other cells are its own, and the last, `poor_flux`,
+has the flux that was calculated. That's empty in every other row.
+
 A total's `label` is `measured`, `includes_filled` or `incomplete`, and an incomplete one has no
 `uptake`. Each gives its measured and filled parts separately, and counts its half hours by status.
+`poor` says how many of the filled and missing ones were poor.
 
 ## What's proved
 **Saving samples**
@@ -121,8 +126,11 @@ A total's `label` is `measured`, `includes_filled` or `incomplete`, and an incom
 
 **Reporting**
 - The rows for some dates are those of each of their half hours, in order, by the site's own
-  midnight. One says `measured` exactly if its half hour was saved as measured, and then has the
-  saved flux. One with an estimate says `filled`, and one with neither label has no uptake or flux.
+  midnight. One says `measured` exactly if its half hour was saved as measured and is good or fair,
+  and then has the saved flux. One with an estimate says `filled`, and one with neither label has no
+  uptake or flux.
+- A poor half hour is `filled` or `missing`, and has its saved flux as `poor_flux`, which no other
+  row has. That flux is never part of a total or an estimate.
 - An estimate is the mean of the good and fair measured half hours at the same time of day, in the
   nearest of the three windows that has any. A half hour is `missing` only if there are none.
 - A row's uptake is its flux in grams, to the nearest 0.0001.

@@ -10,11 +10,17 @@ import ./state { State }
 // In grams of carbon for each m². It's positive when the forest takes carbon in.
 pub type Uptake = Decimal(4)
 
+pub type Usable = Measurement where it.findings.grade() is not :poor
+pub type Poor = Measurement where it.findings.grade() is :poor
+
+// Why a half hour isn't reported as measured.
+pub type Reason = rejected(Gap) | poor(Poor)
+
 pub type Entry =
-  | measured(Measurement)
-  | filled(Gap, Estimate)
-  | missing(Gap)  // There's nothing to fill it in from.
-  | pending       // It isn't over, or its samples are still being collected.
+  | measured(Usable)
+  | filled(Reason, Estimate)
+  | missing(Reason)  // There's nothing to fill it in from.
+  | pending          // It isn't over, or its samples are still being collected.
 
 // Both the rows and the totals start from this list, so they can't disagree about the half hours.
 pub fn of_days(state: State, days: Days, now: Moment, site: Site) -> List<Entry> {
@@ -39,18 +45,29 @@ fn entry_for(state: State, period: Period, now: Moment, site: Site) -> Entry {
   claim if result is :missing(_) { filling.estimate(state, period) is none }
 
   // A closed half hour is never pending, and keeps the reason that it was closed with.
-  claim if state.closed.row(period) is some(:rejected(reason)) {
-    result is :filled(shown, _) | :missing(shown) and shown == reason
+  claim if state.closed.row(period) is some(:rejected(gap)) {
+    result is :filled(:rejected(shown), _) | :missing(:rejected(shown)) and shown == gap
   }
 
-  gap = match state.closed.get(period) {
+  claim if state.closed.row(period) is some(:measured(saved)) {
+    result is :measured(_)
+      or (result is :filled(:poor(shown), _) | :missing(:poor(shown)) and shown == saved)
+  }
+
+  // No other half hour is reported as poor.
+  claim if result is :filled(:poor(shown), _) | :missing(:poor(shown)) {
+    state.closed.row(period) == some(:measured(shown))
+  }
+
+  reason: Reason = match state.closed.get(period) {
+    some(:measured(measurement)) if measurement.findings.grade() is :poor => :poor(measurement)
     some(:measured(measurement)) => return :measured(measurement)
-    some(:rejected(reason)) => reason
-    none => gap_so_far(state, period, now, site) else return :pending
+    some(:rejected(gap)) => :rejected(gap)
+    none => :rejected(gap_so_far(state, period, now, site) else return :pending)
   }
 
-  estimate = filling.estimate(state, period) else return :missing(gap)
-  :filled(gap, estimate)
+  estimate = filling.estimate(state, period) else return :missing(reason)
+  :filled(reason, estimate)
 }
 
 // For a half hour that isn't closed. Returns none if it's too soon to say.

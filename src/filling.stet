@@ -1,5 +1,5 @@
-// Estimates a half hour that wasn't measured, from the same time of day on the days around it.
-// Estimates are never saved, so one can't be taken for a measurement or feed another estimate.
+// Estimates a half hour that's poor or wasn't measured, from the same time of day on the days
+// around it. Estimates are never saved, so one can't be taken for a measurement or feed another.
 import ./outcomes { Flux }
 import ./periods { Period }
 import ./quality

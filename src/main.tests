@@ -176,13 +176,14 @@ test "a half hour is measured from datagrams that came out of order and twice" {
 }
 
 // Sends the half hour from noon to a collector with the default settings. `expected` is its row's
-// status, and then its cells from `flux` to `faulty_samples`.
+// status, and then its cells from `flux` to `faulty_samples`. The rest have to be empty.
 fn expect_row(lines: [Text], expected: Str) {
   with_server(default_site, () => {
     send_lines(lines)
     wait(130s)
     row = noon_row()
     expect "{row[2]},{row[4..12].join(",")}" == expected
+    expect row[12..] == ["", ""]
   })
 }
 

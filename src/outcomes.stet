@@ -1,5 +1,6 @@
-// Decides whether a half hour counts as measured. Only this module can make a Measurement, and a
-// half hour that's rejected keeps no flux that could be shown by mistake.
+// Decides whether a half hour is saved as measured. Only this module can make a Measurement, and a
+// half hour that's rejected keeps no flux that could be shown by mistake. A poor one is saved as
+// measured too, but isn't reported that way (see entries.stet).
 import server/store
 import ./coverage { Coverage }
 import ./quality { Concern, Grade }

@@ -2,9 +2,9 @@
 import csv
 import time
 import ./coverage { Percent }
-import ./entries { Entry, Uptake }
+import ./entries { Entry, Reason, Uptake }
 import ./filling { Estimate }
-import ./outcomes { Degrees, Flux, Gap, Velocity }
+import ./outcomes { Degrees, Findings, Flux, Velocity }
 import ./protocol { Days, Request }
 import ./quality { Grade }
 import ./samples { Fate }
@@ -61,6 +61,7 @@ data PeriodRow is csv.Csv {
   tilt: Degrees? = none,
   faulty_samples: Size? = none,
   days_used: Size? = none,
+  poor_flux: Flux? = none,
 }
 
 fn period_rows(state: State, days: Days, now: Moment, site: Site) -> List<PeriodRow> {
@@ -90,67 +91,81 @@ spec fn shows(row: PeriodRow, entry: Entry) -> Bool {
     :measured(measurement) => row.status is :measured
       and row.flux == measurement.findings.flux
       and row.uptake == entries.uptake_of(measurement.findings.flux)
-      and (row.grade is some(:poor)) == quality.has_serious(measurement.findings.concerns)
-    :filled(_, estimate) => row.status is :filled
+      and row.grade is some(:good | :fair)
+      and row.poor_flux is none
+    :filled(reason, estimate) => row.status is :filled
       and row.flux == estimate.flux
       and row.uptake == entries.uptake_of(estimate.flux)
-      and row.grade is none
-    :missing(_) => row.status is :missing and row.uptake is none and row.grade is none
-    :pending => row.status is :pending and row.uptake is none and row.grade is none
+      and shows_reason(row, reason)
+    :missing(reason) => row.status is :missing and row.uptake is none and shows_reason(row, reason)
+    :pending =>
+      row.status is :pending and row.uptake is none and row.grade is none and row.poor_flux is none
+  }
+}
+
+spec fn shows_reason(row: PeriodRow, reason: Reason) -> Bool {
+  match reason {
+    :rejected(_) => row.grade is none and row.poor_flux is none
+    :poor(measurement) => row.grade is some(:poor) and row.poor_flux == measurement.findings.flux
   }
 }
 
 fn period_row(date: time.Date, start: Str, entry: Entry) -> PeriodRow {
-  // **Labels.** A row has a number only if it's labeled as measured or as filled, as its entry is.
+  // **Labels.** A row has an uptake or a flux only if it's labeled as measured or as filled, as its
+  // entry is.
   claim (result.status is :measured) == (entry is :measured(_))
   claim (result.status is :filled) == (entry is :filled(_, _))
   claim (result.flux is not none or result.uptake is not none)
     == (result.status is :measured | :filled)
-  claim (result.grade is not none) == (entry is :measured(_))
+  claim (result.grade is not none) == (entry is :measured(_) or totals.is_poor(entry))
   claim shows(result, entry) and result.date == date
 
   match entry {
     :measured(measurement) => {
-      found = measurement.findings
-      PeriodRow {
-        date,
-        start,
-        status: :measured,
-        uptake: entries.uptake_of(found.flux),
-        flux: found.flux,
-        grade: found.grade(),
-        notes: found.concerns.map(concern => concern.name).join(" "),
-        coverage: found.coverage.percent(),
-        ustar: found.friction_velocity,
-        delay_ms: found.delay_ms,
-        tilt: found.tilt,
-        faulty_samples: found.faulty_samples,
-      }
-    }
-    :filled(gap, Estimate { flux, days_used }) => {
+      flux = measurement.findings.flux
       uptake = entries.uptake_of(flux)
-      explained(PeriodRow { date, start, status: :filled, uptake, flux, days_used }, gap)
+      graded(PeriodRow { date, start, status: :measured, uptake, flux }, measurement.findings)
     }
-    :missing(gap) => explained(PeriodRow { date, start, status: :missing }, gap)
+    :filled(reason, Estimate { flux, days_used }) => {
+      uptake = entries.uptake_of(flux)
+      explained(PeriodRow { date, start, status: :filled, uptake, flux, days_used }, reason)
+    }
+    :missing(reason) => explained(PeriodRow { date, start, status: :missing }, reason)
     :pending => PeriodRow { date, start, status: :pending }
   }
 }
 
-// Adds why the half hour wasn't measured.
-fn explained(row: PeriodRow, gap: Gap) -> PeriodRow {
-  match gap {
-    :no_samples => PeriodRow { ..row, notes: "no_samples", coverage: 0 }
-    :too_few_samples(found) => PeriodRow {
+// Adds all that was found, apart from the flux.
+fn graded(row: PeriodRow, found: Findings) -> PeriodRow {
+  PeriodRow {
+    ..row,
+    grade: found.grade(),
+    notes: found.concerns.map(concern => concern.name).join(" "),
+    coverage: found.coverage.percent(),
+    ustar: found.friction_velocity,
+    delay_ms: found.delay_ms,
+    tilt: found.tilt,
+    faulty_samples: found.faulty_samples,
+  }
+}
+
+// Adds why the half hour isn't reported as measured.
+fn explained(row: PeriodRow, reason: Reason) -> PeriodRow {
+  match reason {
+    :rejected(:no_samples) => PeriodRow { ..row, notes: "no_samples", coverage: 0 }
+    :rejected(:too_few_samples(found)) => PeriodRow {
       ..row,
       notes: "too_few_samples",
       coverage: found.percent(),
     }
-    :still_air(found, ustar) => PeriodRow {
+    :rejected(:still_air(found, ustar)) => PeriodRow {
       ..row,
       notes: "still_air",
       coverage: found.percent(),
       ustar,
     }
+    :poor(measurement) =>
+      graded(PeriodRow { ..row, poor_flux: measurement.findings.flux }, measurement.findings)
   }
 }
 

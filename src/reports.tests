@@ -12,22 +12,22 @@ test "each half hour of the local day is listed, with why it wasn't measured" {
   close(edit state, midnight(), measured(-20))
   close(edit state, midnight() + 30m, measured(6, [:drifting, :spiky]))
   close(edit state, midnight() + 1h, still_air)
-  too_few = Gap.too_few_samples(Coverage { present: 16_199, expected: 18_000 })
+  too_few = outcomes.Gap.too_few_samples(Coverage { present: 16_199, expected: 18_000 })
   close(edit state, midnight() + 90m, :rejected(too_few))
   history.open(edit state, midnight() + 150m)
 
   lines = ask(state, "PERIODS 2027-01-08", midnight() + 211m)
-  expect lines.size == 50 and lines[49] == "2027-01-08,23:30,pending,,,,,,,,,,"
+  expect lines.size == 50 and lines[49] == "2027-01-08,23:30,pending,,,,,,,,,,,"
   expect lines[..9] == [
     "OK 48",
-    "date,start,status,uptake,flux,grade,notes,coverage,ustar,delay_ms,tilt,faulty_samples,days_used",
-    "2027-01-08,00:00,measured,0.4324,-20.00,good,,100.0,0.500,4200,-3.5,7,",
-    "2027-01-08,00:30,measured,-0.1297,6.00,fair,drifting spiky,100.0,0.500,4200,-3.5,7,",
-    "2027-01-08,01:00,missing,,,,still_air,100.0,0.100,,,,",
-    "2027-01-08,01:30,missing,,,,too_few_samples,89.9,,,,,",
-    "2027-01-08,02:00,missing,,,,no_samples,0.0,,,,,",
-    "2027-01-08,02:30,pending,,,,,,,,,,",
-    "2027-01-08,03:00,pending,,,,,,,,,,",
+    "date,start,status,uptake,flux,grade,notes,coverage,ustar,delay_ms,tilt,faulty_samples,days_used,poor_flux",
+    "2027-01-08,00:00,measured,0.4324,-20.00,good,,100.0,0.500,4200,-3.5,7,,",
+    "2027-01-08,00:30,measured,-0.1297,6.00,fair,drifting spiky,100.0,0.500,4200,-3.5,7,,",
+    "2027-01-08,01:00,missing,,,,still_air,100.0,0.100,,,,,",
+    "2027-01-08,01:30,missing,,,,too_few_samples,89.9,,,,,,",
+    "2027-01-08,02:00,missing,,,,no_samples,0.0,,,,,,",
+    "2027-01-08,02:30,pending,,,,,,,,,,,",
+    "2027-01-08,03:00,pending,,,,,,,,,,,",
   ]
 }
 
@@ -36,11 +36,11 @@ test "a filled-in half hour is labeled, says why, and has no grade" {
   close(edit state, midnight() - 24h, measured(6))
   close(edit state, midnight(), still_air)
   lines = ask(state, "PERIODS 2027-01-08 2027-01-10", midnight() + 25h)
-  expect lines[2] == "2027-01-08,00:00,filled,-0.1297,6.00,,still_air,100.0,0.100,,,,1"
-  expect lines[50] == "2027-01-09,00:00,filled,-0.1297,6.00,,no_samples,0.0,,,,,1"
+  expect lines[2] == "2027-01-08,00:00,filled,-0.1297,6.00,,still_air,100.0,0.100,,,,1,"
+  expect lines[50] == "2027-01-09,00:00,filled,-0.1297,6.00,,no_samples,0.0,,,,,1,"
 
   // The future isn't filled in.
-  expect lines[98] == "2027-01-10,00:00,pending,,,,,,,,,,"
+  expect lines[98] == "2027-01-10,00:00,pending,,,,,,,,,,,"
 }
 
 test "a half hour with no samples is pending until the wait for stragglers is over" {
@@ -62,21 +62,21 @@ test "every row has its own date and time, across the end of a month" {
 test "rows and totals go by the site's own midnight" {
   (utc_offset, zone) = each((-12, "-12:00"), (-3, "-03:00"), (0, "Z"), (14, "+14:00"))
   var state = State.new()
-  close(edit state, at("2027-01-07T23:30:00{zone}"), measured(-1, [:unsteady]))
-  close(edit state, at("2027-01-08T00:00:00{zone}"), measured(-2, [:unsteady]))
-  close(edit state, at("2027-01-09T23:30:00{zone}"), measured(-4, [:unsteady]))
-  close(edit state, at("2027-01-10T00:00:00{zone}"), measured(-8, [:unsteady]))
+  close(edit state, at("2027-01-07T23:30:00{zone}"), measured(-1))
+  close(edit state, at("2027-01-08T00:00:00{zone}"), measured(-2))
+  close(edit state, at("2027-01-09T23:30:00{zone}"), measured(-4))
+  close(edit state, at("2027-01-10T00:00:00{zone}"), measured(-8))
   (now, site) = (midnight() + 240h, Site { utc_offset })
 
   rows = ask(state, "PERIODS 2027-01-08 2027-01-09", now, site)[2..]
   expect rows[0].starts_with("2027-01-08,00:00,measured,0.0432,")
   expect rows[95].starts_with("2027-01-09,23:30,measured,0.0865,")
   expect ask(state, "DAYS 2027-01-08 2027-01-09", now, site)[2..] == [
-    "2027-01-08,2027-01-08,incomplete,,0.0432,0.0000,1,1,0,47,0",
-    "2027-01-09,2027-01-09,incomplete,,0.0865,0.0000,1,1,0,47,0",
+    "2027-01-08,2027-01-08,incomplete,,0.0432,0.0540,1,0,1,46,0",
+    "2027-01-09,2027-01-09,incomplete,,0.0865,0.1081,1,0,1,46,0",
   ]
   expect ask(state, "TOTAL 2027-01-08 2027-01-09", now, site)[2..]
-    == ["2027-01-08,2027-01-09,incomplete,,0.1297,0.0000,2,2,0,94,0"]
+    == ["2027-01-08,2027-01-09,incomplete,,0.1297,0.1621,2,0,2,92,0"]
 }
 
 test "the first and last dates can be asked for, in any time zone" {
@@ -88,14 +88,16 @@ test "the first and last dates can be asked for, in any time zone" {
 const totals_header =
   "first,last,label,uptake,measured_uptake,filled_uptake,measured,poor,filled,missing,pending"
 
-// On the first day every half hour is measured, and on the second the night is still.
+// On the first day every half hour is measured, and on the second the night is still and the day is
+// fair, but for a poor noon.
 fn two_days() -> State {
   var state = State.new()
   for index in 0..48 {
     is_day = 12 <= index < 36
     start = midnight() + 30m * index
     close(edit state, start, if is_day { measured(-20) } else { measured(6) })
-    close(edit state, start + 24h, if is_day { measured(-10, [:unsteady]) } else { still_air })
+    daytime = measured(-10, if index == 24 { [:unsteady] } else { [:drifting] })
+    close(edit state, start + 24h, if is_day { daytime } else { still_air })
   }
 
   state
@@ -106,7 +108,7 @@ test "each day's total is labeled, and a day that isn't over has none" {
     "OK 3",
     totals_header,
     "2027-01-08,2027-01-08,measured,7.2648,7.2648,0.0000,48,0,0,0,0",
-    "2027-01-09,2027-01-09,includes_filled,2.0760,5.1888,-3.1128,24,24,24,0,0",
+    "2027-01-09,2027-01-09,includes_filled,2.2922,4.9726,-2.6804,23,1,25,0,0",
     "2027-01-10,2027-01-10,incomplete,,0.0000,-0.2594,0,0,2,0,46",
   ]
 }
@@ -119,14 +121,32 @@ test "only poor half hours are counted as poor" {
   }
 
   expect ask(state, "TOTAL 2027-01-08", midnight() + 4h)[2]
-    == "2027-01-08,2027-01-08,incomplete,,3.0268,0.0000,7,3,0,0,41"
+    == "2027-01-08,2027-01-08,incomplete,,1.7296,0.0000,4,3,0,3,41"
+}
+
+test "one poor half hour changes its day's label, even if its flux is near zero" {
+  var state = State.new()
+  for index in 0..48 {
+    outcome = if index == 36 { measured(0.01, [:delay_assumed]) } else { measured(-1) }
+    close(edit state, midnight() + 30m * index, outcome)
+  }
+
+  now = midnight() + 25h
+  expect ask(state, "DAYS 2027-01-08", now)[2]
+    == "2027-01-08,2027-01-08,incomplete,,1.0152,0.0000,47,1,0,1,0"
+
+  close(edit state, midnight() - 6h, measured(1))
+  expect ask(state, "PERIODS 2027-01-08", now)[38]
+    == "2027-01-08,18:00,filled,-0.0216,1.00,poor,delay_assumed,100.0,0.500,4200,-3.5,7,1,0.01"
+  expect ask(state, "DAYS 2027-01-08", now)[2]
+    == "2027-01-08,2027-01-08,includes_filled,0.9936,1.0152,-0.0216,47,1,1,0,0"
 }
 
 test "a longer total keeps the label" {
   expect ask(two_days(), "TOTAL 2027-01-08 2027-01-09", midnight() + 72h) == [
     "OK 1",
     totals_header,
-    "2027-01-08,2027-01-09,includes_filled,9.3408,12.4536,-3.1128,72,24,24,0,0",
+    "2027-01-08,2027-01-09,includes_filled,9.5570,12.2374,-2.6804,71,1,25,0,0",
   ]
 }
 

@@ -4,7 +4,6 @@ import csv
 import time
 import ./entries { Entry, Uptake, uptake_of }
 import ./protocol { Days }
-import ./quality
 
 pub type Label = measured | includes_filled | incomplete
 
@@ -16,7 +15,7 @@ pub type Total {
   pub readonly measured_uptake: Uptake,
   pub readonly filled_uptake: Uptake,
   pub readonly measured: Size,
-  pub readonly poor: Size,  // These are among the measured.
+  pub readonly poor: Size,  // These are among the filled and the missing.
   pub readonly filled: Size,
   pub readonly missing: Size,
   pub readonly pending: Size,
@@ -47,11 +46,11 @@ pub fn add_up(days: Days, all: [Entry]) -> Total {
   var measured = 0, poor = 0, filled = 0, missing = 0, pending = 0
   var measured_uptake: Uptake = 0, filled_uptake: Uptake = 0
   for entry in all {
+    if entry is :filled(:poor(_), _) | :missing(:poor(_)) { poor += 1 }
     match entry {
       :measured(measurement) => {
         measured += 1
         measured_uptake += uptake_of(measurement.findings.flux)
-        if measurement.findings.grade() is :poor { poor += 1 }
       }
       :filled(_, estimate) => {
         filled += 1
@@ -93,5 +92,5 @@ pub spec fn filled_part(entry: Entry) -> Uptake {
 }
 
 pub spec fn is_poor(entry: Entry) -> Bool {
-  entry is :measured(measurement) and quality.has_serious(measurement.findings.concerns)
+  entry is :filled(reason, _) | :missing(reason) and reason is :poor(_)
 }
