@@ -1,15 +1,11 @@
 # Notes
 
 ## Open questions
-1. **Should a freeze be followed from one half hour into the next?** It isn't, so rule 8 holds for
-   what's stuck within a half hour. If a freeze has under 10 s on one side of :00 or :30, that part
-   is kept, unless it's wild. One that was 1.9 m/s out lifted a friction velocity of 0.150 to 0.217,
-   so still air was `measured` and `good`. A whole freeze of under 10 s does the same. Following it
-   would mean keeping some of a half hour's raw samples after it's closed, and one half hour's row
-   could then depend on its neighbor's wind.
-2. **Should the delay be found more finely than one sample?** If the instruments are half a beat
-   apart and their stamps jitter, the flux is low and still `good`: by 2.5% at 10 samples a second,
-   and by 9% to 16% at 2. Half steps would help, but the search would take twice as long.
+1. **Should the gas past a half hour's end also be held to the five minutes before it?** It has its
+   own median and deviation, so calibration gas that the analyzer reads from the stroke of :00 or
+   :30 fills that 30 s and isn't wild there. Its first few seconds then pair with the last of the
+   earlier half hour's wind. Two minutes that were 90 µmol/mol too high turned that one's -20.80
+   into -24.90, and 600 too high into -48.17, both `good`. The later half hour does remove them.
 
 ## Rules that must always hold
 1. A half hour with still air is never reported as measured.
@@ -22,11 +18,12 @@
 6. Once a half hour is closed, what was measured in it never changes, and no crash loses it.
 7. A sample that's counted as kept belongs to one of the half hours that PERIODS lists, however its
    time is written.
-8. A wild or stuck wind sample has no part in any half hour's friction velocity, tilt, delay or
-   flux.
+8. A wind sample that's wild, or stuck within its half hour, has no part in any half hour's friction
+   velocity, tilt, delay or flux.
 9. With the same samples kept, a steady drift in the gas changes neither flux nor grade, beyond
    rounding.
-10. A wild gas sample has no part in any delay or flux.
+10. A wild gas sample has no part in any delay or flux. Past a half hour's end, it's that 30 s which
+    says what's wild.
 11. A poor half hour's own flux is never part of a total or an estimate.
 
 ## Other rules
@@ -73,8 +70,8 @@
 - One with too few samples is reported as such, but stays open until a day passes with no new sample.
   So it, or one that had no samples, can still become measured if a logger sends its backlog.
 - A pair's corrected times may differ by 0.6 of the time between samples.
-- The delay is searched for in steps of one sample. If the best is at an end of the search, or its
-  correlation is no more than 0.15, `--tube-delay` is used.
+- If the best delay is at an end of the search, or its correlation is no more than 0.15,
+  `--tube-delay` is used.
 - That search uses only gas that's from this half hour at every delay that's tried. The straight
   line that fits that gas best is taken out for the search. A drift that's large and far from
   straight can still hide the delay.

@@ -21,6 +21,9 @@ Then ask about yesterday, with any TCP client. In bash on Linux:
 For a real tower, `tmp/main --help` lists the site's settings, such as its sample rate and tube
 delay. Leave `--settle` at its default there. Anyone who can reach `--listen` can read the results.
 
+**Sample at 10 a second or more.** The delay is found in whole samples, so instruments that are half
+a beat apart can read 2.5% low at 10 samples a second, and 16% low at 2, and still be graded `good`.
+
 ## Sending samples
 A datagram has one or more lines, and gets no reply. Samples may arrive in any order, or twice.
 
@@ -40,7 +43,9 @@ Stuck samples are removed first, then wild ones, and then spikes. Each counts as
 A wind sample is **stuck** if any one of u, v and w stays exactly the same for 10 s, whatever the
 others do, and so is a gas sample whose reading does. A brief jump, such as a spike, doesn't end a
 freeze, but a flicker in the last digit does. A steady temperature doesn't count. Each half hour is
-cleaned by itself, so under 10 s of a freeze at its start or end isn't seen as stuck.
+cleaned by itself, and a freeze isn't followed across :00 or :30. So under 10 s of one at a half
+hour's start or end is kept unless it's wild, as any freeze that short is. That can be enough to
+make still air `measured` and `good`: one that was 1.9 m/s out lifted a `ustar` of 0.150 to 0.217.
 
 A wind sample is **wild** if its u, v or w is more than 7 robust standard deviations, and also more
 than 2 m/s, from that value's median over its five minutes, however long the run lasts. So is a gas
@@ -48,8 +53,8 @@ sample that's more than 7 of them, and also more than 20 µmol/mol, from its med
 always be told from a gust or a puff. So garbage that's smaller than that, or that fills half of the
 five minutes, isn't caught, and a real gust or puff that far out is lost too. The 30 s of gas past a
 half hour's end has its own median and deviation, so 15 s of garbage is enough to fill half of that.
-There's no such rule for temperature, so garbage in that is only caught in runs of up to three
-samples, as spikes.
+Calibration gas should therefore begin at least 30 s after :00 or :30. There's no such rule for
+temperature, so garbage in that is only caught in runs of up to three samples, as spikes.
 
 ## Drift
 Gas builds up at night and falls in the morning, and that isn't exchange. So the straight line in
@@ -60,7 +65,8 @@ removed.
 
 ## Reading results
 A request is one line. The reply is `OK n`, a header and n rows, or else `ERR` and one of `unknown`,
-`dates`, `long` and `busy`. Dates are local, and a request may cover up to 366 days.
+`dates`, `long` and `busy`. A client gets `ERR busy` if the collector has no room for it. Dates are
+local, and a request may cover up to 366 days.
 
 | Request | Rows |
 |-|-|
