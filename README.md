@@ -126,7 +126,7 @@ A total's `label` is `measured`, `includes_filled` or `incomplete`, and an incom
   Its coverage is the lesser of the pairs' and the gas's, with each gap's lost samples taken off.
 - It's never measured if the friction velocity that's calculated from its cleaned wind is under the
   site's threshold, or if the standard deviation of that wind's w is. Once its `ustar` and coverage
-  are calculated, it's judged measured exactly when they reach the threshold and 90%. That a sound
+  are calculated, it's saved as measured exactly when they reach the threshold and 90%. That a sound
   half hour gets that far is only tested.
 - A grade is that of the worst note. Which notes a half hour gets is only tested.
 
@@ -155,4 +155,5 @@ The tests use a plain model of the rules for stuck, wild and spiked samples, and
 samples, pairs, delays, grades and closing on both sides of their edges. They also use a made-up
 forest whose exchange is known. Its roughest form has a correlation of 0.3 to 0.4 between updrafts
 and gas, gas that drifts by up to 20 µmol/mol, and stamps that jitter by a fifth of the time between
-samples. **It hasn't been compared with a real tower's data, or with other flux software.**
+samples. That a steady drift changes neither flux nor grade is tested there, with up to 100 µmol/mol
+more. **The collector hasn't been compared with a real tower's data, or with other flux software.**
