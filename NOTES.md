@@ -1,11 +1,7 @@
 # Notes
 
 ## Open questions
-1. **Should the gas past a half hour's end also be held to the five minutes before it?** It has its
-   own median and deviation, so calibration gas that the analyzer reads from the stroke of :00 or
-   :30 fills that 30 s and isn't wild there. Its first few seconds then pair with the last of the
-   earlier half hour's wind. Two minutes that were 90 µmol/mol too high turned that one's -20.80
-   into -24.90, and 600 too high into -48.17, both `good`. The later half hour does remove them.
+None.
 
 ## Rules that must always hold
 1. A half hour with still air is never reported as measured.
@@ -17,7 +13,7 @@
 5. A total is exactly the sum of its half hours, and a gap is never counted as zero.
 6. Once a half hour is closed, what was measured in it never changes, and no crash loses it.
 7. A sample that's counted as kept belongs to one of the half hours that PERIODS lists, however its
-   time is written.
+   time is written. A profile reading that's counted as kept belongs to one of their marks.
 8. A wind sample that's wild, or stuck within its half hour, has no part in any half hour's friction
    velocity, tilt, delay or flux.
 9. With the same samples kept, a steady drift in the gas changes neither flux nor grade, beyond
@@ -25,6 +21,12 @@
 10. A wild gas sample has no part in any delay or flux. Past a half hour's end, it's that 30 s which
     says what's wild.
 11. A poor half hour's own flux is never part of a total or an estimate.
+12. Neighboring half hours share one set of levels at their mark, which never changes once it's
+    closed. So over any unbroken run of storages, gas that builds up and leaves again adds to zero,
+    beyond rounding.
+13. A net flux is reported as measured only if both its flux and its storage were. Unknown storage is
+    never counted as zero.
+14. Profile readings never change an answer to plain PERIODS, DAYS or TOTAL.
 
 ## Other rules
 ### Samples
@@ -50,12 +52,12 @@
 - The five minutes for a median or a deviation go by the clock, from :00, :05 and so on. Of two
   middle values, the median is the larger.
 - Gas from a half hour's first 30 s also goes to the one before, since it may have been in the tube.
-  There it has a median and a deviation of its own, and counts in `faulty_samples` if it's removed.
-  It's counted as kept if either half hour takes it.
+  There it's held only to a median and a deviation of its own, and counts in `faulty_samples` if
+  it's removed. It's counted as kept if either half hour takes it.
 
 ### Half hours
-- The exchange includes neither gas that builds up under the canopy, nor fast eddies that the tube
-  smooths away.
+- The flux leaves out fast eddies that the tube smooths away. Only the net flux includes gas that
+  builds up under the canopy.
 - Air is still if its friction velocity is under 0.2 m/s, by day or night, which a site can change.
   Samples are too few if more than a tenth are missing.
 - It's also still if the standard deviation of the sensor's own w is under that threshold, since the
@@ -88,8 +90,28 @@
   | `delay_assumed` | poor | No delay was found. That's usual at dawn and dusk, when the flux is near 0. |
   | `extreme` | poor | The flux was beyond ±100 µmol/m²/s. |
 
+### Profile readings and marks
+- A height goes by its value, so `40.5`, `40.50` and `40.500` are the same, in a reading or in
+  `--profile-heights`. Without that option, every reading is `implausible`.
+- A reading's stamp is held to the same limits as a sample's. A repeat has the same time and height,
+  and all heights share one second's 100 places.
+- A reading with several faults is counted under the first of `implausible`, `too_old` or
+  `in_future`, `between_marks`, `late`, `repeated` and `crowded`.
+- While saves fail, up to 200,000 readings wait in memory, in places apart from the samples'.
+- A mark is closed once its 5 minutes have passed, and then `--settle` with no new reading. One that
+  lacks a height stays open until a day passes with no new reading, and one with no readings stays
+  open for a logger's backlog. Marks and half hours close independently.
+- A mark is closed under the heights and `--pressure` of that moment, and keeps them. Its readings
+  at heights that are no longer listed aren't used. If none are listed, it lacks a height.
+- A net row is `pending` until a mark that has every height is closed. For a mark that lacks one, it's
+  pending only for the 5 minutes and `--settle`, which each new reading starts again.
+- The limit of ±100 applies to the storage as it's shown, and not to the net flux.
+- `open_periods` and `closed_periods` don't count marks.
+
 ### Estimates and totals
 - An estimate is the mean of the good and fair half hours at the same time of day within 7 days, or
   if there are none within 14, and then 30. That applies before the tower's first day, too.
+- A net estimate is made in the same way, from measured net fluxes alone. So its window and its
+  `days_used` can differ from those in PERIODS.
 - Estimates are made at each request, so they and their totals can change for about 30 days.
 - A line that isn't a request closes the connection, and so do 5 minutes of silence.
