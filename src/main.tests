@@ -521,3 +521,11 @@ test "the collector won't search for a delay beyond the 30 s of gas that it keep
     expect ended.exit_code == 2 and ended.stderr.contains("at most 30s")
   })
 }
+
+test "the profile's heights have to rise, be in range and have two decimals at most" {
+  scenarios.run(main, autostart: false, () => {
+    heights = each("10,2", "2,2", "0", "401", "2.125")
+    ended = scenarios.run_command("{default_site} --profile-heights {heights}")
+    expect ended.exit_code == 2 and ended.stderr.contains("1 to 12 rising heights")
+  })
+}
