@@ -37,3 +37,22 @@ test "a line that isn't a sample loses the whole datagram" {
 }
 
 test "every datagram is accounted for" (bytes: List<u8>) { expect not parse(bytes).is_empty() }
+
+test "a profile reading has to be for a listed height, however that's written" {
+  line = "profile 1970-01-01T00:00:01.0509Z {each("40.5", "40.50", "40.500")} 412.5"
+  level = Level { height: 40.5, co2: 412.5 }
+  expect parse(line, [2, 40.5]) == [:profile(Sample { at: Moment.from_ms(1050), reading: level })]
+  expect parse(line, [2, 40]) == [:refused(:implausible)]
+  expect parse(line, []) == [:refused(:implausible)]
+}
+
+test "a bad height or gas value loses only its own reading" {
+  values = each("2.001 400", "-2 400", "NaN 400", "low 400", "2 99.999", "2 5000.001", "2 ERR")
+  expect parse("profile 1970-01-01T00:00:01Z {values}\n{gas_line}", [2])
+    == [:refused(:implausible), gas_arrival()]
+}
+
+test "a profile line that isn't a reading loses the whole datagram" {
+  line = each("profile noon 2 400", "profile 1970-01-01T00:00:01Z 400")
+  expect parse("{line}\n{gas_line}", [2]) == [:refused(:unreadable)]
+}

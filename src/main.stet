@@ -34,7 +34,10 @@ fn serve(options: Options, trust: Trust) {
     connection => talk.handle_connection(edit connection, options.site),
     talk.send_goodbye,
     background: () => {
-      _ = tasks.all(() => intake.run(socket, trust), () => closing.run(options.site))
+      _ = tasks.all(
+        () => intake.run(socket, trust, options.site.heights()),
+        () => closing.run(options.site),
+      )
     },
   )
   if not has_listened { tasks.quit(1) }

@@ -111,6 +111,21 @@ test "while saves fail, a flood of what's refused doesn't cost the samples that 
   })
 }
 
+test "while saves fail, profile readings wait apart, and don't cost a sample its place" {
+  set_time_limit(120s)
+  with_server("{command_line} --profile-heights 2", () => {
+    set_disk_fault(:full)
+    send_lines(List.filled(200_001, "profile 2000-01-01T00:00:00Z 2 400\n"))
+    wait(5s)
+    send_datagram(gas_line(Clock.now()))
+    wait(5s)
+    set_disk_fault(:ok)
+    wait(5s)
+    status = ask("reader", "STATUS")
+    for row in ["kept,1", "too_old,200000"] { expect status.has(row) }
+  })
+}
+
 test "five minutes of silence close a connection" {
   with_server(() => {
     expect ask("reader", "STATUS").has("kept,0")

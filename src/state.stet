@@ -3,9 +3,10 @@
 import server/saved_state
 import server/store
 import ./coverage { Coverage }
+import ./marks { Mark, MarkProgress }
 import ./outcomes { Outcome }
 import ./periods { Period }
-import ./samples { Arrival, Co2, Fate, Refusal, Sample, Wind }
+import ./samples { Arrival, Co2, Fate, Level, Refusal, Sample, Wind }
 import ./site { longest_delay }
 import ./subsequences { is_among }
 
@@ -29,6 +30,8 @@ pub type State {
   pub readonly open: store.Table<Period, Progress> = store.Table(),
   pub readonly closed: store.Table<Period, Outcome> = store.Table(),
   pub readonly fates: Map<Fate, Int> = Map(),
+  mark_seconds: store.Table<(Mark, Moment), List<Sample<Level>>> = store.Table(),
+  pub readonly open_marks: store.Table<Mark, MarkProgress> = store.Table(),
 }
 
 pub State is store.Tables
@@ -49,8 +52,8 @@ pub State is saved_state.Stored {
 // ## Receiving
 
 pub fn State.receive(edit self, arrival: Arrival, now: Moment) {
-  // **Kept.** A sample that's counted as kept is saved, unchanged, in a half hour that it belongs
-  // to.
+  // **Kept.** A sample that's counted as kept is saved, unchanged, in a half hour or a mark that
+  // it belongs to.
   claim if @kept_count() != (old self).kept_count() { @has_saved(arrival) }
 
   // A timely one is saved in each of those that isn't closed and has a place for it.
@@ -70,9 +73,25 @@ pub fn State.receive(edit self, arrival: Arrival, now: Moment) {
       or identical(@saved_in(period, second), (old self).saved_in(period, second))
   }
 
+  // A timely profile reading is saved in its mark, if that has a place for it, and none is lost.
+  claim every mark: Mark {
+    if arrival is :profile(sample) and (old self).has_place_at(mark, sample, now) {
+      @has_saved_at(mark, sample)
+        and @kept_count() == min((old self).kept_count() + 1, Int.max_value())
+    }
+  }
+
+  claim every mark: Mark, second: Moment {
+    every sample in (old self).saved_at(mark, second) { is_among(sample, @saved_at(mark, second)) }
+  }
+
+  // **Independence.** A profile reading changes no half hour, and nothing else changes a mark.
+  claim if arrival is :profile(_) { @has_same_periods(old self) } else { @has_same_marks(old self) }
+
   fate = match arrival {
     :wind(sample) => @keep_wind(sample, now)
     :gas(sample) => @keep_gas(sample, now)
+    :profile(sample) => @keep_reading(sample, now)
     :refused(reason) => reason
   }
 
@@ -137,6 +156,27 @@ fn insert<T: Plain>(edit sorted: List<Sample<T>>, sample: Sample<T>) -> Fate {
   if sorted.get(index)?.at == sample.at { return :repeated }
   if sorted.size >= max_samples_per_second { return :crowded }
   sorted.insert(index, sample)
+  :kept
+}
+
+fn State.keep_reading(edit self, sample: Sample<Level>, now: Moment) -> Fate {
+  if clock_fault(sample.at, now) is some(fault) { return fault }
+  mark = marks.containing(sample.at) else return :between_marks
+
+  key = (mark, sample.at.round_down(1s))
+  height = sample.reading.height
+  var second = @mark_seconds.get(key) else []
+  if second.any(other => other.at == sample.at and other.reading.height == height) {
+    return :repeated
+  }
+
+  if second.size >= max_samples_per_second { return :crowded }
+  second.push(sample)
+  @mark_seconds.put(key, second)
+
+  var heights = @open_marks.get(mark)?.heights else []
+  heights.push_unique(height)
+  @open_marks.put(mark, MarkProgress { heights, last_arrival: now })
   :kept
 }
 
@@ -207,7 +247,7 @@ spec fn is_for(arrival: Arrival, period: Period) -> Bool {
     :wind(sample) => period == periods.containing(sample.at)
     :gas(sample) =>
       period == periods.containing(sample.at) or period == periods.containing(sample.at - 30s)
-    :refused(_) => false
+    :profile(_) | :refused(_) => false
   }
 }
 
@@ -215,11 +255,15 @@ spec fn State.has_saved_in(self, period: Period, arrival: Arrival) -> Bool {
   is_for(arrival, period) and match arrival {
     :wind(sample) => is_among(sample, @saved_in(period, sample.at.round_down(1s)).wind)
     :gas(sample) => is_among(sample, @saved_in(period, sample.at.round_down(1s)).gas)
-    :refused(_) => false
+    :profile(_) | :refused(_) => false
   }
 }
 
 spec fn State.has_saved(self, arrival: Arrival) -> Bool {
+  if arrival is :profile(sample) {
+    return any mark: Mark { @has_saved_at(mark, sample) }
+  }
+
   any period: Period {
     @closed.row(period) is none and @open.row(period) is not none and @has_saved_in(period, arrival)
   }
@@ -229,7 +273,7 @@ spec fn State.has_place_for(self, arrival: Arrival, period: Period, now: Moment)
   is_for(arrival, period) and @closed.row(period) is none and match arrival {
     :wind(sample) => fits(sample.at, @saved_in(period, sample.at.round_down(1s)).wind, now)
     :gas(sample) => fits(sample.at, @saved_in(period, sample.at.round_down(1s)).gas, now)
-    :refused(_) => false
+    :profile(_) | :refused(_) => false
   }
 }
 
@@ -255,4 +299,35 @@ spec fn State.has_each_of(self, all: Samples, period: Period) -> Bool {
 spec fn has_all(all: Samples, some_of_them: Samples) -> Bool {
   (every sample in some_of_them.wind { is_among(sample, all.wind) })
     and every sample in some_of_them.gas { is_among(sample, all.gas) }
+}
+
+spec fn State.saved_at(self, mark: Mark, second: Moment) -> [Sample<Level>] {
+  @mark_seconds.row((mark, second)) else []
+}
+
+spec fn State.has_saved_at(self, mark: Mark, sample: Sample<Level>) -> Bool {
+  marks.covers(mark, sample.at)
+    and @open_marks.row(mark) is some(progress)
+    and progress.heights.has(sample.reading.height)
+    and is_among(sample, @saved_at(mark, sample.at.round_down(1s)))
+}
+
+spec fn State.has_place_at(self, mark: Mark, sample: Sample<Level>, now: Moment) -> Bool {
+  others = @saved_at(mark, sample.at.round_down(1s))
+  marks.covers(mark, sample.at)
+    and now - 168h <= sample.at <= now + 60s
+    and others.size < 100
+    and every other in others {
+      other.at != sample.at or other.reading.height != sample.reading.height
+    }
+}
+
+spec fn State.has_same_periods(self, before: State) -> Bool {
+  identical(@seconds, before.seconds)
+    and identical(@open, before.open)
+    and identical(@closed, before.closed)
+}
+
+spec fn State.has_same_marks(self, before: State) -> Bool {
+  identical(@mark_seconds, before.mark_seconds) and identical(@open_marks, before.open_marks)
 }

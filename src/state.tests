@@ -1,6 +1,7 @@
 import time
 import ./coverage { Coverage }
 import ./datagram
+import ./inlets { Height }
 
 // This is the start of a half hour.
 const now = Moment.from_ms(1_800_000_000_000)
@@ -161,4 +162,42 @@ test "however a time is written, its sample is treated as that millisecond's" (s
     expect periods.of_day(time.date(period.start), 0).has(period)
     expect state.samples_of(period) == expected.samples_of(period)
   }
+}
+
+// ## Marks
+
+fn reading_at(at: Moment, height: Height = 2, co2: Co2 = 400.0) -> Arrival {
+  :profile(Sample { at, reading: Level { height, co2 } })
+}
+
+test "a reading's stamp is held to a sample's limits, before it's found to be between marks" {
+  var state = State {}
+  for offset in [-168h - 15m, -168h - 1ms, -168h, -15m, 1m, 1m + 1ms, 15m] {
+    state.receive(reading_at(now + offset), now)
+  }
+
+  expect state.fates == Map.of_pairs([
+    (Fate.kept, 2),
+    (Fate.too_old, 2),
+    (Fate.in_future, 2),
+    (Fate.between_marks, 1),
+  ])
+}
+
+test "all heights share a second's 100 places, and take none from wind or gas" {
+  var state = State {}
+  for ms in 0..51 {
+    for height in [Height(2), 10, 2] { state.receive(reading_at(now + 1ms * ms, height), now) }
+  }
+
+  expect state.fates == Map.of_pairs([(Fate.kept, 100), (Fate.repeated, 50), (Fate.crowded, 3)])
+  for arrival in [reading_at(now + 1s), gas_at(now), wind_at(now)] { state.receive(arrival, now) }
+  expect state.fates.get(:kept) == 103
+}
+
+test "a reading doesn't open a half hour, or keep one open" {
+  var state = State {}
+  state.receive(gas_at(now - 10m), now)
+  state.receive(reading_at(now + each(-30m, -1m, 1m)), now + 149s)
+  expect state.open.size() == 1 and state.ready_to_close(now + 150s, 2m).size == 1
 }
