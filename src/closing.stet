@@ -1,9 +1,10 @@
-// Closes each half hour that's ready. It's safe to stop at any point, since the samples stay saved
-// until the change that saves their outcome.
+// Closes each half hour and each mark that's ready. It's safe to stop at any point, since the
+// samples stay saved until the change that saves their outcome.
 import cores
 import tasks
 import server/rules
 import ./exchange
+import ./marks { Mark }
 import ./periods { Period }
 import ./site { Site }
 import ./state { database, Progress, State }
@@ -51,5 +52,28 @@ fn close(period: Period, seen: Progress, site: Site) {
   database.change(rules.no_caller(), (state, tx) => {
     tx.allow_when_full()  // Closing is what makes room.
     state.close(period, seen, outcome)
+  })
+}
+
+// Runs until it's canceled. It's a task of its own, so that marks and half hours never wait for
+// each other.
+pub fn run_marks(site: Site) {
+  var pause = check_interval
+  while tasks.sleep(pause) is :woke {
+    pause = check_interval
+    for mark in database.state().ready_marks(Clock.now(), site) {
+      if tasks.is_canceled() { return }
+      tasks.isolated(() => close_mark(mark, site)) catch e {
+        Log.line("can't close the mark at {mark.at}: {e}")
+        pause = retry_interval
+      }
+    }
+  }
+}
+
+fn close_mark(mark: Mark, site: Site) {
+  database.change(rules.no_caller(), (state, tx) => {
+    tx.allow_when_full()
+    state.close_mark(mark, tx.now, site)
   })
 }

@@ -37,6 +37,7 @@ fn serve(options: Options, trust: Trust) {
       _ = tasks.all(
         () => intake.run(socket, trust, options.site.heights()),
         () => closing.run(options.site),
+        () => closing.run_marks(options.site),
       )
     },
   )

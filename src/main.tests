@@ -159,6 +159,21 @@ test "a half hour that was open at a restart is closed, and a late sample is ref
   })
 }
 
+test "a mark that was open at a restart is closed, and a late reading is refused" {
+  with_server("{command_line} --profile-heights 2", () => {
+    at = periods.containing(Clock.now() - 1h).start
+    send_datagram("profile {time.format_ms(at)} 2 400")
+    wait(2s)
+    power_loss()
+    start([])
+    wait(10s)
+    send_datagram("profile {time.format_ms(at + 1s)} 2 400")
+    wait(2s)
+    status = ask("reader", "STATUS")
+    for row in ["kept,1", "late,1", "open_periods,0", "closed_periods,0"] { expect status.has(row) }
+  })
+}
+
 // A day that's over, and recent enough to send samples for.
 fn past_day() -> time.Date { time.date(Clock.now() - 72h) }
 

@@ -23,6 +23,14 @@ pub fn containing(at: Moment) -> Mark? {
 
 pub fn Mark.end(self) -> Moment { @at + reach }
 
+// A site with no heights can't have a profile, so its marks are never complete.
+pub fn MarkProgress.is_complete(self, heights: [Height]) -> Bool {
+  not heights.is_empty() and heights.all(height => @heights.has(height))
+}
+
+// The wait for stragglers starts here.
+pub fn MarkProgress.quiet_from(self, mark: Mark) -> Moment { max(mark.end(), @last_arrival) }
+
 pub spec fn covers(mark: Mark, at: Moment) -> Bool {
   mark.at.micros() % 1_800_000_000 == 0
     and -300_000_000 <= at.micros() - mark.at.micros() < 300_000_000

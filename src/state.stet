@@ -1,20 +1,22 @@
 // What the collector saves. A half hour is open from its first sample until it's closed, when its
-// outcome takes the place of its samples.
+// outcome takes the place of its samples. The same goes for a mark and its readings.
 import server/saved_state
 import server/store
 import ./coverage { Coverage }
 import ./marks { Mark, MarkProgress }
 import ./outcomes { Outcome }
 import ./periods { Period }
+import ./profiles { MarkOutcome }
 import ./samples { Arrival, Co2, Fate, Level, Refusal, Sample, Wind }
-import ./site { longest_delay }
+import ./site { longest_delay, Site }
 import ./subsequences { is_among }
 
 // A logger may send what it held back while its link was down. Beyond these, its clock is wrong.
 const max_age = 24h * 7
 const max_lead = 1m
 
-// A half hour with too few samples stays open this long, in case the rest were only held up.
+// A half hour with too few samples stays open this long, in case the rest were only held up. So
+// does a mark that lacks a height.
 const backlog_wait = 24h
 
 const max_samples_per_second = 100
@@ -32,6 +34,7 @@ pub type State {
   pub readonly fates: Map<Fate, Int> = Map(),
   mark_seconds: store.Table<(Mark, Moment), List<Sample<Level>>> = store.Table(),
   pub readonly open_marks: store.Table<Mark, MarkProgress> = store.Table(),
+  pub readonly closed_marks: store.Table<Mark, MarkOutcome> = store.Table(),
 }
 
 pub State is store.Tables
@@ -46,6 +49,10 @@ pub State is saved_state.Stored {
     outcomes_are_fixed = after.closed.all_old_rows(before.closed, _ => false)
     kept = tx.keeps_rule("a closed half hour never changes", outcomes_are_fixed)
     proved require kept
+
+    levels_are_fixed = after.closed_marks.all_old_rows(before.closed_marks, _ => false)
+    kept_levels = tx.keeps_rule("a closed mark never changes", levels_are_fixed)
+    proved require kept_levels
   }
 }
 
@@ -162,6 +169,7 @@ fn insert<T: Plain>(edit sorted: List<Sample<T>>, sample: Sample<T>) -> Fate {
 fn State.keep_reading(edit self, sample: Sample<Level>, now: Moment) -> Fate {
   if clock_fault(sample.at, now) is some(fault) { return fault }
   mark = marks.containing(sample.at) else return :between_marks
+  if @closed_marks.has(mark) { return :late }
 
   key = (mark, sample.at.round_down(1s))
   height = sample.reading.height
@@ -230,6 +238,40 @@ pub fn State.close(edit self, period: Period, seen: Progress, outcome: Outcome) 
   @closed.insert(period, outcome)
   @open.remove(period)
   _ = @seconds.remove_range(:under(period))
+}
+
+// A mark is ready once its five minutes are over, and it has then had no new reading for long
+// enough.
+fn State.is_ready(self, mark: Mark, now: Moment, site: Site) -> Bool {
+  progress = @open_marks.get(mark) else return false
+  is_complete = progress.is_complete(site.heights())
+  wait = if is_complete { site.settle } else { max(site.settle, backlog_wait) }
+  now >= progress.quiet_from(mark) + wait
+}
+
+pub fn State.ready_marks(self, now: Moment, site: Site) -> List<Mark> {
+  @open_marks.all().keys().filter(mark => @is_ready(mark, now, site))
+}
+
+fn State.readings_of(self, mark: Mark) -> List<Level> {
+  @mark_seconds.all().under(mark).values().flat_map(second => second.map(it => it.reading))
+}
+
+// This does nothing unless the mark is still ready. Medians are quick enough to take in the change
+// that saves them, so no reading can arrive unseen.
+pub fn State.close_mark(edit self, mark: Mark, now: Moment, site: Site) {
+  claim @has_same_periods(old self)
+
+  // Readings are only removed from this mark, and as its outcome is saved.
+  claim every other: Mark, second: Moment {
+    identical(@saved_at(other, second), (old self).saved_at(other, second))
+      or (other == mark and @closed_marks.row(mark) is not none)
+  }
+
+  if not @is_ready(mark, now, site) { return }
+  @closed_marks.insert(mark, profiles.calculate(@readings_of(mark), site.heights(), site.pressure))
+  @open_marks.remove(mark)
+  _ = @mark_seconds.remove_range(:under(mark))
 }
 
 // ## What the claims mean
@@ -307,6 +349,7 @@ spec fn State.saved_at(self, mark: Mark, second: Moment) -> [Sample<Level>] {
 
 spec fn State.has_saved_at(self, mark: Mark, sample: Sample<Level>) -> Bool {
   marks.covers(mark, sample.at)
+    and @closed_marks.row(mark) is none
     and @open_marks.row(mark) is some(progress)
     and progress.heights.has(sample.reading.height)
     and is_among(sample, @saved_at(mark, sample.at.round_down(1s)))
@@ -315,6 +358,7 @@ spec fn State.has_saved_at(self, mark: Mark, sample: Sample<Level>) -> Bool {
 spec fn State.has_place_at(self, mark: Mark, sample: Sample<Level>, now: Moment) -> Bool {
   others = @saved_at(mark, sample.at.round_down(1s))
   marks.covers(mark, sample.at)
+    and @closed_marks.row(mark) is none
     and now - 168h <= sample.at <= now + 60s
     and others.size < 100
     and every other in others {
@@ -329,5 +373,7 @@ spec fn State.has_same_periods(self, before: State) -> Bool {
 }
 
 spec fn State.has_same_marks(self, before: State) -> Bool {
-  identical(@mark_seconds, before.mark_seconds) and identical(@open_marks, before.open_marks)
+  identical(@mark_seconds, before.mark_seconds)
+    and identical(@open_marks, before.open_marks)
+    and identical(@closed_marks, before.closed_marks)
 }

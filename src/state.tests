@@ -1,7 +1,7 @@
 import time
 import ./coverage { Coverage }
 import ./datagram
-import ./inlets { Height }
+import ./inlets { Height, Inlets }
 
 // This is the start of a half hour.
 const now = Moment.from_ms(1_800_000_000_000)
@@ -200,4 +200,90 @@ test "a reading doesn't open a half hour, or keep one open" {
   state.receive(gas_at(now - 10m), now)
   state.receive(reading_at(now + each(-30m, -1m, 1m)), now + 149s)
   expect state.open.size() == 1 and state.ready_to_close(now + 150s, 2m).size == 1
+}
+
+const a_mark = Mark { at: now }
+
+fn site_with(heights: Str) -> Site { Site { profile_heights: Inlets.read(heights) } }
+
+fn State.levels(self) -> List<F64> {
+  some(:complete(profile)) = @closed_marks.get(a_mark) else return []
+  profile.levels.map(level => F64(level.co2))
+}
+
+test "a mark closes once its 5 minutes are over and it has gone quiet, and then takes no more" {
+  var state = State {}
+  site = site_with("2")
+  state.receive(reading_at(now - 1m), now - 1m)
+  expect state.ready_marks(now + 7m - 1ms, site).is_empty()
+  expect state.ready_marks(now + 7m, site) == [a_mark]
+
+  // A new reading starts the wait again, even if the mark was found to be ready. A repeat doesn't.
+  state.receive(reading_at(now, 2, 410.0), now + 1h)
+  state.receive(reading_at(now, 2, 999.0), now + 61m)
+  state.close_mark(a_mark, now + 62m - 1ms, site)
+  expect state.closed_marks.size() == 0
+
+  state.close_mark(a_mark, now + 62m, site)
+  state.receive(reading_at(now + 1m, 2, 900.0), now + 2h)
+  state.close_mark(a_mark, now + 3h, site)
+  expect state.fates.get(:late) == 1 and state.levels() == [410.0]
+  expect state.open_marks.size() == 0 and state.mark_seconds.size() == 0
+}
+
+test "a mark that lacks a height waits a day for it" {
+  var state = State {}
+  site = site_with("2,10")
+  state.receive(reading_at(now), now + 1h)
+  expect state.ready_marks(now + 25h - 1ms, site).is_empty()
+  expect state.ready_marks(now + 31h - 1ms, Site { ..site, settle: 30h }).is_empty()
+
+  if each(false, true) {
+    state.receive(reading_at(now, 10, 390.0), now + 20h)
+    state.close_mark(a_mark, now + 20h + 2m, site)
+    expect state.levels() == [400.0, 390.0]
+  } else {
+    state.close_mark(a_mark, now + 25h, site)
+    state.receive(reading_at(now, 10), now + 26h)
+    expect state.closed_marks.get(a_mark) is some(:lacking) and state.fates.get(:late) == 1
+  }
+}
+
+test "an open mark is closed under the heights that are listed by then" {
+  var state = State {}
+  for arrival in [reading_at(now, 2, 420.0), reading_at(now, 10)] { state.receive(arrival, now) }
+  (site, wait, levels) = each(
+    (site_with("2"), 2m, List.filled(1, 420.0)),
+    (site_with("2,12"), 24h, List<F64>()),
+    (Site {}, 24h, List<F64>()),
+  )
+  expect state.ready_marks(now + 5m + wait - 1ms, site).is_empty()
+  state.close_mark(a_mark, now + 5m + wait, site)
+  expect state.closed_marks.has(a_mark) and state.levels() == levels
+}
+
+test "a mark and its half hours close independently" {
+  var state = State {}
+  for at in [now - 1m, now + 1m] { state.receive(gas_at(at), now) }
+  state.receive(reading_at(now - 30m, 2, 900.0), now)
+  state.receive(reading_at(now - 1m), now)
+  state.close_all(now + 1h)
+  state.receive(reading_at(now + 1m, 2, 410.0), now + 1h)
+  state.receive(gas_at(now + 59m), now + 62m)
+  state.close_mark(a_mark, now + 62m, site_with("2"))
+  expect state.levels() == [410.0] and state.readings_of(Mark { at: now - 30m }).size == 1
+}
+
+test "a change that alters or removes a closed mark is refused" {
+  var before = State {}
+  before.closed_marks.put(a_mark, :lacking)
+  var after = copy before, tx = saved_state.fake_tx("", now)
+  if each(false, true) {
+    after.closed_marks.remove(a_mark)
+  } else {
+    after.closed_marks.put(a_mark, profiles.calculate([Level { height: 2, co2: 400.0 }], [2], 90.0))
+  }
+
+  saved_state.run_rules(before, after, edit tx)
+  expect tx.broken_rule is not none
 }
