@@ -11,8 +11,8 @@ import ./statistics
 import ./tilt { Axes }
 import ./tube
 
-const gas_constant = 8.314462  // J/mol/K
-const zero_celsius = 273.15    // K
+pub const gas_constant = 8.314462  // J/mol/K
+pub const zero_celsius = 273.15    // K
 
 // Both lists are in order of time. The gas goes on past the half hour, for what was still in the
 // tube at its end.

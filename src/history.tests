@@ -1,10 +1,13 @@
 // Helpers that make up a collector's saved history, for the tests of its reports.
 import time
 import ./coverage { Coverage }
+import ./inlets { Inlets }
+import ./marks { Mark }
 import ./outcomes { Findings, Flux, Outcome }
 import ./periods { Period }
 import ./quality { Concern }
-import ./samples { Sample }
+import ./samples { Co2, Level, Sample }
+import ./site { Site }
 import ./state { State }
 
 const full_coverage = Coverage { present: 18_000, expected: 18_000 }
@@ -35,4 +38,28 @@ pub fn close(edit state: State, start: Moment, outcome: Outcome) {
   open(edit state, start)
   period = Period { start }
   state.close(period, state.open.get(period) else panic("it was closed already"), outcome)
+}
+
+// These run from the lowest height up.
+pub const levels_a: [Co2; 4] = [440.0, 425.0, 412.0, 410.0]
+pub const levels_b: [Co2; 4] = [420.0, 415.0, 410.0, 409.0]
+pub const levels_c: [Co2; 4] = [500.0, 450.0, 420.0, 412.0]
+
+pub fn with_profile(heights: Str = "2,10,30,40") -> Site {
+  Site { profile_heights: Inlets.read(heights) else panic("those aren't heights") }
+}
+
+// If there are too few levels, the highest inlets get no reading.
+pub fn open_mark(edit state: State, at: Moment, levels: [Co2], site: Site = with_profile()) {
+  for index, co2 in levels {
+    state.receive(
+      :profile(Sample { at, reading: Level { height: site.heights()[index], co2 } }),
+      at,
+    )
+  }
+}
+
+pub fn close_mark(edit state: State, at: Moment, levels: [Co2], site: Site = with_profile()) {
+  open_mark(edit state, at, levels, site)
+  state.close_mark(Mark { at }, at + 25h, site)
 }

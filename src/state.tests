@@ -1,7 +1,8 @@
 import time
 import ./coverage { Coverage }
 import ./datagram
-import ./inlets { Height, Inlets }
+import ./history { with_profile }
+import ./inlets { Height }
 
 // This is the start of a half hour.
 const now = Moment.from_ms(1_800_000_000_000)
@@ -204,8 +205,6 @@ test "a reading doesn't open a half hour, or keep one open" {
 
 const a_mark = Mark { at: now }
 
-fn site_with(heights: Str) -> Site { Site { profile_heights: Inlets.read(heights) } }
-
 fn State.levels(self) -> List<F64> {
   some(:complete(profile)) = @closed_marks.get(a_mark) else return []
   profile.levels.map(level => F64(level.co2))
@@ -213,7 +212,7 @@ fn State.levels(self) -> List<F64> {
 
 test "a mark closes once its 5 minutes are over and it has gone quiet, and then takes no more" {
   var state = State {}
-  site = site_with("2")
+  site = with_profile("2")
   state.receive(reading_at(now - 1m), now - 1m)
   expect state.ready_marks(now + 7m - 1ms, site).is_empty()
   expect state.ready_marks(now + 7m, site) == [a_mark]
@@ -233,7 +232,7 @@ test "a mark closes once its 5 minutes are over and it has gone quiet, and then 
 
 test "a mark that lacks a height waits a day for it" {
   var state = State {}
-  site = site_with("2,10")
+  site = with_profile("2,10")
   state.receive(reading_at(now), now + 1h)
   expect state.ready_marks(now + 25h - 1ms, site).is_empty()
   expect state.ready_marks(now + 31h - 1ms, Site { ..site, settle: 30h }).is_empty()
@@ -253,8 +252,8 @@ test "an open mark is closed under the heights that are listed by then" {
   var state = State {}
   for arrival in [reading_at(now, 2, 420.0), reading_at(now, 10)] { state.receive(arrival, now) }
   (site, wait, levels) = each(
-    (site_with("2"), 2m, List.filled(1, 420.0)),
-    (site_with("2,12"), 24h, List<F64>()),
+    (with_profile("2"), 2m, List.filled(1, 420.0)),
+    (with_profile("2,12"), 24h, List<F64>()),
     (Site {}, 24h, List<F64>()),
   )
   expect state.ready_marks(now + 5m + wait - 1ms, site).is_empty()
@@ -270,7 +269,7 @@ test "a mark and its half hours close independently" {
   state.close_all(now + 1h)
   state.receive(reading_at(now + 1m, 2, 410.0), now + 1h)
   state.receive(gas_at(now + 59m), now + 62m)
-  state.close_mark(a_mark, now + 62m, site_with("2"))
+  state.close_mark(a_mark, now + 62m, with_profile("2"))
   expect state.levels() == [410.0] and state.readings_of(Mark { at: now - 30m }).size == 1
 }
 
