@@ -22,6 +22,21 @@ pub type Entry =
   | missing(Reason)  // There's nothing to fill it in from.
   | pending          // It isn't over, or its samples are still being collected.
 
+// The flux that a half hour is reported with, plain or net, and where that came from.
+pub type Value = measured(Flux) | filled(Estimate) | missing | pending
+
+// All that a total needs to know of a half hour.
+pub data Part { value: Value, is_poor: Bool }
+
+pub fn Entry.part(self) -> Part {
+  match self {
+    :measured(measurement) => Part { value: :measured(measurement.findings.flux), is_poor: false }
+    :filled(reason, estimate) => Part { value: :filled(estimate), is_poor: reason is :poor(_) }
+    :missing(reason) => Part { value: :missing, is_poor: reason is :poor(_) }
+    :pending => Part { value: :pending, is_poor: false }
+  }
+}
+
 // Both the rows and the totals start from this list, so they can't disagree about the half hours.
 pub fn of_days(state: State, days: Days, now: Moment, site: Site) -> List<Entry> {
   spec all = days.periods(site.utc_offset)

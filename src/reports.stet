@@ -2,7 +2,7 @@
 import csv
 import time
 import ./coverage { Percent }
-import ./entries { Entry, Reason, Uptake }
+import ./entries { Entry, Part, Reason, Uptake }
 import ./filling { Estimate }
 import ./outcomes { Degrees, Findings, Flux, Velocity }
 import ./protocol { Days, Request }
@@ -117,7 +117,7 @@ fn period_row(date: time.Date, start: Str, entry: Entry) -> PeriodRow {
   claim (result.status is :filled) == (entry is :filled(_, _))
   claim (result.flux is not none or result.uptake is not none)
     == (result.status is :measured | :filled)
-  claim (result.grade is not none) == (entry is :measured(_) or totals.is_poor(entry))
+  claim (result.grade is not none) == (entry is :measured(_) or entry.part().is_poor)
   claim shows(result, entry) and result.date == date
 
   match entry {
@@ -196,8 +196,8 @@ fn total(state: State, days: Days, now: Moment, site: Site) -> Total {
   claim (result.uptake is none) == any row in rows { row.uptake is none }
   claim if result.uptake is some(sum) { sum == rows.sum(row => row.uptake else 0) }
 
-  all = entries.of_days(state, days, now, site)
-  proof rows_add_up_as_entries(rows, all)
+  all = entries.of_days(state, days, now, site).map(entry => entry.part())
+  proof rows_add_up_as_parts(rows, all)
   totals.add_up(days, all)
 }
 
@@ -205,21 +205,31 @@ spec fn uptake_if(row: PeriodRow, status: Status) -> Uptake {
   if row.status == status { row.uptake else 0 } else { 0 }
 }
 
-proof fn rows_add_up_as_entries(rows: [PeriodRow], all: [Entry]) {
-  require rows.size == all.size
-  require every index, row in rows { shows(row, all[index]) }
+// Whether a row with these cells is what a total takes it for.
+spec fn counts_as(status: Status, uptake: Uptake?, grade: Grade?, part: Part) -> Bool {
+  (grade is some(:poor)) == part.is_poor and match part.value {
+    :measured(flux) => status is :measured and uptake == entries.uptake_of(flux)
+    :filled(estimate) => status is :filled and uptake == entries.uptake_of(estimate.flux)
+    :missing => status is :missing and uptake is none
+    :pending => status is :pending and uptake is none
+  }
+}
 
-  claim rows.count(row => row.status is :measured) == all.count(entry => entry is :measured(_))
-  claim rows.count(row => row.grade is some(:poor)) == all.count(entry => totals.is_poor(entry))
-  claim rows.count(row => row.status is :filled) == all.count(entry => entry is :filled(_, _))
-  claim rows.count(row => row.status is :missing) == all.count(entry => entry is :missing(_))
-  claim rows.count(row => row.status is :pending) == all.count(entry => entry is :pending)
-  claim rows.sum(row => uptake_if(row, :measured)) == all.sum(entry => totals.measured_part(entry))
-  claim rows.sum(row => uptake_if(row, :filled)) == all.sum(entry => totals.filled_part(entry))
+proof fn rows_add_up_as_parts(rows: [PeriodRow], all: [Part]) {
+  require rows.size == all.size
+  require every index, row in rows { counts_as(row.status, row.uptake, row.grade, all[index]) }
+
+  claim rows.count(row => row.status is :measured) == all.count(part => part.value is :measured(_))
+  claim rows.count(row => row.grade is some(:poor)) == all.count(part => part.is_poor)
+  claim rows.count(row => row.status is :filled) == all.count(part => part.value is :filled(_))
+  claim rows.count(row => row.status is :missing) == all.count(part => part.value is :missing)
+  claim rows.count(row => row.status is :pending) == all.count(part => part.value is :pending)
+  claim rows.sum(row => uptake_if(row, :measured)) == all.sum(part => totals.measured_part(part))
+  claim rows.sum(row => uptake_if(row, :filled)) == all.sum(part => totals.filled_part(part))
   claim rows.sum(row => row.uptake else 0)
     == rows.sum(row => uptake_if(row, :measured)) + rows.sum(row => uptake_if(row, :filled))
 
   if rows.size > 0 {
-    rows_add_up_as_entries(rows[..rows.size - 1], all[..all.size - 1])
+    rows_add_up_as_parts(rows[..rows.size - 1], all[..all.size - 1])
   }
 }

@@ -2,7 +2,7 @@
 // researcher reads, so no total leaves without its label.
 import csv
 import time
-import ./entries { Entry, Uptake, uptake_of }
+import ./entries { Part, Uptake, uptake_of }
 import ./protocol { Days }
 
 pub type Label = measured | includes_filled | incomplete
@@ -23,40 +23,40 @@ pub type Total {
 
 pub Total is csv.Csv
 
-pub fn add_up(days: Days, all: [Entry]) -> Total {
+pub fn add_up(days: Days, all: [Part]) -> Total {
   // **Labels.** A total says how many half hours were filled in, and what they contributed.
-  claim result.filled == all.count(entry => entry is :filled(_, _))
-  claim result.filled_uptake == all.sum(entry => filled_part(entry))
-  claim result.measured == all.count(entry => entry is :measured(_))
-  claim result.measured_uptake == all.sum(entry => measured_part(entry))
-  claim result.poor == all.count(entry => is_poor(entry))
-  claim result.missing == all.count(entry => entry is :missing(_))
-  claim result.pending == all.count(entry => entry is :pending)
+  claim result.filled == all.count(part => part.value is :filled(_))
+  claim result.filled_uptake == all.sum(part => filled_part(part))
+  claim result.measured == all.count(part => part.value is :measured(_))
+  claim result.measured_uptake == all.sum(part => measured_part(part))
+  claim result.poor == all.count(part => part.is_poor)
+  claim result.missing == all.count(part => part.value is :missing)
+  claim result.pending == all.count(part => part.value is :pending)
   claim result.measured + result.filled + result.missing + result.pending == all.size
   claim result.first == days.first and result.last == days.last
 
   // An estimate is never passed off as a measurement.
-  claim (result.label is :measured) == every entry in all { entry is :measured(_) }
+  claim (result.label is :measured) == every part in all { part.value is :measured(_) }
 
   // **Gaps.** Gaps are mostly at night, so a sum that skipped them would flatter the forest.
-  claim (result.uptake is none) == any entry in all { entry is :missing(_) | :pending }
+  claim (result.uptake is none) == any part in all { part.value is :missing | :pending }
   claim (result.label is :incomplete) == (result.uptake is none)
   claim if result.uptake is some(sum) { sum == result.measured_uptake + result.filled_uptake }
 
   var measured = 0, poor = 0, filled = 0, missing = 0, pending = 0
   var measured_uptake: Uptake = 0, filled_uptake: Uptake = 0
-  for entry in all {
-    if entry is :filled(:poor(_), _) | :missing(:poor(_)) { poor += 1 }
-    match entry {
-      :measured(measurement) => {
+  for part in all {
+    if part.is_poor { poor += 1 }
+    match part.value {
+      :measured(flux) => {
         measured += 1
-        measured_uptake += uptake_of(measurement.findings.flux)
+        measured_uptake += uptake_of(flux)
       }
-      :filled(_, estimate) => {
+      :filled(estimate) => {
         filled += 1
         filled_uptake += uptake_of(estimate.flux)
       }
-      :missing(_) => missing += 1
+      :missing => missing += 1
       :pending => pending += 1
     }
   }
@@ -83,14 +83,10 @@ table label_for(filled: Int, unknown: Int) -> Label {
   _ | _ => :incomplete
 }
 
-pub spec fn measured_part(entry: Entry) -> Uptake {
-  if entry is :measured(measurement) { uptake_of(measurement.findings.flux) } else { 0 }
+pub spec fn measured_part(part: Part) -> Uptake {
+  if part.value is :measured(flux) { uptake_of(flux) } else { 0 }
 }
 
-pub spec fn filled_part(entry: Entry) -> Uptake {
-  if entry is :filled(_, estimate) { uptake_of(estimate.flux) } else { 0 }
-}
-
-pub spec fn is_poor(entry: Entry) -> Bool {
-  entry is :filled(reason, _) | :missing(reason) and reason is :poor(_)
+pub spec fn filled_part(part: Part) -> Uptake {
+  if part.value is :filled(estimate) { uptake_of(estimate.flux) } else { 0 }
 }
