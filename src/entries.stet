@@ -47,7 +47,7 @@ pub fn of_days(state: State, days: Days, now: Moment, site: Site) -> List<Entry>
   days.periods(site.utc_offset).map(period => entry_for(state, period, now, site))
 }
 
-fn entry_for(state: State, period: Period, now: Moment, site: Site) -> Entry {
+pub fn entry_for(state: State, period: Period, now: Moment, site: Site) -> Entry {
   // **Reporting.** A half hour is reported as measured exactly when it was closed as measured, and
   // isn't poor.
   claim (result is :measured(_))
@@ -56,8 +56,8 @@ fn entry_for(state: State, period: Period, now: Moment, site: Site) -> Entry {
   claim if result is :measured(shown) { state.closed.row(period) == some(:measured(shown)) }
 
   // A gap is filled in only with its own estimate, and is missing only if it has none.
-  claim if result is :filled(_, shown) { filling.estimate(state, period) == shown }
-  claim if result is :missing(_) { filling.estimate(state, period) is none }
+  claim if result is :filled(_, shown) { filling.estimate(state, period, :plain) == shown }
+  claim if result is :missing(_) { filling.estimate(state, period, :plain) is none }
 
   // A closed half hour is never pending, and keeps the reason that it was closed with.
   claim if state.closed.row(period) is some(:rejected(gap)) {
@@ -81,7 +81,7 @@ fn entry_for(state: State, period: Period, now: Moment, site: Site) -> Entry {
     none => :rejected(gap_so_far(state, period, now, site) else return :pending)
   }
 
-  estimate = filling.estimate(state, period) else return :missing(reason)
+  estimate = filling.estimate(state, period, :plain) else return :missing(reason)
   :filled(reason, estimate)
 }
 

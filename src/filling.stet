@@ -4,6 +4,7 @@ import ./outcomes { Flux }
 import ./periods { Period }
 import ./quality
 import ./state { State }
+import ./storage
 
 // How many days to look on each side. Most nights in a rainforest are still, so a week may have
 // nothing to offer.
@@ -12,15 +13,18 @@ const windows = [7, 14, 30]
 // `days_used` is the number of measured half hours that it's the mean of.
 pub data Estimate { flux: Flux, days_used: Size }
 
-pub fn estimate(state: State, period: Period) -> Estimate? {
-  spec used = usable_within(state, period, nearest_window(state, period))
+// A net flux is estimated only from net fluxes, and a plain one from plain ones.
+pub type Basis = plain | net
+
+pub fn estimate(state: State, period: Period, basis: Basis) -> Estimate? {
+  spec used = usable_within(state, period, basis, nearest_window(state, period, basis))
 
   // **Estimates.** One is the mean of the good and fair half hours in the nearest window with any.
   claim (result is none) == (used.size == 0)
   claim if result is some(found) { found.days_used == used.size and is_mean(found.flux, used) }
 
   for days in windows {
-    fluxes = fluxes_around(state, period, days)
+    fluxes = fluxes_around(state, period, basis, days)
     if not fluxes.is_empty() {
       return Estimate { flux: mean(fluxes), days_used: fluxes.size }
     }
@@ -29,22 +33,32 @@ pub fn estimate(state: State, period: Period) -> Estimate? {
   none
 }
 
-fn fluxes_around(state: State, period: Period, days: Int) -> List<Flux> {
+fn fluxes_around(state: State, period: Period, basis: Basis, days: Int) -> List<Flux> {
   proved require 0 <= days <= 30
 
-  claim result == usable_within(state, period, days)
+  claim result == usable_within(state, period, basis, days)
 
   var fluxes = List<Flux>()
   for day in -days..days + 1 {
-    invariant fluxes == range_list(-days, day).filter_map(it => usable_flux(state, period, it))
+    invariant fluxes
+      == range_list(-days, day).filter_map(it => usable_flux(state, period, basis, it))
 
-    outcome = state.closed.get(Period { start: period.start + 24h * day })
-    if outcome is some(:measured(measurement)) and measurement.findings.grade() is not :poor {
-      fluxes.push(measurement.findings.flux)
+    if flux_of(state, Period { start: period.start + 24h * day }, basis) is some(flux) {
+      fluxes.push(flux)
     }
   }
 
   fluxes
+}
+
+fn flux_of(state: State, period: Period, basis: Basis) -> Flux? {
+  claim result == measured_flux(state, period, basis)
+
+  some(:measured(measurement)) = state.closed.get(period) else return none
+  if measurement.findings.grade() is :poor { return none }
+  if basis is :plain { return measurement.findings.flux }
+  stored = try storage.of(state, period)
+  if storage.is_extreme(stored) { none } else { measurement.findings.flux + stored }
 }
 
 fn mean(fluxes: [Flux]) -> Flux {
@@ -54,20 +68,26 @@ fn mean(fluxes: [Flux]) -> Flux {
 }
 
 // What was measured at the same time of day, `day` days later, unless it's poor.
-spec fn usable_flux(state: State, period: Period, day: Int) -> Flux? {
+spec fn usable_flux(state: State, period: Period, basis: Basis, day: Int) -> Flux? {
   if not (-30 <= day <= 30) { return none }
-  outcome = state.closed.row(Period { start: period.start + 24h * day })
-  some(:measured(measurement)) = outcome else return none
-  if quality.has_serious(measurement.findings.concerns) { none } else { measurement.findings.flux }
+  measured_flux(state, Period { start: period.start + 24h * day }, basis)
 }
 
-spec fn usable_within(state: State, period: Period, days: Int) -> [Flux] {
-  range_list(-days, days + 1).filter_map(day => usable_flux(state, period, day))
+pub spec fn measured_flux(state: State, period: Period, basis: Basis) -> Flux? {
+  some(:measured(measurement)) = state.closed.row(period) else return none
+  if quality.has_serious(measurement.findings.concerns) { return none }
+  if basis is :plain { return measurement.findings.flux }
+  stored = try storage.of(state, period)
+  if -100 <= stored <= 100 { measurement.findings.flux + stored } else { none }
 }
 
-spec fn nearest_window(state: State, period: Period) -> Int {
-  if usable_within(state, period, 7).size > 0 { return 7 }
-  if usable_within(state, period, 14).size > 0 { 14 } else { 30 }
+spec fn usable_within(state: State, period: Period, basis: Basis, days: Int) -> [Flux] {
+  range_list(-days, days + 1).filter_map(day => usable_flux(state, period, basis, day))
+}
+
+spec fn nearest_window(state: State, period: Period, basis: Basis) -> Int {
+  if usable_within(state, period, basis, 7).size > 0 { return 7 }
+  if usable_within(state, period, basis, 14).size > 0 { 14 } else { 30 }
 }
 
 // It's right to the nearest 0.01.

@@ -6,7 +6,7 @@ fn night() -> Moment { at("2027-01-08T06:00:00Z") }
 fn estimate_from(days: [(Int, Flux)]) -> Estimate? {
   var state = State.new()
   for (day, flux) in days { close(edit state, night() + 24h * day, measured(flux)) }
-  estimate(state, Period { start: night() })
+  estimate(state, Period { start: night() }, :plain)
 }
 
 test "the nearest window that has a measurement is used" {
@@ -21,8 +21,8 @@ test "other times of day, rejected half hours and poor ones aren't used" {
   close(edit state, night() - 30m, measured(5))
   close(edit state, night() - 24h, still_air)
   close(edit state, night() - 48h, measured(5, [:unsteady]))
-  expect estimate(state, Period { start: night() }) is none
+  expect estimate(state, Period { start: night() }, :plain) is none
 
   close(edit state, night() - 72h, measured(7, [:drifting]))
-  expect estimate(state, Period { start: night() }) == Estimate { flux: 7, days_used: 1 }
+  expect estimate(state, Period { start: night() }, :plain) == Estimate { flux: 7, days_used: 1 }
 }
