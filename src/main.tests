@@ -8,7 +8,7 @@ import server/scenarios {
   write_file,
 }
 import /demo/forest { Weather }
-import ./history
+import ./history { levels_a, levels_b, levels_c }
 import ./periods
 import ./samples { Co2, Sample, Wind }
 import ./waves
@@ -557,5 +557,125 @@ test "the profile's heights have to rise, be in range and have two decimals at m
     heights = each("10,2", "2,2", "0", "401", "2.125")
     ended = scenarios.run_command("{default_site} --profile-heights {heights}")
     expect ended.exit_code == 2 and ended.stderr.contains("1 to 12 rising heights")
+  })
+}
+
+// ## Net flux
+
+const profile_site = "{default_site} --settle 5s --profile-heights 2,10,30,40"
+const breeze_row = "measured,0.5926,-27.41,-20.80,-6.61,good,,"
+const no_storage_row = "missing,,,-20.80,,good,no_storage,"
+
+fn reading(at: Moment, height: Str, co2: F64) -> Text {
+  "profile {time.format_ms(at)} {height} {co2}\n"
+}
+
+fn profile(at: Moment, levels: [Co2], heights: [Str] = ["2", "10", "30", "40"]) -> List<Text> {
+  List.filled_by(heights.size, index => reading(at, heights[index], levels[index]))
+}
+
+fn breeze(start: Moment) -> List<Text> { waves.record(start, waves.breeze).lines() }
+
+fn breeze_from_a_to_b() -> List<Text> {
+  breeze(noon()) + profile(noon(), levels_a) + profile(noon() + 30m, levels_b)
+}
+
+fn send_and_settle(lines: [Text]) {
+  send_lines(lines)
+  wait(10s)
+}
+
+// The row of NET PERIODS for the half hour from `start`, from its status on.
+fn net_row(start: Moment, connection: Str = "reader") -> Text {
+  local = time.format_ms(start - 4h)
+  prefix = "{local[..10]},{local[11..16]},"
+  rows = ask(connection, "NET PERIODS {local[..10]}").filter(row => row.starts_with(prefix))
+  rows[0].trim_prefix(prefix)
+}
+
+fn restart(options: Str) {
+  send_sigterm()
+  start(options.words().map(word => "{word}"))
+}
+
+test "the net flux is the flux plus the storage, and a profile changes no plain answer" {
+  with_server(profile_site, () => {
+    send_and_settle(breeze(noon()))
+    requests = ["PERIODS", "DAYS", "TOTAL"].map(request => "{request} {past_day()}")
+    plain = requests.map(request => ask("reader", request))
+    send_and_settle(profile(noon(), levels_a) + profile(noon() + 30m, levels_b))
+    expect net_row(noon()) == breeze_row
+    expect net_row(noon() + 2h) == "missing,,,,,,no_samples no_storage,"
+    expect requests.map(request => ask("reader", request)) == plain
+  })
+}
+
+test "a level is the median of the readings within five minutes of its mark" {
+  with_server(profile_site, () => {
+    extra = [(25m - 1ms, 100.0), (25m, 423.0), (31m, 419.0), (35m - 1ms, 900.0), (35m, 100.0)]
+    send_and_settle(breeze_from_a_to_b() + extra.map(((at, co2)) => reading(noon() + at, "2", co2)))
+    expect net_row(noon()) == "measured,0.5840,-27.01,-20.80,-6.21,good,,"
+    expect ask("reader", "STATUS").has("between_marks,2")
+  })
+}
+
+test "a half hour from an older data folder gets its net flux once its last reading arrives" {
+  scenarios.run(main, autostart: false, () => {
+    for (name, contents) in old_data { write_file("data/{name}", contents) }
+    at = history.at("2027-01-06T16:00:00Z")
+    move_clock(at + 96h - Clock.now())
+    start(profile_site.words().map(word => "{word}"))
+    udp_connect_to("tower", 8091)
+
+    second = profile(at + 30m, levels_b)
+    send_and_settle(profile(at, levels_a) + second[..2] + second[3..])
+    expect net_row(at, "earlier reader") == no_storage_row
+
+    restart(profile_site)
+    send_and_settle(second[2..3])
+    expect net_row(at) == breeze_row
+    send_and_settle([reading(at + 31m, "2", 900.0)])
+    expect net_row(at) == breeze_row and ask("reader", "STATUS").has("late,1")
+  })
+}
+
+test "a closed mark keeps its settings, and there's no storage across a change in them" {
+  (change, top) = each(("--pressure 97.3", "40"), ("--profile-heights 2,10,30,45", "45"))
+  with_server(profile_site, () => {
+    send_and_settle(breeze_from_a_to_b() + breeze(noon() + 30m))
+    restart("{profile_site} {change}")
+    send_and_settle(profile(noon() + 1h, levels_c, ["2", "10", "30", top]))
+    expect net_row(noon()) == breeze_row and net_row(noon() + 30m) == no_storage_row
+  })
+}
+
+test "a storage beyond 100 is shown, but not used" {
+  (rise, row) = each(
+    (112.0, "missing,,,-20.80,100.40,good,extreme_storage,"),
+    (111.0, "measured,-1.7015,78.70,-20.80,99.50,good,,"),
+  )
+  with_server(profile_site, () => {
+    risen = levels_a.map(level => Co2(level + rise))
+    send_and_settle(breeze(noon()) + profile(noon(), levels_a) + profile(noon() + 30m, risen))
+    expect net_row(noon()) == row
+  })
+}
+
+test "every reading is accounted for, and one inlet is enough for a storage" {
+  with_server("{default_site} --settle 5s --profile-heights 40.5", () => {
+    send_and_settle([
+      reading(noon(), "40.50", 410.0),
+      reading(noon(), "40.5", 999.0),
+      reading(noon() + 30m, "40.5", 400.0),
+      reading(noon() + 30m, "10", 400.0),
+      reading(noon() + 31m, "40.5", 50.0),
+    ])
+    status = ask("reader", "STATUS")
+    for row in ["kept,2", "repeated,1", "implausible,2", "open_periods,0", "closed_periods,0"] {
+      expect status.has(row)
+    }
+
+    expect net_row(noon()) == "missing,,,,-9.08,,no_samples,"
+    expect ask("reader", "NET STATUS") == ["ERR unknown"]
   })
 }

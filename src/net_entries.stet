@@ -1,5 +1,5 @@
 // What a researcher is told about one half hour's net flux, which is its flux plus its storage.
-import ./entries { Entry, Value }
+import ./entries { Entry, Part, Value }
 import ./filling
 import ./marks { Mark }
 import ./periods { Period }
@@ -11,6 +11,8 @@ import ./storage { Storage }
 
 // `plain` is what PERIODS has. While the net flux is pending, so is that, and there's no storage.
 pub data NetEntry { value: Value, plain: Entry, storage: Storage? }
+
+pub fn NetEntry.part(self) -> Part { Part { ..@plain.part(), value: @value } }
 
 pub fn of_days(state: State, days: Days, now: Moment, site: Site) -> List<NetEntry> {
   spec all = days.periods(site.utc_offset)

@@ -26,7 +26,7 @@ pub fn Days.periods(self, offset: UtcOffset) -> List<Period> {
   all
 }
 
-pub type Request = status | periods(Days) | days(Days) | total(Days)
+pub type Request = status | periods(Days) | days(Days) | total(Days) | net_periods(Days)
 
 // The client gets "ERR" and the case's name.
 pub type Rejection =
@@ -41,6 +41,7 @@ pub fn parse(line: [u8]) -> Request fails Rejection {
     ["PERIODS", ..] => :periods(parse_days(words[1..]))
     ["DAYS", ..] => :days(parse_days(words[1..]))
     ["TOTAL", ..] => :total(parse_days(words[1..]))
+    ["NET", "PERIODS", ..] => :net_periods(parse_days(words[2..]))
     else => fail :unknown
   }
 }
@@ -60,3 +61,6 @@ expect parse("PERIODS 2027-01-02 2027-01-01") fails :dates
 expect parse("PERIODS 2027-02-29") fails :dates
 expect parse("PERIODS") fails :dates
 expect parse("") fails :unknown
+expect parse("NET PERIODS 2028-01-01 2029-01-01") fails :long
+expect parse("NET") fails :unknown
+expect parse("NET NET PERIODS 2027-01-01") fails :unknown

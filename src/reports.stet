@@ -4,12 +4,14 @@ import time
 import ./coverage { Percent }
 import ./entries { Entry, Part, Reason, Uptake }
 import ./filling { Estimate }
+import ./net_entries { NetEntry }
 import ./outcomes { Degrees, Findings, Flux, Velocity }
 import ./protocol { Days, Request }
 import ./quality { Grade }
 import ./samples { Fate }
 import ./site { Site }
 import ./state { State }
+import ./storage { Storage }
 import ./totals { Total }
 
 pub fn answer(state: State, request: Request, now: Moment, site: Site) -> Text {
@@ -18,6 +20,7 @@ pub fn answer(state: State, request: Request, now: Moment, site: Site) -> Text {
     :periods(days) => table_of(period_rows(state, days, now, site))
     :days(days) => table_of(day_totals(state, days, now, site))
     :total(days) => table_of([total(state, days, now, site)])
+    :net_periods(days) => table_of(net_rows(state, days, now, site))
   }
 }
 
@@ -78,11 +81,15 @@ fn period_rows(state: State, days: Days, now: Moment, site: Site) -> List<Period
   dates = days.dates()
   var rows = List<PeriodRow>()
   for index, entry in entries.of_days(state, days, now, site) {
-    start = "{(index % 48 / 2).zero_pad(2)}:{(30 * (index % 2)).zero_pad(2)}"
-    rows.push(period_row(dates[index / 48], start, entry))
+    rows.push(period_row(dates[index / 48], start_of(index), entry))
   }
 
   rows
+}
+
+// `index` counts half hours from some midnight.
+fn start_of(index: Size) -> Text {
+  "{(index % 48 / 2).zero_pad(2)}:{(30 * (index % 2)).zero_pad(2)}"
 }
 
 // Whether a row has its entry's label and numbers.
@@ -167,6 +174,103 @@ fn explained(row: PeriodRow, reason: Reason) -> PeriodRow {
     :poor(measurement) =>
       graded(PeriodRow { ..row, poor_flux: measurement.findings.flux }, measurement.findings)
   }
+}
+
+// ## NET PERIODS
+
+data NetRow is csv.Csv {
+  date: time.Date,
+  start: Text,
+  status: Status,
+  uptake: Uptake? = none,
+  net_flux: Flux? = none,
+  flux: Flux? = none,
+  storage: Storage? = none,
+  grade: Grade? = none,
+  notes: Text = "",
+  days_used: Size? = none,
+}
+
+fn net_rows(state: State, days: Days, now: Moment, site: Site) -> List<NetRow> {
+  spec all = net_entries.of_days(state, days, now, site)
+
+  claim result.size == all.size
+  claim every index, row in result { shows_net(row, all[index]) }
+  claim every index, row in result { time.days_between(days.first, row.date) == index / 48 }
+
+  // **Net flux.** A measured row shows both of its parts, and they add up to it.
+  claim every row in result {
+    if row.status is :measured {
+      row.flux is some(flux) and row.storage is some(stored) and row.net_flux == flux + stored
+    }
+  }
+
+  dates = days.dates()
+  var rows = List<NetRow>()
+  for index, entry in net_entries.of_days(state, days, now, site) {
+    rows.push(net_row(dates[index / 48], start_of(index), entry))
+  }
+
+  rows
+}
+
+// Whether a row has its entry's label and numbers.
+spec fn shows_net(row: NetRow, entry: NetEntry) -> Bool {
+  counts_as(row.status, row.uptake, row.grade, entry.part())
+    and row.storage == entry.storage
+    and (if entry.plain is :measured(own) {
+      row.flux == own.findings.flux
+    } else {
+      row.flux is none
+    })
+    and match entry.value {
+      :measured(net_flux) => row.net_flux == net_flux
+      :filled(estimate) => row.net_flux == estimate.flux
+      :missing | :pending => row.net_flux is none
+    }
+}
+
+fn net_row(date: time.Date, start: Str, entry: NetEntry) -> NetRow {
+  claim shows_net(result, entry) and result.date == date
+
+  plain = period_row(date, start, entry.plain)
+  row = NetRow {
+    date,
+    start,
+    status: :missing,
+    flux: if plain.status is :measured { plain.flux } else { none },
+    storage: entry.storage,
+    grade: plain.grade,
+    notes: with_storage_note(plain.notes, entry.storage),
+  }
+
+  match entry.value {
+    :measured(net_flux) => NetRow {
+      ..row,
+      status: :measured,
+      uptake: entries.uptake_of(net_flux),
+      net_flux,
+    }
+    :filled(Estimate { flux, days_used }) => NetRow {
+      ..row,
+      status: :filled,
+      uptake: entries.uptake_of(flux),
+      net_flux: flux,
+      days_used,
+    }
+    :missing => row
+    :pending => NetRow { ..row, status: :pending, notes: "" }
+  }
+}
+
+fn with_storage_note(notes: Str, found: Storage?) -> Text {
+  note = match found {
+    none => "no_storage"
+    some(stored) if storage.is_extreme(stored) => "extreme_storage"
+    some(_) => return notes
+  }
+
+  if notes.is_empty() { note } else { "{notes} {note}" }
 }
 
 // ## DAYS and TOTAL

@@ -1,5 +1,5 @@
 import ./coverage { Coverage }
-import ./history { at, close, measured, still_air }
+import ./history { at, close, close_mark, levels_a, levels_b, measured, still_air }
 
 fn midnight() -> Moment { at("2027-01-08T00:00:00-04:00") }
 
@@ -192,6 +192,43 @@ test "whatever its flux, a poor half hour adds to totals and estimates as still 
   // These are each row's status, uptake, flux and days_used.
   expect ask(with_poor, "PERIODS {dates}", now)[2..].map(row => picked(row, [2, 3, 4, 12]))
     == ask(with_still, "PERIODS {dates}", now)[2..].map(row => picked(row, [2, 3, 4, 12]))
+}
+
+// Seven half hours, of which the last is waiting for its second mark.
+fn net_morning() -> State {
+  var state = State.new()
+  outcomes = [measured(-20, [:drifting]), measured(5, [:steep, :unsteady]), still_air, measured(6)]
+  for index, outcome in outcomes { close(edit state, midnight() + 30m * index, outcome) }
+  for index in [4, 6] {
+    close(edit state, midnight() + 30m * index, measured(1, [:unsteady]))
+  }
+
+  for index, levels in [levels_a, levels_b, levels_a, [900.0; 4], [900.0; 4]] {
+    close_mark(edit state, midnight() + 30m * index, levels)
+  }
+
+  // These fill in the second half hour's net flux, and the fifth's plain one.
+  close(edit state, midnight() - 24h + 30m, measured(10))
+  close_mark(edit state, midnight() - 24h + 30m, levels_a)
+  close_mark(edit state, midnight() - 23h, levels_b)
+  close(edit state, midnight() - 22h, measured(10))
+  state
+}
+
+test "a net row has the flux only if it's measured, and the storage whenever there's one" {
+  lines = ask(net_morning(), "NET PERIODS 2027-01-08", midnight() + 215m)
+  expect lines.size == 50
+    and lines[..9] == [
+      "OK 48",
+      "date,start,status,uptake,net_flux,flux,storage,grade,notes,days_used",
+      "2027-01-08,00:00,measured,0.5753,-26.61,-20.00,-6.61,fair,drifting,",
+      "2027-01-08,00:30,filled,-0.0733,3.39,,6.61,poor,steep unsteady,1",
+      "2027-01-08,01:00,missing,,,,429.84,,still_air extreme_storage,",
+      "2027-01-08,01:30,measured,-0.1297,6.00,6.00,0.00,good,,",
+      "2027-01-08,02:00,missing,,,,,poor,unsteady no_storage,",
+      "2027-01-08,02:30,missing,,,,,,no_samples no_storage,",
+      "2027-01-08,03:00,pending,,,,,,,",
+    ]
 }
 
 fn picked(line: Str, columns: [Int]) -> List<Text> { columns.map(column => cells(line)[column]) }
