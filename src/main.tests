@@ -593,6 +593,9 @@ fn net_row(start: Moment, connection: Str = "reader") -> Text {
   rows[0].trim_prefix(prefix)
 }
 
+// The first row of a reply, from its label on.
+fn total_for(request: Str) -> Text { ask("reader", request)[2].split(',').list()[2..].join(",") }
+
 fn restart(options: Str) {
   send_sigterm()
   start(options.words().map(word => "{word}"))
@@ -606,6 +609,7 @@ test "the net flux is the flux plus the storage, and a profile changes no plain 
     send_and_settle(profile(noon(), levels_a) + profile(noon() + 30m, levels_b))
     expect net_row(noon()) == breeze_row
     expect net_row(noon() + 2h) == "missing,,,,,,no_samples no_storage,"
+    expect total_for("NET DAYS {past_day()}") == "incomplete,,0.5926,0.0000,1,0,0,47,0"
     expect requests.map(request => ask("reader", request)) == plain
   })
 }
@@ -616,6 +620,37 @@ test "a level is the median of the readings within five minutes of its mark" {
     send_and_settle(breeze_from_a_to_b() + extra.map(((at, co2)) => reading(noon() + at, "2", co2)))
     expect net_row(noon()) == "measured,0.5840,-27.01,-20.80,-6.21,good,,"
     expect ask("reader", "STATUS").has("between_marks,2")
+  })
+}
+
+test "gas that builds up and leaves again adds nothing to a net total" {
+  with_server(profile_site, () => {
+    for index, levels in [levels_a, levels_b, levels_c, levels_a] {
+      send_lines(profile(noon() + 30m * index, levels))
+    }
+
+    send_and_settle(breeze(noon()) + breeze(noon() + 30m) + breeze(noon() + 1h))
+    expect [0m, 30m, 1h].map(offset => net_row(noon() + offset)) == [
+      breeze_row,
+      "measured,-0.1003,4.64,-20.80,25.44,good,,",
+      "measured,0.8568,-39.63,-20.80,-18.83,good,,",
+    ]
+    for request in ["NET TOTAL", "TOTAL"] {
+      expect total_for("{request} {past_day()}") == "incomplete,,1.3491,0.0000,3,0,0,45,0"
+    }
+  })
+}
+
+test "still air shows its own storage, and is filled in from another day's net flux" {
+  with_server(profile_site, () => {
+    send_and_settle(breeze_from_a_to_b())
+    next = noon() + 24h
+    calm = waves.record(next, waves.calm).lines()
+    send_and_settle(calm + profile(next, levels_a) + profile(next + 30m, levels_c))
+    expect net_row(next) == "filled,0.5926,-27.41,,18.83,,still_air,1"
+    expect total_for("NET TOTAL {past_day()} {time.date(next)}")
+      == "incomplete,,0.5926,0.5926,1,0,1,94,0"
+    expect ask("reader", "PERIODS {time.date(next)}")[26].contains(",12:00,filled,0.4497,-20.80,")
   })
 }
 
@@ -676,6 +711,7 @@ test "every reading is accounted for, and one inlet is enough for a storage" {
     }
 
     expect net_row(noon()) == "missing,,,,-9.08,,no_samples,"
+    expect ask("reader", "NET DAYS") == ["ERR dates"]
     expect ask("reader", "NET STATUS") == ["ERR unknown"]
   })
 }

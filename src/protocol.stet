@@ -26,7 +26,14 @@ pub fn Days.periods(self, offset: UtcOffset) -> List<Period> {
   all
 }
 
-pub type Request = status | periods(Days) | days(Days) | total(Days) | net_periods(Days)
+pub type Request =
+  | status
+  | periods(Days)
+  | days(Days)
+  | total(Days)
+  | net_periods(Days)
+  | net_days(Days)
+  | net_total(Days)
 
 // The client gets "ERR" and the case's name.
 pub type Rejection =
@@ -42,6 +49,8 @@ pub fn parse(line: [u8]) -> Request fails Rejection {
     ["DAYS", ..] => :days(parse_days(words[1..]))
     ["TOTAL", ..] => :total(parse_days(words[1..]))
     ["NET", "PERIODS", ..] => :net_periods(parse_days(words[2..]))
+    ["NET", "DAYS", ..] => :net_days(parse_days(words[2..]))
+    ["NET", "TOTAL", ..] => :net_total(parse_days(words[2..]))
     else => fail :unknown
   }
 }

@@ -21,6 +21,8 @@ pub fn answer(state: State, request: Request, now: Moment, site: Site) -> Text {
     :days(days) => table_of(day_totals(state, days, now, site))
     :total(days) => table_of([total(state, days, now, site)])
     :net_periods(days) => table_of(net_rows(state, days, now, site))
+    :net_days(days) => table_of(net_day_totals(state, days, now, site))
+    :net_total(days) => table_of([net_total(state, days, now, site)])
   }
 }
 
@@ -273,7 +275,7 @@ fn with_storage_note(notes: Str, found: Storage?) -> Text {
   if notes.is_empty() { note } else { "{notes} {note}" }
 }
 
-// ## DAYS and TOTAL
+// ## DAYS and TOTAL, plain and net
 
 fn day_totals(state: State, days: Days, now: Moment, site: Site) -> List<Total> {
   claim result.size == days.dates().size
@@ -294,19 +296,50 @@ fn total(state: State, days: Days, now: Moment, site: Site) -> Total {
   claim result.filled == rows.count(row => row.status is :filled)
   claim result.missing == rows.count(row => row.status is :missing)
   claim result.pending == rows.count(row => row.status is :pending)
-  claim result.measured_uptake == rows.sum(row => uptake_if(row, :measured))
-  claim result.filled_uptake == rows.sum(row => uptake_if(row, :filled))
+  claim result.measured_uptake == rows.sum(row => uptake_if(row.status, row.uptake, :measured))
+  claim result.filled_uptake == rows.sum(row => uptake_if(row.status, row.uptake, :filled))
   claim (result.label is :measured) == every row in rows { row.status is :measured }
   claim (result.uptake is none) == any row in rows { row.uptake is none }
   claim if result.uptake is some(sum) { sum == rows.sum(row => row.uptake else 0) }
 
   all = entries.of_days(state, days, now, site).map(entry => entry.part())
-  proof rows_add_up_as_parts(rows, all)
+  proof rows_add_up_as_parts(rows, all, row => row.status, row => row.uptake, row => row.grade)
   totals.add_up(days, all)
 }
 
-spec fn uptake_if(row: PeriodRow, status: Status) -> Uptake {
-  if row.status == status { row.uptake else 0 } else { 0 }
+fn net_day_totals(state: State, days: Days, now: Moment, site: Site) -> List<Total> {
+  claim result.size == days.dates().size
+  claim every index, date in days.dates() {
+    result[index] == net_total(state, Days { first: date, last: date }, now, site)
+  }
+
+  days.dates().map(date => net_total(state, Days { first: date, last: date }, now, site))
+}
+
+fn net_total(state: State, days: Days, now: Moment, site: Site) -> Total {
+  spec rows = net_rows(state, days, now, site)
+
+  // **Net totals.** Each column is what a researcher gets by adding up NET PERIODS for the same
+  // dates.
+  claim result.first == days.first and result.last == days.last
+  claim result.measured == rows.count(row => row.status is :measured)
+  claim result.poor == rows.count(row => row.grade is some(:poor))
+  claim result.filled == rows.count(row => row.status is :filled)
+  claim result.missing == rows.count(row => row.status is :missing)
+  claim result.pending == rows.count(row => row.status is :pending)
+  claim result.measured_uptake == rows.sum(row => uptake_if(row.status, row.uptake, :measured))
+  claim result.filled_uptake == rows.sum(row => uptake_if(row.status, row.uptake, :filled))
+  claim (result.label is :measured) == every row in rows { row.status is :measured }
+  claim (result.uptake is none) == any row in rows { row.uptake is none }
+  claim if result.uptake is some(sum) { sum == rows.sum(row => row.uptake else 0) }
+
+  all = net_entries.of_days(state, days, now, site).map(entry => entry.part())
+  proof rows_add_up_as_parts(rows, all, row => row.status, row => row.uptake, row => row.grade)
+  totals.add_up(days, all)
+}
+
+spec fn uptake_if(status: Status, uptake: Uptake?, wanted: Status) -> Uptake {
+  if status == wanted { uptake else 0 } else { 0 }
 }
 
 // Whether a row with these cells is what a total takes it for.
@@ -319,21 +352,29 @@ spec fn counts_as(status: Status, uptake: Uptake?, grade: Grade?, part: Part) ->
   }
 }
 
-proof fn rows_add_up_as_parts(rows: [PeriodRow], all: [Part]) {
-  require rows.size == all.size
-  require every index, row in rows { counts_as(row.status, row.uptake, row.grade, all[index]) }
+proof fn rows_add_up_as_parts<Row: Exact>(
+  rows: [Row],
+  all: [Part],
+  status: fn(Row) -> Status,
+  uptake: fn(Row) -> Uptake?,
+  grade: fn(Row) -> Grade?,
+) {
+  spec measured = rows.sum(row => uptake_if(status(row), uptake(row), :measured))
+  spec filled = rows.sum(row => uptake_if(status(row), uptake(row), :filled))
 
-  claim rows.count(row => row.status is :measured) == all.count(part => part.value is :measured(_))
-  claim rows.count(row => row.grade is some(:poor)) == all.count(part => part.is_poor)
-  claim rows.count(row => row.status is :filled) == all.count(part => part.value is :filled(_))
-  claim rows.count(row => row.status is :missing) == all.count(part => part.value is :missing)
-  claim rows.count(row => row.status is :pending) == all.count(part => part.value is :pending)
-  claim rows.sum(row => uptake_if(row, :measured)) == all.sum(part => totals.measured_part(part))
-  claim rows.sum(row => uptake_if(row, :filled)) == all.sum(part => totals.filled_part(part))
-  claim rows.sum(row => row.uptake else 0)
-    == rows.sum(row => uptake_if(row, :measured)) + rows.sum(row => uptake_if(row, :filled))
+  require rows.size == all.size
+  require every index, row in rows { counts_as(status(row), uptake(row), grade(row), all[index]) }
+
+  claim rows.count(row => status(row) is :measured) == all.count(part => part.value is :measured(_))
+  claim rows.count(row => grade(row) is some(:poor)) == all.count(part => part.is_poor)
+  claim rows.count(row => status(row) is :filled) == all.count(part => part.value is :filled(_))
+  claim rows.count(row => status(row) is :missing) == all.count(part => part.value is :missing)
+  claim rows.count(row => status(row) is :pending) == all.count(part => part.value is :pending)
+  claim measured == all.sum(part => totals.measured_part(part))
+  claim filled == all.sum(part => totals.filled_part(part))
+  claim rows.sum(row => uptake(row) else 0) == measured + filled
 
   if rows.size > 0 {
-    rows_add_up_as_parts(rows[..rows.size - 1], all[..all.size - 1])
+    rows_add_up_as_parts(rows[..rows.size - 1], all[..all.size - 1], status, uptake, grade)
   }
 }

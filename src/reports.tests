@@ -1,5 +1,6 @@
 import ./coverage { Coverage }
 import ./history { at, close, close_mark, levels_a, levels_b, measured, still_air }
+import ./samples { Co2 }
 
 fn midnight() -> Moment { at("2027-01-08T00:00:00-04:00") }
 
@@ -229,6 +230,46 @@ test "a net row has the flux only if it's measured, and the storage whenever the
       "2027-01-08,02:30,missing,,,,,,no_samples no_storage,",
       "2027-01-08,03:00,pending,,,,,,,",
     ]
+}
+
+test "a net total adds up the net rows, and counts a poor one unless it's pending" {
+  now = midnight() + 215m
+  expect ask(net_morning(), "NET DAYS 2027-01-07 2027-01-08", now) == [
+    "OK 2",
+    totals_header,
+    "2027-01-07,2027-01-07,incomplete,,-0.0733,0.4456,1,0,2,45,0",
+    "2027-01-08,2027-01-08,incomplete,,0.4456,-0.0733,2,2,1,3,42",
+  ]
+  expect ask(net_morning(), "NET TOTAL 2027-01-07 2027-01-08", now)
+    == ["OK 1", totals_header, "2027-01-07,2027-01-08,incomplete,,0.3723,0.3723,3,2,3,48,42"]
+}
+
+test "gas that builds up on a still night counts twice in a plain total, and once in a net one" {
+  // The forest gives off 6 by night and takes in 10 by day. On the second night 5.38 of that stays
+  // under the canopy, which raises every level by 6 a half hour, and the morning flushes it out.
+  var state = State.new(), level = 400.0
+  for index in 0..96 {
+    start = midnight() + 30m * index
+    close_mark(edit state, start, [Co2(level); 4])
+    (outcome, rise) = match index {
+      48..=59 => (still_air, 6.0)
+      60..=71 => (measured(-4.62), -6.0)
+      _ if 12 <= index % 48 < 36 => (measured(-10), 0.0)
+      else => (measured(6), 0.0)
+    }
+
+    close(edit state, start, outcome)
+    level += rise
+  }
+
+  close_mark(edit state, midnight() + 48h, [Co2(level); 4])
+  uptakes = ["DAYS", "NET DAYS"].map(request => {
+    ask(state, "{request} 2027-01-08 2027-01-09", midnight() + 72h)[2..]
+      .map(day => picked(day, [2, 3]).join(" "))
+  })
+
+  expect uptakes[0] == ["measured 2.0760", "includes_filled 0.6804"]
+  expect uptakes[1] == ["measured 2.0760", "includes_filled 2.0760"]
 }
 
 fn picked(line: Str, columns: [Int]) -> List<Text> { columns.map(column => cells(line)[column]) }
