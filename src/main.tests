@@ -715,3 +715,62 @@ test "every reading is accounted for, and one inlet is enough for a storage" {
     expect ask("reader", "NET STATUS") == ["ERR unknown"]
   })
 }
+
+const storage_row = "missing,,,,-6.61,,no_samples,"
+
+// This runs many times, each with a different fault while the marks are being closed.
+test "whatever fails, two marks' saved readings become one storage" {
+  with_server(profile_site, () => {
+    send_lines(profile(noon(), levels_a) + profile(noon() + 30m, levels_b))
+    wait(2s)
+    simulate(() => wait(6s))
+
+    wait(40s)
+    expect net_row(noon()) == storage_row
+    power_loss()
+    start([])
+    expect net_row(noon(), "another reader") == storage_row
+  })
+}
+
+test "a mark isn't closed without the readings that waited for the disk" {
+  with_server(profile_site, () => {
+    send_lines(profile(noon(), levels_a) + profile(noon() + 29m, [100.0; 4]))
+    wait(2s)
+    set_disk_fault(:full)
+    send_lines(profile(noon() + 30m, levels_b))
+    wait(2s + 250ms * each(0..24))
+    set_disk_fault(:ok)
+    wait(40s)
+    expect net_row(noon()) == storage_row
+  })
+}
+
+test "while the tower and its profile send at once, no reader sees part of a net flux" {
+  with_server("{profile_site} --rate 1", () => {
+    udp_connect_to("profiler", 8091)
+    lines = waves.record(noon(), waves.breeze, rate: 1).lines()
+    send_lines(lines[..1] + [reading(noon(), "2", 440.0)])
+    wait(1s)
+    (_, _, seen) = simulate(
+      only: [],
+      () => tasks.all(
+        () => send_lines(lines),
+        () => {
+          for line in profile(noon(), levels_a) + profile(noon() + 30m, levels_b) {
+            send_datagram(line, "profiler")
+            wait(300ms)
+          }
+        },
+        () => tasks.map_index(6, index => {
+          wait(1500ms * (index + 1))
+          net_row(noon(), "reader {index}")
+        }),
+      ),
+    )
+
+    wait(10s)
+    expect net_row(noon()) == breeze_row
+    for row in seen { expect row == breeze_row or row == "pending,,,,,,," }
+  })
+}

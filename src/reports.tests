@@ -1,6 +1,6 @@
 import ./coverage { Coverage }
 import ./history { at, close, close_mark, levels_a, levels_b, measured, still_air }
-import ./samples { Co2 }
+import ./samples { Co2, Level, Sample }
 
 fn midnight() -> Moment { at("2027-01-08T00:00:00-04:00") }
 
@@ -270,6 +270,44 @@ test "gas that builds up on a still night counts twice in a plain total, and onc
 
   expect uptakes[0] == ["measured 2.0760", "includes_filled 0.6804"]
   expect uptakes[1] == ["measured 2.0760", "includes_filled 2.0760"]
+}
+
+type Minute = Int where -5 <= it < 125
+
+test "no profile changes a plain answer, and unknown storage is never counted" (
+  fluxes: [i16?; 4],
+  readings: List<(Minute, Bool, u8)>,
+) {
+  var state = State.new()
+  for index, flux in fluxes {
+    start = midnight() + 30m * index
+    close(
+      edit state,
+      start,
+      if flux is some(units) { measured(Flux.units(units)) } else { still_air },
+    )
+  }
+
+  (now, site) = (midnight() + 48h, history.with_profile("2,40"))
+  requests = ["PERIODS", "DAYS", "TOTAL"].map(request => "{request} 2027-01-08 2027-01-09")
+  plain = requests.map(request => ask(state, request, now))
+  for (minute, is_top, rise) in readings {
+    level = Level { height: if is_top { 40 } else { 2 }, co2: Co2(400.0 + F64(rise)) }
+    state.receive(:profile(Sample { at: midnight() + 1m * minute, reading: level }), now - 1h)
+  }
+
+  for mark in state.ready_marks(now, site) { state.close_mark(mark, now, site) }
+  expect requests.map(request => ask(state, request, now, site)) == plain
+
+  for index, line in ask(state, "NET PERIODS 2027-01-08", now, site)[2..6] {
+    is_known = [index, index + 1].all(mark => [false, true].all(wanted => {
+      readings.any(((minute, is_top, _)) => is_top == wanted and -5 <= minute - 30 * mark < 5)
+    }))
+
+    is_sound = is_known and fluxes[index] is not none and not line.contains("extreme_storage")
+    expect cells(line)[6].is_empty() == not is_known
+    expect (cells(line)[2] == "measured") == is_sound
+  }
 }
 
 fn picked(line: Str, columns: [Int]) -> List<Text> { columns.map(column => cells(line)[column]) }
