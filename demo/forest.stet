@@ -106,3 +106,18 @@ pub fn Recording.lines(self) -> List<Text> {
     "wind {time.format_ms(sample.at)} {values.join(" ")}\n"
   }) + @gas.map(sample => "gas {time.format_ms(sample.at)} {sample.reading.to_fixed(3)}\n")
 }
+
+// Each inlet's height, and how much the gas there rises for each mmol/m² under the canopy. Most of
+// it stays near the ground. By their layers' depths these shares come to 1 mmol/m², at 25 °C.
+const inlets = [(2, 2.0), (10, 0.7), (30, 0.17), (40, 0.088)]
+
+// The lines that a profile's logger would send in the ten minutes around a mark, from one inlet
+// after another. `stored` is the gas that has built up by then, in mmol/m².
+pub fn profile_lines(mark: Moment, stored: F64) -> List<Text> {
+  var rng = random.new(mark.ms())
+  List.filled_by(600, second => {
+    (height, share) = inlets[second % inlets.size]
+    co2 = 410.0 + share * stored + 0.05 * rng.normal()
+    "profile {time.format_ms(mark - 5m + 1s * second)} {height} {co2.to_fixed(3)}\n"
+  })
+}
