@@ -1,5 +1,6 @@
-// Runs the built collector at its largest: the fastest instruments, the widest search for the delay
-// and a year's report for several readers at once. It's killed partway through the half hour.
+// Runs the built collector at its largest: the fastest instruments, the widest search for the
+// delay, two full marks with 12 heights, and a year's report for several readers at once. It's
+// killed partway through the half hour.
 //
 // This starts in an empty folder, with the program's path in PROGRAM and a free port in PORT.
 import exec
@@ -13,6 +14,7 @@ fn start_collector(port: net.Port) -> exec.Child {
   program = Env.get("PROGRAM") else panic("PROGRAM isn't set")
   options = "--samples 127.0.0.1:{port} --listen 127.0.0.1:{port} --data data --utc-offset 0"
     + " --rate 50 --tube-delay 15s --delay-margin 15s --settle 10s"
+    + " --profile-heights 1,2,3,4,5,6,7,8,9,10,11,12"
   command = exec.any_program(program, options.words().map(word => "{word}"))
   :started(server) = exec.start(command, exec.Start { output: :pipe, error: :inherit })
     else panic("the collector didn't start")
@@ -61,6 +63,13 @@ fn send(port: net.Port, lines: [Text], kept_before: Int) {
   }
 }
 
+// These take all 100 places in each of the mark's 600 seconds.
+fn full_mark(at: Moment, level: Int) -> List<Text> {
+  List.filled_by(60_000, index => {
+    "profile {time.format_ms(at - 5m + 10ms * index)} {index % 12 + 1} {level + index % 7 - 3}\n"
+  })
+}
+
 fn main() {
   port = settings.port("PORT") else panic("PORT isn't set")
   day = time.date(Clock.now() - 48h)
@@ -71,8 +80,10 @@ fn main() {
   _ = exec.stop(first_run, :kill, 10s)
   server = start_collector(port)
   send(port, lines[100_000..], 100_000)
+  send(port, full_mark(day.start_of_day(), 400), lines.size)
+  send(port, full_mark(day.start_of_day() + 30m, 420), lines.size + 60_000)
 
-  if not becomes_true(3m, () => ask(port, "PERIODS {day}")[2].contains(",measured,")) {
+  if not becomes_true(3m, () => ask(port, "NET PERIODS {day}")[2].contains(",measured,")) {
     panic("the half hour wasn't measured")
   }
 
@@ -81,9 +92,13 @@ fn main() {
     row.split(',').list() else panic("wrong row: {row}")
   if not (flux.to_float() is some(it) and (it + 20.0).abs() < 0.1) { panic("wrong flux: {row}") }
 
+  net_row = ask(port, "NET PERIODS {day}")[2]
+  if not net_row.ends_with(",{flux},5.38,good,,") { panic("wrong storage: {net_row}") }
+
   year = "{time.date(day.start_of_day() - 24h * 365)} {day}"
-  sizes = tasks.map(["PERIODS", "DAYS", "TOTAL"], request => ask(port, "{request} {year}").size - 2)
-  if sizes != [366 * 48, 366, 1] { panic("wrong numbers of rows: {sizes}") }
+  requests = ["PERIODS", "DAYS", "TOTAL", "NET PERIODS", "NET DAYS", "NET TOTAL"]
+  sizes = tasks.map(requests, request => ask(port, "{request} {year}").size - 2)
+  if sizes != [366 * 48, 366, 1, 366 * 48, 366, 1] { panic("wrong numbers of rows: {sizes}") }
 
   if exec.stop(server, :term, 10s) is not :exited(0) { panic("the collector didn't stop cleanly") }
 }
