@@ -85,6 +85,17 @@ pub fn entry_for(state: State, period: Period, now: Moment, site: Site) -> Entry
   :filled(reason, estimate)
 }
 
+// **Independence.** What's saved for the marks makes no difference to an entry.
+pub proof fn marks_are_ignored(a: State, b: State, period: Period, now: Moment, site: Site) {
+  require identical(a.open, b.open), identical(a.closed, b.closed)
+
+  claim if entry_for(a, period, now, site) returns first {
+    if entry_for(b, period, now, site) returns second { identical(first, second) }
+  }
+
+  filling.marks_are_ignored(a, b, period)
+}
+
 // For a half hour that isn't closed. Returns none if it's too soon to say.
 fn gap_so_far(state: State, period: Period, now: Moment, site: Site) -> Gap? {
   if state.open.get(period) is some(progress) { return :too_few_samples(try progress.shortfall) }

@@ -22,6 +22,7 @@ pub fn estimate(state: State, period: Period, basis: Basis) -> Estimate? {
   // **Estimates.** One is the mean of the good and fair half hours in the nearest window with any.
   claim (result is none) == (used.size == 0)
   claim if result is some(found) { found.days_used == used.size and is_mean(found.flux, used) }
+  claim if result is some(found) { found.flux == used.sum().div(used.size, :half_even) }
 
   for days in windows {
     fluxes = fluxes_around(state, period, basis, days)
@@ -62,9 +63,21 @@ fn flux_of(state: State, period: Period, basis: Basis) -> Flux? {
 }
 
 fn mean(fluxes: [Flux]) -> Flux {
-  claim is_mean(result, fluxes)
+  claim is_mean(result, fluxes) and result == fluxes.sum().div(fluxes.size, :half_even)
 
   fluxes.sum().div(fluxes.size, :half_even)
+}
+
+pub proof fn marks_are_ignored(a: State, b: State, period: Period) {
+  require identical(a.closed, b.closed)
+
+  claim if estimate(a, period, :plain) returns first {
+    if estimate(b, period, :plain) returns second { first == second }
+  }
+
+  prove usable_within(a, period, :plain, 7) == usable_within(b, period, :plain, 7)
+  prove usable_within(a, period, :plain, 14) == usable_within(b, period, :plain, 14)
+  prove usable_within(a, period, :plain, 30) == usable_within(b, period, :plain, 30)
 }
 
 // What was measured at the same time of day, `day` days later, unless it's poor.

@@ -15,7 +15,10 @@ pub data MarkProgress { heights: List<Height>, last_arrival: Moment }
 // Returns none for a time that's between marks.
 pub fn containing(at: Moment) -> Mark? {
   // **Marks.** A time belongs to the :00 or :30 that it's within five minutes of, and to no other.
-  claim every mark: Mark { (result == mark) == covers(mark, at) }
+  // That's for 12,000 years either side of 1970, which is more than a stamp's four digits allow.
+  claim if -380_000_000_000 < at.seconds() < 380_000_000_000 {
+    every mark: Mark { (result == mark) == covers(mark, at) }
+  }
 
   mark = Mark { at: periods.containing(at + reach).start }
   if at < mark.end() { mark } else { none }
@@ -31,7 +34,7 @@ pub fn MarkProgress.is_complete(self, heights: [Height]) -> Bool {
 // The wait for stragglers starts here.
 pub fn MarkProgress.quiet_from(self, mark: Mark) -> Moment { max(mark.end(), @last_arrival) }
 
-pub spec fn covers(mark: Mark, at: Moment) -> Bool {
+spec fn covers(mark: Mark, at: Moment) -> Bool {
   mark.at.micros() % 1_800_000_000 == 0
     and -300_000_000 <= at.micros() - mark.at.micros() < 300_000_000
 }

@@ -317,25 +317,32 @@ fn net_day_totals(state: State, days: Days, now: Moment, site: Site) -> List<Tot
 }
 
 fn net_total(state: State, days: Days, now: Moment, site: Site) -> Total {
-  spec rows = net_rows(state, days, now, site)
-
   // **Net totals.** Each column is what a researcher gets by adding up NET PERIODS for the same
   // dates.
   claim result.first == days.first and result.last == days.last
-  claim result.measured == rows.count(row => row.status is :measured)
-  claim result.poor == rows.count(row => row.grade is some(:poor))
-  claim result.filled == rows.count(row => row.status is :filled)
-  claim result.missing == rows.count(row => row.status is :missing)
-  claim result.pending == rows.count(row => row.status is :pending)
-  claim result.measured_uptake == rows.sum(row => uptake_if(row.status, row.uptake, :measured))
-  claim result.filled_uptake == rows.sum(row => uptake_if(row.status, row.uptake, :filled))
-  claim (result.label is :measured) == every row in rows { row.status is :measured }
-  claim (result.uptake is none) == any row in rows { row.uptake is none }
-  claim if result.uptake is some(sum) { sum == rows.sum(row => row.uptake else 0) }
+  claim if net_rows(state, days, now, site) returns rows {
+    result.measured == rows.count(row => row.status is :measured)
+      and result.poor == rows.count(row => row.grade is some(:poor))
+      and result.filled == rows.count(row => row.status is :filled)
+      and result.missing == rows.count(row => row.status is :missing)
+      and result.pending == rows.count(row => row.status is :pending)
+      and result.measured_uptake == rows.sum(row => uptake_if(row.status, row.uptake, :measured))
+      and result.filled_uptake == rows.sum(row => uptake_if(row.status, row.uptake, :filled))
+      and (result.label is :measured) == (every row in rows { row.status is :measured })
+      and (result.uptake is none) == (any row in rows { row.uptake is none })
+      and if result.uptake is some(sum) { sum == rows.sum(row => row.uptake else 0) }
+  } by {
+    all = net_entries.of_days(state, days, now, site).map(entry => entry.part())
+    rows_add_up_as_parts(
+      net_rows(state, days, now, site),
+      all,
+      row => row.status,
+      row => row.uptake,
+      row => row.grade,
+    )
+  }
 
-  all = net_entries.of_days(state, days, now, site).map(entry => entry.part())
-  proof rows_add_up_as_parts(rows, all, row => row.status, row => row.uptake, row => row.grade)
-  totals.add_up(days, all)
+  totals.add_up(days, net_entries.of_days(state, days, now, site).map(entry => entry.part()))
 }
 
 spec fn uptake_if(status: Status, uptake: Uptake?, wanted: Status) -> Uptake {

@@ -230,6 +230,8 @@ pub fn State.close(edit self, period: Period, seen: Progress, outcome: Outcome) 
       or (other == period and @closed.row(period) == outcome and (old @open).row(period) == seen)
   }
 
+  claim @has_same_marks(old self)
+
   if @open.get(period) != seen { return }
   if outcome is :rejected(:too_few_samples(found)) and seen.shortfall is none {
     return @open.put(period, Progress { ..seen, shortfall: found })
@@ -348,7 +350,7 @@ spec fn State.saved_at(self, mark: Mark, second: Moment) -> [Sample<Level>] {
 }
 
 spec fn State.has_saved_at(self, mark: Mark, sample: Sample<Level>) -> Bool {
-  marks.covers(mark, sample.at)
+  marks.containing(sample.at) == mark
     and @closed_marks.row(mark) is none
     and @open_marks.row(mark) is some(progress)
     and progress.heights.has(sample.reading.height)
@@ -357,7 +359,7 @@ spec fn State.has_saved_at(self, mark: Mark, sample: Sample<Level>) -> Bool {
 
 spec fn State.has_place_at(self, mark: Mark, sample: Sample<Level>, now: Moment) -> Bool {
   others = @saved_at(mark, sample.at.round_down(1s))
-  marks.covers(mark, sample.at)
+  marks.containing(sample.at) == mark
     and @closed_marks.row(mark) is none
     and now - 168h <= sample.at <= now + 60s
     and others.size < 100

@@ -73,3 +73,32 @@ spec fn profile_at(state: State, at: Moment) -> Profile? {
 spec fn held_at(state: State, at: Moment) -> Int {
   if profile_at(state, at) is some(profile) { column_of(profile).units } else { 0 }
 }
+
+// **Canceling.** Over any unbroken run of storages, gas that builds up and leaves again adds to
+// zero, beyond half a hundredth for each.
+pub proof fn gas_that_leaves_again_cancels(state: State, run: [Period]) {
+  require run.size > 0, is_unbroken(state, run)
+  require identical(profile_at(state, run[0].start), profile_at(state, run[run.size - 1].end()))
+
+  claim -run.size <= 2 * run.sum(period => hundredths(state, period)) <= run.size
+
+  only_the_ends_count(state, run)
+}
+
+proof fn only_the_ends_count(state: State, run: [Period]) {
+  require run.size > 0, is_unbroken(state, run)
+
+  claim -9_000_000 * run.size
+    <= 18_000_000 * run.sum(period => hundredths(state, period))
+      - (held_at(state, run[run.size - 1].end()) - held_at(state, run[0].start))
+    <= 9_000_000 * run.size
+
+  if run.size > 1 { only_the_ends_count(state, run[..run.size - 1]) }
+}
+
+spec fn is_unbroken(state: State, run: [Period]) -> Bool {
+  (every period in run { of(state, period) is not none })
+    and every index in 1..run.size { run[index].start == run[index - 1].end() }
+}
+
+spec fn hundredths(state: State, period: Period) -> Int { of(state, period)?.units else 0 }
