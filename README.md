@@ -2,13 +2,15 @@
 A collector that works out how much carbon a rainforest takes in each half hour, by eddy covariance.
 A tower's wind sensor and gas analyzer send it samples over UDP. It removes spikes, corrects for the
 sensor's tilt, finds the delay along the sampling tube, and calculates how updrafts and gas vary
-together. Researchers read half hours, grades and totals over TCP, as CSV.
+together. With a profile of the gas at several heights, it also counts what builds up under the
+canopy. Researchers read half hours, grades and totals over TCP, as CSV.
 
 ## Trying it
 Build the collector and a made-up tower, which sends two days' samples in a minute or so:
 
     stet build && stet build demo/tower.stet -o tmp/tower
-    tmp/main --samples 127.0.0.1:7001 --listen 127.0.0.1:7000 --data data --settle 2s &
+    tmp/main --samples 127.0.0.1:7001 --listen 127.0.0.1:7000 --data data --settle 2s \
+      --profile-heights 2,10,30,40 &
     sleep 1; tmp/tower --to 127.0.0.1:7001; sleep 5
 
 Then ask about yesterday, with any TCP client. In bash on Linux:
@@ -17,6 +19,15 @@ Then ask about yesterday, with any TCP client. In bash on Linux:
     exec 3<> /dev/tcp/127.0.0.1/7000
     echo "PERIODS $yesterday" >&3; head -n 50 <&3
     echo "DAYS $yesterday" >&3; head -n 3 <&3
+    echo "NET TOTAL $yesterday" >&3; head -n 3 <&3
+
+The last is the day's net total, which looks like this:
+
+    OK 1
+    first,last,label,uptake,measured_uptake,filled_uptake,measured,poor,filled,missing,pending
+    2027-01-08,2027-01-08,includes_filled,1.2613,2.2237,-0.9624,39,0,9,0,0
+
+That day had a calm night, so DAYS gives only 0.2241 g. "Net flux", below, says why.
 
 For a real tower, `tmp/main --help` lists the site's settings, such as its sample rate and tube
 delay. Leave `--settle` at its default there. Anyone who can reach `--listen` can read the results.
@@ -29,10 +40,13 @@ A datagram has one or more lines, and gets no reply. Samples may arrive in any o
 
     wind 2027-01-08T16:00:00.100Z 2.41 -0.37 0.22 28.4
     gas 2027-01-08T16:00:00.100Z 409.62
+    profile 2027-01-08T16:00:00.100Z 10 425.3
 
 Each has the time when it was read. That may have any number of decimals, but those past the
 millisecond are dropped. Wind has u, v and w in m/s, and the air's temperature in °C. Gas has µmol
-of CO2 per mole of dry air.
+of CO2 per mole of dry air. A profile reading has its inlet's height in metres, and then its gas.
+That height has to be in `--profile-heights`, which lists 1 to 12 rising ones, above 0 and up to
+400, with two decimals at most.
 
 Unless `--samples` is a loopback address, set `TOWER_KEY` to a long random text. When it's set, each
 datagram has to begin with a line that has the HMAC-SHA-256 of the rest under that key, in hex.
@@ -73,7 +87,8 @@ local, and a request may cover up to 366 days.
 | `PERIODS first [last]` | one for each half hour |
 | `DAYS first [last]` | a total for each day |
 | `TOTAL first [last]` | one total for all of those days |
-| `STATUS` | how many samples were kept, and why the others weren't |
+| `NET PERIODS`, `NET DAYS` or `NET TOTAL`, with the same dates | the same for the net flux |
+| `STATUS` | how many samples and readings were kept, and why the others weren't |
 
 **`uptake` is in grams of carbon per m², and is positive when the forest takes carbon in.** `flux` is
 the same exchange in µmol/m²/s, with the field's usual sign, so it's negative then.
@@ -96,6 +111,40 @@ A total's `label` is `measured`, `includes_filled` or `incomplete`, and an incom
 `uptake`. Each gives its measured and filled parts separately, and counts its half hours by status.
 `poor` says how many of the filled and missing ones were poor.
 
+## Net flux
+**Prefer the net totals wherever the tower has a profile.** On a still night gas builds up under the
+canopy, and the morning's wind flushes it past the tower. That night is filled in from windy ones,
+so a plain total counts its gas twice, and can show a forest that takes carbon in as losing it. The
+net flux is the flux plus the storage, which is how fast gas is building up, so it counts once.
+
+Each :00 and :30 is a **mark**. A height's level there is the median of its readings, from 5 minutes
+before up to, but not including, 5 minutes after. Other readings are dropped, as `between_marks`.
+
+Each height stands for a layer of air, and layers meet halfway between heights. The lowest begins at
+the ground, and the highest ends at its own height. A half hour's **storage**, in µmol/m²/s, is the
+gas that those layers gained between its two marks, over 1,800 s. There's none unless both marks
+closed with every height, under the same heights and `--pressure`.
+
+NET PERIODS has `date,start,status,uptake,net_flux,flux,storage,grade,notes,days_used`.
+
+| A net row's `status` | Means |
+|-|-|
+| `measured` | It's measured in PERIODS, and has a storage within ±100. `net_flux` is `flux` plus `storage`. |
+| `filled` | `net_flux` is an estimate, made only from measured net fluxes. |
+| `missing` | It isn't measured, and there's nothing to estimate it from. |
+| `pending` | It's pending in PERIODS, or a mark is waiting out its 5 minutes and `--settle`. |
+
+`uptake` comes from `net_flux`. `flux` is there only if PERIODS has it as measured, and `storage`
+whenever there's one, even in still air. `grade` and `notes` are as in PERIODS, with `no_storage` or
+`extreme_storage` added last. The net totals add up these rows, with the usual columns and labels.
+
+The storage has two limits:
+- **The air is always taken to be at 25 °C.** So it reads about 3% low at 15 °C, and 3% high at 35.
+- **Only the median guards against a faulty inlet.** No reading is removed as stuck, wild or a spike.
+  An inlet that's wrong for half of its readings at a mark bends the half hours on both sides, and
+  they're still `measured` unless the storage is beyond ±100. A mark may have just one reading for
+  each height.
+
 ## What's proved
 **Saving samples**
 - The half hour that's worked out for a time holds that time, and is one of its local day's 48.
@@ -111,6 +160,19 @@ A total's `label` is `measured`, `includes_filled` or `incomplete`, and an incom
   are waiting, and what's refused as it's read takes none. Saving them is only tested.
 - No change to the saved data alters or removes a closed half hour. That's also checked at each
   save.
+
+**Saving profile readings**
+- A time's mark is the :00 or :30 that it's within 5 minutes of, if there's one.
+- A reading that's counted as kept is saved, unchanged, in its mark. A timely one is saved there
+  unless the mark is closed, its time and height are taken or its second is full. Receiving one never
+  removes another, and closing a mark removes only its own, as its outcome is saved.
+- Up to 200,000 readings wait to be saved, in places apart from the samples'.
+- From given readings, a mark gets levels exactly if there are heights and each has a reading. Each
+  level is then the median of its own height's. The median itself, gathering a mark's readings and
+  settings, and when it's closed are only tested.
+- No change to the saved data alters or removes a closed mark. That's also checked at each save.
+- Receiving a reading or closing a mark changes nothing that's saved for a half hour. What's saved
+  for marks makes no difference to what a half hour is reported as in PERIODS, DAYS or TOTAL.
 
 **Measuring**
 - Cleaning returns only samples that it was given, unchanged and in their order, with none that's
@@ -144,16 +206,30 @@ A total's `label` is `measured`, `includes_filled` or `incomplete`, and an incom
   same dates at the same moment. It's labeled `measured` exactly if all of them are, and has no
   uptake exactly if one of them has none.
 
+**Net flux**
+- A half hour has a storage exactly if both marks closed with levels, under the same heights and
+  pressure. It's then the rise in the gas that they hold, over 1,800 s, to the nearest 0.01. Working
+  out that gas from the layers is only tested.
+- Over any unbroken run of storages that ends with the levels that it began with, they add to zero,
+  within 0.005 for each.
+- A net row is `measured` exactly if its half hour was saved as measured, is good or fair, and has a
+  storage within ±100. Its `net_flux` is then the `flux` plus the `storage` that it shows.
+- Unless it's pending, any other row is filled with the mean of the measured net fluxes in the
+  nearest window that has any, and is `missing` only if there are none. When a row is pending, and
+  its notes, are only tested.
+- A net total is what you get by adding up the net rows, and is labeled as a plain one is.
+
 These proofs are about calls that return, and those on saved data rely on the store's library.
 
 ## What's only tested
 Everything else. That includes the floating-point work (medians, deviations, spikes, tilt, delay,
-drift, friction velocity and flux), reading requests and passing them on, a row's other cells,
-writing the CSV, signatures, and surviving crashes.
+drift, friction velocity, flux and the gas in each layer), reading requests and passing them on, a
+row's other cells, writing the CSV, signatures, and surviving crashes.
 
-The tests use a plain model of the rules for stuck, wild and spiked samples, and try the limits for
-samples, pairs, delays, grades and closing on both sides of their edges. They also use a made-up
-forest whose exchange is known. Its roughest form has a correlation of 0.3 to 0.4 between updrafts
-and gas, gas that drifts by up to 20 µmol/mol, and stamps that jitter by a fifth of the time between
-samples. That a steady drift changes neither flux nor grade is tested there, with up to 100 µmol/mol
-more. **The collector hasn't been compared with a real tower's data, or with other flux software.**
+The tests use a plain model of the rules for stuck, wild and spiked samples, and one of storage.
+They try the limits for samples, pairs, delays, grades and closing on both sides of their edges.
+They also use a made-up forest whose exchange is known. Its roughest form has a correlation of 0.3
+to 0.4 between updrafts and gas, gas that drifts by up to 20 µmol/mol, and stamps that jitter by a
+fifth of the time between samples. That a steady drift changes neither flux nor grade is tested
+there, with up to 100 µmol/mol more. **The collector hasn't been compared with a real tower's data,
+or with other flux software.**
