@@ -71,11 +71,11 @@ Calibration gas should therefore begin at least 30 s after :00 or :30. There's n
 temperature, so garbage in that is only caught in runs of up to three samples, as spikes.
 
 ## Drift
-Gas builds up at night and falls in the morning, and that isn't exchange. So the straight line in
-time that best fits a half hour's paired gas, by least squares, is taken out. The flux and its
-five-minute parts, for the notes `drifting` and `unsteady`, all come from the gas without that one
-line. This loses a little of what the slowest eddies carry, and a curved drift is only partly
-removed.
+Gas builds up at night and falls in the morning, and that belongs in the storage (see "Net flux"),
+not in the flux. So the straight line in time that best fits a half hour's paired gas, by least
+squares, is taken out. The flux and its five-minute parts, for the notes `drifting` and `unsteady`,
+all come from the gas without that one line. This loses a little of what the slowest eddies carry,
+and a curved drift is only partly removed.
 
 ## Reading results
 A request is one line. The reply is `OK n`, a header and n rows, or else `ERR` and one of `unknown`,
