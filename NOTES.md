@@ -1,7 +1,10 @@
 # Notes
 
 ## Open questions
-None.
+- **Should EXPORT carry estimates, with a column that labels them?** Its ticket has `FC` and `NEE` as
+  the `flux` in PERIODS and the `net_flux` in NET PERIODS, which are estimates in a `filled` row. But
+  its header has no place for a label, so an estimate would reach a flux network as a measurement,
+  against rules 1 to 3 and 13. Those rules are kept, and such a cell is `-9999`.
 
 ## Rules that must always hold
 1. A half hour with still air is never reported as measured.
@@ -27,6 +30,9 @@ None.
 13. A net flux is reported as measured only if both its flux and its storage were. Unknown storage is
     never counted as zero.
 14. Profile readings never change an answer to plain PERIODS, DAYS or TOTAL.
+15. In EXPORT, every half hour of the dates has exactly one row, and each row ends where the next
+    begins.
+16. No cell of EXPORT is ever empty, and an absent value is never written as zero.
 
 ## Other rules
 ### Samples
@@ -115,3 +121,6 @@ None.
   `days_used` can differ from those in PERIODS.
 - Estimates are made at each request, so they and their totals can change for about 30 days.
 - A line that isn't a request closes the connection, and so do 5 minutes of silence.
+
+### Export
+- The last half hour of 9999-12-31 ends at `1000001010000`, the only stamp with 13 digits.
