@@ -88,6 +88,7 @@ local, and a request may cover up to 366 days.
 | `DAYS first [last]` | a total for each day |
 | `TOTAL first [last]` | one total for all of those days |
 | `NET PERIODS`, `NET DAYS` or `NET TOTAL`, with the same dates | the same for the net flux |
+| `EXPORT first [last]` | one for each half hour, for other flux software (see "Export") |
 | `STATUS` | how many samples and readings were kept, and why the others weren't |
 
 **`uptake` is in grams of carbon per m², and is positive when the forest takes carbon in.** `flux` is
@@ -144,6 +145,29 @@ The storage has two limits:
   An inlet that's wrong for half of its readings at a mark bends the half hours on both sides, and
   they're still `measured` unless the storage is beyond ±100. A mark may have just one reading for
   each height.
+
+## Export
+EXPORT joins PERIODS and NET PERIODS in one table, for a flux network or your own analysis tools.
+
+    OK 48
+    TIMESTAMP_START,TIMESTAMP_END,FC,SC,NEE,USTAR
+    202701060000,202701060030,5.12,0.85,5.97,0.311
+    202701060030,202701060100,-9999,4.20,-9999,0.070
+
+| Column | Unit | Has |
+|-|-|-|
+| `TIMESTAMP_START` | local time, as `YYYYMMDDHHMM` | the half hour's start |
+| `TIMESTAMP_END` | the same | its end, which for a day's last is `0000` of the next day |
+| `FC` | µmol/m²/s | `flux` from PERIODS, if it's `measured` there |
+| `SC` | µmol/m²/s | `storage` from NET PERIODS, unless it's beyond ±100 |
+| `NEE` | µmol/m²/s | `net_flux` from NET PERIODS, if it's `measured` there |
+| `USTAR` | m/s | `ustar` from PERIODS, even in still air or a poor half hour |
+
+Numbers keep their signs and decimals, and a cell with nothing to give is `-9999`. A half hour whose
+net row is pending can already have `FC` and `USTAR`, and a tower with no profile has only those.
+
+**Estimates aren't exported,** since no column could label them. A `filled` flux is `-9999` here, so
+adding up `FC` or `NEE` doesn't give a total. Use DAYS and TOTAL, or their NET forms, for that.
 
 ## What's proved
 **Saving samples**

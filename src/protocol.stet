@@ -34,6 +34,7 @@ pub type Request =
   | net_periods(Days)
   | net_days(Days)
   | net_total(Days)
+  | export(Days)
 
 // The client gets "ERR" and the case's name.
 pub type Rejection =
@@ -51,6 +52,7 @@ pub fn parse(line: [u8]) -> Request fails Rejection {
     ["NET", "PERIODS", ..] => :net_periods(parse_days(words[2..]))
     ["NET", "DAYS", ..] => :net_days(parse_days(words[2..]))
     ["NET", "TOTAL", ..] => :net_total(parse_days(words[2..]))
+    ["EXPORT", ..] => :export(parse_days(words[1..]))
     else => fail :unknown
   }
 }
@@ -73,3 +75,4 @@ expect parse("") fails :unknown
 expect parse("NET PERIODS 2028-01-01 2029-01-01") fails :long
 expect parse("NET") fails :unknown
 expect parse("NET NET PERIODS 2027-01-01") fails :unknown
+expect parse("NET EXPORT 2027-01-01") fails :unknown

@@ -23,6 +23,7 @@ pub fn answer(state: State, request: Request, now: Moment, site: Site) -> Text {
     :net_periods(days) => table_of(net_rows(state, days, now, site))
     :net_days(days) => table_of(net_day_totals(state, days, now, site))
     :net_total(days) => table_of([net_total(state, days, now, site)])
+    :export(days) => table_of(export_rows(state, days, now, site))
   }
 }
 
@@ -273,6 +274,52 @@ fn with_storage_note(notes: Str, found: Storage?) -> Text {
   }
 
   if notes.is_empty() { note } else { "{notes} {note}" }
+}
+
+// ## EXPORT
+
+// This is how other flux software writes an absent value.
+const absent = "-9999"
+
+data ExportRow {
+  timestamp_start: Text,
+  timestamp_end: Text,
+  fc: Text,
+  sc: Text,
+  nee: Text,
+  ustar: Text,
+}
+
+ExportRow is csv.Csv { casing = :upper }
+
+fn export_rows(state: State, days: Days, now: Moment, site: Site) -> List<ExportRow> {
+  plain = period_rows(state, days, now, site)
+  net = net_rows(state, days, now, site)
+  List.filled_by(plain.size, index => export_row(days.first, index, plain[index], net[index]))
+}
+
+// No column could label an estimate, so one would pass for a measurement. It's left out.
+fn export_row(first: time.Date, index: Size, plain: PeriodRow, net: NetRow) -> ExportRow {
+  is_sound = net.storage is some(stored) and not storage.is_extreme(stored)
+  ExportRow {
+    timestamp_start: stamp_of(first, index),
+    timestamp_end: stamp_of(first, index + 1),
+    fc: if plain.status is :measured { cell_of(plain.flux) } else { absent },
+    sc: if is_sound { cell_of(net.storage) } else { absent },
+    nee: if net.status is :measured { cell_of(net.net_flux) } else { absent },
+    ustar: cell_of(plain.ustar),
+  }
+}
+
+fn cell_of<T: Shown>(value: T?) -> Text {
+  if value is some(number) { "{number}" } else { absent }
+}
+
+// As YYYYMMDDHHMM. `index` counts half hours from the midnight that begins `first`.
+fn stamp_of(first: time.Date, index: Size) -> Text {
+  // The last half hour of 9999 ends on a day that no Date can hold.
+  day = if first.plus_days(index / 48) is some(date) { "{date}" } else { "10000-01-01" }
+  day.replace("-", "") + start_of(index).replace(":", "")
 }
 
 // ## DAYS and TOTAL, plain and net

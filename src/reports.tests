@@ -310,6 +310,67 @@ test "no profile changes a plain answer, and unknown storage is never counted" (
   }
 }
 
+test "the export has what was measured, and leaves out estimates and an extreme storage" {
+  lines = ask(net_morning(), "EXPORT 2027-01-08", midnight() + 215m)
+  expect lines.size == 50
+    and lines[..9] == [
+      "OK 48",
+      "TIMESTAMP_START,TIMESTAMP_END,FC,SC,NEE,USTAR",
+      "202701080000,202701080030,-20.00,-6.61,-26.61,0.500",
+      "202701080030,202701080100,-9999,6.61,-9999,0.500",  // Both fluxes are filled in.
+      "202701080100,202701080130,-9999,-9999,-9999,0.100",
+      "202701080130,202701080200,6.00,0.00,6.00,0.500",
+      "202701080200,202701080230,-9999,-9999,-9999,0.500",  // The plain flux is filled in.
+      "202701080230,202701080300,-9999,-9999,-9999,-9999",
+      "202701080300,202701080330,-9999,-9999,-9999,0.500",  // The net row is pending.
+    ]
+}
+
+test "a measured flux is exported even if it's zero, and its net flux is only an estimate" {
+  var state = net_morning()
+  close(edit state, midnight() + 24h, measured(0))
+  now = midnight() + 48h
+  expect picked(ask(state, "NET PERIODS 2027-01-09", now)[2], [2, 4]) == ["filled", "-26.61"]
+  expect ask(state, "EXPORT 2027-01-09", now)[2]
+    == "202701090000,202701090030,0.00,-9999,-9999,0.500"
+}
+
+test "a storage of exactly 100 is exported, and one beyond that isn't" {
+  (rise, ending) = each(
+    (111.55, "1.00,100.00,101.00,0.500"),
+    (111.56, "1.00,-9999,-9999,0.500"),
+    (-111.55, "1.00,-100.00,-99.00,0.500"),
+    (-111.56, "1.00,-9999,-9999,0.500"),
+  )
+  var state = State.new()
+  close(edit state, midnight(), measured(1))
+  close_mark(edit state, midnight(), [400.0; 4])
+  close_mark(edit state, midnight() + 30m, [Co2(400.0 + rise); 4])
+  expect ask(state, "EXPORT 2027-01-08", midnight() + 1h)[2] == "202701080000,202701080030,{ending}"
+}
+
+test "each exported row ends where the next begins, across a leap day and a year's end" {
+  site = Site { utc_offset: each(-12, 14) }
+  rows = ask(State.new(), "EXPORT 2028-01-01 2028-12-31", midnight(), site)[2..]
+  expect rows.size == 17_568
+  for index, row in rows {
+    stamps = [index, index + 1].map(step => {
+      local = time.format_ms(at("2028-01-01T00:00:00Z") + 30m * step)
+      "{local[..4]}{local[5..7]}{local[8..10]}{local[11..13]}{local[14..16]}"
+    })
+
+    expect row == "{stamps.join(",")},-9999,-9999,-9999,-9999"
+  }
+}
+
+test "the first and last dates can be exported, in any time zone" {
+  site = Site { utc_offset: each(-12, 14) }
+  expect ask(State.new(), "EXPORT 0000-01-01", midnight(), site)[2]
+    == "000001010000,000001010030,-9999,-9999,-9999,-9999"
+  expect ask(State.new(), "EXPORT 9999-12-31", midnight(), site)[49..]
+    == ["999912312330,1000001010000,-9999,-9999,-9999,-9999"]
+}
+
 fn picked(line: Str, columns: [Int]) -> List<Text> { columns.map(column => cells(line)[column]) }
 
 fn cells(line: Str) -> List<Text> { line.split(',').map(cell => "{cell}") }
