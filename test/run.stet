@@ -95,10 +95,15 @@ fn main() {
   net_row = ask(port, "NET PERIODS {day}")[2]
   if not net_row.ends_with(",{flux},5.38,good,,") { panic("wrong storage: {net_row}") }
 
+  exported = ask(port, "EXPORT {day}")[2]
+  if not exported.contains("0030,{flux},5.38,") { panic("wrong export: {exported}") }
+
   year = "{time.date(day.start_of_day() - 24h * 365)} {day}"
-  requests = ["PERIODS", "DAYS", "TOTAL", "NET PERIODS", "NET DAYS", "NET TOTAL"]
+  requests = ["PERIODS", "DAYS", "TOTAL", "NET PERIODS", "NET DAYS", "NET TOTAL", "EXPORT"]
   sizes = tasks.map(requests, request => ask(port, "{request} {year}").size - 2)
-  if sizes != [366 * 48, 366, 1, 366 * 48, 366, 1] { panic("wrong numbers of rows: {sizes}") }
+  if sizes != [366 * 48, 366, 1, 366 * 48, 366, 1, 366 * 48] {
+    panic("wrong numbers of rows: {sizes}")
+  }
 
   if exec.stop(server, :term, 10s) is not :exited(0) { panic("the collector didn't stop cleanly") }
 }
