@@ -243,6 +243,14 @@ adding up `FC` or `NEE` doesn't give a total. Use DAYS and TOTAL, or their NET f
   its notes, are only tested.
 - A net total is what you get by adding up the net rows, and is labeled as a plain one is.
 
+**Export**
+- Each half hour of the dates has exactly one row, in order, and each row's end is the next one's
+  start. That a stamp spells the right time is only tested.
+- A row's four numbers come from that half hour's rows in PERIODS and NET PERIODS, as the table under
+  "Export" says, and one that's absent is `-9999`. No cell is empty.
+- `FC` is `-9999` unless the half hour itself was saved as measured and is good or fair. So is `NEE`,
+  which also needs a storage within ±100.
+
 These proofs are about calls that return, and those on saved data rely on the store's library.
 
 ## What's only tested
