@@ -170,50 +170,62 @@ net row is pending can already have `FC` and `USTAR`, and a tower with no profil
 adding up `FC` or `NEE` doesn't give a total. Use DAYS and TOTAL, or their NET forms, for that.
 
 ## What's proved
+A half hour or a mark is *closed* when its result is saved and its raw samples are removed. A sample
+is *timely* if it's stamped at most 7 days ago and at most a minute ahead.
+
 **Saving samples**
-- The half hour that's worked out for a time holds that time, and is one of its local day's 48.
-- A sample that's counted as kept is saved, unchanged, in that half hour, or if it's gas from the
-  first 30 s, in that one or the one before. A timely sample is saved in each of those that's still
-  open, unless its time is taken or its second is full. Reading a sample from its line is only
-  tested.
+- Every time belongs to the half hour that holds it, which is one of its local day's 48.
+- A sample that's counted as kept is saved, unchanged, in its half hour. Gas from the first 30 s is
+  saved there, in the one before, or in both. Reading a sample from its line is only tested.
+- A timely sample is saved in each of those half hours that isn't closed, unless its instrument
+  already has a sample at that time, or 100 in that second.
 - Receiving a sample never removes another. Closing a half hour removes only its own, and only as
-  its outcome is saved. That outcome is calculated from its own saved samples, with the site's
-  settings. When it's closed, and that a sample which arrives meanwhile keeps it open, are only
-  tested.
-- While samples wait to be saved, no arrival removes one of them. Each gets a place until 200,000
-  are waiting, and what's refused as it's read takes none. Saving them is only tested.
+  its result is saved. That result is calculated from its own saved samples, with the site's
+  settings. When it closes, and that a sample which arrives meanwhile keeps it open, are only tested.
+- Up to 200,000 samples can wait to be saved. No arrival pushes one out, and what's refused as it's
+  read takes no place. Saving them is only tested, and **they're lost if the collector runs out of
+  memory and exits** (bug 3 in REVIEWS.md).
 - No change to the saved data alters or removes a closed half hour. That's also checked at each
   save.
 
 **Saving profile readings**
 - A time's mark is the :00 or :30 that it's within 5 minutes of, if there's one.
 - A reading that's counted as kept is saved, unchanged, in its mark. A timely one is saved there
-  unless the mark is closed, its time and height are taken or its second is full. Receiving one never
-  removes another, and closing a mark removes only its own, as its outcome is saved.
+  unless the mark is closed, or already has one at that time and height, or 100 in that second.
+- Receiving a reading never removes another. Closing a mark removes only its own, as its result is
+  saved.
 - Up to 200,000 readings wait to be saved, in places apart from the samples'.
-- From given readings, a mark gets levels exactly if there are heights and each has a reading. Each
-  level is then the median of its own height's. The median itself, gathering a mark's readings and
-  settings, and when it's closed are only tested.
+- A mark gets levels exactly if the site has heights and each has a reading. Each level is then the
+  median of its own height's readings. Gathering those readings and the settings, working out a
+  median, and when a mark closes are only tested.
 - No change to the saved data alters or removes a closed mark. That's also checked at each save.
 - Receiving a reading or closing a mark changes nothing that's saved for a half hour. What's saved
   for marks makes no difference to what a half hour is reported as in PERIODS, DAYS or TOTAL.
 
 **Measuring**
+
+These hold for the half hours that this release closes, under the settings of that moment. Cleaning
+is the removal of faulty samples.
 - Cleaning returns only samples that it was given, unchanged and in their order, with none that's
   stuck within its half hour and no wind or gas that's wild. The median and deviation that say
   what's wild are only tested. So are finding spikes, following a freeze through a jump, and that
   sound samples aren't removed. That samples are in order of time is checked on every call.
-- A half hour's outcome comes only from the samples that cleaning returns, and how many it removed.
+- A half hour's result comes only from the samples that cleaning returns, and how many it removed.
 - For a given delay, each wind sample is paired with the gas sample nearest its corrected time, if
   one is near enough. Losing any samples leaves every pair of the remaining ones as it was. A
   measured half hour's flux and coverage come from those pairs, at the delay that it reports.
-- A half hour is never measured from fewer than 27 minutes' worth of either instrument's cleaned
-  samples, counting only gas that entered the tube during it, or across 182 s with no cleaned wind.
-  Its coverage is the lesser of the pairs' and the gas's, with each gap's lost samples taken off.
-- It's never measured if the friction velocity that's calculated from its cleaned wind is under the
-  site's threshold, or if the standard deviation of that wind's w is. Once its `ustar` and coverage
-  are calculated, it's saved as measured exactly when they reach the threshold and 90%. That a sound
-  half hour gets that far is only tested.
+- A half hour is never measured unless each instrument has 27 minutes' worth of cleaned samples at
+  `--rate`, counting only gas that entered the tube during it. Nor is it measured across 182 s with
+  no cleaned wind.
+- Its coverage is the lesser of the pairs' and the gas's, with each gap's lost samples taken off.
+  That also goes by `--rate`, so an instrument that's twice as fast can lose half of its samples
+  and still show 100%.
+- It's never measured if its calculated friction velocity, or the standard deviation of its cleaned
+  w, is under `--still-below`. **That the air wasn't really still isn't proved.** With little mean
+  wind, the correction for tilt can make still air pass, or reverse a flux's sign (bugs 1 and 2 in
+  REVIEWS.md).
+- Once its `ustar` and coverage are calculated, it's saved as measured exactly when they reach that
+  threshold and 90%. That a sound half hour gets that far is only tested.
 - A grade is that of the worst note. Which notes a half hour gets is only tested.
 
 **Reporting**
@@ -224,7 +236,8 @@ adding up `FC` or `NEE` doesn't give a total. Use DAYS and TOTAL, or their NET f
 - A poor half hour is `filled` or `missing`, and has its saved flux as `poor_flux`, which no other
   row has. That flux is never part of a total or an estimate.
 - An estimate is the mean of the good and fair measured half hours at the same time of day, in the
-  nearest of the three windows that has any. A half hour is `missing` only if there are none.
+  nearest window that has any, of 7, 14 or 30 days each way. A half hour is `missing` only if there
+  are none. A closed one is never `pending`, but when any other is `pending` is only tested.
 - A row's uptake is its flux in grams, to the nearest 0.0001.
 - Each count and sum in a total, including `poor`, is what you get by adding up the rows for the
   same dates at the same moment. It's labeled `measured` exactly if all of them are, and has no
