@@ -72,3 +72,79 @@ README.md or NOTES.md names each of these gaps, apart from the last two. All cou
 - One instrument's backlog after the other's, and random eddies with a delay beyond the search.
 
 A full disk and a clock that jumps weren't tried.
+
+## 2027-01-09, a second review, at c0ca566
+Three more bugs, each seen in the built program. The code hasn't changed since the review above, so
+its three are still open. The settings, t, a, b and the breeze are as they are there.
+
+### Bug 4: a sensor that leans across the wind isn't corrected, and its still air is `good`
+- **Input:** the air has u = 2 − 0.15a, v = b, w = 0.3a and gas of 410 + a, so its friction velocity
+  is 0.15 m/s in a steady wind. The sensor leans sideways by 5°, so it sends u, v cos 5° − w sin 5°
+  and v sin 5° + w cos 5°. A sensor that leans at all leans this way for some wind directions.
+- **Right answer:** `still_air`, by SPEC.md and rule 1. That's the answer for a level sensor, and for
+  one that leans 5°, 10° or 20° along the wind. SPEC.md and README.md both say that tilt is
+  corrected, and neither they nor NOTES.md limit that to one direction. Unlike bugs 1 and 2, this
+  needs neither a light mean wind nor a wrong zero.
+- **What it did:** `measured,-0.1295,5.99,good,,100.0,0.213,4000,0.0,0,,`, so it even reports a tilt
+  of 0.0. The flux is in TOTAL's measured part and EXPORT's `FC`, and fills in the next day's gap.
+- **It bends ordinary fluxes too:** u = 3 − a/2, v = 1.5b, w = 0.6a and gas of 410 − a − 2b give
+  -12.02 when level or leaning along the wind. Leaning sideways, they give -17.21 at 5° and -31.85
+  at 20°. Both are `good`, though NOTES.md makes a tilt of over 15 degrees `steep` and fair.
+- **With random eddies,** a sideways lean of 10° moved fluxes by 14 to 20%, where gas also varied
+  with v. It made one of three still half hours `good`, lifting `ustar` from 0.171 to 0.207.
+
+### Bug 5: if one instrument's clock is out, chance is reported as a `good` flux, of either sign
+- **Input:** two days of random eddies that last about 10 s, from a gas analyzer whose clock is a
+  minute fast. In Python, take `r = random.Random(1)`, `m = exp(-0.01)` and e = x = y = z = 0. Before
+  each step of 0.1 s, replace each of those four in turn with `m*it + sqrt(1 - m*m)*r.gauss(0, 1)`.
+  Send u = 3 − 0.42e + 0.8x, v = 0.7y and w = 0.6e, with gas of 410 − 0.83e + 1.9z stamped at
+  t + 64 s. The true flux is about -20.
+- **Right answer:** no half hour is `measured`, since no gas in the search has anything to do with
+  its wind. With gas at t + 4 s, all 96 are measured and negative. The program does keep NOTES.md's
+  limit of 0.15 on the correlation, but the project's tests hold that a chance peak isn't taken for
+  the delay, and no owner would accept a `good` flux with the wrong sign.
+- **What it did:** 7 of the 96 were `measured`, and 5 of those had the forest giving carbon off. The
+  first day's 11:00 was `measured,-0.2307,10.67,good,,100.0,0.546,9000,0.3,0,,`. All 7 are in TOTAL
+  and EXPORT's `FC`, and they filled in 5 more half hours.
+- **More of the same:** seed 2 had 9 of 96. A clock that's 18 s out, as GPS time is from UTC, had 1
+  of 48, at -10.17 and `good`. Eddies that last only 5 s had none in 48.
+
+### Bug 6: while the disk stalls, live samples are lost, and nothing says so
+- **Input:** use the default `--settle`. Send a breeze's first 24 minutes and let them be saved. Then
+  hold up one disk sync for 6 minutes, as a failing card or a network volume can, with
+  `timeout 365 strace -f -e inject=fsync,fdatasync:delay_enter=360s:when=1 -p PID`. Meanwhile send
+  the last 6 minutes in real time, with one sample in each datagram.
+- **Right answer:** -20.80 and `good`, with 36,000 kept. NOTES.md says that up to 200,000 samples wait
+  while saves fail, and that any which are dropped are logged. Only 7,200 had to wait here. That's
+  what it answers when the disk refuses writes for the same 6 minutes.
+- **What it did:** `missing,,,,too_few_samples,87.0`, with 31,337 kept. The other 4,663 are in no
+  count of STATUS. The log warns of a slow sync, but doesn't say that any sample was lost. A STATUS
+  that was sent during the stall took 305 s to be answered.
+- **How long a stall it takes:** about 2 minutes at 10 samples a second, on this machine, and 30 s
+  lost nothing. At `--rate 50`, a stall of 2 minutes lost 9,881 of its 12,000 samples.
+
+### For the owner to decide
+These aren't in the table above. README.md or NOTES.md names the first seven.
+
+| Gap | Tried | Result |
+|-|-|-|
+| Only the median guards against a faulty inlet. | Two breezes under steady levels, with the 10 m inlet on 500 µmol/mol for 320 s of the mark between them | Net fluxes of +2.73 and -44.33, where both are -20.80. They're `measured`, `good` and in EXPORT. |
+| A mark may have one reading for each height. | A breeze, with the 30 m reading 200 too high at its end | A net flux of +46.43, `measured` and `good` |
+| A curved drift is only partly removed. | A breeze with k = cos(2πt/1800), and 5k added to the gas and 0.05k to w | -15.80 and `good` |
+| Samples over a minute ahead are refused. | Stamps 90 s ahead, as when the collector's own clock is slow | Every one is lost. STATUS has `in_future`, but nothing is logged. |
+| A line that isn't a sample loses its datagram. | A logger that ends each datagram with a line about its own health | Every sample is lost. STATUS has `unreadable`. |
+| Estimates apply before the tower's first day. | One breeze, and the same time 30 days earlier | `filled` with -20.80, for a day that had no tower |
+| A half hour with too few samples closes after a day. | The collector's clock jumps 25 hours ahead for 10 s, and comes back (simulated) | A half hour that had 50% closes for good, and the rest is refused as `late`. |
+| One delay serves a whole half hour. | A breeze whose gas clock steps 5 s ahead at :15 | -14.76 and `good`. A step of 3 s gives -18.57. |
+| A logger that replays its buffer isn't stuck. | A breeze whose last 20 minutes repeat one second's values | -7.25 and `good`, with a coverage of 100.0 |
+| A stop while saves fail loses the waiting samples. | SIGTERM with 36,000 waiting | It logs `can't save 36000 samples`, but exits with 0. |
+
+### What else was tried, with nothing wrong
+- A disk that refuses writes, by a limit on file size, with up to 196,000 samples waiting. All were
+  saved once it worked again. In 14 tries, no half hour closed ahead of its waiting samples.
+- The data folder replaced while in use. The collector refused to save, and logged that.
+- The collector's clock jumping an hour either way, or a year back, and returning (simulated).
+- Empty and full-sized datagrams, a leap second, zone offsets, tabs, CRLF and a byte order mark.
+- Requests that are cut short, too long or followed by a half close.
+- Rates of 1, 2, 3, 7 and 30, wind at 100 a second, stamps that jitter by 45 ms, and a profile with
+  120 readings a second.
