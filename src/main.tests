@@ -206,14 +206,14 @@ test "a half hour is measured from datagrams that came out of order and twice" {
 }
 
 // Sends the half hour from noon to a collector with the default settings. `expected` is its row's
-// status, and then its cells from `flux` to `faulty_samples`. The rest have to be empty.
-fn expect_row(lines: [Text], expected: Str) {
+// status, and then its cells from `flux` to `faulty_samples`. It has no `days_used`.
+fn expect_row(lines: [Text], expected: Str, poor_flux: Str = "") {
   with_server(default_site, () => {
     send_lines(lines)
     wait(130s)
     row = noon_row()
     expect "{row[2]},{row[4..12].join(",")}" == expected
-    expect row[12..] == ["", ""]
+    expect row[12..] == ["", poor_flux]
   })
 }
 
@@ -386,6 +386,38 @@ test "a poor half hour is missing, and is filled in once there's an estimate" {
       "incomplete,,0.0000,0.4497,0,1,1,47,0",
     ]
   })
+}
+
+test "gusts that go back and forth in light wind aren't measured, totaled or exported" {
+  air = waves.record(noon(), (a, b) => waves.wind_of(0.05 - a / 2.0 + b, b / 2.0, a - 0.15))
+  with_server(default_site, () => {
+    send_lines(air.lines())
+    wait(130s)
+    expect noon_and_total(past_day()) == [
+      "missing,,,poor,steep light_wind,99.9,0.579,4100,-71.6,0,,3.17",
+      "incomplete,,0.0000,0.0000,0,1,0,48,0",
+    ]
+    expect exported() == "-9999,-9999,-9999,0.579"
+  })
+}
+
+test "still air in light wind isn't measured, though the sensor's zero makes it seem stirred" {
+  air = waves.record_with_gas(
+    noon(),
+    (a, b) => waves.wind_of(0.2 - 0.15 * a + 0.8 * b, b / 10.0, 0.03 + 0.3 * a),
+    (a, _) => 410.0 + a,
+  )
+  expect_row(air.lines(), "missing,,poor,light_wind,100.0,0.252,4000,8.5,0", poor_flux: "6.39")
+}
+
+test "wind is light if its mean is under 1 m/s, whichever way it blows" {
+  (u, v, row, poor_flux) = each(
+    (0.99, 0.0, "missing,,poor,light_wind,100.0,0.500,4000,0.0,0", "-20.04"),
+    (1.01, 0.0, "measured,-20.04,good,,100.0,0.500,4000,0.0,0", ""),
+    (0.8, 0.8, "measured,-20.04,good,,100.0,0.500,4000,0.0,0", ""),
+  )
+  air = waves.record(noon(), (a, b) => waves.wind_of(u - a / 2.0 + b, v + b / 2.0, a))
+  expect_row(air.lines(), row, poor_flux)
 }
 
 // A release that left the drift in the flux saved this, from the two half hours of the test above.

@@ -11,18 +11,27 @@ pub fn calm(a: F64, b: F64) -> Wind { wind_of(0.8 - a / 10.0, b / 10.0, a / 10.0
 // The air goes to and fro, and its slight updrafts have nothing to do with that.
 pub fn wandering(a: F64, b: F64) -> Wind { wind_of(0.05 + b / 2.0, b / 10.0, 0.03 + a / 20.0) }
 
-fn wind_of(u: F64, v: F64, w: F64) -> Wind {
+pub fn wind_of(u: F64, v: F64, w: F64) -> Wind {
   Wind { u: Speed(u), v: Speed(v), w: Speed(w), temperature: Celsius(27.0) }
 }
 
 pub fn record(start: Moment, wind: fn(F64, F64) -> Wind, rate: Int = 10) -> Recording {
+  record_with_gas(start, wind, (a, _) => 410.0 - a, rate)
+}
+
+pub fn record_with_gas(
+  start: Moment,
+  wind: fn(F64, F64) -> Wind,
+  gas: fn(F64, F64) -> F64,
+  rate: Int = 10,
+) -> Recording {
   var air = Recording { wind: [], gas: [] }
   for index in 0..1800 * rate {
     at = start + 1s * index / rate
     t = F64(index) / F64(rate)
     (a, b) = ((tau * t / 20.0).sin(), (tau * t / 12.0).sin())
     air.wind.push(Sample { at, reading: wind(a, b) })
-    air.gas.push(Sample { at: at + 4s, reading: Co2(410.0 - a) })
+    air.gas.push(Sample { at: at + 4s, reading: Co2(gas(a, b)) })
   }
 
   air
