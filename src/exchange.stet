@@ -62,6 +62,11 @@ fn measure(
     Velocity.from_float(tilt.felt_updrafts(wind), :down) is some(felt) and felt >= site.still_below
   }
 
+  // **Light wind.** Under a mean of 1 m/s it's poor, so it's never reported as measured.
+  claim if result is :measured(kept) and not wind.is_empty() and tilt.mean_wind(wind) < 1.0 {
+    quality.has_serious(kept.findings.concerns)
+  }
+
   // **Enough samples.** The coverage is what's left when the gaps are taken off, and it's 27
   // minutes' worth. It, the flux and the gas's drift come from the pairs at the delay that's
   // reported.

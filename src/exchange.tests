@@ -175,6 +175,24 @@ test "air that's barely stirred enough is measured, however the sensor leans" (
     <= 0.001
 }
 
+type MeanSpeed = Int where -12 <= it <= 12  // It's cubed, and then in mm/s.
+
+test "whatever the mean wind and the sensor's zero, a flux that's reported is near the truth" (
+  u: MeanSpeed,
+  v: MeanSpeed,
+  zero_error: ZeroError,
+) {
+  (mean_u, mean_v) = (F64(u.pow(3)) / 1000.0, F64(v.pow(3)) / 1000.0)
+  air = waves.record(period.start, (a, b) => {
+    gust = b - a / 2.0
+    waves.wind_of(mean_u + gust, mean_v + gust, a + F64(zero_error) / 100.0)
+  }, rate: 2)
+
+  if outcome_of(air) is :measured(kept) and kept.findings.grade() is not :poor {
+    expect (kept.findings.flux + 20.04).abs() <= 2
+  }
+}
+
 test "losses that are small in each instrument can be too many together" {
   air = record()
   outcome = outcome_of(Recording { wind: air.wind[216..], gas: air.gas[..3384] })

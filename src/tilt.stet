@@ -27,6 +27,13 @@ pub fn fit(wind: [Sample<Wind>]) -> Axes {
   }
 }
 
+// The length of the mean (u, v), in m/s. Gusts that go back and forth add nothing to it.
+pub fn mean_wind(wind: [Sample<Wind>]) -> F64 {
+  require not wind.is_empty()
+
+  mean(wind, sample => sample.reading.u).hypot(mean(wind, sample => sample.reading.v))
+}
+
 // Returns u*, in m/s, which says how strongly gusts stir the air down into the canopy.
 pub fn Axes.friction_velocity(self, wind: [Sample<Wind>]) -> F64 {
   require not wind.is_empty()

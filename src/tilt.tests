@@ -33,3 +33,12 @@ test "friction counts both along the wind and across it" {
 
   expect (fit(wind).friction_velocity(wind) - 0.5).abs() < 1e-12
 }
+
+test "the mean wind leaves out gusts and updrafts" {
+  wind = [5.0, -5.0].map(gust => Sample {
+    at: Moment.epoch(),
+    reading: Wind { u: Speed(gust - 0.75), v: Speed(gust + 1.0), w: 2.0, temperature: 27.0 },
+  })
+
+  expect mean_wind(wind) == 1.25
+}
