@@ -33,6 +33,7 @@
 15. In EXPORT, every half hour of the dates has exactly one row, and each row ends where the next
     begins.
 16. No cell of EXPORT is ever empty, and an absent value is never written as zero.
+17. A half hour in light wind is never reported as measured.
 
 ## Other rules
 ### Samples
@@ -72,7 +73,7 @@
   stamps that jitter by 0.4 of that time cost about a tenth of the coverage.
 - Raw samples are removed once their half hour is closed, so a changed setting or a new release's
   calculation applies only to half hours that are closed afterward. An older good or fair one keeps
-  any drift or wild gas that's in its flux, and still feeds totals and estimates.
+  its flux and grade, even if today's rules would refuse it, and still feeds totals and estimates.
 - A half hour is closed once 30 s have passed since its end, and then `--settle` with no new sample.
   Samples for a closed one are refused as late.
 - One with too few samples is reported as such, but stays open until a day passes with no new sample.
@@ -95,6 +96,7 @@
   | `unsteady` | poor | The five-minute parts disagree with the whole by over 100%. |
   | `delay_assumed` | poor | No delay was found. That's usual at dawn and dusk, when the flux is near 0. |
   | `extreme` | poor | The flux was beyond ±100 µmol/m²/s. |
+  | `light_wind` | poor | The length of the cleaned samples' mean (u, v) was under 1 m/s. |
 
 ### Profile readings and marks
 - A height goes by its value, so `40.5`, `40.50` and `40.500` are the same, in a reading or in

@@ -77,6 +77,13 @@ squares, is taken out. The flux and its five-minute parts, for the notes `drifti
 all come from the gas without that one line. This loses a little of what the slowest eddies carry,
 and a curved drift is only partly removed.
 
+## What one half hour can't settle
+Each of these has one simple rule, and each rule has a limit.
+
+**Light wind.** The tilt is found from the mean wind, so with little of that it can be anything. A
+half hour whose mean horizontal wind is under 1 m/s is `poor`, with the note `light_wind`. Sound
+fluxes in such wind are lost too, and a sensor whose zero is wrong still bends others somewhat.
+
 ## Reading results
 A request is one line. The reply is `OK n`, a header and n rows, or else `ERR` and one of `unknown`,
 `dates`, `long` and `busy`. A client gets `ERR busy` if the collector has no room for it. Dates are
@@ -221,12 +228,11 @@ is the removal of faulty samples.
   That also goes by `--rate`, so an instrument that's twice as fast can lose half of its samples
   and still show 100%.
 - It's never measured if its calculated friction velocity, or the standard deviation of its cleaned
-  w, is under `--still-below`. **That the air wasn't really still isn't proved.** With little mean
-  wind, the correction for tilt can make still air pass, or reverse a flux's sign (bugs 1 and 2 in
-  REVIEWS.md).
+  w, is under `--still-below`. **That the air wasn't really still isn't proved.**
+- If its calculated mean wind is under 1 m/s, it's poor or isn't saved as measured at all.
 - Once its `ustar` and coverage are calculated, it's saved as measured exactly when they reach that
   threshold and 90%. That a sound half hour gets that far is only tested.
-- A grade is that of the worst note. Which notes a half hour gets is only tested.
+- A grade is that of the worst note. Otherwise, which notes a half hour gets is only tested.
 
 **Reporting**
 - The rows for some dates are those of each of their half hours, in order, by the site's own

@@ -111,6 +111,7 @@ fn measure(
     tilt: axes.tilt,
     was_delay_found: found_delay is not none,
     flux,
+    mean_wind: tilt.mean_wind(wind),
   }
 
   findings = Findings {

@@ -12,6 +12,7 @@ pub table Concern | grade: Grade {
   steep           | :fair  // The wind met the sensor at over 15 degrees.
   delay_assumed   | :poor  // No delay stood out, so the site's usual one was used.
   extreme         | :poor  // No forest exchanges over 100 µmol/m²/s.
+  light_wind      | :poor  // The mean wind was under 1 m/s, which is too little to show the tilt.
 }
 
 pub data Evidence {
@@ -20,6 +21,7 @@ pub data Evidence {
   tilt: F64,
   was_delay_found: Bool,
   flux: F64,
+  mean_wind: F64,
 }
 
 pub fn concerns(evidence: Evidence) -> List<Concern> {
@@ -29,6 +31,7 @@ pub fn concerns(evidence: Evidence) -> List<Concern> {
   if evidence.tilt.abs() > 15.0 { found.push(:steep) }
   if not evidence.was_delay_found { found.push(:delay_assumed) }
   if evidence.flux.abs() > 100.0 { found.push(:extreme) }
+  if evidence.mean_wind < 1.0 { found.push(:light_wind) }
   found
 }
 
@@ -43,7 +46,9 @@ pub fn grade(found: [Concern]) -> Grade {
 
 // These are named again, apart from the table, so that a slip in one of its rows is noticed.
 pub spec fn has_serious(found: [Concern]) -> Bool {
-  any concern in found { concern is :unsteady | :delay_assumed | :extreme }
+  any concern in found {
+    concern is :unsteady | :delay_assumed | :extreme | :light_wind
+  }
 }
 
 // Foken and Wichura's test. If the weather held, short parts of the half hour carry as much gas on

@@ -6,6 +6,7 @@ const sound = Evidence {
   tilt: -15.0,
   was_delay_found: true,
   flux: -100.0,
+  mean_wind: 1.0,
 }
 
 expect concerns(sound).is_empty()
@@ -17,10 +18,12 @@ expect concerns(Evidence { ..sound, steadiness: :drifting, flux: -100.001 })
 
 expect concerns(Evidence { ..sound, tilt: 15.0, flux: 100.0 }).is_empty()
 expect concerns(Evidence { ..sound, tilt: 15.001, flux: 100.001 }) == [:steep, :extreme]
+expect concerns(Evidence { ..sound, flux: 100.001, mean_wind: 0.999 }) == [:extreme, :light_wind]
 
 expect grade([]) == :good
 expect grade([:drifting, :spiky, :steep]) == :fair
 expect grade([:spiky, :unsteady]) == :poor and grade([:extreme]) == :poor
+expect grade([:steep, :light_wind]) == :poor
 
 // Eddies carry 1 unit of gas, and weather that changes every `spell` seconds seems to carry `slow`
 // more.

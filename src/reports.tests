@@ -122,7 +122,7 @@ test "only poor half hours are counted as poor" {
   }
 
   expect ask(state, "TOTAL 2027-01-08", midnight() + 4h)[2]
-    == "2027-01-08,2027-01-08,incomplete,,1.7296,0.0000,4,3,0,3,41"
+    == "2027-01-08,2027-01-08,incomplete,,1.7296,0.0000,4,4,0,4,40"
 }
 
 test "one poor half hour changes its day's label, even if its flux is near zero" {
@@ -178,7 +178,8 @@ test "whatever its flux, a poor half hour adds to totals and estimates as still 
   var with_poor = State.new(), with_still = State.new(), poor = 0
   slots = Map.of(given, ((slot, units, concerns)) => (slot, (Flux.units(units), copy concerns)))
   for slot, (flux, concerns) in slots {
-    is_poor = concerns.any(concern => concern is :unsteady | :delay_assumed | :extreme)
+    is_poor =
+      concerns.any(concern => concern is :unsteady | :delay_assumed | :extreme | :light_wind)
     (start, outcome) = (midnight() + 30m * slot, measured(flux, concerns))
     close(edit with_poor, start, outcome)
     close(edit with_still, start, if is_poor { still_air } else { outcome })
