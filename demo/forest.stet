@@ -21,6 +21,7 @@ pub data Weather {
   correlation: F64 = 1.0,  // of updrafts with the gas, apart from its drift, and with the gusts
   drift: F64 = 0.0,        // µmol/mol that the gas rises by over the half hour
   jitter: Duration = 0s,   // how far a stamp may be from when its sample was read
+  eddy_life: F64 = 1.5,    // seconds that an updraft or a downdraft lasts
 }
 
 pub data Recording { wind: List<Sample<Wind>>, gas: List<Sample<Co2>> }
@@ -34,13 +35,13 @@ pub fn record(start: Moment, weather: Weather) -> Recording {
 
   // The updrafts have no trend, so the gas's drift adds nothing to the exchange.
   ramp = List.filled_by(count, index => F64(index) / F64(count) - 0.5)
-  updrafts = standardized(unrelated_to(standardized(ramp), eddies(edit rng, count, weather.rate)))
+  updrafts = standardized(unrelated_to(standardized(ramp), eddies(edit rng, count, weather)))
 
   // These have their own numbers, so that they leave the rest of a recording as it is.
   var rough = random.new(start.ms() + 1)
   stray_share = (weather.correlation.powi(-2) - 1.0).sqrt()
-  stray_gusts = unrelated_to(updrafts, eddies(edit rough, count, weather.rate))
-  stray_gas = unrelated_to(updrafts, eddies(edit rough, count, weather.rate))
+  stray_gusts = unrelated_to(updrafts, eddies(edit rough, count, weather))
+  stray_gas = unrelated_to(updrafts, eddies(edit rough, count, weather))
 
   for index, eddy in updrafts {
     at = start + Duration.from_ms(1000 * index / weather.rate)
@@ -58,9 +59,9 @@ pub fn record(start: Moment, weather: Weather) -> Recording {
   Recording { wind, gas }
 }
 
-// Updrafts and downdrafts that last a second or two, with a mean of 0 and a variance of 1.
-fn eddies(edit rng: random.Rng, count: Int, rate: Int) -> List<F64> {
-  memory = (-1.0 / (1.5 * F64(rate))).exp()
+// Updrafts and downdrafts, with a mean of 0 and a variance of 1.
+fn eddies(edit rng: random.Rng, count: Int, weather: Weather) -> List<F64> {
+  memory = (-1.0 / (weather.eddy_life * F64(weather.rate))).exp()
   var levels = List<F64>(), level = 0.0
   for _ in 0..count {
     level = memory * level + rng.normal()

@@ -521,3 +521,24 @@ test "the line that's taken out is the one that fits the paired gas best" (
   expected = flux_without_line(pairs, tilt.fit(air.wind))
   expect (F64(found.flux.units) / 100.0 - expected).abs() <= 0.01
 }
+
+// ## Clocks
+
+// The half hour that's `index` from the first, over slow eddies, if the gas clock is `fast` ahead.
+fn with_gas_clock(index: Int, fast: Duration, correlation: F64 = 0.4) -> Outcome {
+  own = Period { start: period.start + 30m * index }
+  weather = Weather { rate: 2, correlation, eddy_life: 10.0, delay: 4s + fast }
+  around = [-30m, 0m, 30m].map(offset => forest.record(own.start + offset, weather))
+  gas = around.flat_map(air => air.gas.filter(it => own.start <= it.at < own.end() + 30s))
+  calculate(own, around[1].wind, gas, Site { rate: 2 })
+}
+
+fn is_reported(outcome: Outcome) -> Bool {
+  outcome is :measured(kept) and kept.findings.grade() is not :poor
+}
+
+test "two days of slow eddies are all reported, and none is if the gas clock is a minute fast" {
+  set_time_limit(120s)
+  (fast, reported) = each((0s, 96), (1m, 0))
+  expect List.filled_by(96, index => with_gas_clock(index, fast)).count(is_reported) == reported
+}
