@@ -542,3 +542,15 @@ test "two days of slow eddies are all reported, and none is if the gas clock is 
   (fast, reported) = each((0s, 96), (1m, 0))
   expect List.filled_by(96, index => with_gas_clock(index, fast)).count(is_reported) == reported
 }
+
+// In tenths of a second. With the tube's 4 s, the gas is within two minutes of its wind, and well
+// outside the search.
+type ClockError = Int where -1240 <= it <= 1160 and (it <= -150 or it >= 150)
+
+test "however far one clock is out, up to two minutes, no flux is reported" (
+  index: u16,
+  error: ClockError,
+) {
+  set_time_limit(120s)
+  expect not is_reported(with_gas_clock(Int(index), 100ms * error, correlation: 0.5))
+}
