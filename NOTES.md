@@ -84,6 +84,8 @@
 - That search uses only gas that's from this half hour at every delay that's tried. The straight
   line that fits that gas best is taken out for the search. A drift that's large and far from
   straight can still hide the delay.
+- The whole seconds that are tried for a wrong clock are delays from -120 s to 120 s, whatever the
+  best delay and `--tube-delay` are.
 - The flux's drift is fitted by the gas's own stamps, and a sample that's in two pairs counts twice.
 - If samples are too few and the air is still, the reason given is `too_few_samples`.
 - A grade is that of the worst note, and `good` if there's none:

@@ -84,6 +84,12 @@ Each of these has one simple rule, and each rule has a limit.
 half hour whose mean horizontal wind is under 1 m/s is `poor`, with the note `light_wind`. Sound
 fluxes in such wind are lost too, and a sensor whose zero is wrong still bends others somewhat.
 
+**A wrong clock.** If one instrument's clock is out, the search for the delay finds only chance. So
+once it has its best delay, each whole second from -120 to 120 is tried too, with the same gas and
+the same line taken out. If updrafts and gas vary together over 1.1 times as strongly at any of
+those, in either direction, no delay is found, and the half hour is `poor` and `delay_assumed`. A
+wrong clock can still pass by chance, especially if it's out by more than two minutes.
+
 ## Reading results
 A request is one line. The reply is `OK n`, a header and n rows, or else `ERR` and one of `unknown`,
 `dates`, `long` and `busy`. A client gets `ERR busy` if the collector has no room for it. Dates are

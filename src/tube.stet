@@ -8,6 +8,11 @@ import ./tilt { Axes }
 // Unrelated signals reach a weaker correlation than this by chance.
 const weakest_correlation = 0.15
 
+// An instrument's clock that's out moves the true match away from the search, and leaves only
+// chance in it. So a match that's this much stronger is looked for, this many seconds each way.
+const rival_ratio = 1.1
+const farthest_rival = 120
+
 // Returns the delay at which updrafts and gas vary together most strongly, in either direction.
 // Returns none if that could be chance, or if it's at an end of the search, where it isn't a peak
 // but only a slope. The gas's drift is left out, since at night it can dwarf the eddies.
@@ -28,18 +33,26 @@ pub fn find_delay(
   if gas.is_empty() { return none }
 
   drift = drift_of(gas)
-  strengths = delays.map(delay => {
-    pairs = pairing.pair(wind, gas, delay, site.reach())
-    if pairs.is_empty() { 0.0 } else { transport(pairs, axes, drift).abs() }
-  })
-
-  best = try strengths.find_max_by(strength => strength)
+  strengths =
+    delays.map(delay => strength(pairing.pair(wind, gas, delay, site.reach()), axes, drift))
+  best = try strengths.find_max_by(it => it)
   if best == 0 or best == delays.size - 1 { return none }
 
   updraft_deviation = statistics.deviation(wind, sample => axes.up.speed(sample.reading))
   gas_deviation = statistics.deviation(gas, sample => drift.removed_from(sample))
   stands_out = strengths[best] > weakest_correlation * updraft_deviation * gas_deviation
-  if stands_out { delays[best] } else { none }
+  if not stands_out { return none }
+
+  for seconds in -farthest_rival..=farthest_rival {
+    rival = strength(pairing.pair(wind, gas, 1s * seconds, site.reach()), axes, drift)
+    if rival > rival_ratio * strengths[best] { return none }
+  }
+
+  delays[best]
+}
+
+fn strength(pairs: [Pair], axes: Axes, drift: Drift) -> F64 {
+  if pairs.is_empty() { 0.0 } else { transport(pairs, axes, drift).abs() }
 }
 
 // How updrafts and gas vary together, in m/s times µmol/mol. It's positive if gas is going up. Any

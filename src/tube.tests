@@ -85,6 +85,30 @@ test "a delay is found only if its correlation is over 0.15" {
   expect delay_with_correlation(sign * 0.1499) is none
 }
 
+// There's just one gust. The gas answers it after 4 s, and `ratio` times as strongly after `rival`.
+fn delay_with_rival(rival: Duration, ratio: F64) -> Duration? {
+  wind = List.filled_by(3600, index => Sample {
+    at: Moment.from_ms(500 * index),
+    reading: Wind { u: 3.0, v: 0.0, w: if index == 1800 { 1.0 } else { 0.0 }, temperature: 27.0 },
+  })
+
+  // It's well inside the wind's times, so that every delay has as many pairs.
+  var gas = wind[300..3300].map(gust => Sample { at: gust.at, reading: Co2(400.0) })
+  gas[1508].reading += 1.0
+  gas[1500 + rival.ms() / 500].reading += ratio
+  find_delay(wind, gas, tilt.fit(wind), slow_site)
+}
+
+test "no delay is found if another within 120 s is over 1.1 times as strong, in either direction" {
+  (rival, sign) = (each(-120s, -1s, 11s, 63s, 120s), each(-1.0, 1.0))
+  expect delay_with_rival(rival, sign * 1.098) == 4s
+  expect delay_with_rival(rival, sign * 1.102) is none
+}
+
+test "only whole seconds up to 120 are tried as rivals" {
+  expect delay_with_rival(each(-121s, 121s, 60_500ms), 3.0) == 4s
+}
+
 test "a delay that's exactly at an end of the search isn't used" {
   expect delay_found(Weather { delay: each(0s, 10s) }) is none
 }
