@@ -420,6 +420,29 @@ test "wind is light if its mean is under 1 m/s, whichever way it blows" {
   expect_row(air.lines(), row, poor_flux)
 }
 
+test "still air isn't measured, though the sensor leans across the wind" {
+  (lean, ustar) = each((0.0, "0.149"), (5.0, "0.149"), (20.0, "0.145"))
+  air = waves.record_with_gas(
+    noon(),
+    (a, b) => waves.leaning_sideways(waves.wind_of(2.0 - 0.15 * a, b, 0.3 * a), lean),
+    (a, _) => 410.0 + a,
+  )
+  expect_row(air.lines(), "missing,,,still_air,100.0,{ustar},,,")
+}
+
+test "a lean across the wind isn't corrected in air that's stirred" {
+  (lean, row) = each(
+    (0.0, "measured,-12.02,good,,100.0,0.387,4000,0.0,0"),
+    (5.0, "measured,-17.21,good,,100.0,0.412,4000,0.0,0"),
+  )
+  air = waves.record_with_gas(
+    noon(),
+    (a, b) => waves.leaning_sideways(waves.wind_of(3.0 - a / 2.0, 1.5 * b, 0.6 * a), lean),
+    (a, b) => 410.0 - a - 2.0 * b,
+  )
+  expect_row(air.lines(), row)
+}
+
 // A release that left the drift in the flux saved this, from the two half hours of the test above.
 const old_data: [(Str, [u8])] = embed "../test/old_data/"
 

@@ -15,6 +15,12 @@ pub fn wind_of(u: F64, v: F64, w: F64) -> Wind {
   Wind { u: Speed(u), v: Speed(v), w: Speed(w), temperature: Celsius(27.0) }
 }
 
+// What a sensor sends if it leans across its u axis.
+pub fn leaning_sideways(wind: Wind, degrees: F64) -> Wind {
+  (cos, sin) = (degrees.to_radians().cos(), degrees.to_radians().sin())
+  wind_of(wind.u, wind.v * cos - wind.w * sin, wind.v * sin + wind.w * cos)
+}
+
 pub fn record(start: Moment, wind: fn(F64, F64) -> Wind, rate: Int = 10) -> Recording {
   record_with_gas(start, wind, (a, _) => 410.0 - a, rate)
 }
