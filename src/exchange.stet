@@ -62,6 +62,12 @@ fn measure(
     Velocity.from_float(tilt.felt_updrafts(wind), :down) is some(felt) and felt >= site.still_below
   }
 
+  // However the sensor leans across the wind, there has to be that much friction along it.
+  claim if result is :measured(_) {
+    Velocity.from_float(tilt.fit(wind).friction_along(wind), :down) is some(along)
+      and along >= site.still_below
+  }
+
   // **Light wind.** Under a mean of 1 m/s it's poor, so it's never reported as measured.
   claim if result is :measured(kept) and not wind.is_empty() and tilt.mean_wind(wind) < 1.0 {
     quality.has_serious(kept.findings.concerns)

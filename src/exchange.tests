@@ -193,6 +193,26 @@ test "whatever the mean wind and the sensor's zero, a flux that's reported is ne
   }
 }
 
+type SidewaysLean = Int where -30 <= it <= 30  // degrees
+type Sway = Int where 1 <= it <= 20            // tenths of a m/s, across the wind
+
+test "air is still by its own friction, whichever way the sensor leans" (
+  lean: Lean,
+  sideways: SidewaysLean,
+  sway: Sway,
+  direction: u8,
+) {
+  (friction, is_still) = each((0.05, true), (0.19, true), (0.22, false))
+  weather = Weather { tilt: F64(lean), direction: F64(direction) }
+  air = waves.record(period.start, (a, b) => {
+    level = waves.wind_of(2.0 - 4.0 * friction.powi(2) * a, F64(sway) / 10.0 * b, a / 2.0)
+    Wind { u, v, w, .. } = waves.leaning_sideways(level, F64(sideways))
+    forest.as_sensed(weather, u, v, w, 27.0)
+  }, rate: 2)
+
+  expect (outcome_of(air) is :rejected(:still_air(_, _))) == is_still
+}
+
 test "losses that are small in each instrument can be too many together" {
   air = record()
   outcome = outcome_of(Recording { wind: air.wind[216..], gas: air.gas[..3384] })

@@ -43,6 +43,14 @@ pub fn Axes.friction_velocity(self, wind: [Sample<Wind>]) -> F64 {
   along.hypot(across).sqrt()
 }
 
+// The same along the mean wind alone. A sensor that leans across the wind takes sideways gusts for
+// updrafts, and the friction that those seem to have is left out here.
+pub fn Axes.friction_along(self, wind: [Sample<Wind>]) -> F64 {
+  require not wind.is_empty()
+
+  covariance(wind, it => @along.speed(it.reading), it => @up.speed(it.reading)).abs().sqrt()
+}
+
 // The standard deviation of the sensor's own w, in m/s, with no correction for its tilt.
 pub fn felt_updrafts(wind: [Sample<Wind>]) -> F64 {
   require not wind.is_empty()

@@ -32,6 +32,7 @@ test "friction counts both along the wind and across it" {
   })
 
   expect (fit(wind).friction_velocity(wind) - 0.5).abs() < 1e-12
+  expect (fit(wind).friction_along(wind).powi(2) - 0.3 * 0.5).abs() < 1e-12
 }
 
 test "the mean wind leaves out gusts and updrafts" {
