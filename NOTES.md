@@ -33,7 +33,7 @@
 15. In EXPORT, every half hour of the dates has exactly one row, and each row ends where the next
     begins.
 16. No cell of EXPORT is ever empty, and an absent value is never written as zero.
-17. A half hour in light wind is never reported as measured.
+17. A half hour in light wind, or whose air is still along the wind, is never reported as measured.
 
 ## Other rules
 ### Samples
@@ -67,8 +67,9 @@
   builds up under the canopy.
 - Air is still if its friction velocity is under 0.2 m/s, by day or night, which a site can change.
   Samples are too few if more than a tenth are missing.
-- It's also still if the standard deviation of the sensor's own w is under that threshold, since the
-  tilt can't be trusted in such air. `ustar` is then the lesser of the two.
+- It's also still if its friction velocity along the mean wind alone, or the standard deviation of
+  the sensor's own w, is under that threshold. `ustar` is then the lesser of those two. Friction
+  along the wind counts whichever its sign.
 - A gap of over 1.5 times the time between samples counts as a loss, even if it's only jitter. So
   stamps that jitter by 0.4 of that time cost about a tenth of the coverage.
 - Raw samples are removed once their half hour is closed, so a changed setting or a new release's

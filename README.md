@@ -1,9 +1,9 @@
 # The Forest's Breath
 A collector that works out how much carbon a rainforest takes in each half hour, by eddy covariance.
 A tower's wind sensor and gas analyzer send it samples over UDP. It removes spikes, corrects for the
-sensor's tilt, finds the delay along the sampling tube, and calculates how updrafts and gas vary
-together. With a profile of the gas at several heights, it also counts what builds up under the
-canopy. Researchers read half hours, grades and totals over TCP, as CSV.
+sensor's tilt along the wind, finds the delay along the sampling tube, and calculates how updrafts
+and gas vary together. With a profile of the gas at several heights, it also counts what builds up
+under the canopy. Researchers read half hours, grades and totals over TCP, as CSV.
 
 ## Trying it
 Build the collector and a made-up tower, which sends two days' samples in a minute or so:
@@ -89,6 +89,11 @@ once it has its best delay, each whole second from -120 to 120 is tried too, wit
 the same line taken out. If updrafts and gas vary together over 1.1 times as strongly at any of
 those, in either direction, no delay is found, and the half hour is `poor` and `delay_assumed`. A
 wrong clock can still pass by chance, especially if it's out by more than two minutes.
+
+**A sideways lean.** A sensor that leans across the wind takes sideways gusts for updrafts. So air is
+also still if its friction velocity along the mean wind alone is under `--still-below`. **Only a lean
+along the wind is corrected, so level the sensor.** In one test, a sideways lean of 5° turns a flux
+of -12.02 into -17.21, which is still `measured` and `good`, with a `tilt` of 0.0.
 
 ## Reading results
 A request is one line. The reply is `OK n`, a header and n rows, or else `ERR` and one of `unknown`,
@@ -233,8 +238,9 @@ is the removal of faulty samples.
 - Its coverage is the lesser of the pairs' and the gas's, with each gap's lost samples taken off.
   That also goes by `--rate`, so an instrument that's twice as fast can lose half of its samples
   and still show 100%.
-- It's never measured if its calculated friction velocity, or the standard deviation of its cleaned
-  w, is under `--still-below`. **That the air wasn't really still isn't proved.**
+- It's never measured if its calculated friction velocity, in all or along the mean wind alone, or
+  the standard deviation of its cleaned w, is under `--still-below`. **That the air wasn't really
+  still isn't proved.**
 - If its calculated mean wind is under 1 m/s, it's poor or isn't saved as measured at all.
 - Once its `ustar` and coverage are calculated, it's saved as measured exactly when they reach that
   threshold and 90%. That a sound half hour gets that far is only tested.

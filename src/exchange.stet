@@ -141,13 +141,13 @@ fn flux_of(pairs: [Pair], axes: Axes, drift: tube.Drift, site: Site) -> F64 {
 
 // With almost no mean wind the tilt can come out as anything, and correcting for it then turns
 // level gusts into updrafts. Real friction is no more than the updrafts' deviation, so if the
-// sensor hardly felt any, that's its limit.
+// sensor hardly felt any, that's its limit. A sideways lean adds friction across the wind, so air
+// is also still if it has too little along it.
 fn friction_of(wind: [Sample<Wind>], axes: Axes, site: Site) -> Velocity {
   require not wind.is_empty()
 
-  friction = rounded_down(axes.friction_velocity(wind))
-  felt = rounded_down(tilt.felt_updrafts(wind))
-  if felt < site.still_below { min(friction, felt) } else { friction }
+  least = min(rounded_down(axes.friction_along(wind)), rounded_down(tilt.felt_updrafts(wind)))
+  if least < site.still_below { least } else { rounded_down(axes.friction_velocity(wind)) }
 }
 
 // Rounding up could lift still air over the threshold.

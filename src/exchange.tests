@@ -193,6 +193,18 @@ test "whatever the mean wind and the sensor's zero, a flux that's reported is ne
   }
 }
 
+test "friction across the wind counts in ustar, but only if there's enough along it" {
+  (along, shown) = each((0.1999, Velocity.units(199)), (0.2001, Velocity.units(501)))
+  air = waves.record(period.start, (a, _) => {
+    waves.wind_of(3.0 - 2.0 * along.powi(2) * a, 0.497 * a, a)
+  }, rate: 2)
+
+  match outcome_of(air) {
+    :measured(kept) => expect shown == 0.501 and kept.findings.friction_velocity == shown
+    :rejected(gap) => expect shown == 0.199 and gap is :still_air(_, found) and found == shown
+  }
+}
+
 type SidewaysLean = Int where -30 <= it <= 30  // degrees
 type Sway = Int where 1 <= it <= 20            // tenths of a m/s, across the wind
 
