@@ -4,8 +4,8 @@ import random
 import tasks
 import time
 import server/scenarios {
-  move_clock, power_loss, send_sigterm, set_disk_fault, start, udp_connect_to, wait, write_bytes,
-  write_file,
+  checkpoint, move_clock, power_loss, send_sigterm, set_disk_fault, start, udp_connect_to, wait,
+  write_bytes, write_file,
 }
 import /demo/forest { Weather }
 import ./history { levels_a, levels_b, levels_c }
@@ -571,6 +571,38 @@ test "a half hour isn't closed without the samples that waited for the disk" {
     set_disk_fault(:ok)
     wait(40s)
     expect noon_row()[2] == "measured" and noon_row()[7] == "100.0"
+  })
+}
+
+test "samples wait through a save that's held up for two minutes" {
+  with_server("{default_site} --rate 1", () => {
+    lines = waves.record(noon(), waves.breeze, rate: 1).lines()
+    send_lines(lines[..2400])
+    wait(2s)
+    set_disk_fault(:slow(2m))
+    for line in lines[2400..] { expect write_bytes("tower", line, 100ms).bytes().is_empty() }
+    set_disk_fault(:ok)
+    wait(130s)
+    status = ask("reader", "STATUS")
+    for row in ["kept,3600", "repeated,0", "dropped,0"] { expect status.has(row) }
+    expect noon_row()[2..8] == ["measured", "0.4497", "-20.80", "good", "", "100.0"]
+  })
+}
+
+test "samples that can't wait for the disk are counted and logged, and a restart keeps the count" {
+  set_time_limit(120s)
+  with_server(default_site, () => {
+    before = checkpoint()
+    set_disk_fault(:full)
+    for index in 0..6 { send_lines(breeze(noon() + 30m * index)) }
+    wait(5s)
+    set_disk_fault(:ok)
+    wait(5s)
+    status = ask("reader", "STATUS")
+    expect status[2] == "kept,200000" and status[11..13] == ["between_marks,0", "dropped,16000"]
+    expect before.was_logged("dropped 16000 samples")
+    restart(default_site)
+    expect ask("another reader", "STATUS") == status
   })
 }
 
