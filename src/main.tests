@@ -4,8 +4,8 @@ import random
 import tasks
 import time
 import server/scenarios {
-  checkpoint, move_clock, power_loss, send_sigterm, set_disk_fault, start, udp_connect_to, wait,
-  write_bytes, write_file,
+  DiskFault, checkpoint, move_clock, power_loss, send_sigterm, set_disk_fault, start,
+  udp_connect_to, wait, write_bytes, write_file,
 }
 import /demo/forest { Weather }
 import ./history { levels_a, levels_b, levels_c }
@@ -603,6 +603,47 @@ test "samples that can't wait for the disk are counted and logged, and a restart
     expect before.was_logged("dropped 16000 samples")
     restart(default_site)
     expect ask("another reader", "STATUS") == status
+  })
+}
+
+type Disk = ok | full | stalled
+type Spell = Size where it <= 130  // seconds
+
+// The disk is in one state for a while, and meanwhile some lines come in datagrams of their own.
+data Trouble { disk: Disk, seconds: Spell }
+
+fn count_in(status: [Text], name: Str) -> Int {
+  row = status.first_where(row => row.starts_with("{name},")) else panic("there's no such row")
+  row.trim_prefix("{name},").to_int() else panic("that isn't a count")
+}
+
+test "whatever the disk does, each line that's sent is counted once" (troubles: [Trouble; 3]) {
+  set_time_limit(120s)
+  with_server("{default_site} --profile-heights 2 --settle 1h", () => {
+    var sent = 0
+    for trouble in troubles {
+      fault: DiskFault = match trouble.disk {
+        :ok => :ok
+        :full => :full
+        :stalled => :slow(1s * trouble.seconds)
+      }
+
+      set_disk_fault(fault, optional: true)
+      for _ in 0..120 {
+        at = noon() + 100ms * sent
+        for line in [gas_line(at), reading(at, "2", 400.0), "hello"] { send_datagram(line) }
+        sent += 1
+        if sent % 60 == 1 { wait(1s) }
+      }
+
+      wait(1s * trouble.seconds)
+    }
+
+    set_disk_fault(:ok)
+    wait(135s)
+    status = ask("reader", "STATUS")
+    expect count_in(status, "kept") == 2 * sent and count_in(status, "unreadable") == sent
+    expect count_in(status, "repeated") == 0
   })
 }
 

@@ -34,6 +34,11 @@ pub fn Unsaved.add(edit self, arrival: Arrival) {
       + if arrival is :profile(_) and (old @readings).size < 200_000 { 1 } else { 0 }
   claim if @readings.size > (old @readings).size { identical(@readings.last(), some(arrival)) }
 
+  // **Counted.** Whatever arrives either waits or is counted, so it reaches STATUS when it's saved.
+  claim @size() > (old self).size() or any reason: Refusal {
+    @count(reason) == min((old self).count(reason) + 1, Int.max_value())
+  }
+
   match arrival {
     :refused(reason) => @refusals.increment(reason)
     :profile(_) if @readings.size < max_samples => @readings.push(arrival)
@@ -45,3 +50,5 @@ pub fn Unsaved.add(edit self, arrival: Arrival) {
 pub fn Unsaved.size(self) -> Int { @samples.size + @readings.size }
 
 pub fn Unsaved.is_empty(self) -> Bool { @size() == 0 and @refusals.is_empty() }
+
+spec fn Unsaved.count(self, reason: Refusal) -> Int { @refusals.get(reason) else 0 }
