@@ -34,6 +34,8 @@
     begins.
 16. No cell of EXPORT is ever empty, and an absent value is never written as zero.
 17. A half hour in light wind, or whose air is still along the wind, is never reported as measured.
+18. Short of a crash, or a stop while it can't save, every sample that the collector reads ends up in
+    a count of STATUS.
 
 ## Other rules
 ### Samples
@@ -45,9 +47,11 @@
   already has 100 in that second. Of two with the same time, to the millisecond, the first is kept.
 - A value that isn't a number, or is outside ±100 m/s, -60 to 70 °C or 100 to 5,000 µmol/mol, loses
   its sample. A line that isn't a sample loses its whole datagram.
-- Samples are saved about once a second, so a crash can lose the latest. While saves fail, up to
-  200,000 wait in memory, including any that were sent twice. Later ones are dropped, which is
-  logged, and isn't in STATUS.
+- Samples are saved about once a second, so a crash can lose the latest. While saves fail or
+  stall, up to 200,000 wait in memory, including any that were sent twice. Later ones are `dropped`,
+  which reaches STATUS and the log with the next save. Requests may wait for the disk.
+- If a failed save turns out to have worked, what was in it is counted twice in STATUS. Its samples
+  are saved only once.
 - A spike is a run of up to 3 samples that's over 7 robust standard deviations from its neighbors,
   and over 0.5 m/s, 1 °C or 1 µmol/mol. Within each five minutes, the first to go are those that are
   that far from its median and from the samples on both sides of their run. Each of the rest is then
@@ -76,7 +80,8 @@
   calculation applies only to half hours that are closed afterward. An older good or fair one keeps
   its flux and grade, even if today's rules would refuse it, and still feeds totals and estimates.
 - A half hour is closed once 30 s have passed since its end, and then `--settle` with no new sample.
-  Samples for a closed one are refused as late.
+  Samples for a closed one are refused as late. One that came in time and is waiting for the disk
+  keeps its half hour open, and a reading does the same for its mark.
 - One with too few samples is reported as such, but stays open until a day passes with no new sample.
   So it, or one that had no samples, can still become measured if a logger sends its backlog.
 - A pair's corrected times may differ by 0.6 of the time between samples.
@@ -108,7 +113,7 @@
   and all heights share one second's 100 places.
 - A reading with several faults is counted under the first of `implausible`, `too_old` or
   `in_future`, `between_marks`, `late`, `repeated` and `crowded`.
-- While saves fail, up to 200,000 readings wait in memory, in places apart from the samples'.
+- While saves fail or stall, up to 200,000 readings wait in memory, in places apart from the samples'.
 - A mark is closed once its 5 minutes have passed, and then `--settle` with no new reading. One that
   lacks a height stays open until a day passes with no new reading, and one with no readings stays
   open for a logger's backlog. Marks and half hours close independently.

@@ -8,6 +8,7 @@ import ./marks { Mark }
 import ./periods { Period }
 import ./site { Site }
 import ./state { database, Progress, State }
+import ./unsaved { Waiting }
 
 const check_interval = 1s
 const retry_interval = 30s
@@ -19,6 +20,7 @@ pub fn run(site: Site) {
     pause = check_interval
     for (period, seen) in database.state().ready_to_close(Clock.now(), site.settle) {
       if tasks.is_canceled() { return }
+      if is_held_up(period, site) { continue }
 
       // A panic leaves this half hour open, and doesn't stop the others or the intake.
       tasks.isolated(() => close(period, seen, site)) catch e {
@@ -27,6 +29,13 @@ pub fn run(site: Site) {
       }
     }
   }
+}
+
+// Samples that are still waiting for the disk can make a half hour seem to have gone quiet. They
+// don't hold it up if it was ready before they arrived, or endless repeats could keep it open.
+fn is_held_up(period: Period, site: Site) -> Bool {
+  Waiting.has_samples_for(period)
+    and not database.state().is_period_ready(period, Waiting.saved_until(), site.settle)
 }
 
 fn close(period: Period, seen: Progress, site: Site) {
@@ -63,12 +72,18 @@ pub fn run_marks(site: Site) {
     pause = check_interval
     for mark in database.state().ready_marks(Clock.now(), site) {
       if tasks.is_canceled() { return }
+      if is_mark_held_up(mark, site) { continue }
       tasks.isolated(() => close_mark(mark, site)) catch e {
         Log.line("can't close the mark at {mark.at}: {e}")
         pause = retry_interval
       }
     }
   }
+}
+
+fn is_mark_held_up(mark: Mark, site: Site) -> Bool {
+  Waiting.has_readings_for(mark)
+    and not database.state().is_mark_ready(mark, Waiting.saved_until(), site)
 }
 
 fn close_mark(mark: Mark, site: Site) {

@@ -11,10 +11,12 @@ import server/listener
 import server/saved_state
 import ./closing
 import ./intake
+import ./saving
 import ./signing { Trust }
 import ./site { Site }
 import ./state { database }
 import ./talk
+import ./unsaved { Unsaved, Waiting }
 
 // Measures how much carbon a forest takes in each half hour.
 data Options is cli.Cli {
@@ -24,8 +26,14 @@ data Options is cli.Cli {
   site: Site,
 }
 
-fn serve(options: Options, trust: Trust) {
-  socket = net.listen_udp(options.samples.host, options.samples.port)
+fn collect(options: Options, trust: Trust) {
+  with Waiting = Unsaved() {
+    intake.read_during(options.samples, trust, options.site.heights(), () => serve(options))
+    saving.save_the_rest()
+  }
+}
+
+fn serve(options: Options) {
   has_listened = listener.serve(
     options.listen.host,
     options.listen.port,
@@ -35,7 +43,7 @@ fn serve(options: Options, trust: Trust) {
     talk.send_goodbye,
     background: () => {
       _ = tasks.all(
-        () => intake.run(socket, trust, options.site.heights()),
+        () => saving.run(),
         () => closing.run(options.site),
         () => closing.run_marks(options.site),
       )
@@ -52,6 +60,6 @@ fn main() {
   trust = signing.trust_for(options.samples.host, settings.secret("TOWER_KEY"))
     else fail config.exit_error(2, "set TOWER_KEY, unless --samples is a loopback address")
   with saved_state.Store = database.open_in(options.data.path()) {
-    database.upkeep().run(() => serve(options, trust))
+    database.upkeep().run(() => collect(options, trust))
   }
 }

@@ -57,6 +57,18 @@ test "a shutdown saves the samples that have just arrived" {
   })
 }
 
+test "a shutdown saves all that's waiting, however many changes that takes" {
+  with_server(() => {
+    set_disk_fault(:full)
+    send_lines(List.filled(25_000, "gas 2000-01-01T00:00:00Z 400\n"))
+    wait(2s)
+    set_disk_fault(:ok)
+    send_sigterm()
+    start([])
+    expect ask("reader", "STATUS").has("too_old,25000")
+  })
+}
+
 test "samples that arrive while the disk is full are saved once there's room" {
   with_server(() => {
     set_disk_fault(:full)
@@ -586,6 +598,37 @@ test "samples wait through a save that's held up for two minutes" {
     status = ask("reader", "STATUS")
     for row in ["kept,3600", "repeated,0", "dropped,0"] { expect status.has(row) }
     expect noon_row()[2..8] == ["measured", "0.4497", "-20.80", "good", "", "100.0"]
+  })
+}
+
+test "neither a half hour nor a mark is closed without what waited through a stall" {
+  with_server("{profile_site} --rate 1", () => {
+    lines = waves.record(noon(), waves.breeze, rate: 1).lines()
+    send_lines(lines[..3500] + profile(noon(), levels_a) + profile(noon() + 29m, [100.0; 4]))
+    wait(2s)
+
+    // The save that stalls is for neither of them, so they seem to have gone quiet.
+    set_disk_fault(:slow(20s))
+    send_datagram("hello")
+    wait(1s + 250ms * each(0..6))
+    send_lines(lines[3500..] + profile(noon() + 30m, levels_b))
+    set_disk_fault(:ok)
+    wait(60s)
+    expect net_row(noon()) == breeze_row and noon_row()[7] == "100.0"
+  })
+}
+
+test "a logger that keeps repeating itself doesn't keep a half hour or a mark open" {
+  with_server("{profile_site} --rate 1", () => {
+    lines = profile(noon(), levels_a)
+      + profile(noon() + 30m, levels_b)
+      + waves.record(noon(), waves.breeze, rate: 1).lines()
+    send_lines(lines)
+    for _ in 0..1000 {
+      expect write_bytes("tower", lines[..9].join(""), 10ms).bytes().is_empty()
+    }
+
+    expect net_row(noon()) == breeze_row
   })
 }
 

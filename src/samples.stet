@@ -33,6 +33,7 @@ pub type Fate =
   | unreadable     // The datagram has a line that isn't a sample.
   | unsigned       // The datagram wasn't signed with the tower's key.
   | between_marks  // It's a profile reading that no mark can use.
+  | dropped        // There was no room for it.
 
 pub type Refusal = Fate where it is not :kept
 

@@ -192,11 +192,14 @@ fn State.keep_reading(edit self, sample: Sample<Level>, now: Moment) -> Fate {
 
 // A half hour is ready once its last gas has had time to leave the tube, and it has then had no
 // new sample for long enough.
+pub fn State.is_period_ready(self, period: Period, now: Moment, settle: Duration) -> Bool {
+  progress = @open.get(period) else return false
+  wait = if progress.shortfall is none { settle } else { max(settle, backlog_wait) }
+  now >= max(period.end() + longest_delay, progress.last_arrival) + wait
+}
+
 pub fn State.ready_to_close(self, now: Moment, settle: Duration) -> List<(Period, Progress)> {
-  @open.all().to_list().filter(((period, progress)) => {
-    wait = if progress.shortfall is none { settle } else { max(settle, backlog_wait) }
-    now >= max(period.end() + longest_delay, progress.last_arrival) + wait
-  })
+  @open.all().to_list().filter(((period, _)) => @is_period_ready(period, now, settle))
 }
 
 pub fn State.samples_of(self, period: Period) -> Samples {
@@ -244,7 +247,7 @@ pub fn State.close(edit self, period: Period, seen: Progress, outcome: Outcome) 
 
 // A mark is ready once its five minutes are over, and it has then had no new reading for long
 // enough.
-fn State.is_ready(self, mark: Mark, now: Moment, site: Site) -> Bool {
+pub fn State.is_mark_ready(self, mark: Mark, now: Moment, site: Site) -> Bool {
   progress = @open_marks.get(mark) else return false
   is_complete = progress.is_complete(site.heights())
   wait = if is_complete { site.settle } else { max(site.settle, backlog_wait) }
@@ -252,7 +255,7 @@ fn State.is_ready(self, mark: Mark, now: Moment, site: Site) -> Bool {
 }
 
 pub fn State.ready_marks(self, now: Moment, site: Site) -> List<Mark> {
-  @open_marks.all().keys().filter(mark => @is_ready(mark, now, site))
+  @open_marks.all().keys().filter(mark => @is_mark_ready(mark, now, site))
 }
 
 fn State.readings_of(self, mark: Mark) -> List<Level> {
@@ -270,7 +273,7 @@ pub fn State.close_mark(edit self, mark: Mark, now: Moment, site: Site) {
       or (other == mark and @closed_marks.row(mark) is not none)
   }
 
-  if not @is_ready(mark, now, site) { return }
+  if not @is_mark_ready(mark, now, site) { return }
   @closed_marks.insert(mark, profiles.calculate(@readings_of(mark), site.heights(), site.pressure))
   @open_marks.remove(mark)
   _ = @mark_seconds.remove_range(:under(mark))
