@@ -9,39 +9,10 @@ import settings
 import tasks
 import time
 import /demo/forest { Weather }
+import ./collector { ask, becomes_true }
 
-fn start_collector(port: net.Port) -> exec.Child {
-  program = Env.get("PROGRAM") else panic("PROGRAM isn't set")
-  options = "--samples 127.0.0.1:{port} --listen 127.0.0.1:{port} --data data --utc-offset 0"
-    + " --rate 50 --tube-delay 15s --delay-margin 15s --settle 10s"
-    + " --profile-heights 1,2,3,4,5,6,7,8,9,10,11,12"
-  command = exec.any_program(program, options.words().map(word => "{word}"))
-  :started(server) = exec.start(command, exec.Start { output: :pipe, error: :inherit })
-    else panic("the collector didn't start")
-  if Exec.stream(server, :output)?.next() is none { panic("the collector didn't start") }
-  server
-}
-
-// Returns the reply's lines.
-fn ask(port: net.Port, request: Str) -> List<Text> {
-  connection = net.connect("127.0.0.1", port)
-
-  // The second line makes the collector close the connection.
-  connection.add("{request}\nBYE\n".bytes)
-  var reply = List<u8>()
-  while connection.next() is some(bytes) { reply.extend(bytes) }
-  reply.utf8_lossy().trim_suffix("ERR unknown\n").lines().map(line => "{line}")
-}
-
-fn becomes_true<E>(limit: Duration, condition: fn() -> Bool fails E) -> Bool {
-  deadline = Clock.monotonic() + limit
-  while not condition() {
-    if Clock.monotonic() > deadline { return false }
-    _ = tasks.sleep(50ms)
-  }
-
-  true
-}
+const options = "--rate 50 --tube-delay 15s --delay-margin 15s --settle 10s"
+  + " --profile-heights 1,2,3,4,5,6,7,8,9,10,11,12"
 
 // A busy machine may drop datagrams, so each batch is sent until all of it has been kept.
 fn send(port: net.Port, lines: [Text], kept_before: Int) {
@@ -75,10 +46,10 @@ fn main() {
   day = time.date(Clock.now() - 48h)
   lines = forest.record(day.start_of_day(), Weather { rate: 50, delay: 27s }).lines()
 
-  first_run = start_collector(port)
+  first_run = collector.start(port, options)
   send(port, lines[..100_000], 0)
   _ = exec.stop(first_run, :kill, 10s)
-  server = start_collector(port)
+  server = collector.start(port, options)
   send(port, lines[100_000..], 100_000)
   send(port, full_mark(day.start_of_day(), 400), lines.size)
   send(port, full_mark(day.start_of_day() + 30m, 420), lines.size + 60_000)
@@ -105,5 +76,5 @@ fn main() {
     panic("wrong numbers of rows: {sizes}")
   }
 
-  if exec.stop(server, :term, 10s) is not :exited(0) { panic("the collector didn't stop cleanly") }
+  collector.stop(server)
 }
