@@ -1,6 +1,7 @@
 // These tests run the real main on a simulated network, disk and clock.
 import math { tau }
 import random
+import runtime
 import tasks
 import time
 import server/scenarios {
@@ -687,6 +688,35 @@ test "whatever the disk does, each line that's sent is counted once" (troubles: 
     status = ask("reader", "STATUS")
     expect count_in(status, "kept") == 2 * sent and count_in(status, "unreadable") == sent
     expect count_in(status, "repeated") == 0
+  })
+}
+
+type Cut = Size where it <= 3000  // lines that come first, which are too few to be measured
+
+test "wherever memory runs out, half hours still close, and what's dropped can be sent again" (
+  cut: Cut,
+) {
+  set_time_limit(120s)
+  with_server("{profile_site} --rate 1", () => {
+    earlier = waves.record(noon() - 1h, waves.breeze, rate: 1).lines()
+    lines = waves.record(noon(), waves.breeze, rate: 1).lines()
+    later = lines[..2000] + profile(noon(), levels_a) + lines[2000..]
+    send_lines(earlier + later[..cut])
+    wait(2s)
+
+    before = checkpoint()
+    runtime.simulate_memory_shortage(true)
+    send_and_settle(later + earlier[..10])
+    dropped = later.size - cut
+    status = ask("reader", "STATUS")
+    expect count_in(status, "dropped") == dropped and before.was_logged("dropped ")
+    expect count_in(status, "repeated") == cut + 10
+    expect total_for("TOTAL {past_day()}").starts_with("incomplete,,0.4497,0.0000,1,")
+
+    runtime.simulate_memory_shortage(false)
+    send_and_settle(later + profile(noon() + 30m, levels_b))
+    expect net_row(noon()) == breeze_row and noon_row()[7] == "100.0"
+    expect count_in(ask("reader", "STATUS"), "dropped") == dropped
   })
 }
 
