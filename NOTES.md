@@ -36,6 +36,7 @@
 17. A half hour in light wind, or whose air is still along the wind, is never reported as measured.
 18. Short of a crash, or a stop while it can't save, every sample that the collector reads ends up in
     a count of STATUS.
+19. With 128 MB of memory or more, no backlog ends the collector, or stops half hours from closing.
 
 ## Other rules
 ### Samples
@@ -50,6 +51,9 @@
 - Samples are saved about once a second, so a crash can lose the latest. While saves fail or
   stall, up to 200,000 wait in memory, including any that were sent twice. Later ones are `dropped`,
   which reaches STATUS and the log with the next save. Requests may wait for the disk.
+- Only a sample or a reading that would have been kept is `dropped` for lack of memory, and it
+  doesn't start `--settle` again. As memory fills, readings are dropped first, then samples that would
+  open a half hour, and last those for one that's open.
 - If a failed save turns out to have worked, what was in it is counted twice in STATUS. Its samples
   are saved only once.
 - A spike is a run of up to 3 samples that's over 7 robust standard deviations from its neighbors,
@@ -64,7 +68,7 @@
   middle values, the median is the larger.
 - Gas from a half hour's first 30 s also goes to the one before, since it may have been in the tube.
   There it's held only to a median and a deviation of its own, and counts in `faulty_samples` if
-  it's removed. It's counted as kept if either half hour takes it.
+  it's removed. It's counted as kept if either half hour takes it, unless the other had no room.
 
 ### Half hours
 - The flux leaves out fast eddies that the tube smooths away. Only the net flux includes gas that

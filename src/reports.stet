@@ -42,8 +42,7 @@ fn table_of<T: csv.Csv>(rows: [T]) -> Text {
 data StatusRow is csv.Csv { name: Text, count: Int }
 
 fn status_rows(state: State) -> List<StatusRow> {
-  var rows =
-    Fate.all.map(fate => StatusRow { name: fate.name, count: state.fates.get(fate) else 0 })
+  var rows = Fate.all.map(fate => StatusRow { name: fate.name, count: state.count(fate) })
   rows.push(StatusRow { name: "open_periods", count: state.open.size() })
   rows.push(StatusRow { name: "closed_periods", count: state.closed.size() })
   rows

@@ -1,9 +1,10 @@
 // Saves the samples that are waiting, about once a second.
 import tasks
 import server/rules
+import ./room { Room }
 import ./samples { Arrival }
 import ./state { database }
-import ./unsaved { Waiting }
+import ./unsaved { Batch, Waiting }
 
 const save_interval = 1s
 const save_timeout = 10s
@@ -39,19 +40,27 @@ fn save_batch() -> Bool {
   batch = Waiting.oldest(max_batch_size, Clock.now())
 
   // A shutdown cancels this task, and that mustn't leave it unknown whether the batch was saved.
-  tasks.uncanceled(save_timeout, () => database.change(rules.no_caller(), (state, tx) => {
-    for arrival in batch.samples { state.receive(arrival, tx.now) }
-    for arrival in batch.readings { state.receive(arrival, tx.now) }
-    for reason, count in batch.refusals { state.count_refused(reason, count) }
-  })) catch e {
+  dropped = tasks.uncanceled(save_timeout, () => commit(batch, room.left())) catch e {
     Log.line("can't save {Waiting.size()} samples: {e}")
     return false
   }
 
   Waiting.remove(batch)
-  if batch.refusals.get(:dropped) is some(dropped) {
+  if dropped > 0 {
     Log.line("dropped {dropped} samples that there was no room for")
   }
 
   true
+}
+
+// Returns how many were dropped, whether it was among those waiting or in memory.
+fn commit(batch: Batch, room_left: Room) -> Int {
+  database.change(rules.no_caller(), (state, tx) => {
+    if room_left is :for_nothing { tx.allow_when_full() }  // Only the counts can change.
+    dropped_before = state.count(:dropped)
+    for arrival in batch.samples { state.receive(arrival, tx.now, room_left) }
+    for arrival in batch.readings { state.receive(arrival, tx.now, room_left) }
+    for reason, count in batch.refusals { state.count_refused(reason, count) }
+    state.count(:dropped) - dropped_before
+  })
 }

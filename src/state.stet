@@ -7,6 +7,7 @@ import ./marks { Mark, MarkProgress }
 import ./outcomes { Outcome }
 import ./periods { Period }
 import ./profiles { MarkOutcome }
+import ./room { Room, takes_sample }
 import ./samples { Arrival, Co2, Fate, Level, Refusal, Sample, Wind }
 import ./site { longest_delay, Site }
 import ./subsequences { is_among }
@@ -58,18 +59,29 @@ pub State is saved_state.Stored {
 
 // ## Receiving
 
-pub fn State.receive(edit self, arrival: Arrival, now: Moment) {
+pub fn State.receive(edit self, arrival: Arrival, now: Moment, room: Room = :for_all) {
   // **Kept.** A sample that's counted as kept is saved, unchanged, in a half hour or a mark that
   // it belongs to.
-  claim if @kept_count() != (old self).kept_count() { @has_saved(arrival) }
+  claim if @count(:kept) != (old self).count(:kept) { @has_saved(arrival) }
 
-  // A timely one is saved in each of those that isn't closed and has a place for it.
+  // A timely one is saved in each of those that isn't closed and has a place for it, unless memory
+  // is too short.
   claim every period: Period {
     if (old self).has_place_for(arrival, period, now) {
-      @has_saved_in(period, arrival)
-        and @kept_count() == min((old self).kept_count() + 1, Int.max_value())
+      match room {
+        :for_all | :for_samples => @has_saved_in(period, arrival) and @has_counted(:kept, old self)
+        :for_open_periods => (old @open).row(period) is none or @has_saved_in(period, arrival)
+        :for_nothing => @has_counted(:dropped, old self)
+      }
     }
   }
+
+  // **Counted.** Whatever becomes of it, it's counted.
+  claim any fate: Fate { @has_counted(fate, old self) }
+
+  // **Full.** With no room, nothing is added, and no half hour or mark has to wait longer to close.
+  claim if room is :for_nothing { @has_same_periods(old self) }
+  claim if room is not :for_all { @has_same_marks(old self) }
 
   // A sample never takes the place of another.
   claim @has_all_samples_of(old self)
@@ -83,8 +95,11 @@ pub fn State.receive(edit self, arrival: Arrival, now: Moment) {
   // A timely profile reading is saved in its mark, if that has a place for it, and none is lost.
   claim every mark: Mark {
     if arrival is :profile(sample) and (old self).has_place_at(mark, sample, now) {
-      @has_saved_at(mark, sample)
-        and @kept_count() == min((old self).kept_count() + 1, Int.max_value())
+      if room is :for_all {
+        @has_saved_at(mark, sample) and @has_counted(:kept, old self)
+      } else {
+        @has_counted(:dropped, old self)
+      }
     }
   }
 
@@ -96,9 +111,9 @@ pub fn State.receive(edit self, arrival: Arrival, now: Moment) {
   claim if arrival is :profile(_) { @has_same_periods(old self) } else { @has_same_marks(old self) }
 
   fate = match arrival {
-    :wind(sample) => @keep_wind(sample, now)
-    :gas(sample) => @keep_gas(sample, now)
-    :profile(sample) => @keep_reading(sample, now)
+    :wind(sample) => @keep_wind(sample, now, room)
+    :gas(sample) => @keep_gas(sample, now, room)
+    :profile(sample) => @keep_reading(sample, now, room)
     :refused(reason) => reason
   }
 
@@ -109,26 +124,34 @@ pub fn State.count_refused(edit self, reason: Refusal, count: Int) {
   @fates.get_or_insert(reason, 0) += count
 }
 
+pub fn State.count(self, fate: Fate) -> Int { @fates.get(fate) else 0 }
+
 fn clock_fault(at: Moment, now: Moment) -> Fate? {
   if at < now - max_age { return :too_old }
   if at > now + max_lead { :in_future } else { none }
 }
 
-fn State.keep_wind(edit self, sample: Sample<Wind>, now: Moment) -> Fate {
+fn State.keep_wind(edit self, sample: Sample<Wind>, now: Moment, room: Room) -> Fate {
   if clock_fault(sample.at, now) is some(fault) { return fault }
-  @keep(periods.containing(sample.at), sample.at, now, second => insert(edit second.wind, sample))
+  @keep(
+    periods.containing(sample.at),
+    sample.at,
+    now,
+    room,
+    second => insert(edit second.wind, sample),
+  )
 }
 
 // Gas that's read just after a half hour begins may have entered the tube in the one before, so
-// both get it.
-fn State.keep_gas(edit self, sample: Sample<Co2>, now: Moment) -> Fate {
+// both get it. If either has no room, it's counted as dropped, since it's worth sending again.
+fn State.keep_gas(edit self, sample: Sample<Co2>, now: Moment, room: Room) -> Fate {
   if clock_fault(sample.at, now) is some(fault) { return fault }
   own = periods.containing(sample.at)
   earliest = periods.containing(sample.at - longest_delay)
-  fate = @keep(own, sample.at, now, second => insert(edit second.gas, sample))
+  fate = @keep(own, sample.at, now, room, second => insert(edit second.gas, sample))
   if earliest == own { return fate }
-  earlier_fate = @keep(earliest, sample.at, now, second => insert(edit second.gas, sample))
-  if earlier_fate is :kept { :kept } else { fate }
+  earlier_fate = @keep(earliest, sample.at, now, room, second => insert(edit second.gas, sample))
+  if fate is not :dropped and earlier_fate is :kept | :dropped { earlier_fate } else { fate }
 }
 
 fn State.keep(
@@ -136,6 +159,7 @@ fn State.keep(
   period: Period,
   at: Moment,
   now: Moment,
+  room: Room,
   add: fn(edit Samples) -> Fate,
 ) -> Fate {
   if @closed.has(period) { return :late }
@@ -144,6 +168,7 @@ fn State.keep(
   var second = @seconds.get(key) else Samples {}
   fate = add(edit second)
   if fate is not :kept { return fate }
+  if not takes_sample(room, @open.has(period)) { return :dropped }
 
   @seconds.put(key, second)
   sample_count = (@open.get(period)?.sample_count else 0) + 1
@@ -166,7 +191,7 @@ fn insert<T: Plain>(edit sorted: List<Sample<T>>, sample: Sample<T>) -> Fate {
   :kept
 }
 
-fn State.keep_reading(edit self, sample: Sample<Level>, now: Moment) -> Fate {
+fn State.keep_reading(edit self, sample: Sample<Level>, now: Moment, room: Room) -> Fate {
   if clock_fault(sample.at, now) is some(fault) { return fault }
   mark = marks.containing(sample.at) else return :between_marks
   if @closed_marks.has(mark) { return :late }
@@ -179,6 +204,7 @@ fn State.keep_reading(edit self, sample: Sample<Level>, now: Moment) -> Fate {
   }
 
   if second.size >= max_samples_per_second { return :crowded }
+  if not room.takes_reading() { return :dropped }
   second.push(sample)
   @mark_seconds.put(key, second)
 
@@ -285,7 +311,9 @@ spec fn State.saved_in(self, period: Period, second: Moment) -> Samples {
   @seconds.row((period, second)) else Samples {}
 }
 
-spec fn State.kept_count(self) -> Int { @fates.get(:kept) else 0 }
+spec fn State.has_counted(self, fate: Fate, before: State) -> Bool {
+  @count(fate) == min(before.count(fate) + 1, Int.max_value())
+}
 
 // Wind belongs to the half hour that holds its time. So does gas, and in the first 30 s it also
 // belongs to the one before.

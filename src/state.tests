@@ -286,3 +286,46 @@ test "a change that alters or removes a closed mark is refused" {
   saved_state.run_rules(before, after, edit tx)
   expect tx.broken_rule is not none
 }
+
+// ## Room
+
+test "as memory fills, readings are dropped first, and an open half hour's samples last" {
+  (room, fates) = each(
+    (Room.for_all, [Fate.kept, :kept, :kept]),
+    (Room.for_samples, [Fate.dropped, :kept, :kept]),
+    (Room.for_open_periods, [Fate.dropped, :dropped, :kept]),
+    (Room.for_nothing, [Fate.dropped, :dropped, :dropped]),
+  )
+  for index, arrival in [reading_at(now), wind_at(now - 40m), gas_at(now - 9m)] {
+    var state = State {}
+    state.receive(wind_at(now - 10m), now)
+    state.receive(arrival, now, room)
+    expect state.count(fates[index]) == if fates[index] is :kept { 2 } else { 1 }
+  }
+}
+
+test "only what would have been kept is dropped, and that doesn't keep a half hour open" {
+  var state = State {}
+  state.receive(gas_at(now - 40m), now)
+  state.close_all(now + 1h)
+  state.receive(gas_at(now - 10m), now + 1h)
+  sent = [gas_at(now - 10m), gas_at(now - 41m), gas_at(now + 2h), reading_at(now - 15m)]
+  for arrival in sent[..] + [gas_at(now - 9m)] { state.receive(arrival, now + 61m, :for_nothing) }
+  for fate in [Fate.repeated, :late, :in_future, :between_marks, :dropped] {
+    expect state.count(fate) == 1
+  }
+
+  expect state.ready_to_close(now + 62m, 2m).size == 1
+}
+
+test "gas that only one of its half hours has room for is dropped, and is kept when it's sent again" {
+  var state = State {}
+  state.receive(wind_at(now + each(-1m, 1m)), now)
+  state.receive(gas_at(now), now, :for_open_periods)
+  expect state.fates == Map.of_pairs([(Fate.kept, 1), (Fate.dropped, 1)])
+  state.receive(gas_at(now), now)
+  expect state.count(:kept) == 2
+  for period in [last_period, Period { start: now }] {
+    expect state.samples_of(period).gas.size == 1
+  }
+}
