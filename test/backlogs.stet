@@ -13,9 +13,9 @@ pub data Counts { measured: Int, pending: Int }
 
 pub fn six_days_back() -> Moment { time.date(Clock.now() - 24h * 6).start_of_day() }
 
-pub fn Backlog.start_collector(self, settle: Str) -> exec.Child {
-  memory = exec.EnvVar { name: "STET_MEMORY", value: "128M" }
-  collector.start(@port, "--rate {min(@rate, 50)} --settle {settle}", [memory])
+pub fn Backlog.start_collector(self, settle: Str, memory: Setting = "128M") -> exec.Child {
+  limit = exec.EnvVar { name: "STET_MEMORY", value: memory }
+  collector.start(@port, "--rate {min(@rate, 50)} --settle {settle}", [limit])
 }
 
 // Sends the `part` of each half hour in turn, in datagrams of 400 lines with a `pause` after each.
