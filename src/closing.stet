@@ -6,12 +6,16 @@ import server/rules
 import ./exchange
 import ./marks { Mark }
 import ./periods { Period }
+import ./room
 import ./site { Site }
 import ./state { database, Progress, State }
 import ./unsaved { Waiting }
 
 const check_interval = 1s
 const retry_interval = 30s
+
+// Closing a large half hour was measured to take about 115 bytes for each of its samples.
+const memory_per_sample = 128
 
 // Runs until it's canceled.
 pub fn run(site: Site) {
@@ -21,9 +25,7 @@ pub fn run(site: Site) {
     for (period, seen) in database.state().ready_to_close(Clock.now(), site.settle) {
       if tasks.is_canceled() { return }
       if is_held_up(period, site) { continue }
-
-      // A panic leaves this half hour open, and doesn't stop the others or the intake.
-      tasks.isolated(() => close(period, seen, site)) catch e {
+      close_somehow(period, seen, site) catch e {
         Log.line("can't close the half hour from {period.start}: {e}")
         pause = retry_interval
       }
@@ -38,7 +40,20 @@ fn is_held_up(period: Period, site: Site) -> Bool {
     and not database.state().is_period_ready(period, Waiting.saved_until(), site.settle)
 }
 
-fn close(period: Period, seen: Progress, site: Site) {
+// A panic leaves this half hour open, and doesn't stop the others or the intake. But the runtime
+// stops isolated work once three quarters of the memory is in use, and only closing can free any.
+// So it's then done in this task, which isn't held to that, though saves and requests have to wait.
+fn close_somehow(period: Period, seen: Progress, site: Site) {
+  tasks.isolated(() => close(period, seen, site, is_apart: true)) catch tasks.StopReport(stop) {
+    if stop.reason is not :memory or not room.can_spare(seen.sample_count * memory_per_sample) {
+      fail stop
+    }
+
+    close(period, seen, site, is_apart: false)
+  }
+}
+
+fn close(period: Period, seen: Progress, site: Site, is_apart: Bool) {
   // What's saved for a half hour was calculated from its own samples, with the site's settings.
   claim before exchange.calculate(calculated, wind, gas, settings) {
     calculated == period
@@ -56,8 +71,13 @@ fn close(period: Period, seen: Progress, site: Site) {
 
   raw = database.state().samples_of(period)
 
-  // This is on another thread, so that datagrams are still read meanwhile.
-  outcome = cores.compute(() => exchange.calculate(period, raw.wind, raw.gas, site)) else return
+  outcome = if is_apart {
+    // This is on another thread, so that saves and requests go on meanwhile.
+    cores.compute(() => exchange.calculate(period, raw.wind, raw.gas, site)) else return
+  } else {
+    exchange.calculate(period, raw.wind, raw.gas, site)
+  }
+
   database.change(rules.no_caller(), (state, tx) => {
     tx.allow_when_full()  // Closing is what makes room.
     state.close(period, seen, outcome)

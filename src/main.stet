@@ -28,9 +28,17 @@ data Options is cli.Cli {
 
 fn collect(options: Options, trust: Trust) {
   with Waiting = Unsaved() {
-    intake.read_during(options.samples, trust, options.site.heights(), () => serve(options))
+    intake.read_during(options.samples, trust, options.site.heights(), () => {
+      tasks.cancel_when(() => serve(options), () => save_and_close(options.site))
+    })
+
     saving.save_the_rest()
   }
+}
+
+// This isn't the listener's background work, which ends the process if it's short of memory.
+fn save_and_close(site: Site) {
+  _ = tasks.all(() => saving.run(), () => closing.run(site), () => closing.run_marks(site))
 }
 
 fn serve(options: Options) {
@@ -41,13 +49,6 @@ fn serve(options: Options) {
     port => Console.line("listening on {options.listen.line_with_port(port)}"),
     connection => talk.handle_connection(edit connection, options.site),
     talk.send_goodbye,
-    background: () => {
-      _ = tasks.all(
-        () => saving.run(),
-        () => closing.run(options.site),
-        () => closing.run_marks(options.site),
-      )
-    },
   )
   if not has_listened { tasks.quit(1) }
 }

@@ -36,6 +36,19 @@ pub type Request =
   | net_total(Days)
   | export(Days)
 
+pub fn Request.day_count(self) -> Int {
+  match self {
+    :status => 0
+    :periods(days)
+      | :days(days)
+      | :total(days)
+      | :export(days)
+      | :net_periods(days)
+      | :net_days(days)
+      | :net_total(days) => time.days_between(days.first, days.last) + 1
+  }
+}
+
 // The client gets "ERR" and the case's name.
 pub type Rejection =
   | unknown  // There's no such request.
@@ -76,3 +89,4 @@ expect parse("NET PERIODS 2028-01-01 2029-01-01") fails :long
 expect parse("NET") fails :unknown
 expect parse("NET NET PERIODS 2027-01-01") fails :unknown
 expect parse("NET EXPORT 2027-01-01") fails :unknown
+expect parse("NET TOTAL 2028-01-01 2028-12-31").day_count() == 366

@@ -10,6 +10,10 @@ import ./state { database }
 const max_line_size = 256
 const largest_report_memory = 16 << 20
 
+// A report that's this short takes too little memory to wait for, so it's answered even when a
+// backlog has left none to reserve. A backlog's 7 days touch this many dates.
+const max_small_report_days = 8
+
 pub const options: listener.Options = listener.Options {
   idle_timeout: 5m,
   request_read_timeout: 30s,
@@ -29,10 +33,13 @@ pub fn handle_connection(edit connection: listener.Connection, site: Site) {
       continue
     }
 
-    if request is not :status { connection.reserve_memory(largest_report_memory) }
+    if request.day_count() > max_small_report_days {
+      connection.reserve_memory(largest_report_memory)
+    }
+
     (state, now) = (database.state(), Clock.now())
 
-    // A year's report takes a while, and datagrams have to be read meanwhile.
+    // A year's report takes a while, and samples have to be saved meanwhile.
     reply = cores.compute(() => reports.answer(state, request, now, site))
       else fail listener.EndReason.aborted
     connection.send(reply)
