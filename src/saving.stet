@@ -37,6 +37,11 @@ pub fn save_the_rest() {
 // Returns false if the samples may not have been saved. They then go on waiting, since saving one
 // twice does no harm.
 fn save_batch() -> Bool {
+  // Nothing stops waiting until the change that saves it has succeeded.
+  claim before Waiting.remove(removed) {
+    any commit(saved, _) returned _ { identical(saved, removed) }
+  }
+
   batch = Waiting.oldest(max_batch_size, Clock.now())
 
   // A shutdown cancels this task, and that mustn't leave it unknown whether the batch was saved.

@@ -81,6 +81,9 @@ pub fn Unsaved.is_empty(self) -> Bool { @size() == 0 and @refusals.is_empty() }
 
 // Up to `count` samples, as many readings, and all of the refusals.
 pub fn Unsaved.oldest(self, count: Size, now: Moment) -> Batch {
+  claim identical(result.samples[..], @samples[..min(count, @samples.size)])
+  claim identical(result.readings[..], @readings[..min(count, @readings.size)])
+
   Batch {
     samples: @samples.first_items(count),
     readings: @readings.first_items(count),
