@@ -1,10 +1,12 @@
 # Notes
 
 ## Open questions
-- **Should EXPORT carry estimates, with a column that labels them?** Its ticket has `FC` and `NEE` as
-  the `flux` in PERIODS and the `net_flux` in NET PERIODS, which are estimates in a `filled` row. But
-  its header has no place for a label, so an estimate would reach a flux network as a measurement,
-  against rules 1 to 3 and 13. Those rules are kept, and such a cell is `-9999`.
+- **Should profile readings have memory of their own, for rule 14?** Samples and readings share it.
+  Readings are dropped first, so they can't fill it by themselves. But those that were kept leave a
+  large backlog less room, so more of its samples have to be sent again.
+- **Should a backlog that can't be finished give way to live samples?** Half hours with too few
+  samples stay open for a day. So a backlog of wind alone can keep the memory full, and live samples
+  dropped, for that long.
 
 ## Rules that must always hold
 1. A half hour with still air is never reported as measured.
@@ -37,6 +39,7 @@
 18. Short of a crash, or a stop while it can't save, every sample that the collector reads ends up in
     a count of STATUS.
 19. With 128 MB of memory or more, no backlog ends the collector, or stops half hours from closing.
+20. EXPORT keeps its header and carries no estimates.
 
 ## Other rules
 ### Samples
@@ -52,8 +55,10 @@
   stall, up to 200,000 wait in memory, including any that were sent twice. Later ones are `dropped`,
   which reaches STATUS and the log with the next save. Requests may wait for the disk.
 - Only a sample or a reading that would have been kept is `dropped` for lack of memory, and it
-  doesn't start `--settle` again. As memory fills, readings are dropped first, then samples that would
-  open a half hour, and last those for one that's open.
+  doesn't start `--settle` again. As memory fills, readings are dropped first, then samples that
+  would open a half hour, and last those for one that's open.
+- A half hour that has 90% of its samples closes as usual, even if the rest were dropped. Those are
+  then `late` if they're sent again. The same goes for a mark that has every height.
 - If a failed save turns out to have worked, what was in it is counted twice in STATUS. Its samples
   are saved only once.
 - A spike is a run of up to 3 samples that's over 7 robust standard deviations from its neighbors,

@@ -51,6 +51,21 @@ That height has to be in `--profile-heights`, which lists 1 to 12 rising ones, a
 Unless `--samples` is a loopback address, set `TOWER_KEY` to a long random text. When it's set, each
 datagram has to begin with a line that has the HMAC-SHA-256 of the rest under that key, in hex.
 
+## Backlogs and memory
+A logger may send up to 7 days that it held back. Samples stay in memory until their half hour
+closes, so **a day's backlog needs about 55 MB** at 10 samples a second, and 265 MB at 50. The
+collector keeps room for its other work too. At 10 a second, give it 160 MB to take a day at once,
+and 95 MB more for each further day. Its limit is `STET_MEMORY`, as in `STET_MEMORY=160M`, or else
+the container's or the machine's. It needs at least 128 MB, which holds about 22 hours.
+
+A sample or a reading that there's no room for is dropped. **Live samples are dropped too while the
+memory is full.** Half hours still close and make room, so send the backlog again once nothing is
+pending, until no more is dropped. Send it in order of time, with both instruments together. Half
+hours with too few samples keep their memory for a day, in case the rest arrive.
+
+While the disk stalls or refuses writes, up to 200,000 samples and as many readings wait for it, and
+any more are dropped. Both kinds of drop are logged, and counted in the `dropped` row of STATUS.
+
 ## Faulty samples
 Stuck samples are removed first, then wild ones, and then spikes. Each counts as missing.
 
@@ -107,7 +122,7 @@ local, and a request may cover up to 366 days.
 | `TOTAL first [last]` | one total for all of those days |
 | `NET PERIODS`, `NET DAYS` or `NET TOTAL`, with the same dates | the same for the net flux |
 | `EXPORT first [last]` | one for each half hour, for other flux software (see "Export") |
-| `STATUS` | how many samples and readings were kept, and why the others weren't |
+| `STATUS` | how many samples and readings were kept, and why the others weren't, such as `dropped` |
 
 **`uptake` is in grams of carbon per m², and is positive when the forest takes carbon in.** `flux` is
 the same exchange in µmol/m²/s, with the field's usual sign, so it's negative then.
@@ -196,20 +211,25 @@ is *timely* if it's stamped at most 7 days ago and at most a minute ahead.
 - A sample that's counted as kept is saved, unchanged, in its half hour. Gas from the first 30 s is
   saved there, in the one before, or in both. Reading a sample from its line is only tested.
 - A timely sample is saved in each of those half hours that isn't closed, unless its instrument
-  already has a sample at that time, or 100 in that second.
+  already has a sample at that time, or 100 in that second, or there's no room in memory. With no
+  room at all, it's counted as dropped, and no half hour or mark changes. Judging how much room there
+  is, and that the collector then keeps running and closing half hours, are only tested.
+- Each sample or reading that's received into the saved data raises one of STATUS's counts.
 - Receiving a sample never removes another. Closing a half hour removes only its own, and only as
   its result is saved. That result is calculated from its own saved samples, with the site's
   settings. When it closes, and that a sample which arrives meanwhile keeps it open, are only tested.
 - Up to 200,000 samples can wait to be saved. No arrival pushes one out, and what's refused as it's
-  read takes no place. Saving them is only tested, and **they're lost if the collector runs out of
-  memory and exits** (bug 3 in REVIEWS.md).
+  read takes no place. One that has no place is counted as dropped, among what waits. Samples leave
+  oldest first, and only once the change that they were given to has succeeded. That this change
+  takes in all of them and those counts, and that reading goes on through a stall, are only tested.
 - No change to the saved data alters or removes a closed half hour. That's also checked at each
   save.
 
 **Saving profile readings**
 - A time's mark is the :00 or :30 that it's within 5 minutes of, if there's one.
 - A reading that's counted as kept is saved, unchanged, in its mark. A timely one is saved there
-  unless the mark is closed, or already has one at that time and height, or 100 in that second.
+  unless the mark is closed, or already has one at that time and height, or 100 in that second. If
+  memory has no room for readings, it's counted as dropped instead.
 - Receiving a reading never removes another. Closing a mark removes only its own, as its result is
   saved.
 - Up to 200,000 readings wait to be saved, in places apart from the samples'.
@@ -286,8 +306,9 @@ These proofs are about calls that return, and those on saved data rely on the st
 
 ## What's only tested
 Everything else. That includes the floating-point work (medians, deviations, spikes, tilt, delay,
-drift, friction velocity, flux and the gas in each layer), reading requests and passing them on, a
-row's other cells, writing the CSV, signatures, and surviving crashes.
+drift, mean wind, friction velocity, flux and the gas in each layer), the rule for a wrong clock,
+reading requests and passing them on, a row's other cells, writing the CSV, signatures, and
+surviving crashes. Scripts in test/ and slow/ send backlogs to the built collector with 128 MB.
 
 The tests use a plain model of the rules for stuck, wild and spiked samples, and one of storage.
 They try the limits for samples, pairs, delays, grades and closing on both sides of their edges.
