@@ -25,7 +25,7 @@ pub fn run(site: Site) {
     for (period, seen) in database.state().ready_to_close(Clock.now(), site.settle) {
       if tasks.is_canceled() { return }
       if is_held_up(period, site) { continue }
-      close_somehow(period, seen, site) catch e {
+      try_to_close(period, seen, site) catch e {
         Log.line("can't close the half hour from {period.start}: {e}")
         pause = retry_interval
       }
@@ -43,7 +43,7 @@ fn is_held_up(period: Period, site: Site) -> Bool {
 // A panic leaves this half hour open, and doesn't stop the others or the intake. But the runtime
 // stops isolated work once three quarters of the memory is in use, and only closing can free any.
 // So it's then done in this task, which isn't held to that, though saves and requests have to wait.
-fn close_somehow(period: Period, seen: Progress, site: Site) {
+fn try_to_close(period: Period, seen: Progress, site: Site) {
   tasks.isolated(() => close(period, seen, site, is_apart: true)) catch tasks.StopReport(stop) {
     if stop.reason is not :memory or not room.can_spare(seen.sample_count * memory_per_sample) {
       fail stop
