@@ -36,8 +36,8 @@
     begins.
 16. No cell of EXPORT is ever empty, and an absent value is never written as zero.
 17. A half hour in light wind, or whose air is still along the wind, is never reported as measured.
-18. Short of a crash, or a stop while it can't save, every sample that the collector reads ends up in
-    a count of STATUS.
+18. Short of a crash, or a stop while it can't save, every sample that the collector reads ends up
+    in a count of STATUS.
 19. With 128 MB of memory or more, no backlog ends the collector, or stops half hours from closing.
 20. EXPORT keeps its header and carries no estimates.
 
@@ -82,7 +82,7 @@
   Samples are too few if more than a tenth are missing.
 - It's also still if its friction velocity along the mean wind alone, or the standard deviation of
   the sensor's own w, is under that threshold. `ustar` is then the lesser of those two. Friction
-  along the wind counts whichever its sign.
+  along the wind counts by its size, whatever its sign.
 - A gap of over 1.5 times the time between samples counts as a loss, even if it's only jitter. So
   stamps that jitter by 0.4 of that time cost about a tenth of the coverage.
 - Raw samples are removed once their half hour is closed, so a changed setting or a new release's
@@ -122,7 +122,7 @@
   and all heights share one second's 100 places.
 - A reading with several faults is counted under the first of `implausible`, `too_old` or
   `in_future`, `between_marks`, `late`, `repeated` and `crowded`.
-- While saves fail or stall, up to 200,000 readings wait in memory, in places apart from the samples'.
+- While saves fail or stall, up to 200,000 readings wait in memory, apart from the samples.
 - A mark is closed once its 5 minutes have passed, and then `--settle` with no new reading. One that
   lacks a height stays open until a day passes with no new reading, and one with no readings stays
   open for a logger's backlog. Marks and half hours close independently.

@@ -105,10 +105,10 @@ the same line taken out. If updrafts and gas vary together over 1.1 times as str
 those, in either direction, no delay is found, and the half hour is `poor` and `delay_assumed`. A
 wrong clock can still pass by chance, especially if it's out by more than two minutes.
 
-**A sideways lean.** A sensor that leans across the wind takes sideways gusts for updrafts. So air is
-also still if its friction velocity along the mean wind alone is under `--still-below`. **Only a lean
-along the wind is corrected, so level the sensor.** In one test, a sideways lean of 5° turns a flux
-of -12.02 into -17.21, which is still `measured` and `good`, with a `tilt` of 0.0.
+**A sideways lean.** A sensor that leans across the wind takes sideways gusts for updrafts. So air
+is also still if its friction velocity along the mean wind alone is under `--still-below`. **Only a
+lean along the wind is corrected, so level the sensor.** In one test, a sideways lean of 5° turns a
+flux of -12.02 into -17.21, which is still `measured` and `good`, with a `tilt` of 0.0.
 
 ## Reading results
 A request is one line. The reply is `OK n`, a header and n rows, or else `ERR` and one of `unknown`,
@@ -212,16 +212,16 @@ is *timely* if it's stamped at most 7 days ago and at most a minute ahead.
   saved there, in the one before, or in both. Reading a sample from its line is only tested.
 - A timely sample is saved in each of those half hours that isn't closed, unless its instrument
   already has a sample at that time, or 100 in that second, or there's no room in memory. With no
-  room at all, it's counted as dropped, and no half hour or mark changes. Judging how much room there
-  is, and that the collector then keeps running and closing half hours, are only tested.
+  room at all, it's counted as dropped, and no half hour or mark changes. Judging how much room
+  there is, and that the collector then keeps running and closing half hours, are only tested.
 - Each sample or reading that's received into the saved data raises one of STATUS's counts.
 - Receiving a sample never removes another. Closing a half hour removes only its own, and only as
   its result is saved. That result is calculated from its own saved samples, with the site's
   settings. When it closes, and that a sample which arrives meanwhile keeps it open, are only tested.
 - Up to 200,000 samples can wait to be saved. No arrival pushes one out, and what's refused as it's
-  read takes no place. One that has no place is counted as dropped, among what waits. Samples leave
-  oldest first, and only once the change that they were given to has succeeded. That this change
-  takes in all of them and those counts, and that reading goes on through a stall, are only tested.
+  read takes no place. One that finds no place is counted as dropped. Samples stop waiting oldest
+  first, and only once their save has succeeded. Passing them from a datagram to that save, getting
+  the counts into STATUS, and reading on through a stall are only tested.
 - No change to the saved data alters or removes a closed half hour. That's also checked at each
   save.
 

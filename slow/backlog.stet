@@ -1,5 +1,5 @@
 // Sends backlogs of several shapes to a collector with 128 MB, again and again until none of one is
-// dropped. Each has to end with every half hour measured. This takes about a quarter of an hour:
+// dropped. Each has to end with every half hour measured. This takes about ten minutes:
 //
 //     stet build && stet build slow/backlog.stet -o tmp/backlog
 //     cd "$(mktemp -d)" && PROGRAM="$OLDPWD/tmp/main" PORT=7000 "$OLDPWD/tmp/backlog"
