@@ -1,45 +1,34 @@
 # Notes
 
-## Open questions
-- **Should profile readings have memory of their own, for rule 14?** Samples and readings share it.
-  Readings are dropped first, so they can't fill it by themselves. But those that were kept leave a
-  large backlog less room, so more of its samples have to be sent again.
-- **Should a backlog that can't be finished give way to live samples?** Half hours with too few
-  samples stay open for a day. So a backlog of wind alone can keep the memory full, and live samples
-  dropped, for that long.
-
 ## Rules that must always hold
-1. A half hour with still air is never reported as measured.
+1. A half hour is never reported as measured if its air is still, in all or along the wind, or if its
+   wind is light.
 2. A half hour with too few sound samples is never reported as measured. A sample that's stuck,
    wild or a spike counts as missing.
 3. A filled-in half hour is labeled wherever it appears, and every total says how much was filled in.
+   EXPORT has no labels, so it carries no estimates.
 4. Samples are paired by their corrected times, so a lost, repeated or overtaken packet never shifts
    the rest.
 5. A total is exactly the sum of its half hours, and a gap is never counted as zero.
 6. Once a half hour is closed, what was measured in it never changes, and no crash loses it.
-7. A sample that's counted as kept belongs to one of the half hours that PERIODS lists, however its
-   time is written. A profile reading that's counted as kept belongs to one of their marks.
-8. A wind sample that's wild, or stuck within its half hour, has no part in any half hour's friction
-   velocity, tilt, delay or flux.
+7. Short of a crash, or a stop while it can't save, every sample that the collector reads ends up in
+   a count of STATUS. One that's counted as kept belongs to one of the half hours that PERIODS
+   lists, however its time is written, and a kept profile reading belongs to one of their marks.
+8. A sample that's wild, or stuck within its half hour, has no part in any friction velocity, tilt,
+   delay or flux. For gas past a half hour's end, it's that 30 s which says what's wild.
 9. With the same samples kept, a steady drift in the gas changes neither flux nor grade, beyond
    rounding.
-10. A wild gas sample has no part in any delay or flux. Past a half hour's end, it's that 30 s which
-    says what's wild.
-11. A poor half hour's own flux is never part of a total or an estimate.
-12. Neighboring half hours share one set of levels at their mark, which never changes once it's
+10. A poor half hour's own flux is never part of a total or an estimate.
+11. Neighboring half hours share one set of levels at their mark, which never changes once it's
     closed. So over any unbroken run of storages, gas that builds up and leaves again adds to zero,
     beyond rounding.
-13. A net flux is reported as measured only if both its flux and its storage were. Unknown storage is
+12. A net flux is reported as measured only if both its flux and its storage were. Unknown storage is
     never counted as zero.
-14. Profile readings never change an answer to plain PERIODS, DAYS or TOTAL.
-15. In EXPORT, every half hour of the dates has exactly one row, and each row ends where the next
-    begins.
-16. No cell of EXPORT is ever empty, and an absent value is never written as zero.
-17. A half hour in light wind, or whose air is still along the wind, is never reported as measured.
-18. Short of a crash, or a stop while it can't save, every sample that the collector reads ends up
-    in a count of STATUS.
-19. With 128 MB of memory or more, no backlog ends the collector, or stops half hours from closing.
-20. EXPORT keeps its header and carries no estimates.
+13. With the same samples kept, profile readings never change an answer to plain PERIODS, DAYS or
+    TOTAL.
+14. In EXPORT, every half hour of the dates has exactly one row, and each row ends where the next
+    begins. No cell is ever empty, and an absent value is never written as zero.
+15. With 128 MB of memory or more, no backlog ends the collector, or stops half hours from closing.
 
 ## Other rules
 ### Samples
@@ -57,6 +46,7 @@
 - Only a sample or a reading that would have been kept is `dropped` for lack of memory, and it
   doesn't start `--settle` again. As memory fills, readings are dropped first, then samples that
   would open a half hour, and last those for one that's open.
+- Samples and readings share the memory, so readings that were kept leave a backlog less room.
 - A half hour that has 90% of its samples closes as usual, even if the rest were dropped. Those are
   then `late` if they're sent again. The same goes for a mark that has every height.
 - If a failed save turns out to have worked, what was in it is counted twice in STATUS. Its samples
