@@ -6,36 +6,23 @@ import tasks
 import time
 import server/scenarios {
   DiskFault, checkpoint, move_clock, power_loss, send_sigterm, set_disk_fault, start,
-  udp_connect_to, wait, write_bytes, write_file,
+  udp_connect_to, wait, write_bytes,
 }
 import /demo/forest { Weather }
 import ./history { levels_a, levels_b, levels_c }
 import ./periods
 import ./samples { Co2, Sample, Wind }
+import ./scenes/collector {
+  default_site, profile_site, quick_site, restart, start_with, with_old_data, with_server,
+}
+import ./scenes/reader { ask, count_in, exported, net_row, noon_and_total, noon_row, total_for }
+import ./scenes/tower {
+  breeze, breeze_from_a_to_b, breeze_row, gas_line, noon, past_day, profile, reading,
+  recorded_lines, send_and_settle, send_datagram, send_lines, storage_row,
+}
 import ./waves
 
 with scenarios
-
-const default_site = "--samples 127.0.0.1:8091 --listen 127.0.0.1:8090 --data data"
-const command_line = "{default_site} --rate 1 --settle 5s"
-
-fn with_server(options: Str = command_line, variables: [Str] = [], scenario: fn()) {
-  scenarios.run(main, settings: options.words().list() + variables, () => {
-    udp_connect_to("tower", 8091)
-    scenario()
-  })
-}
-
-fn send_datagram(text: Str, sender: Str = "tower") {
-  expect write_bytes(sender, text, 1ms).bytes().is_empty()
-}
-
-// Returns the reply's lines. The connection stays open.
-fn ask(connection: Str, request: Str) -> List<Text> {
-  write_bytes(connection, "{request}\n", 10s).bytes().utf8_lossy().lines().map(line => "{line}")
-}
-
-fn gas_line(at: Moment) -> Text { "gas {time.format_ms(at)} 400\n" }
 
 test "every sample is accounted for, and what's saved survives a power failure" {
   with_server(() => {
@@ -126,7 +113,7 @@ test "while saves fail, a flood of what's refused doesn't cost the samples that 
 
 test "while saves fail, profile readings wait apart, and don't cost a sample its place" {
   set_time_limit(120s)
-  with_server("{command_line} --profile-heights 2", () => {
+  with_server("{quick_site} --profile-heights 2", () => {
     set_disk_fault(:full)
     send_lines(List.filled(200_001, "profile 2000-01-01T00:00:00Z 2 400\n"))
     wait(5s)
@@ -173,7 +160,7 @@ test "a half hour that was open at a restart is closed, and a late sample is ref
 }
 
 test "a mark that was open at a restart is closed, and a late reading is refused" {
-  with_server("{command_line} --profile-heights 2", () => {
+  with_server("{quick_site} --profile-heights 2", () => {
     at = periods.containing(Clock.now() - 1h).start
     send_datagram("profile {time.format_ms(at)} 2 400")
     wait(2s)
@@ -185,24 +172,6 @@ test "a mark that was open at a restart is closed, and a late reading is refused
     status = ask("reader", "STATUS")
     for row in ["kept,1", "late,1", "open_periods,0", "closed_periods,0"] { expect status.has(row) }
   })
-}
-
-// A day that's over, and recent enough to send samples for.
-fn past_day() -> time.Date { time.date(Clock.now() - 72h) }
-
-fn noon() -> Moment { past_day().start_of_day() + 16h }
-
-fn recorded_lines(start: Moment, weather: Weather = Weather {}) -> List<Text> {
-  forest.record(start, Weather { ..weather, rate: 1 }).lines()
-}
-
-fn send_lines(lines: [Text], sender: Str = "tower") {
-  for chunk in lines.chunks(600) { send_datagram(chunk.join(""), sender) }
-}
-
-// The cells of the row for the half hour from noon.
-fn noon_row(connection: Str = "reader") -> List<Text> {
-  ask(connection, "PERIODS {past_day()}")[26].split(',').map(cell => "{cell}")
 }
 
 test "a half hour is measured from datagrams that came out of order and twice" {
@@ -231,7 +200,7 @@ fn expect_row(lines: [Text], expected: Str, poor_flux: Str = "") {
 }
 
 test "a half hour that's stamped in microseconds is measured as if it weren't" {
-  lines = waves.record(noon(), waves.breeze).lines()
+  lines = breeze(noon())
   finer = List.filled_by(lines.size, i => lines[i].replace("Z", "{(i * 37 % 1000).zero_pad(3)}Z"))
   expect_row(each(lines, finer), "measured,-20.80,good,,100.0,0.507,4000,4.8,0")
 }
@@ -369,14 +338,6 @@ test "a burst of gas is left out, however long it lasts, but a smaller puff stay
   expect_row(air.lines(), row)
 }
 
-// The rows of PERIODS for noon and of DAYS, each without its dates.
-fn noon_and_total(date: time.Date) -> List<Text> {
-  [
-    ask("reader", "PERIODS {date}")[26].trim_prefix("{date},12:00,"),
-    ask("reader", "DAYS {date}")[2].trim_prefix("{date},{date},"),
-  ]
-}
-
 test "a poor half hour is missing, and is filled in once there's an estimate" {
   var air = waves.record(noon(), waves.calm)
   for index in 6000..7600 {
@@ -392,7 +353,7 @@ test "a poor half hour is missing, and is filled in once there's an estimate" {
       "incomplete,,0.0000,0.0000,0,1,0,48,0",
     ]
 
-    send_lines(waves.record(noon() - 24h, waves.breeze).lines())
+    send_lines(breeze(noon() - 24h))
     wait(130s)
     expect noon_and_total(past_day()) == [
       "filled,0.4497,-20.80,poor,steep delay_assumed,99.9,2.168,5000,17.7,0,1,-2.20",
@@ -456,13 +417,9 @@ test "a lean across the wind isn't corrected in air that's stirred" {
   expect_row(air.lines(), row)
 }
 
-// A release that left the drift in the flux saved this, from the two half hours of the test above.
-const old_data: [(Str, [u8])] = embed "../test/old_data/"
-
 test "an older release's poor half hour keeps its numbers, and is filled in" {
-  scenarios.run(main, autostart: false, () => {
-    for (name, contents) in old_data { write_file("data/{name}", contents) }
-    start(default_site.words().map(word => "{word}"))
+  with_old_data(() => {
+    start_with(default_site)
     expect noon_and_total(time.date(history.at("2027-01-07T16:00:00Z"))) == [
       "filled,0.4497,-20.80,poor,steep delay_assumed,99.9,2.168,5000,17.7,0,1,-2.23",
       "incomplete,,0.0000,0.4497,0,1,1,47,0",
@@ -471,9 +428,9 @@ test "an older release's poor half hour keeps its numbers, and is filled in" {
 }
 
 test "another site's time zone and pressure reach its rows and its totals" {
-  with_server("{command_line} --utc-offset 8 --pressure 50", () => {
+  with_server("{quick_site} --utc-offset 8 --pressure 50", () => {
     // Noon in Brazil is the next midnight there, and its air has half as much gas.
-    send_lines(waves.record(noon(), waves.breeze, rate: 1).lines())
+    send_lines(breeze(noon(), rate: 1))
     wait(10s)
     date = time.date(noon() + 24h)
     expect ask("reader", "PERIODS {date}")[2].starts_with("{date},00:00,measured,0.2248,-10.40,")
@@ -526,8 +483,7 @@ test "a closed half hour isn't changed by new samples or new settings" {
     row = noon_row()
     expect row[2] == "missing" and row[6] == "still_air"
 
-    send_sigterm()
-    start("{command_line} --still-below 0.1".words().map(word => "{word}"))
+    restart("{quick_site} --still-below 0.1")
     send_lines(recorded_lines(noon()))
     send_lines(recorded_lines(noon() + 30m, Weather { friction_velocity: 0.15 }))
     wait(10s)
@@ -589,7 +545,7 @@ test "a half hour isn't closed without the samples that waited for the disk" {
 
 test "samples wait through a save that's held up for two minutes" {
   with_server("{default_site} --rate 1", () => {
-    lines = waves.record(noon(), waves.breeze, rate: 1).lines()
+    lines = breeze(noon(), rate: 1)
     send_lines(lines[..2400])
     wait(2s)
     set_disk_fault(:slow(2m))
@@ -604,7 +560,7 @@ test "samples wait through a save that's held up for two minutes" {
 
 test "neither a half hour nor a mark is closed without what waited through a stall" {
   with_server("{profile_site} --rate 1", () => {
-    lines = waves.record(noon(), waves.breeze, rate: 1).lines()
+    lines = breeze(noon(), rate: 1)
     send_lines(lines[..3500] + profile(noon(), levels_a) + profile(noon() + 29m, [100.0; 4]))
     wait(2s)
 
@@ -621,9 +577,7 @@ test "neither a half hour nor a mark is closed without what waited through a sta
 
 test "a logger that keeps repeating itself doesn't keep a half hour or a mark open" {
   with_server("{profile_site} --rate 1", () => {
-    lines = profile(noon(), levels_a)
-      + profile(noon() + 30m, levels_b)
-      + waves.record(noon(), waves.breeze, rate: 1).lines()
+    lines = profile(noon(), levels_a) + profile(noon() + 30m, levels_b) + breeze(noon(), rate: 1)
     send_lines(lines)
     for _ in 0..1000 {
       expect write_bytes("tower", lines[..9].join(""), 10ms).bytes().is_empty()
@@ -655,11 +609,6 @@ type Spell = Size where it <= 130  // seconds
 
 // The disk is in one state for a while, and meanwhile some lines come in datagrams of their own.
 data Trouble { disk: Disk, seconds: Spell }
-
-fn count_in(status: [Text], name: Str) -> Int {
-  row = status.first_where(row => row.starts_with("{name},")) else panic("there's no such row")
-  row.trim_prefix("{name},").to_int() else panic("that isn't a count")
-}
 
 test "whatever the disk does, each line that's sent is counted once" (troubles: [Trouble; 3]) {
   set_time_limit(120s)
@@ -698,8 +647,8 @@ test "wherever memory runs out, half hours still close, and what's dropped can b
 ) {
   set_time_limit(120s)
   with_server("{profile_site} --rate 1", () => {
-    earlier = waves.record(noon() - 1h, waves.breeze, rate: 1).lines()
-    lines = waves.record(noon(), waves.breeze, rate: 1).lines()
+    earlier = breeze(noon() - 1h, rate: 1)
+    lines = breeze(noon(), rate: 1)
     later = lines[..2000] + profile(noon(), levels_a) + lines[2000..]
     send_lines(earlier + later[..cut])
     wait(2s)
@@ -763,44 +712,7 @@ test "the profile's heights have to rise, be in range and have two decimals at m
 
 // ## Net flux
 
-const profile_site = "{default_site} --settle 5s --profile-heights 2,10,30,40"
-const breeze_row = "measured,0.5926,-27.41,-20.80,-6.61,good,,"
 const no_storage_row = "missing,,,-20.80,,good,no_storage,"
-
-fn reading(at: Moment, height: Str, co2: F64) -> Text {
-  "profile {time.format_ms(at)} {height} {co2}\n"
-}
-
-fn profile(at: Moment, levels: [Co2], heights: [Str] = ["2", "10", "30", "40"]) -> List<Text> {
-  List.filled_by(heights.size, index => reading(at, heights[index], levels[index]))
-}
-
-fn breeze(start: Moment) -> List<Text> { waves.record(start, waves.breeze).lines() }
-
-fn breeze_from_a_to_b() -> List<Text> {
-  breeze(noon()) + profile(noon(), levels_a) + profile(noon() + 30m, levels_b)
-}
-
-fn send_and_settle(lines: [Text]) {
-  send_lines(lines)
-  wait(10s)
-}
-
-// The row of NET PERIODS for the half hour from `start`, from its status on.
-fn net_row(start: Moment, connection: Str = "reader") -> Text {
-  local = time.format_ms(start - 4h)
-  prefix = "{local[..10]},{local[11..16]},"
-  rows = ask(connection, "NET PERIODS {local[..10]}").filter(row => row.starts_with(prefix))
-  rows[0].trim_prefix(prefix)
-}
-
-// The first row of a reply, from its label on.
-fn total_for(request: Str) -> Text { ask("reader", request)[2].split(',').list()[2..].join(",") }
-
-fn restart(options: Str) {
-  send_sigterm()
-  start(options.words().map(word => "{word}"))
-}
 
 test "the net flux is the flux plus the storage, and a profile changes no plain answer" {
   with_server(profile_site, () => {
@@ -856,11 +768,10 @@ test "still air shows its own storage, and is filled in from another day's net f
 }
 
 test "a half hour from an older data folder gets its net flux once its last reading arrives" {
-  scenarios.run(main, autostart: false, () => {
-    for (name, contents) in old_data { write_file("data/{name}", contents) }
+  with_old_data(() => {
     at = history.at("2027-01-06T16:00:00Z")
     move_clock(at + 96h - Clock.now())
-    start(profile_site.words().map(word => "{word}"))
+    start_with(profile_site)
     udp_connect_to("tower", 8091)
 
     second = profile(at + 30m, levels_b)
@@ -917,8 +828,6 @@ test "every reading is accounted for, and one inlet is enough for a storage" {
   })
 }
 
-const storage_row = "missing,,,,-6.61,,no_samples,"
-
 // This runs many times, each with a different fault while the marks are being closed.
 test "whatever fails, two marks' saved readings become one storage" {
   with_server(profile_site, () => {
@@ -950,7 +859,7 @@ test "a mark isn't closed without the readings that waited for the disk" {
 test "while the tower and its profile send at once, no reader sees part of a net flux" {
   with_server("{profile_site} --rate 1", () => {
     udp_connect_to("profiler", 8091)
-    lines = waves.record(noon(), waves.breeze, rate: 1).lines()
+    lines = breeze(noon(), rate: 1)
     send_lines(lines[..1] + [reading(noon(), "2", 440.0)])
     wait(1s)
     (_, _, seen) = simulate(
@@ -977,11 +886,6 @@ test "while the tower and its profile send at once, no reader sees part of a net
 }
 
 // ## Export
-
-// The row of EXPORT for the half hour from noon, after its stamps.
-fn exported(connection: Str = "reader") -> Text {
-  ask(connection, "EXPORT {past_day()}")[26].split(',').list()[2..].join(",")
-}
 
 fn digits_of(date: time.Date) -> Text { "{date}".replace("-", "") }
 
