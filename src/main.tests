@@ -15,7 +15,7 @@ import ./samples { Co2, Sample, Wind }
 import ./scenes/collector {
   default_site, profile_site, quick_site, restart, start_with, with_old_data, with_server,
 }
-import ./scenes/reader { ask, count_in, exported, net_row, noon_and_total, noon_row, total_for }
+import ./scenes/reader { ask, expect_counts, row_in, rows_of }
 import ./scenes/tower {
   breeze, breeze_from_a_to_b, breeze_row, gas_line, noon, past_day, profile, reading,
   recorded_lines, send_and_settle, send_datagram, send_lines, storage_row,
@@ -31,8 +31,7 @@ test "every sample is accounted for, and what's saved survives a power failure" 
     wait(2s)
     power_loss()
     start([])
-    status = ask("reader", "STATUS")
-    for row in ["kept,1", "repeated,1", "unreadable,1", "in_future,1"] { expect status.has(row) }
+    expect_counts(["kept,1", "repeated,1", "unreadable,1", "in_future,1"])
   })
 }
 
@@ -41,7 +40,7 @@ test "a shutdown saves the samples that have just arrived" {
     send_datagram(gas_line(Clock.now()))
     send_sigterm()
     start([])
-    expect ask("reader", "STATUS").has("kept,1")
+    expect_counts(["kept,1"])
   })
 }
 
@@ -53,7 +52,7 @@ test "a shutdown saves all that's waiting, however many changes that takes" {
     set_disk_fault(:ok)
     send_sigterm()
     start([])
-    expect ask("reader", "STATUS").has("too_old,25000")
+    expect_counts(["too_old,25000"])
   })
 }
 
@@ -62,10 +61,10 @@ test "samples that arrive while the disk is full are saved once there's room" {
     set_disk_fault(:full)
     send_datagram(gas_line(Clock.now()))
     wait(5s)
-    expect ask("reader", "STATUS").has("kept,0")
+    expect_counts(["kept,0"])
     set_disk_fault(:ok)
     wait(5s)
-    expect ask("reader", "STATUS").has("kept,1")
+    expect_counts(["kept,1"])
   })
 }
 
@@ -76,7 +75,7 @@ test "samples are saved within about a second" {
     wait(1100ms)
     power_loss()
     start([])
-    expect ask("reader", "STATUS").has("kept,1")
+    expect_counts(["kept,1"])
   })
 }
 
@@ -91,7 +90,7 @@ test "while saves fail, 200,000 samples can wait, and no more" {
     wait(5s)
     set_disk_fault(:ok)
     wait(5s)
-    expect ask("reader", "STATUS").has("too_old,{saved}")
+    expect_counts(["too_old,{saved}"])
   })
 }
 
@@ -106,8 +105,7 @@ test "while saves fail, a flood of what's refused doesn't cost the samples that 
     wait(5s)
     set_disk_fault(:ok)
     wait(5s)
-    status = ask("reader", "STATUS")
-    for row in ["kept,2", "implausible,200001"] { expect status.has(row) }
+    expect_counts(["kept,2", "implausible,200001"])
   })
 }
 
@@ -121,14 +119,13 @@ test "while saves fail, profile readings wait apart, and don't cost a sample its
     wait(5s)
     set_disk_fault(:ok)
     wait(5s)
-    status = ask("reader", "STATUS")
-    for row in ["kept,1", "too_old,200000"] { expect status.has(row) }
+    expect_counts(["kept,1", "too_old,200000"])
   })
 }
 
 test "five minutes of silence close a connection" {
   with_server(() => {
-    expect ask("reader", "STATUS").has("kept,0")
+    expect_counts(["kept,0"])
     expect not write_bytes("reader", "", 299s).is_closed()
     expect write_bytes("reader", "", 2s).is_closed()
   })
@@ -149,13 +146,12 @@ test "a half hour that was open at a restart is closed, and a late sample is ref
     wait(2s)
     power_loss()
     start([])
-    expect ask("reader", "STATUS").has("open_periods,1")
+    expect_counts(["open_periods,1"])
     move_clock(25h)
     wait(10s)
     send_datagram(gas_line(at + 1s))
     wait(2s)
-    status = ask("reader", "STATUS")
-    for row in ["open_periods,0", "closed_periods,1", "late,1"] { expect status.has(row) }
+    expect_counts(["open_periods,0", "closed_periods,1", "late,1"])
   })
 }
 
@@ -169,8 +165,7 @@ test "a mark that was open at a restart is closed, and a late reading is refused
     wait(10s)
     send_datagram("profile {time.format_ms(at + 1s)} 2 400")
     wait(2s)
-    status = ask("reader", "STATUS")
-    for row in ["kept,1", "late,1", "open_periods,0", "closed_periods,0"] { expect status.has(row) }
+    expect_counts(["kept,1", "late,1", "open_periods,0", "closed_periods,0"])
   })
 }
 
@@ -179,30 +174,28 @@ test "a half hour is measured from datagrams that came out of order and twice" {
     lines = recorded_lines(noon())
     send_lines(lines.reversed() + lines[..600])
     wait(1s)  // Readers see only what's saved.
-    expect noon_row()[1..3] == ["12:00", "pending"]
+    expect row_in("PERIODS", noon()).cell("status") == "pending"
     wait(10s)
-    row = noon_row()
-    expect row[2] == "measured" and row[5] == "good" and row[7] == "100.0" and row[9] == "4000"
-    expect row[4].to_float() is some(flux) and (flux + 20.0).abs() < 0.1
+    row = row_in("PERIODS", noon())
+    expect row.cell("status") == "measured" and row.cell("grade") == "good"
+    expect row.cell("coverage") == "100.0" and row.cell("delay_ms") == "4000"
+    expect row.cell("flux").to_float() is some(flux) and (flux + 20.0).abs() < 0.1
   })
 }
 
-// Sends the half hour from noon to a collector with the default settings. `expected` is its row's
-// status, and then its cells from `flux` to `faulty_samples`. It has no `days_used`.
-fn expect_row(lines: [Text], expected: Str, poor_flux: Str = "") {
+// Sends the half hour from noon to a collector with the default settings, and checks its row.
+fn expect_row(lines: [Text], expected: Str) {
   with_server(default_site, () => {
     send_lines(lines)
     wait(130s)
-    row = noon_row()
-    expect "{row[2]},{row[4..12].join(",")}" == expected
-    expect row[12..] == ["", poor_flux]
+    expect row_in("PERIODS", noon()).values() == expected
   })
 }
 
 test "a half hour that's stamped in microseconds is measured as if it weren't" {
   lines = breeze(noon())
   finer = List.filled_by(lines.size, i => lines[i].replace("Z", "{(i * 37 % 1000).zero_pad(3)}Z"))
-  expect_row(each(lines, finer), "measured,-20.80,good,,100.0,0.507,4000,4.8,0")
+  expect_row(each(lines, finer), "measured,0.4497,-20.80,good,,100.0,0.507,4000,4.8,0,,")
 }
 
 test "a rough forest is measured with the default settings, from datagrams in any order" {
@@ -212,9 +205,10 @@ test "a rough forest is measured with the default settings, from datagrams in an
     rng.shuffle(edit lines)
     send_lines(lines)
     wait(130s)
-    row = noon_row()
-    expect row[2] == "measured" and row[5] == "good" and row[9] == "4300" and row[11] == "0"
-    expect row[4].to_float() is some(flux) and (flux + 20.0).abs() < 0.1
+    row = row_in("PERIODS", noon())
+    expect row.cell("status") == "measured" and row.cell("grade") == "good"
+    expect row.cell("delay_ms") == "4300" and row.cell("faulty_samples") == "0"
+    expect row.cell("flux").to_float() is some(flux) and (flux + 20.0).abs() < 0.1
   })
 }
 
@@ -222,9 +216,9 @@ test "the delay is found on a night when the gas builds up" {
   with_server(default_site, () => {
     send_lines(forest.record(noon(), Weather { flux: 6.0, correlation: 0.3, drift: 10.0 }).lines())
     wait(130s)
-    row = noon_row()
-    expect row[2] == "measured" and row[9] == "4000"
-    expect row[4].to_float() is some(flux) and (flux - 6.0).abs() < 0.1
+    row = row_in("PERIODS", noon())
+    expect row.cell("status") == "measured" and row.cell("delay_ms") == "4000"
+    expect row.cell("flux").to_float() is some(flux) and (flux - 6.0).abs() < 0.1
   })
 }
 
@@ -237,7 +231,7 @@ test "gas that builds up or falls steadily isn't taken for exchange, though the 
     air.gas[index].reading += per_second * t
   }
 
-  expect_row(air.lines(), "measured,-20.78,good,,100.0,0.507,4000,4.8,0")
+  expect_row(air.lines(), "measured,0.4493,-20.78,good,,100.0,0.507,4000,4.8,0,,")
 }
 
 test "a puff of gas in the next half hour doesn't change this one" {
@@ -246,7 +240,7 @@ test "a puff of gas in the next half hour doesn't change this one" {
     air.gas.push(Sample { at: noon() + 30m + 100ms * index, reading: Co2(450.0 + F64(index)) })
   }
 
-  expect_row(air.lines(), "measured,-20.80,good,,100.0,0.507,4000,4.8,0")
+  expect_row(air.lines(), "measured,0.4497,-20.80,good,,100.0,0.507,4000,4.8,0,,")
 }
 
 test "digits past the millisecond are dropped, and never rounded" {
@@ -256,8 +250,7 @@ test "digits past the millisecond are dropped, and never rounded" {
     send_datagram("gas {yesterday}T16:10:00.623999Z 400")
     send_datagram("wind {yesterday}T16:29:59.9999Z 3 0 0 27")
     wait(2s)
-    status = ask("reader", "STATUS")
-    for row in ["kept,2", "repeated,1", "open_periods,1"] { expect status.has(row) }
+    expect_counts(["kept,2", "repeated,1", "open_periods,1"])
   })
 }
 
@@ -267,7 +260,7 @@ test "a second of garbage doesn't make still air measured" {
     sample.reading = Wind { ..sample.reading, u: 20.0, w: 9.0 }
   }
 
-  expect_row(air.lines(), "missing,,,still_air,99.9,0.070,,,")
+  expect_row(air.lines(), "missing,,,,still_air,99.9,0.070,,,,,")
 }
 
 test "four samples of 99.99 don't make still air measured" {
@@ -276,12 +269,12 @@ test "four samples of 99.99 don't make still air measured" {
     sample.reading = Wind { ..sample.reading, u: 99.99, v: 99.99, w: 99.99 }
   }
 
-  expect_row(air.lines(), "missing,,,still_air,99.9,0.070,,,")
+  expect_row(air.lines(), "missing,,,,still_air,99.9,0.070,,,,,")
 }
 
 test "calm air that wanders isn't measured, though the sensor's zero is 3 cm/s out" {
   air = waves.record(noon(), waves.wandering)
-  expect_row(air.lines(), "missing,,,still_air,99.9,0.035,,,")
+  expect_row(air.lines(), "missing,,,,still_air,99.9,0.035,,,,,")
 }
 
 test "five seconds of garbage are left out of a breezy half hour" {
@@ -290,25 +283,25 @@ test "five seconds of garbage are left out of a breezy half hour" {
     sample.reading = Wind { ..sample.reading, u: 40.0, w: -20.0 }
   }
 
-  expect_row(air.lines(), "measured,-20.79,good,,99.7,0.507,4000,4.7,50")
+  expect_row(air.lines(), "measured,0.4495,-20.79,good,,99.7,0.507,4000,4.7,50,,")
 }
 
 test "a wind that really picks up isn't taken for garbage" {
   var air = waves.record(noon(), waves.breeze)
   for edit sample in air.wind[9000..] { sample.reading.u += 10.0 }
-  expect_row(air.lines(), "measured,-20.31,good,,100.0,1.016,4000,1.8,0")
+  expect_row(air.lines(), "measured,0.4391,-20.31,good,,100.0,1.016,4000,1.8,0,,")
 }
 
 test "a half hour whose vertical wind is frozen isn't measured" {
   var air = waves.record(noon(), waves.breeze)
   for edit sample in air.wind { sample.reading.w = 0.25 }
-  expect_row(air.lines(), "missing,,,too_few_samples,0.0,,,,")
+  expect_row(air.lines(), "missing,,,,too_few_samples,0.0,,,,,,")
 }
 
 test "a minute of frozen vertical wind is left out, and lowers the grade" {
   var air = waves.record(noon(), waves.breeze)
   for edit sample in air.wind[6000..6600] { sample.reading.w = 2.0 }
-  expect_row(air.lines(), "measured,-20.80,fair,spiky,96.6,0.507,4000,4.8,600")
+  expect_row(air.lines(), "measured,0.4497,-20.80,fair,spiky,96.6,0.507,4000,4.8,600,,")
 }
 
 test "ten minutes of frozen vertical wind aren't measured, though there's a spike every 8 s" {
@@ -317,21 +310,21 @@ test "ten minutes of frozen vertical wind aren't measured, though there's a spik
     air.wind[index].reading.w = if index % 80 == 40 { 9.0 } else { 0.5 }
   }
 
-  expect_row(air.lines(), "missing,,,too_few_samples,66.6,,,,")
+  expect_row(air.lines(), "missing,,,,too_few_samples,66.6,,,,,,")
 }
 
 test "two spikes in the gas are removed, though there's only one sample between them" {
   var air = waves.record(noon(), waves.breeze)
   level = each(425.0, 900.0)
   for index in [6050, 6051, 6053, 6054] { air.gas[index].reading = level }
-  expect_row(air.lines(), "measured,-20.79,good,,99.9,0.507,4000,4.8,4")
+  expect_row(air.lines(), "measured,0.4495,-20.79,good,,99.9,0.507,4000,4.8,4,,")
 }
 
 test "a burst of gas is left out, however long it lasts, but a smaller puff stays in" {
   (added, first, end, row) = each(
-    (60.0, 6040, 6060, "measured,-20.78,good,,99.8,0.507,4000,4.8,20"),
-    (15.0, 6040, 6060, "measured,-20.15,good,,100.0,0.507,4000,4.8,0"),
-    (90.0, 6050, 7250, "measured,-20.80,fair,spiky,93.3,0.507,4000,4.8,1200"),
+    (60.0, 6040, 6060, "measured,0.4493,-20.78,good,,99.8,0.507,4000,4.8,20,,"),
+    (15.0, 6040, 6060, "measured,0.4356,-20.15,good,,100.0,0.507,4000,4.8,0,,"),
+    (90.0, 6050, 7250, "measured,0.4497,-20.80,fair,spiky,93.3,0.507,4000,4.8,1200,,"),
   )
   var air = waves.record(noon(), waves.breeze)
   for edit sample in air.gas[first..end] { sample.reading += added }
@@ -348,17 +341,15 @@ test "a poor half hour is missing, and is filled in once there's an estimate" {
   with_server(default_site, () => {
     send_lines(air.lines())
     wait(130s)
-    expect noon_and_total(past_day()) == [
-      "missing,,,poor,steep delay_assumed,99.9,2.168,5000,17.7,0,,-2.20",
-      "incomplete,,0.0000,0.0000,0,1,0,48,0",
-    ]
+    expect row_in("PERIODS", noon()).values()
+      == "missing,,,poor,steep delay_assumed,99.9,2.168,5000,17.7,0,,-2.20"
+    expect row_in("DAYS", noon()).values() == "incomplete,,0.0000,0.0000,0,1,0,48,0"
 
     send_lines(breeze(noon() - 24h))
     wait(130s)
-    expect noon_and_total(past_day()) == [
-      "filled,0.4497,-20.80,poor,steep delay_assumed,99.9,2.168,5000,17.7,0,1,-2.20",
-      "incomplete,,0.0000,0.4497,0,1,1,47,0",
-    ]
+    expect row_in("PERIODS", noon()).values()
+      == "filled,0.4497,-20.80,poor,steep delay_assumed,99.9,2.168,5000,17.7,0,1,-2.20"
+    expect row_in("DAYS", noon()).values() == "incomplete,,0.0000,0.4497,0,1,1,47,0"
   })
 }
 
@@ -367,11 +358,10 @@ test "gusts that go back and forth in light wind aren't measured, totaled or exp
   with_server(default_site, () => {
     send_lines(air.lines())
     wait(130s)
-    expect noon_and_total(past_day()) == [
-      "missing,,,poor,steep light_wind,99.9,0.579,4100,-71.6,0,,3.17",
-      "incomplete,,0.0000,0.0000,0,1,0,48,0",
-    ]
-    expect exported() == "-9999,-9999,-9999,0.579"
+    expect row_in("PERIODS", noon()).values()
+      == "missing,,,poor,steep light_wind,99.9,0.579,4100,-71.6,0,,3.17"
+    expect row_in("DAYS", noon()).values() == "incomplete,,0.0000,0.0000,0,1,0,48,0"
+    expect row_in("EXPORT", noon()).values() == "-9999,-9999,-9999,0.579"
   })
 }
 
@@ -381,17 +371,17 @@ test "still air in light wind isn't measured, though the sensor's zero makes it 
     (a, b) => waves.wind_of(0.2 - 0.15 * a + 0.8 * b, b / 10.0, 0.03 + 0.3 * a),
     (a, _) => 410.0 + a,
   )
-  expect_row(air.lines(), "missing,,poor,light_wind,100.0,0.252,4000,8.5,0", poor_flux: "6.39")
+  expect_row(air.lines(), "missing,,,poor,light_wind,100.0,0.252,4000,8.5,0,,6.39")
 }
 
 test "wind is light if its mean is under 1 m/s, whichever way it blows" {
-  (u, v, row, poor_flux) = each(
-    (0.99, 0.0, "missing,,poor,light_wind,100.0,0.500,4000,0.0,0", "-20.04"),
-    (1.01, 0.0, "measured,-20.04,good,,100.0,0.500,4000,0.0,0", ""),
-    (0.8, 0.8, "measured,-20.04,good,,100.0,0.500,4000,0.0,0", ""),
+  (u, v, row) = each(
+    (0.99, 0.0, "missing,,,poor,light_wind,100.0,0.500,4000,0.0,0,,-20.04"),
+    (1.01, 0.0, "measured,0.4333,-20.04,good,,100.0,0.500,4000,0.0,0,,"),
+    (0.8, 0.8, "measured,0.4333,-20.04,good,,100.0,0.500,4000,0.0,0,,"),
   )
   air = waves.record(noon(), (a, b) => waves.wind_of(u - a / 2.0 + b, v + b / 2.0, a))
-  expect_row(air.lines(), row, poor_flux)
+  expect_row(air.lines(), row)
 }
 
 test "still air isn't measured, though the sensor leans across the wind" {
@@ -401,13 +391,13 @@ test "still air isn't measured, though the sensor leans across the wind" {
     (a, b) => waves.leaning_sideways(waves.wind_of(2.0 - 0.15 * a, b, 0.3 * a), lean),
     (a, _) => 410.0 + a,
   )
-  expect_row(air.lines(), "missing,,,still_air,100.0,{ustar},,,")
+  expect_row(air.lines(), "missing,,,,still_air,100.0,{ustar},,,,,")
 }
 
 test "a lean across the wind isn't corrected in air that's stirred" {
   (lean, row) = each(
-    (0.0, "measured,-12.02,good,,100.0,0.387,4000,0.0,0"),
-    (5.0, "measured,-17.21,good,,100.0,0.412,4000,0.0,0"),
+    (0.0, "measured,0.2599,-12.02,good,,100.0,0.387,4000,0.0,0,,"),
+    (5.0, "measured,0.3721,-17.21,good,,100.0,0.412,4000,0.0,0,,"),
   )
   air = waves.record_with_gas(
     noon(),
@@ -420,10 +410,10 @@ test "a lean across the wind isn't corrected in air that's stirred" {
 test "an older release's poor half hour keeps its numbers, and is filled in" {
   with_old_data(() => {
     start_with(default_site)
-    expect noon_and_total(time.date(history.at("2027-01-07T16:00:00Z"))) == [
-      "filled,0.4497,-20.80,poor,steep delay_assumed,99.9,2.168,5000,17.7,0,1,-2.23",
-      "incomplete,,0.0000,0.4497,0,1,1,47,0",
-    ]
+    at = history.at("2027-01-07T16:00:00Z")
+    expect row_in("PERIODS", at).values()
+      == "filled,0.4497,-20.80,poor,steep delay_assumed,99.9,2.168,5000,17.7,0,1,-2.23"
+    expect row_in("DAYS", at).values() == "incomplete,,0.0000,0.4497,0,1,1,47,0"
   })
 }
 
@@ -446,9 +436,9 @@ test "a half hour is pending for 2 minutes after its end, and 30 s more if it ha
     (is_sent, delay, status) = each((false, 120s, "missing"), (true, 150s, "measured"))
     if is_sent { send_lines(recorded_lines(end - 30m)) }
     wait(end + delay - 1s - Clock.now())
-    expect ask("reader", "PERIODS {time.date(end)}")[2].contains(",00:00,pending,")
+    expect row_in("PERIODS", end - 30m).cell("status") == "pending"
     wait(3s)
-    expect ask("reader", "PERIODS {time.date(end)}")[2].contains(",00:00,{status},")
+    expect row_in("PERIODS", end - 30m).cell("status") == status
   })
 }
 
@@ -456,7 +446,7 @@ test "a mistake in the dates leaves the connection open" {
   with_server(() => {
     expect ask("reader", "PERIODS yesterday") == ["ERR dates"]
     expect ask("reader", "PERIODS 2020-01-01 2027-01-01") == ["ERR long"]
-    expect ask("reader", "STATUS").has("kept,0")
+    expect_counts(["kept,0"])
   })
 }
 
@@ -468,11 +458,11 @@ test "whatever fails, a half hour's saved samples become one measurement" {
     simulate(() => wait(6s))
 
     wait(40s)
-    row = noon_row()
-    expect row[2] == "measured" and row[7] == "100.0"
+    row = row_in("PERIODS", noon())
+    expect row.cell("status") == "measured" and row.cell("coverage") == "100.0"
     power_loss()
     start([])
-    expect noon_row("another reader") == row
+    expect row_in("PERIODS", noon(), "another reader") == row
   })
 }
 
@@ -480,15 +470,15 @@ test "a closed half hour isn't changed by new samples or new settings" {
   with_server(() => {
     send_lines(recorded_lines(noon(), Weather { friction_velocity: 0.15 }))
     wait(10s)
-    row = noon_row()
-    expect row[2] == "missing" and row[6] == "still_air"
+    row = row_in("PERIODS", noon())
+    expect row.cell("status") == "missing" and row.cell("notes") == "still_air"
 
     restart("{quick_site} --still-below 0.1")
     send_lines(recorded_lines(noon()))
     send_lines(recorded_lines(noon() + 30m, Weather { friction_velocity: 0.15 }))
     wait(10s)
-    expect noon_row("another reader") == row
-    expect ask("another reader", "PERIODS {past_day()}")[27].contains("12:30,measured")
+    expect row_in("PERIODS", noon(), "another reader") == row
+    expect row_in("PERIODS", noon() + 30m, "another reader").cell("status") == "measured"
   })
 }
 
@@ -503,15 +493,15 @@ test "while two instruments send at once, no reader sees part of a half hour" {
         () => send_lines(lines[1800..], "analyzer"),
         () => tasks.map_index(4, index => {
           wait(2s * (index + 1))
-          noon_row("reader {index}")
+          row_in("PERIODS", noon(), "reader {index}")
         }),
       ),
     )
 
     wait(10s)
-    last = noon_row()
-    expect last[2] == "measured" and last[7] == "100.0"
-    for row in seen { expect row == last or row[2] == "pending" }
+    last = row_in("PERIODS", noon())
+    expect last.cell("status") == "measured" and last.cell("coverage") == "100.0"
+    for row in seen { expect row == last or row.cell("status") == "pending" }
   })
 }
 
@@ -520,12 +510,13 @@ test "a half hour that an outage cut short is measured once the rest arrives" {
     lines = recorded_lines(noon())
     send_lines(lines[..2700])
     wait(10s)
-    expect noon_row()[2..8] == ["missing", "", "", "", "too_few_samples", "50.0"]
+    expect row_in("PERIODS", noon()).values().starts_with("missing,,,,too_few_samples,50.0,")
 
     move_clock(3h)
     send_lines(lines[2700..])
     wait(10s)
-    expect noon_row()[2] == "measured" and noon_row()[7] == "100.0"
+    row = row_in("PERIODS", noon())
+    expect row.cell("status") == "measured" and row.cell("coverage") == "100.0"
   })
 }
 
@@ -539,7 +530,8 @@ test "a half hour isn't closed without the samples that waited for the disk" {
     wait(2s + 250ms * each(0..12))
     set_disk_fault(:ok)
     wait(40s)
-    expect noon_row()[2] == "measured" and noon_row()[7] == "100.0"
+    row = row_in("PERIODS", noon())
+    expect row.cell("status") == "measured" and row.cell("coverage") == "100.0"
   })
 }
 
@@ -552,9 +544,8 @@ test "samples wait through a save that's held up for two minutes" {
     for line in lines[2400..] { expect write_bytes("tower", line, 100ms).bytes().is_empty() }
     set_disk_fault(:ok)
     wait(130s)
-    status = ask("reader", "STATUS")
-    for row in ["kept,3600", "repeated,0", "dropped,0"] { expect status.has(row) }
-    expect noon_row()[2..8] == ["measured", "0.4497", "-20.80", "good", "", "100.0"]
+    expect_counts(["kept,3600", "repeated,0", "dropped,0"])
+    expect row_in("PERIODS", noon()).values().starts_with("measured,0.4497,-20.80,good,,100.0,")
   })
 }
 
@@ -571,7 +562,8 @@ test "neither a half hour nor a mark is closed without what waited through a sta
     send_lines(lines[3500..] + profile(noon() + 30m, levels_b))
     set_disk_fault(:ok)
     wait(60s)
-    expect net_row(noon()) == breeze_row and noon_row()[7] == "100.0"
+    expect row_in("NET PERIODS", noon()).values() == breeze_row
+    expect row_in("PERIODS", noon()).cell("coverage") == "100.0"
   })
 }
 
@@ -583,7 +575,7 @@ test "a logger that keeps repeating itself doesn't keep a half hour or a mark op
       expect write_bytes("tower", lines[..9].join(""), 10ms).bytes().is_empty()
     }
 
-    expect net_row(noon()) == breeze_row
+    expect row_in("NET PERIODS", noon()).values() == breeze_row
   })
 }
 
@@ -597,7 +589,21 @@ test "samples that can't wait for the disk are counted and logged, and a restart
     set_disk_fault(:ok)
     wait(5s)
     status = ask("reader", "STATUS")
-    expect status[2] == "kept,200000" and status[11..13] == ["between_marks,0", "dropped,16000"]
+    expect status[2..] == [
+      "kept,200000",
+      "repeated,0",
+      "implausible,0",
+      "crowded,0",
+      "late,0",
+      "too_old,0",
+      "in_future,0",
+      "unreadable,0",
+      "unsigned,0",
+      "between_marks,0",
+      "dropped,16000",
+      "open_periods,7",
+      "closed_periods,0",
+    ]
     expect before.was_logged("dropped 16000 samples")
     restart(default_site)
     expect ask("another reader", "STATUS") == status
@@ -634,9 +640,7 @@ test "whatever the disk does, each line that's sent is counted once" (troubles: 
 
     set_disk_fault(:ok)
     wait(135s)
-    status = ask("reader", "STATUS")
-    expect count_in(status, "kept") == 2 * sent and count_in(status, "unreadable") == sent
-    expect count_in(status, "repeated") == 0
+    expect_counts(["kept,{2 * sent}", "unreadable,{sent}", "repeated,0"])
   })
 }
 
@@ -657,15 +661,15 @@ test "wherever memory runs out, half hours still close, and what's dropped can b
     runtime.simulate_memory_shortage(true)
     send_and_settle(later + earlier[..10])
     dropped = later.size - cut
-    status = ask("reader", "STATUS")
-    expect count_in(status, "dropped") == dropped and before.was_logged("dropped ")
-    expect count_in(status, "repeated") == cut + 10
-    expect total_for("TOTAL {past_day()}").starts_with("incomplete,,0.4497,0.0000,1,")
+    expect_counts(["dropped,{dropped}", "repeated,{cut + 10}"])
+    expect before.was_logged("dropped ")
+    expect row_in("TOTAL", noon()).values().starts_with("incomplete,,0.4497,0.0000,1,")
 
     runtime.simulate_memory_shortage(false)
     send_and_settle(later + profile(noon() + 30m, levels_b))
-    expect net_row(noon()) == breeze_row and noon_row()[7] == "100.0"
-    expect count_in(ask("reader", "STATUS"), "dropped") == dropped
+    expect row_in("NET PERIODS", noon()).values() == breeze_row
+    expect row_in("PERIODS", noon()).cell("coverage") == "100.0"
+    expect_counts(["dropped,{dropped}"])
   })
 }
 
@@ -682,8 +686,7 @@ test "with a key, only a datagram that's signed with it is read" {
     }
 
     wait(2s)
-    status = ask("reader", "STATUS")
-    for row in ["too_old,1", "unsigned,4", "kept,0"] { expect status.has(row) }
+    expect_counts(["too_old,1", "unsigned,4", "kept,0"])
   })
 }
 
@@ -720,9 +723,9 @@ test "the net flux is the flux plus the storage, and a profile changes no plain 
     requests = ["PERIODS", "DAYS", "TOTAL"].map(request => "{request} {past_day()}")
     plain = requests.map(request => ask("reader", request))
     send_and_settle(profile(noon(), levels_a) + profile(noon() + 30m, levels_b))
-    expect net_row(noon()) == breeze_row
-    expect net_row(noon() + 2h) == "missing,,,,,,no_samples no_storage,"
-    expect total_for("NET DAYS {past_day()}") == "incomplete,,0.5926,0.0000,1,0,0,47,0"
+    expect row_in("NET PERIODS", noon()).values() == breeze_row
+    expect row_in("NET PERIODS", noon() + 2h).values() == "missing,,,,,,no_samples no_storage,"
+    expect row_in("NET DAYS", noon()).values() == "incomplete,,0.5926,0.0000,1,0,0,47,0"
     expect requests.map(request => ask("reader", request)) == plain
   })
 }
@@ -731,8 +734,8 @@ test "a level is the median of the readings within five minutes of its mark" {
   with_server(profile_site, () => {
     extra = [(25m - 1ms, 100.0), (25m, 423.0), (31m, 419.0), (35m - 1ms, 900.0), (35m, 100.0)]
     send_and_settle(breeze_from_a_to_b() + extra.map(((at, co2)) => reading(noon() + at, "2", co2)))
-    expect net_row(noon()) == "measured,0.5840,-27.01,-20.80,-6.21,good,,"
-    expect ask("reader", "STATUS").has("between_marks,2")
+    expect row_in("NET PERIODS", noon()).values() == "measured,0.5840,-27.01,-20.80,-6.21,good,,"
+    expect_counts(["between_marks,2"])
   })
 }
 
@@ -743,13 +746,13 @@ test "gas that builds up and leaves again adds nothing to a net total" {
     }
 
     send_and_settle(breeze(noon()) + breeze(noon() + 30m) + breeze(noon() + 1h))
-    expect [0m, 30m, 1h].map(offset => net_row(noon() + offset)) == [
+    expect [0m, 30m, 1h].map(offset => row_in("NET PERIODS", noon() + offset).values()) == [
       breeze_row,
       "measured,-0.1003,4.64,-20.80,25.44,good,,",
       "measured,0.8568,-39.63,-20.80,-18.83,good,,",
     ]
     for request in ["NET TOTAL", "TOTAL"] {
-      expect total_for("{request} {past_day()}") == "incomplete,,1.3491,0.0000,3,0,0,45,0"
+      expect row_in(request, noon()).values() == "incomplete,,1.3491,0.0000,3,0,0,45,0"
     }
   })
 }
@@ -760,10 +763,10 @@ test "still air shows its own storage, and is filled in from another day's net f
     next = noon() + 24h
     calm = waves.record(next, waves.calm).lines()
     send_and_settle(calm + profile(next, levels_a) + profile(next + 30m, levels_c))
-    expect net_row(next) == "filled,0.5926,-27.41,,18.83,,still_air,1"
-    expect total_for("NET TOTAL {past_day()} {time.date(next)}")
+    expect row_in("NET PERIODS", next).values() == "filled,0.5926,-27.41,,18.83,,still_air,1"
+    expect rows_of("NET TOTAL {past_day()} {time.date(next)}")[0].values()
       == "incomplete,,0.5926,0.5926,1,0,1,94,0"
-    expect ask("reader", "PERIODS {time.date(next)}")[26].contains(",12:00,filled,0.4497,-20.80,")
+    expect row_in("PERIODS", next).values().starts_with("filled,0.4497,-20.80,")
   })
 }
 
@@ -776,13 +779,14 @@ test "a half hour from an older data folder gets its net flux once its last read
 
     second = profile(at + 30m, levels_b)
     send_and_settle(profile(at, levels_a) + second[..2] + second[3..])
-    expect net_row(at, "earlier reader") == no_storage_row
+    expect row_in("NET PERIODS", at, "earlier reader").values() == no_storage_row
 
     restart(profile_site)
     send_and_settle(second[2..3])
-    expect net_row(at) == breeze_row
+    expect row_in("NET PERIODS", at).values() == breeze_row
     send_and_settle([reading(at + 31m, "2", 900.0)])
-    expect net_row(at) == breeze_row and ask("reader", "STATUS").has("late,1")
+    expect row_in("NET PERIODS", at).values() == breeze_row
+    expect_counts(["late,1"])
   })
 }
 
@@ -792,7 +796,8 @@ test "a closed mark keeps its settings, and there's no storage across a change i
     send_and_settle(breeze_from_a_to_b() + breeze(noon() + 30m))
     restart("{profile_site} {change}")
     send_and_settle(profile(noon() + 1h, levels_c, ["2", "10", "30", top]))
-    expect net_row(noon()) == breeze_row and net_row(noon() + 30m) == no_storage_row
+    expect row_in("NET PERIODS", noon()).values() == breeze_row
+    expect row_in("NET PERIODS", noon() + 30m).values() == no_storage_row
   })
 }
 
@@ -804,7 +809,7 @@ test "a storage beyond 100 is shown, but not used" {
   with_server(profile_site, () => {
     risen = levels_a.map(level => Co2(level + rise))
     send_and_settle(breeze(noon()) + profile(noon(), levels_a) + profile(noon() + 30m, risen))
-    expect net_row(noon()) == row
+    expect row_in("NET PERIODS", noon()).values() == row
   })
 }
 
@@ -817,12 +822,9 @@ test "every reading is accounted for, and one inlet is enough for a storage" {
       reading(noon() + 30m, "10", 400.0),
       reading(noon() + 31m, "40.5", 50.0),
     ])
-    status = ask("reader", "STATUS")
-    for row in ["kept,2", "repeated,1", "implausible,2", "open_periods,0", "closed_periods,0"] {
-      expect status.has(row)
-    }
+    expect_counts(["kept,2", "repeated,1", "implausible,2", "open_periods,0", "closed_periods,0"])
 
-    expect net_row(noon()) == "missing,,,,-9.08,,no_samples,"
+    expect row_in("NET PERIODS", noon()).values() == "missing,,,,-9.08,,no_samples,"
     expect ask("reader", "NET DAYS") == ["ERR dates"]
     expect ask("reader", "NET STATUS") == ["ERR unknown"]
   })
@@ -836,10 +838,10 @@ test "whatever fails, two marks' saved readings become one storage" {
     simulate(() => wait(6s))
 
     wait(40s)
-    expect net_row(noon()) == storage_row
+    expect row_in("NET PERIODS", noon()).values() == storage_row
     power_loss()
     start([])
-    expect net_row(noon(), "another reader") == storage_row
+    expect row_in("NET PERIODS", noon(), "another reader").values() == storage_row
   })
 }
 
@@ -852,7 +854,7 @@ test "a mark isn't closed without the readings that waited for the disk" {
     wait(2s + 250ms * each(0..24))
     set_disk_fault(:ok)
     wait(40s)
-    expect net_row(noon()) == storage_row
+    expect row_in("NET PERIODS", noon()).values() == storage_row
   })
 }
 
@@ -874,13 +876,13 @@ test "while the tower and its profile send at once, no reader sees part of a net
         },
         () => tasks.map_index(6, index => {
           wait(1500ms * (index + 1))
-          net_row(noon(), "reader {index}")
+          row_in("NET PERIODS", noon(), "reader {index}").values()
         }),
       ),
     )
 
     wait(10s)
-    expect net_row(noon()) == breeze_row
+    expect row_in("NET PERIODS", noon()).values() == breeze_row
     for row in seen { expect row == breeze_row or row == "pending,,,,,,," }
   })
 }
@@ -909,7 +911,7 @@ test "a storage of zero is exported, and one beyond 100 isn't" {
   with_server(profile_site, () => {
     risen = levels_a.map(level => Co2(level + rise))
     send_and_settle(breeze(noon()) + profile(noon(), levels_a) + profile(noon() + 30m, risen))
-    expect exported() == row
+    expect row_in("EXPORT", noon()).values() == row
   })
 }
 
@@ -917,12 +919,13 @@ test "still air is exported without a flux, even once another day has filled it 
   with_server(profile_site, () => {
     calm = waves.record(noon(), waves.calm).lines()
     send_and_settle(calm + profile(noon(), levels_a) + profile(noon() + 30m, levels_c))
-    expect exported() == "-9999,18.83,-9999,0.070"
+    expect row_in("EXPORT", noon()).values() == "-9999,18.83,-9999,0.070"
 
     next = noon() + 24h
     send_and_settle(breeze(next) + profile(next, levels_a) + profile(next + 30m, levels_b))
-    expect noon_row()[2] == "filled" and net_row(noon()).starts_with("filled,")
-    expect exported() == "-9999,18.83,-9999,0.070"
+    expect row_in("PERIODS", noon()).cell("status") == "filled"
+    expect row_in("NET PERIODS", noon()).cell("status") == "filled"
+    expect row_in("EXPORT", noon()).values() == "-9999,18.83,-9999,0.070"
   })
 }
 
@@ -931,8 +934,9 @@ test "a poor half hour is exported without its flux" {
     var air = waves.record(noon(), waves.breeze)
     for edit sample in air.gas { sample.reading = Co2(410.0 + 6.0 * (sample.reading - 410.0)) }
     send_and_settle(air.lines() + profile(noon(), levels_a) + profile(noon() + 30m, levels_b))
-    expect noon_row()[2] == "missing" and noon_row()[5] == "poor"
-    expect exported() == "-9999,-6.61,-9999,0.507"
+    row = row_in("PERIODS", noon())
+    expect row.cell("status") == "missing" and row.cell("grade") == "poor"
+    expect row_in("EXPORT", noon()).values() == "-9999,-6.61,-9999,0.507"
   })
 }
 
@@ -941,9 +945,9 @@ test "a flux is exported while its marks are still settling" {
     send_and_settle(breeze(noon()))
     send_lines(profile(noon(), levels_a) + profile(noon() + 30m, levels_b))
     wait(2s)
-    expect exported() == "-20.80,-9999,-9999,0.507"
+    expect row_in("EXPORT", noon()).values() == "-20.80,-9999,-9999,0.507"
     wait(10s)
-    expect exported() == "-20.80,-6.61,-27.41,0.507"
+    expect row_in("EXPORT", noon()).values() == "-20.80,-6.61,-27.41,0.507"
   })
 }
 
