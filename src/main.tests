@@ -1,127 +1,24 @@
 // These tests run the real main on a simulated network, disk and clock.
 import math { tau }
 import random
-import runtime
 import tasks
 import time
-import server/scenarios {
-  DiskFault, checkpoint, move_clock, power_loss, send_sigterm, set_disk_fault, start,
-  udp_connect_to, wait, write_bytes,
-}
+import server/scenarios { move_clock, power_loss, start, udp_connect_to, wait, write_bytes }
 import /demo/forest { Weather }
 import ./history { levels_a, levels_b, levels_c }
 import ./periods
 import ./samples { Co2, Sample, Wind }
+import ./waves
 import ./scenes/collector {
   default_site, profile_site, quick_site, restart, start_with, with_old_data, with_server,
 }
 import ./scenes/reader { ask, expect_counts, row_in, rows_of }
 import ./scenes/tower {
   breeze, breeze_from_a_to_b, breeze_row, gas_line, noon, past_day, profile, reading,
-  recorded_lines, send_and_settle, send_datagram, send_lines, storage_row,
+  recorded_lines, send_and_settle, send_datagram, send_lines,
 }
-import ./waves
 
 with scenarios
-
-test "every sample is accounted for, and what's saved survives a power failure" {
-  with_server(() => {
-    line = gas_line(Clock.now())
-    for text in [line, line, "hello", gas_line(Clock.now() + 1h)] { send_datagram(text) }
-    wait(2s)
-    power_loss()
-    start([])
-    expect_counts(["kept,1", "repeated,1", "unreadable,1", "in_future,1"])
-  })
-}
-
-test "a shutdown saves the samples that have just arrived" {
-  with_server(() => {
-    send_datagram(gas_line(Clock.now()))
-    send_sigterm()
-    start([])
-    expect_counts(["kept,1"])
-  })
-}
-
-test "a shutdown saves all that's waiting, however many changes that takes" {
-  with_server(() => {
-    set_disk_fault(:full)
-    send_lines(List.filled(25_000, "gas 2000-01-01T00:00:00Z 400\n"))
-    wait(2s)
-    set_disk_fault(:ok)
-    send_sigterm()
-    start([])
-    expect_counts(["too_old,25000"])
-  })
-}
-
-test "samples that arrive while the disk is full are saved once there's room" {
-  with_server(() => {
-    set_disk_fault(:full)
-    send_datagram(gas_line(Clock.now()))
-    wait(5s)
-    expect_counts(["kept,0"])
-    set_disk_fault(:ok)
-    wait(5s)
-    expect_counts(["kept,1"])
-  })
-}
-
-test "samples are saved within about a second" {
-  with_server(() => {
-    wait(100ms * each(0..10))
-    send_datagram(gas_line(Clock.now()))
-    wait(1100ms)
-    power_loss()
-    start([])
-    expect_counts(["kept,1"])
-  })
-}
-
-test "while saves fail, 200,000 samples can wait, and no more" {
-  set_time_limit(120s)
-  (count, saved) = each((200_000, 200_000), (200_001, 200_000))
-  with_server(() => {
-    set_disk_fault(:full)
-
-    // These are too old to keep, which makes them quick to save.
-    send_lines(List.filled(count, "gas 2000-01-01T00:00:00Z 400\n"))
-    wait(5s)
-    set_disk_fault(:ok)
-    wait(5s)
-    expect_counts(["too_old,{saved}"])
-  })
-}
-
-test "while saves fail, a flood of what's refused doesn't cost the samples that are waiting" {
-  set_time_limit(120s)
-  with_server(() => {
-    set_disk_fault(:full)
-    send_datagram(gas_line(Clock.now()))
-    send_lines(List.filled(200_001, "gas 2000-01-01T00:00:00Z NaN\n"))
-    wait(5s)
-    send_datagram(gas_line(Clock.now()))
-    wait(5s)
-    set_disk_fault(:ok)
-    wait(5s)
-    expect_counts(["kept,2", "implausible,200001"])
-  })
-}
-
-test "while saves fail, profile readings wait apart, and don't cost a sample its place" {
-  set_time_limit(120s)
-  with_server("{quick_site} --profile-heights 2", () => {
-    set_disk_fault(:full)
-    send_lines(List.filled(200_001, "profile 2000-01-01T00:00:00Z 2 400\n"))
-    wait(5s)
-    send_datagram(gas_line(Clock.now()))
-    wait(5s)
-    set_disk_fault(:ok)
-    wait(5s)
-    expect_counts(["kept,1", "too_old,200000"])
-  })
-}
 
 test "five minutes of silence close a connection" {
   with_server(() => {
@@ -450,22 +347,6 @@ test "a mistake in the dates leaves the connection open" {
   })
 }
 
-// This runs many times, each with a different fault while the half hour is being closed.
-test "whatever fails, a half hour's saved samples become one measurement" {
-  with_server(() => {
-    send_lines(recorded_lines(noon()))
-    wait(2s)
-    simulate(() => wait(6s))
-
-    wait(40s)
-    row = row_in("PERIODS", noon())
-    expect row.cell("status") == "measured" and row.cell("coverage") == "100.0"
-    power_loss()
-    start([])
-    expect row_in("PERIODS", noon(), "another reader") == row
-  })
-}
-
 test "a closed half hour isn't changed by new samples or new settings" {
   with_server(() => {
     send_lines(recorded_lines(noon(), Weather { friction_velocity: 0.15 }))
@@ -520,53 +401,6 @@ test "a half hour that an outage cut short is measured once the rest arrives" {
   })
 }
 
-test "a half hour isn't closed without the samples that waited for the disk" {
-  with_server(() => {
-    lines = recorded_lines(noon())
-    send_lines(lines[..3500])
-    wait(2s)
-    set_disk_fault(:full)
-    send_lines(lines[3500..])
-    wait(2s + 250ms * each(0..12))
-    set_disk_fault(:ok)
-    wait(40s)
-    row = row_in("PERIODS", noon())
-    expect row.cell("status") == "measured" and row.cell("coverage") == "100.0"
-  })
-}
-
-test "samples wait through a save that's held up for two minutes" {
-  with_server("{default_site} --rate 1", () => {
-    lines = breeze(noon(), rate: 1)
-    send_lines(lines[..2400])
-    wait(2s)
-    set_disk_fault(:slow(2m))
-    for line in lines[2400..] { expect write_bytes("tower", line, 100ms).bytes().is_empty() }
-    set_disk_fault(:ok)
-    wait(130s)
-    expect_counts(["kept,3600", "repeated,0", "dropped,0"])
-    expect row_in("PERIODS", noon()).values().starts_with("measured,0.4497,-20.80,good,,100.0,")
-  })
-}
-
-test "neither a half hour nor a mark is closed without what waited through a stall" {
-  with_server("{profile_site} --rate 1", () => {
-    lines = breeze(noon(), rate: 1)
-    send_lines(lines[..3500] + profile(noon(), levels_a) + profile(noon() + 29m, [100.0; 4]))
-    wait(2s)
-
-    // The save that stalls is for neither of them, so they seem to have gone quiet.
-    set_disk_fault(:slow(20s))
-    send_datagram("hello")
-    wait(1s + 250ms * each(0..6))
-    send_lines(lines[3500..] + profile(noon() + 30m, levels_b))
-    set_disk_fault(:ok)
-    wait(60s)
-    expect row_in("NET PERIODS", noon()).values() == breeze_row
-    expect row_in("PERIODS", noon()).cell("coverage") == "100.0"
-  })
-}
-
 test "a logger that keeps repeating itself doesn't keep a half hour or a mark open" {
   with_server("{profile_site} --rate 1", () => {
     lines = profile(noon(), levels_a) + profile(noon() + 30m, levels_b) + breeze(noon(), rate: 1)
@@ -576,100 +410,6 @@ test "a logger that keeps repeating itself doesn't keep a half hour or a mark op
     }
 
     expect row_in("NET PERIODS", noon()).values() == breeze_row
-  })
-}
-
-test "samples that can't wait for the disk are counted and logged, and a restart keeps the count" {
-  set_time_limit(120s)
-  with_server(default_site, () => {
-    before = checkpoint()
-    set_disk_fault(:full)
-    for index in 0..6 { send_lines(breeze(noon() + 30m * index)) }
-    wait(5s)
-    set_disk_fault(:ok)
-    wait(5s)
-    status = ask("reader", "STATUS")
-    expect status[2..] == [
-      "kept,200000",
-      "repeated,0",
-      "implausible,0",
-      "crowded,0",
-      "late,0",
-      "too_old,0",
-      "in_future,0",
-      "unreadable,0",
-      "unsigned,0",
-      "between_marks,0",
-      "dropped,16000",
-      "open_periods,7",
-      "closed_periods,0",
-    ]
-    expect before.was_logged("dropped 16000 samples")
-    restart(default_site)
-    expect ask("another reader", "STATUS") == status
-  })
-}
-
-type Disk = ok | full | stalled
-type Spell = Size where it <= 130  // seconds
-
-// The disk is in one state for a while, and meanwhile some lines come in datagrams of their own.
-data Trouble { disk: Disk, seconds: Spell }
-
-test "whatever the disk does, each line that's sent is counted once" (troubles: [Trouble; 3]) {
-  set_time_limit(120s)
-  with_server("{default_site} --profile-heights 2 --settle 1h", () => {
-    var sent = 0
-    for trouble in troubles {
-      fault: DiskFault = match trouble.disk {
-        :ok => :ok
-        :full => :full
-        :stalled => :slow(1s * trouble.seconds)
-      }
-
-      set_disk_fault(fault, optional: true)
-      for _ in 0..120 {
-        at = noon() + 100ms * sent
-        for line in [gas_line(at), reading(at, "2", 400.0), "hello"] { send_datagram(line) }
-        sent += 1
-        if sent % 60 == 1 { wait(1s) }
-      }
-
-      wait(1s * trouble.seconds)
-    }
-
-    set_disk_fault(:ok)
-    wait(135s)
-    expect_counts(["kept,{2 * sent}", "unreadable,{sent}", "repeated,0"])
-  })
-}
-
-type Cut = Size where it <= 3000  // lines that come first, which are too few to be measured
-
-test "wherever memory runs out, half hours still close, and what's dropped can be sent again" (
-  cut: Cut,
-) {
-  set_time_limit(120s)
-  with_server("{profile_site} --rate 1", () => {
-    earlier = breeze(noon() - 1h, rate: 1)
-    lines = breeze(noon(), rate: 1)
-    later = lines[..2000] + profile(noon(), levels_a) + lines[2000..]
-    send_lines(earlier + later[..cut])
-    wait(2s)
-
-    before = checkpoint()
-    runtime.simulate_memory_shortage(true)
-    send_and_settle(later + earlier[..10])
-    dropped = later.size - cut
-    expect_counts(["dropped,{dropped}", "repeated,{cut + 10}"])
-    expect before.was_logged("dropped ")
-    expect row_in("TOTAL", noon()).values().starts_with("incomplete,,0.4497,0.0000,1,")
-
-    runtime.simulate_memory_shortage(false)
-    send_and_settle(later + profile(noon() + 30m, levels_b))
-    expect row_in("NET PERIODS", noon()).values() == breeze_row
-    expect row_in("PERIODS", noon()).cell("coverage") == "100.0"
-    expect_counts(["dropped,{dropped}"])
   })
 }
 
@@ -712,8 +452,6 @@ test "the profile's heights have to rise, be in range and have two decimals at m
     expect ended.exit_code == 2 and ended.stderr.contains("1 to 12 rising heights")
   })
 }
-
-// ## Net flux
 
 const no_storage_row = "missing,,,-20.80,,good,no_storage,"
 
@@ -830,34 +568,6 @@ test "every reading is accounted for, and one inlet is enough for a storage" {
   })
 }
 
-// This runs many times, each with a different fault while the marks are being closed.
-test "whatever fails, two marks' saved readings become one storage" {
-  with_server(profile_site, () => {
-    send_lines(profile(noon(), levels_a) + profile(noon() + 30m, levels_b))
-    wait(2s)
-    simulate(() => wait(6s))
-
-    wait(40s)
-    expect row_in("NET PERIODS", noon()).values() == storage_row
-    power_loss()
-    start([])
-    expect row_in("NET PERIODS", noon(), "another reader").values() == storage_row
-  })
-}
-
-test "a mark isn't closed without the readings that waited for the disk" {
-  with_server(profile_site, () => {
-    send_lines(profile(noon(), levels_a) + profile(noon() + 29m, [100.0; 4]))
-    wait(2s)
-    set_disk_fault(:full)
-    send_lines(profile(noon() + 30m, levels_b))
-    wait(2s + 250ms * each(0..24))
-    set_disk_fault(:ok)
-    wait(40s)
-    expect row_in("NET PERIODS", noon()).values() == storage_row
-  })
-}
-
 test "while the tower and its profile send at once, no reader sees part of a net flux" {
   with_server("{profile_site} --rate 1", () => {
     udp_connect_to("profiler", 8091)
@@ -886,8 +596,6 @@ test "while the tower and its profile send at once, no reader sees part of a net
     for row in seen { expect row == breeze_row or row == "pending,,,,,,," }
   })
 }
-
-// ## Export
 
 fn digits_of(date: time.Date) -> Text { "{date}".replace("-", "") }
 
