@@ -1,4 +1,5 @@
 import random
+import ./components { Component }
 import ./samples { Celsius, Speed }
 
 fn at_10_hertz<T: Plain>(readings: [T]) -> List<Sample<T>> {
@@ -107,24 +108,6 @@ test "frozen gas is removed, with any spikes that break it up" (
 }
 
 // ## A plain model of the rules
-
-type Component = u | v | w
-
-fn Component.of(self, wind: Wind) -> F64 {
-  match self {
-    :u => wind.u
-    :v => wind.v
-    :w => wind.w
-  }
-}
-
-fn Component.set(self, edit wind: Wind, speed: F64) {
-  match self {
-    :u => wind.u = speed
-    :v => wind.v = speed
-    :w => wind.w = speed
-  }
-}
 
 fn middle(values: [F64]) -> F64 { values.sorted_by(value => value)[values.size / 2] }
 

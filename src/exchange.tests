@@ -1,5 +1,6 @@
 import random
 import /demo/forest { Recording, Weather }
+import ./components { Component }
 import ./samples { Speed }
 import ./waves
 
@@ -282,7 +283,6 @@ test "a few samples of any values are too few" (readings: List<(u8, Wind, Co2)>)
 type Position = Size where it < 3600
 type Length = Size where 1 <= it <= 200  // up to a third of five minutes
 type Garbage = Int where -99 <= it <= 99 and (it <= -20 or it >= 20)  // m/s
-type Component = u | v | w
 
 // What's reported, apart from the count of faulty samples and the note that it leads to.
 fn apart_from_faults(outcome: Outcome) -> Outcome {
@@ -303,14 +303,7 @@ fn expect_as_if_lost(
 ) {
   var air = record(Weather { friction_velocity: if is_still { 0.15 } else { 0.5 } })
   lost = outcome_of(Recording { ..air, wind: air.wind[..first] + air.wind[end..] })
-  for index in first..end {
-    edit wind = air.wind[index].reading
-    match component {
-      :u => wind.u = value(index)
-      :v => wind.v = value(index)
-      :w => wind.w = value(index)
-    }
-  }
+  for index in first..end { component.set(edit air.wind[index].reading, value(index)) }
 
   outcome = outcome_of(air)
   if is_still { expect outcome is :rejected(_) }

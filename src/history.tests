@@ -1,12 +1,13 @@
 // Helpers that make up a collector's saved history, for the tests of its reports.
 import time
+import ./arrivals { gas_at, reading_at }
 import ./coverage { Coverage }
 import ./inlets { Inlets }
 import ./marks { Mark }
 import ./outcomes { Findings, Flux, Outcome }
 import ./periods { Period }
 import ./quality { Concern }
-import ./samples { Co2, Level, Sample }
+import ./samples { Co2 }
 import ./site { Site }
 import ./state { State }
 
@@ -30,9 +31,7 @@ pub fn measured(flux: Flux, concerns: List<Concern> = []) -> Outcome {
 
 pub fn at(stamp: Str) -> Moment { time.parse(stamp) else panic("that isn't a time") }
 
-pub fn open(edit state: State, start: Moment) {
-  state.receive(:gas(Sample { at: start + 1m, reading: 400.0 }), start + 1m)
-}
+pub fn open(edit state: State, start: Moment) { state.receive(gas_at(start + 1m), start + 1m) }
 
 pub fn close(edit state: State, start: Moment, outcome: Outcome) {
   open(edit state, start)
@@ -52,10 +51,7 @@ pub fn with_profile(heights: Str = "2,10,30,40") -> Site {
 // If there are too few levels, the highest inlets get no reading.
 pub fn open_mark(edit state: State, at: Moment, levels: [Co2], site: Site = with_profile()) {
   for index, co2 in levels {
-    state.receive(
-      :profile(Sample { at, reading: Level { height: site.heights()[index], co2 } }),
-      at,
-    )
+    state.receive(reading_at(at, site.heights()[index], co2), at)
   }
 }
 

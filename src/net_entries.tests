@@ -1,7 +1,8 @@
+import ./arrivals { reading_at }
 import ./filling { Estimate }
 import ./history { at, close, close_mark, levels_a, levels_b, measured, open_mark, with_profile }
 import ./outcomes { Flux, Outcome }
-import ./samples { Co2, Level, Sample }
+import ./samples { Co2 }
 
 fn noon() -> Moment { at("2027-01-08T12:00:00-04:00") }
 
@@ -17,8 +18,7 @@ test "it's pending while either mark waits out its 5 minutes and the settle time
 
   // This mark lacks a height, so it stays open for much longer than its row is pending.
   mark = noon() + each(0m, 30m)
-  reading = Sample { at: mark, reading: Level { height: 2, co2: 400.0 } }
-  state.receive(:profile(reading), noon() + 1h)
+  state.receive(reading_at(mark), noon() + 1h)
   expect value_at(state, noon() + 62m - 1ms) is :pending
   expect value_at(state, noon() + 62m) is :missing
 }

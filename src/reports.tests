@@ -1,6 +1,8 @@
+import ./arrivals { reading_at }
 import ./coverage { Coverage }
 import ./history { at, close, close_mark, levels_a, levels_b, measured, still_air }
-import ./samples { Co2, Level, Sample }
+import ./inlets { Height }
+import ./samples { Co2 }
 
 fn midnight() -> Moment { at("2027-01-08T00:00:00-04:00") }
 
@@ -293,8 +295,8 @@ test "no profile changes a plain answer, and unknown storage is never counted" (
   requests = ["PERIODS", "DAYS", "TOTAL"].map(request => "{request} 2027-01-08 2027-01-09")
   plain = requests.map(request => ask(state, request, now))
   for (minute, is_top, rise) in readings {
-    level = Level { height: if is_top { 40 } else { 2 }, co2: Co2(400.0 + F64(rise)) }
-    state.receive(:profile(Sample { at: midnight() + 1m * minute, reading: level }), now - 1h)
+    height: Height = if is_top { 40 } else { 2 }
+    state.receive(reading_at(midnight() + 1m * minute, height, Co2(400.0 + F64(rise))), now - 1h)
   }
 
   for mark in state.ready_marks(now, site) { state.close_mark(mark, now, site) }

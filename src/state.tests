@@ -1,4 +1,5 @@
 import time
+import ./arrivals { gas_at, reading_at, wind_at }
 import ./coverage { Coverage }
 import ./datagram
 import ./history { with_profile }
@@ -6,12 +7,6 @@ import ./inlets { Height }
 
 // This is the start of a half hour.
 const now = Moment.from_ms(1_800_000_000_000)
-
-fn gas_at(at: Moment, reading: Co2 = 400.0) -> Arrival { :gas(Sample { at, reading }) }
-
-fn wind_at(at: Moment) -> Arrival {
-  :wind(Sample { at, reading: Wind { u: 3.0, v: 0.0, w: 0.0, temperature: 27.0 } })
-}
 
 test "a sample from a clock that's far out is refused" {
   var state = State {}
@@ -166,10 +161,6 @@ test "however a time is written, its sample is treated as that millisecond's" (s
 }
 
 // ## Marks
-
-fn reading_at(at: Moment, height: Height = 2, co2: Co2 = 400.0) -> Arrival {
-  :profile(Sample { at, reading: Level { height, co2 } })
-}
 
 test "a reading's stamp is held to a sample's limits, before it's found to be between marks" {
   var state = State {}

@@ -48,7 +48,8 @@ test "there's none across a change of heights or pressure" {
 type Gap = Int where 1 <= it <= 3333  // cm from the inlet below
 type Ppm = Int where 100 <= it <= 5000
 
-// The ticket's own steps, with its own figure for the air.
+// The model adds up each layer's own rise, and has its own figure for the moles in a m³ of air at
+// 100 kPa and 25 °C.
 test "it matches a plain model, for any inlets" (
   lowest: (Gap, Ppm, Ppm),
   others: List<(Gap, Ppm, Ppm)>,

@@ -1,12 +1,6 @@
-import ./samples { Level, Sample }
+import ./arrivals { gas_at, reading_at }
 
 type Step = sample | reading | refusal | begin_save | finish_save
-
-fn gas_at(ms: Int) -> Arrival { :gas(Sample { at: Moment.from_ms(ms), reading: 400.0 }) }
-
-fn reading_at(ms: Int) -> Arrival {
-  :profile(Sample { at: Moment.from_ms(ms), reading: Level { height: 2, co2: 400.0 } })
-}
 
 // A save that's begun and not finished is one that failed. Each step takes a millisecond.
 test "however arrivals and saves overlap, each is saved once, and none is passed over" (
@@ -20,7 +14,7 @@ test "however arrivals and saves overlap, each is saved once, and none is passed
     now = Moment.from_ms(ms)
     match step {
       :sample | :reading => {
-        arrival = if step is :sample { gas_at(ms) } else { reading_at(ms) }
+        arrival = if step is :sample { gas_at(now) } else { reading_at(now) }
         unsaved.add(arrival)
         arrived.push((now, arrival))
       }
@@ -44,7 +38,7 @@ test "however arrivals and saves overlap, each is saved once, and none is passed
 test "gas that waits is for each half hour that it may have entered the tube in" {
   (ms, expected) = each((-1, false), (0, true), (1_829_999, true), (1_830_000, false))
   var unsaved = Unsaved()
-  unsaved.add_all([gas_at(ms), reading_at(0)])
+  unsaved.add_all([gas_at(Moment.from_ms(ms)), reading_at(Moment.epoch())])
   expect unsaved.has_samples_for(Period { start: Moment.epoch() }) == expected
   expect unsaved.has_readings_for(Mark { at: Moment.epoch() })
   expect not unsaved.has_readings_for(Mark { at: Moment.epoch() + 30m })
