@@ -4,8 +4,8 @@
 import time
 import server/scenarios { wait }
 import ./scenes/collector { default_site, quick_site, with_server }
-import ./scenes/reader { ask, expect_counts }
-import ./scenes/tower { breeze, gas_line, noon, send_datagram, send_lines }
+import ./scenes/reader { ask, expect_counts, row_in }
+import ./scenes/tower { breeze, gas_line, noon, send_and_settle, send_datagram, send_lines }
 
 with scenarios
 
@@ -69,5 +69,15 @@ test "the profile's heights have to rise, be in range and have two decimals at m
     heights = each("10,2", "2,2", "0", "401", "2.125")
     ended = scenarios.run_command("{default_site} --profile-heights {heights}")
     expect ended.exit_code == 2 and ended.stderr.contains("1 to 12 rising heights")
+  })
+}
+
+test "a second collector can't use the same folder, and the first goes on answering" {
+  with_server("{default_site} --settle 5s", () => {
+    send_and_settle(breeze(noon()))
+    second = scenarios.run_command("--samples 127.0.0.1:8093 --listen 127.0.0.1:8092 --data data")
+    expect second.exit_code == 3
+    expect row_in("PERIODS", noon()).values()
+      == "measured,0.4497,-20.80,good,,100.0,0.507,4000,4.8,0,,"
   })
 }

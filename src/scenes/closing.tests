@@ -10,7 +10,8 @@ import ./collector {
 }
 import ./reader { expect_counts, row_in }
 import ./tower {
-  breeze, breeze_row, gas_line, noon, profile, recorded_lines, send_datagram, send_lines,
+  breeze, breeze_row, gas_line, noon, profile, recorded_lines, send_and_settle, send_datagram,
+  send_lines,
 }
 
 with scenarios
@@ -25,6 +26,19 @@ test "a half hour is pending for 2 minutes after its end, and 30 s more if it ha
     expect row_in("PERIODS", end - 30m).cell("status") == "pending"
     wait(3s)
     expect row_in("PERIODS", end - 30m).cell("status") == status
+  })
+}
+
+test "a half hour's neighbors get some of its gas, and stay open with too few samples" {
+  with_server("{default_site} --settle 5s", () => {
+    send_and_settle(breeze(noon()))
+    for (offset, note) in [(30m, "too_few_samples"), (1h, "no_samples")] {
+      for neighbor in [noon() - offset, noon() + offset] {
+        expect row_in("PERIODS", neighbor).values() == "missing,,,,{note},0.0,,,,,,"
+      }
+    }
+
+    expect_counts(["kept,36000", "open_periods,2", "closed_periods,1"])
   })
 }
 

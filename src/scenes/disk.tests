@@ -1,10 +1,10 @@
 // What's kept when the collector stops or crashes, and when its disk is full or stalls.
 import server/scenarios {
-  DiskFault, power_loss, send_sigterm, set_disk_fault, start, wait, write_bytes,
+  DiskFault, checkpoint, power_loss, send_sigterm, set_disk_fault, start, wait, write_bytes,
 }
 import ../history { levels_a, levels_b }
 import ./collector { default_site, profile_site, with_server }
-import ./reader { expect_counts, row_in }
+import ./reader { expect_counts, row_in, rows_of }
 import ./tower {
   breeze, breeze_row, gas_line, noon, profile, reading, recorded_lines, send_datagram, send_lines,
   storage_row,
@@ -99,6 +99,20 @@ test "samples that arrive while the disk is full are saved once there's room" {
     set_disk_fault(:ok)
     wait(5s)
     expect_counts(["kept,1"])
+  })
+}
+
+test "a stop while saves fail loses the waiting samples, says so and exits with 0" {
+  with_server(default_site, () => {
+    before = checkpoint()
+    set_disk_fault(:full)
+    send_lines(breeze(noon()))
+    send_sigterm()
+    expect before.was_logged("can't save 36000 samples") and before.exit_codes() == [0]
+
+    set_disk_fault(:ok)
+    start([])
+    expect rows_of("STATUS").map(row => row.cell("count")) == List.filled(13, "0")
   })
 }
 

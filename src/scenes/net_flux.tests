@@ -69,6 +69,21 @@ test "still air shows its own storage, and is filled in from another day's net f
   })
 }
 
+test "light wind shows its own storage, and is filled in everywhere but in the export" {
+  with_server(profile_site, () => {
+    light = waves.record(noon(), (a, b) => waves.wind_of(0.99 - a / 2.0 + b, b / 2.0, a))
+    send_and_settle(light.lines() + profile(noon(), levels_a) + profile(noon() + 30m, levels_b))
+    expect row_in("NET PERIODS", noon()).values() == "missing,,,,-6.61,poor,light_wind,"
+    expect row_in("EXPORT", noon()).values() == "-9999,-6.61,-9999,0.500"
+
+    next = noon() + 24h
+    send_and_settle(breeze(next) + profile(next, levels_a) + profile(next + 30m, levels_b))
+    expect row_in("NET PERIODS", noon()).values() == "filled,0.5926,-27.41,,-6.61,poor,light_wind,1"
+    expect row_in("NET DAYS", noon()).values() == "incomplete,,0.0000,0.5926,0,1,1,47,0"
+    expect row_in("EXPORT", noon()).values() == "-9999,-6.61,-9999,0.500"
+  })
+}
+
 test "a half hour from an older data folder gets its net flux once its last reading arrives" {
   with_old_data(() => {
     at = history.at("2027-01-06T16:00:00Z")

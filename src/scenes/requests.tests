@@ -28,3 +28,15 @@ test "a mistake in the dates leaves the connection open" {
     expect_counts(["kept,0"])
   })
 }
+
+test "lines that come at once are answered in order, up to one that isn't a request" {
+  with_server(() => {
+    (date, unknown) = ("2027-01-08", each("status", "", "STATUS 2027-01-08"))
+    lines = "STATUS\r\n  NET \tTOTAL  {date} \nDAYS {date} {date} {date}\n{unknown}\nSTATUS\n"
+    reply = write_bytes("reader", lines, 10s)
+    text = reply.bytes().utf8_lossy()
+    expect text.lines().filter(line => line.starts_with("OK") or line.starts_with("ERR"))
+      == ["OK 13", "OK 1", "ERR dates", "ERR unknown"]
+    expect text.ends_with("ERR unknown\n") and reply.is_closed()
+  })
+}

@@ -95,6 +95,18 @@ test "a puff of gas in the next half hour doesn't change this one" {
   expect_row(air.lines(), "measured,0.4497,-20.80,good,,100.0,0.507,4000,4.8,0,,")
 }
 
+test "one delay serves a whole half hour, even if the gas clock steps in the middle" {
+  var air = waves.record(noon(), waves.breeze)
+  for edit sample in air.gas[9000..] { sample.at += 5s }
+  expect_row(air.lines(), "measured,0.3191,-14.76,good,,99.7,0.507,6500,4.8,0,,")
+}
+
+test "gas with no delay isn't measured" {
+  var air = waves.record(noon(), waves.breeze)
+  for edit sample in air.gas { sample.at -= 4s }
+  expect_row(air.lines(), "missing,,,poor,delay_assumed,99.7,0.507,5000,4.8,0,,-0.03")
+}
+
 // ## Faulty samples
 
 test "a second of garbage doesn't make still air measured" {
@@ -143,6 +155,16 @@ test "ten minutes of frozen vertical wind aren't measured, though there's a spik
   }
 
   expect_row(air.lines(), "missing,,,,too_few_samples,66.6,,,,,,")
+}
+
+test "a logger that replays one second's values isn't found to be stuck" {
+  var air = waves.record(noon(), waves.breeze)
+  for index in 6010..18_000 {
+    air.wind[index].reading = air.wind[index - 10].reading
+    air.gas[index].reading = air.gas[index - 10].reading
+  }
+
+  expect_row(air.lines(), "measured,0.1567,-7.25,good,,100.0,0.275,4000,6.3,0,,")
 }
 
 test "two spikes in the gas are removed, though there's only one sample between them" {
