@@ -6,9 +6,10 @@ import server/rules
 import ./exchange
 import ./marks { Mark }
 import ./periods { Period }
+import ./readiness { PeriodProgress }
 import ./room
 import ./site { Site }
-import ./state { database, Progress, State }
+import ./state { database, State }
 import ./unsaved { Waiting }
 
 const check_interval = 1s
@@ -22,7 +23,7 @@ pub fn run(site: Site) {
   var pause = check_interval
   while tasks.sleep(pause) is :woke {
     pause = check_interval
-    for (period, seen) in database.state().ready_to_close(Clock.now(), site.settle) {
+    for (period, seen) in database.state().ready_periods(Clock.now(), site) {
       if tasks.is_canceled() { return }
       if is_held_up(period, site) { continue }
       try_to_close(period, seen, site) catch e {
@@ -37,13 +38,13 @@ pub fn run(site: Site) {
 // don't hold it up if it was ready before they arrived, or endless repeats could keep it open.
 fn is_held_up(period: Period, site: Site) -> Bool {
   Waiting.has_samples_for(period)
-    and not database.state().is_period_ready(period, Waiting.saved_until(), site.settle)
+    and not database.state().is_period_ready(period, Waiting.saved_until(), site)
 }
 
 // A panic leaves this half hour open, and doesn't stop the others or the intake. But the runtime
 // stops isolated work once three quarters of the memory is in use, and only closing can free any.
 // So it's then done in this task, which isn't held to that, though saves and requests have to wait.
-fn try_to_close(period: Period, seen: Progress, site: Site) {
+fn try_to_close(period: Period, seen: PeriodProgress, site: Site) {
   tasks.isolated(() => close(period, seen, site, is_apart: true)) catch tasks.StopReport(stop) {
     if stop.reason is not :memory or not room.can_spare(seen.sample_count * memory_per_sample) {
       fail stop
@@ -53,7 +54,7 @@ fn try_to_close(period: Period, seen: Progress, site: Site) {
   }
 }
 
-fn close(period: Period, seen: Progress, site: Site, is_apart: Bool) {
+fn close(period: Period, seen: PeriodProgress, site: Site, is_apart: Bool) {
   // What's saved for a half hour was calculated from its own samples, with the site's settings.
   claim before exchange.calculate(calculated, wind, gas, settings) {
     calculated == period
@@ -63,7 +64,7 @@ fn close(period: Period, seen: Progress, site: Site, is_apart: Bool) {
       }
   }
 
-  claim before State.close(_, closed, progress, saved) {
+  claim before State.close_period(_, closed, progress, saved) {
     closed == period
       and progress == seen
       and any exchange.calculate(_, _, _, _) returned outcome { identical(outcome, saved) }
@@ -80,7 +81,7 @@ fn close(period: Period, seen: Progress, site: Site, is_apart: Bool) {
 
   database.change(rules.no_caller(), (state, tx) => {
     tx.allow_when_full()  // Closing is what makes room.
-    state.close(period, seen, outcome)
+    state.close_period(period, seen, outcome)
   })
 }
 

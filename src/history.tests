@@ -36,7 +36,7 @@ pub fn open(edit state: State, start: Moment) { state.receive(gas_at(start + 1m)
 pub fn close(edit state: State, start: Moment, outcome: Outcome) {
   open(edit state, start)
   period = Period { start }
-  state.close(period, state.open.get(period) else panic("it was closed already"), outcome)
+  state.close_period(period, state.open.get(period) else panic("it was closed already"), outcome)
 }
 
 // These run from the lowest height up.

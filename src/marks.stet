@@ -1,6 +1,5 @@
 // The moments at which the profile's levels are taken. Each :00 and :30 is one, so a half hour has
 // a mark at each end, and shares it with its neighbor.
-import ./inlets { Height }
 import ./periods
 
 // A mark's readings run from this long before it, up to this long after.
@@ -8,9 +7,6 @@ const reach = 5m
 
 pub data Mark { at: Moment }
 pub Mark is Ordered
-
-// What an open mark has had so far.
-pub data MarkProgress { heights: List<Height>, last_arrival: Moment }
 
 // Returns none for a time that's between marks.
 pub fn containing(at: Moment) -> Mark? {
@@ -25,14 +21,6 @@ pub fn containing(at: Moment) -> Mark? {
 }
 
 pub fn Mark.end(self) -> Moment { @at + reach }
-
-// A site with no heights can't have a profile, so its marks are never complete.
-pub fn MarkProgress.is_complete(self, heights: [Height]) -> Bool {
-  not heights.is_empty() and heights.all(height => @heights.has(height))
-}
-
-// The wait for stragglers starts here.
-pub fn MarkProgress.quiet_from(self, mark: Mark) -> Moment { max(mark.end(), @last_arrival) }
 
 spec fn covers(mark: Mark, at: Moment) -> Bool {
   mark.at.micros() % 1_800_000_000 == 0

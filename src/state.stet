@@ -2,11 +2,11 @@
 // outcome takes the place of its samples. The same goes for a mark and its readings.
 import server/saved_state
 import server/store
-import ./coverage { Coverage }
-import ./marks { Mark, MarkProgress }
+import ./marks { Mark }
 import ./outcomes { Outcome }
 import ./periods { Period }
 import ./profiles { MarkOutcome }
+import ./readiness { MarkProgress, PeriodProgress }
 import ./room { Room, takes_sample }
 import ./samples { Arrival, Co2, Fate, Level, Refusal, Sample, Wind }
 import ./site { longest_delay, Site }
@@ -16,21 +16,14 @@ import ./subsequences { is_among }
 const max_age = 24h * 7
 const max_lead = 1m
 
-// A half hour with too few samples stays open this long, in case the rest were only held up. So
-// does a mark that lacks a height.
-const backlog_wait = 24h
-
 const max_samples_per_second = 100
 
 // Each list is in order of time.
 pub data Samples { wind: List<Sample<Wind>> = [], gas: List<Sample<Co2>> = [] }
 
-// `shortfall` is set once the samples so far have been found to be too few.
-pub data Progress { sample_count: Size, last_arrival: Moment, shortfall: Coverage? = none }
-
 pub type State {
   seconds: store.Table<(Period, Moment), Samples> = store.Table(),
-  pub readonly open: store.Table<Period, Progress> = store.Table(),
+  pub readonly open: store.Table<Period, PeriodProgress> = store.Table(),
   pub readonly closed: store.Table<Period, Outcome> = store.Table(),
   pub readonly fates: Map<Fate, Int> = Map(),
   mark_seconds: store.Table<(Mark, Moment), List<Sample<Level>>> = store.Table(),
@@ -67,10 +60,11 @@ pub fn State.receive(edit self, arrival: Arrival, now: Moment, room: Room = :for
   // A timely one is saved in each of those that isn't closed and has a place for it, unless memory
   // is too short.
   claim every period: Period {
-    if (old self).has_place_for(arrival, period, now) {
+    if (old self).has_place_for_sample(arrival, period, now) {
       match room {
-        :for_all | :for_samples => @has_saved_in(period, arrival) and @has_counted(:kept, old self)
-        :for_open_periods => (old @open).row(period) is none or @has_saved_in(period, arrival)
+        :for_all | :for_samples =>
+          @has_saved_sample(period, arrival) and @has_counted(:kept, old self)
+        :for_open_periods => (old @open).row(period) is none or @has_saved_sample(period, arrival)
         :for_nothing => @has_counted(:dropped, old self)
       }
     }
@@ -89,14 +83,14 @@ pub fn State.receive(edit self, arrival: Arrival, now: Moment, room: Room = :for
   // No other half hour's samples change.
   claim every period: Period, second: Moment {
     is_for(arrival, period)
-      or identical(@saved_in(period, second), (old self).saved_in(period, second))
+      or identical(@samples_in(period, second), (old self).samples_in(period, second))
   }
 
   // A timely profile reading is saved in its mark, if that has a place for it, and none is lost.
   claim every mark: Mark {
-    if arrival is :profile(sample) and (old self).has_place_at(mark, sample, now) {
+    if arrival is :profile(sample) and (old self).has_place_for_reading(mark, sample, now) {
       if room is :for_all {
-        @has_saved_at(mark, sample) and @has_counted(:kept, old self)
+        @has_saved_reading(mark, sample) and @has_counted(:kept, old self)
       } else {
         @has_counted(:dropped, old self)
       }
@@ -104,7 +98,9 @@ pub fn State.receive(edit self, arrival: Arrival, now: Moment, room: Room = :for
   }
 
   claim every mark: Mark, second: Moment {
-    every sample in (old self).saved_at(mark, second) { is_among(sample, @saved_at(mark, second)) }
+    every sample in (old self).readings_in(mark, second) {
+      is_among(sample, @readings_in(mark, second))
+    }
   }
 
   // **Independence.** A profile reading changes no half hour, and nothing else changes a mark.
@@ -172,7 +168,7 @@ fn State.keep(
 
   @seconds.put(key, second)
   sample_count = (@open.get(period)?.sample_count else 0) + 1
-  @open.put(period, Progress { sample_count, last_arrival: now })
+  @open.put(period, PeriodProgress { sample_count, last_arrival: now })
   :kept
 }
 
@@ -214,29 +210,25 @@ fn State.keep_reading(edit self, sample: Sample<Level>, now: Moment, room: Room)
   :kept
 }
 
-// ## Closing
+// ## Closing half hours
 
-// A half hour is ready once its last gas has had time to leave the tube, and it has then had no
-// new sample for long enough.
-pub fn State.is_period_ready(self, period: Period, now: Moment, settle: Duration) -> Bool {
-  progress = @open.get(period) else return false
-  wait = if progress.shortfall is none { settle } else { max(settle, backlog_wait) }
-  now >= max(period.end() + longest_delay, progress.last_arrival) + wait
+pub fn State.is_period_ready(self, period: Period, now: Moment, site: Site) -> Bool {
+  @open.get(period) is some(progress) and progress.is_ready(period, now, site)
 }
 
-pub fn State.ready_to_close(self, now: Moment, settle: Duration) -> List<(Period, Progress)> {
-  @open.all().to_list().filter(((period, _)) => @is_period_ready(period, now, settle))
+pub fn State.ready_periods(self, now: Moment, site: Site) -> List<(Period, PeriodProgress)> {
+  @open.all().to_list().filter(((period, _)) => @is_period_ready(period, now, site))
 }
 
 pub fn State.samples_of(self, period: Period) -> Samples {
   // It gives every sample that's saved in this half hour, and no others.
-  claim every second: Moment { has_all(result, @saved_in(period, second)) }
+  claim every second: Moment { has_all(result, @samples_in(period, second)) }
   claim @has_each_of(result, period)
 
   var all = Samples {}
   for row in @seconds.all().under(period) {
     invariant every at: Moment {
-      _rest.rows_left().has((period, at)) or has_all(all, @saved_in(period, at))
+      _rest.rows_left().has((period, at)) or has_all(all, @samples_in(period, at))
     }
 
     invariant @has_each_of(all, period)
@@ -252,10 +244,10 @@ pub fn State.samples_of(self, period: Period) -> Samples {
 // `seen` is the half hour's progress when the outcome was calculated. If a sample has arrived
 // since, this does nothing, so that the sample isn't thrown away unused. The first time that
 // the samples are too few, it only notes that.
-pub fn State.close(edit self, period: Period, seen: Progress, outcome: Outcome) {
+pub fn State.close_period(edit self, period: Period, seen: PeriodProgress, outcome: Outcome) {
   // Samples are only removed from this half hour, with none unseen, and as its outcome is saved.
   claim every other: Period, second: Moment {
-    identical(@saved_in(other, second), (old self).saved_in(other, second))
+    identical(@samples_in(other, second), (old self).samples_in(other, second))
       or (other == period and @closed.row(period) == outcome and (old @open).row(period) == seen)
   }
 
@@ -263,7 +255,7 @@ pub fn State.close(edit self, period: Period, seen: Progress, outcome: Outcome) 
 
   if @open.get(period) != seen { return }
   if outcome is :rejected(:too_few_samples(found)) and seen.shortfall is none {
-    return @open.put(period, Progress { ..seen, shortfall: found })
+    return @open.put(period, PeriodProgress { ..seen, shortfall: found })
   }
 
   @closed.insert(period, outcome)
@@ -271,13 +263,10 @@ pub fn State.close(edit self, period: Period, seen: Progress, outcome: Outcome) 
   _ = @seconds.remove_range(:under(period))
 }
 
-// A mark is ready once its five minutes are over, and it has then had no new reading for long
-// enough.
+// ## Closing marks
+
 pub fn State.is_mark_ready(self, mark: Mark, now: Moment, site: Site) -> Bool {
-  progress = @open_marks.get(mark) else return false
-  is_complete = progress.is_complete(site.heights())
-  wait = if is_complete { site.settle } else { max(site.settle, backlog_wait) }
-  now >= progress.quiet_from(mark) + wait
+  @open_marks.get(mark) is some(progress) and progress.is_ready(mark, now, site)
 }
 
 pub fn State.ready_marks(self, now: Moment, site: Site) -> List<Mark> {
@@ -295,7 +284,7 @@ pub fn State.close_mark(edit self, mark: Mark, now: Moment, site: Site) {
 
   // Readings are only removed from this mark, and as its outcome is saved.
   claim every other: Mark, second: Moment {
-    identical(@saved_at(other, second), (old self).saved_at(other, second))
+    identical(@readings_in(other, second), (old self).readings_in(other, second))
       or (other == mark and @closed_marks.row(mark) is not none)
   }
 
@@ -307,7 +296,7 @@ pub fn State.close_mark(edit self, mark: Mark, now: Moment, site: Site) {
 
 // ## What the claims mean
 
-spec fn State.saved_in(self, period: Period, second: Moment) -> Samples {
+spec fn State.samples_in(self, period: Period, second: Moment) -> Samples {
   @seconds.row((period, second)) else Samples {}
 }
 
@@ -326,28 +315,30 @@ spec fn is_for(arrival: Arrival, period: Period) -> Bool {
   }
 }
 
-spec fn State.has_saved_in(self, period: Period, arrival: Arrival) -> Bool {
+spec fn State.has_saved_sample(self, period: Period, arrival: Arrival) -> Bool {
   is_for(arrival, period) and match arrival {
-    :wind(sample) => is_among(sample, @saved_in(period, sample.at.round_down(1s)).wind)
-    :gas(sample) => is_among(sample, @saved_in(period, sample.at.round_down(1s)).gas)
+    :wind(sample) => is_among(sample, @samples_in(period, sample.at.round_down(1s)).wind)
+    :gas(sample) => is_among(sample, @samples_in(period, sample.at.round_down(1s)).gas)
     :profile(_) | :refused(_) => false
   }
 }
 
 spec fn State.has_saved(self, arrival: Arrival) -> Bool {
   if arrival is :profile(sample) {
-    return any mark: Mark { @has_saved_at(mark, sample) }
+    return any mark: Mark { @has_saved_reading(mark, sample) }
   }
 
   any period: Period {
-    @closed.row(period) is none and @open.row(period) is not none and @has_saved_in(period, arrival)
+    @closed.row(period) is none
+      and @open.row(period) is not none
+      and @has_saved_sample(period, arrival)
   }
 }
 
-spec fn State.has_place_for(self, arrival: Arrival, period: Period, now: Moment) -> Bool {
+spec fn State.has_place_for_sample(self, arrival: Arrival, period: Period, now: Moment) -> Bool {
   is_for(arrival, period) and @closed.row(period) is none and match arrival {
-    :wind(sample) => fits(sample.at, @saved_in(period, sample.at.round_down(1s)).wind, now)
-    :gas(sample) => fits(sample.at, @saved_in(period, sample.at.round_down(1s)).gas, now)
+    :wind(sample) => fits(sample.at, @samples_in(period, sample.at.round_down(1s)).wind, now)
+    :gas(sample) => fits(sample.at, @samples_in(period, sample.at.round_down(1s)).gas, now)
     :profile(_) | :refused(_) => false
   }
 }
@@ -358,16 +349,16 @@ spec fn fits<T: Plain>(at: Moment, others: [Sample<T>], now: Moment) -> Bool {
 
 spec fn State.has_all_samples_of(self, before: State) -> Bool {
   every period: Period, second: Moment {
-    has_all(@saved_in(period, second), before.saved_in(period, second))
+    has_all(@samples_in(period, second), before.samples_in(period, second))
   }
 }
 
 spec fn State.has_each_of(self, all: Samples, period: Period) -> Bool {
   (every sample in all.wind {
-    any second: Moment { is_among(sample, @saved_in(period, second).wind) }
+    any second: Moment { is_among(sample, @samples_in(period, second).wind) }
   })
     and every sample in all.gas {
-      any second: Moment { is_among(sample, @saved_in(period, second).gas) }
+      any second: Moment { is_among(sample, @samples_in(period, second).gas) }
     }
 }
 
@@ -376,20 +367,20 @@ spec fn has_all(all: Samples, some_of_them: Samples) -> Bool {
     and every sample in some_of_them.gas { is_among(sample, all.gas) }
 }
 
-spec fn State.saved_at(self, mark: Mark, second: Moment) -> [Sample<Level>] {
+spec fn State.readings_in(self, mark: Mark, second: Moment) -> [Sample<Level>] {
   @mark_seconds.row((mark, second)) else []
 }
 
-spec fn State.has_saved_at(self, mark: Mark, sample: Sample<Level>) -> Bool {
+spec fn State.has_saved_reading(self, mark: Mark, sample: Sample<Level>) -> Bool {
   marks.containing(sample.at) == mark
     and @closed_marks.row(mark) is none
     and @open_marks.row(mark) is some(progress)
     and progress.heights.has(sample.reading.height)
-    and is_among(sample, @saved_at(mark, sample.at.round_down(1s)))
+    and is_among(sample, @readings_in(mark, sample.at.round_down(1s)))
 }
 
-spec fn State.has_place_at(self, mark: Mark, sample: Sample<Level>, now: Moment) -> Bool {
-  others = @saved_at(mark, sample.at.round_down(1s))
+spec fn State.has_place_for_reading(self, mark: Mark, sample: Sample<Level>, now: Moment) -> Bool {
+  others = @readings_in(mark, sample.at.round_down(1s))
   marks.containing(sample.at) == mark
     and @closed_marks.row(mark) is none
     and now - 168h <= sample.at <= now + 60s

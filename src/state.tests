@@ -32,7 +32,7 @@ const some_outcome = Outcome.rejected(:still_air(Coverage { present: 1800, expec
 const too_few = Outcome.rejected(:too_few_samples(Coverage { present: 1, expected: 1800 }))
 
 fn State.close_all(edit self, at: Moment, outcome: Outcome = some_outcome) {
-  for (period, seen) in @ready_to_close(at, 2m) { @close(period, seen, outcome) }
+  for (period, seen) in @ready_periods(at, Site {}) { @close_period(period, seen, outcome) }
 }
 
 test "samples come out once each and in order, however they arrived" (offsets: List<u8>) {
@@ -52,7 +52,7 @@ test "gas that may have been in the tube goes to both half hours, whichever clos
   var state = State {}
   for at in [now + 29_999ms, now + 30s] { state.receive(gas_at(at), now) }
   (first, second) = each((last_period, Period { start: now }), (Period { start: now }, last_period))
-  state.close(first, state.open.get(first) else panic("it's open"), some_outcome)
+  state.close_period(first, state.open.get(first) else panic("it's open"), some_outcome)
   expect state.samples_of(first).gas.is_empty()
   expect state.samples_of(second).gas.size == if second == last_period { 1 } else { 2 }
 }
@@ -84,11 +84,11 @@ test "a change that alters or removes a closed half hour is refused" {
 test "a half hour closes once it has ended and gone quiet, and then takes no more samples" {
   var state = State {}
   state.receive(gas_at(now - 10m), now - 10m)
-  expect state.ready_to_close(now + 150s - 1ms, 2m).is_empty()
-  expect state.ready_to_close(now + 150s, 2m).size == 1
+  expect state.ready_periods(now + 150s - 1ms, Site {}).is_empty()
+  expect state.ready_periods(now + 150s, Site {}).size == 1
 
   state.receive(gas_at(now - 9m), now + 1h)
-  expect state.ready_to_close(now + 1h + 2m - 1ms, 2m).is_empty()
+  expect state.ready_periods(now + 1h + 2m - 1ms, Site {}).is_empty()
   state.close_all(now + 1h + 2m)
   state.receive(gas_at(now - 8m), now + 2h)
   expect state.fates.get(:late) == 1
@@ -98,9 +98,9 @@ test "a half hour closes once it has ended and gone quiet, and then takes no mor
 test "a sample that arrives during the calculation keeps its half hour open" {
   var state = State {}
   state.receive(gas_at(now - 10m), now)
-  (period, seen) = state.ready_to_close(now + 1h, 2m)[0]
+  (period, seen) = state.ready_periods(now + 1h, Site {})[0]
   state.receive(gas_at(now - 9m), now)
-  state.close(period, seen, some_outcome)
+  state.close_period(period, seen, some_outcome)
   expect state.closed.size() == 0 and state.samples_of(period).gas.size == 2
 }
 
@@ -108,15 +108,15 @@ test "a half hour with too few samples waits a day for the rest" {
   var state = State {}
   state.receive(gas_at(now - 10m), now + 1h)
   state.close_all(now + 2h, too_few)
-  expect state.ready_to_close(now + 25h - 1ms, 2m).is_empty()
-  expect state.ready_to_close(now + 25h, 2m).size == 1
+  expect state.ready_periods(now + 25h - 1ms, Site {}).is_empty()
+  expect state.ready_periods(now + 25h, Site {}).size == 1
 
   // A site that always waits longer than that still does.
-  expect state.ready_to_close(now + 31h - 1ms, 30h).is_empty()
+  expect state.ready_periods(now + 31h - 1ms, Site { settle: 30h }).is_empty()
 
   // More samples bring another try, without waiting for the day to pass.
   state.receive(gas_at(now - 9m), now + 3h)
-  expect state.ready_to_close(now + 3h + 2m, 2m).size == 1
+  expect state.ready_periods(now + 3h + 2m, Site {}).size == 1
   state.close_all(now + 4h, too_few)
   expect state.samples_of(last_period).gas.size == 2
 
@@ -191,7 +191,7 @@ test "a reading doesn't open a half hour, or keep one open" {
   var state = State {}
   state.receive(gas_at(now - 10m), now)
   state.receive(reading_at(now + each(-30m, -1m, 1m)), now + 149s)
-  expect state.open.size() == 1 and state.ready_to_close(now + 150s, 2m).size == 1
+  expect state.open.size() == 1 and state.ready_periods(now + 150s, Site {}).size == 1
 }
 
 const a_mark = Mark { at: now }
@@ -306,7 +306,7 @@ test "only what would have been kept is dropped, and that doesn't keep a half ho
     expect state.count(fate) == 1
   }
 
-  expect state.ready_to_close(now + 62m, 2m).size == 1
+  expect state.ready_periods(now + 62m, Site {}).size == 1
 }
 
 test "gas that only one of its half hours has room for is dropped, and is kept when it's sent again" {
