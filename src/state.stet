@@ -1,5 +1,7 @@
 // What the collector saves. A half hour is open from its first sample until it's closed, when its
 // outcome takes the place of its samples. The same goes for a mark and its readings.
+part claims/state
+
 import server/saved_state
 import server/store
 import ./marks { Mark }
@@ -53,58 +55,37 @@ pub State is saved_state.Stored {
 // ## Receiving
 
 pub fn State.receive(edit self, arrival: Arrival, now: Moment, room: Room = :for_all) {
-  // **Kept.** A sample that's counted as kept is saved, unchanged, in a half hour or a mark that
-  // it belongs to.
+  // **Counted.** Whatever becomes of it, it's counted. If that's as kept, it's saved, unchanged, in
+  // a half hour or a mark that it belongs to.
+  claim any fate: Fate { @has_counted(fate, old self) }
   claim if @count(:kept) != (old self).count(:kept) { @has_saved(arrival) }
 
-  // A timely one is saved in each of those that isn't closed and has a place for it, unless memory
-  // is too short.
+  // **Samples.** A timely one is saved in each of its half hours that has a place for it, unless
+  // memory is too short. It never takes the place of another, or changes another half hour's.
   claim every period: Period {
-    if (old self).has_place_for_sample(arrival, period, now) {
-      match room {
-        :for_all | :for_samples =>
-          @has_saved_sample(period, arrival) and @has_counted(:kept, old self)
-        :for_open_periods => (old @open).row(period) is none or @has_saved_sample(period, arrival)
-        :for_nothing => @has_counted(:dropped, old self)
-      }
+    if (old self).has_place_for_sample(period, arrival, now) {
+      @has_taken_sample(period, arrival, room, old self)
     }
   }
 
-  // **Counted.** Whatever becomes of it, it's counted.
-  claim any fate: Fate { @has_counted(fate, old self) }
-
-  // **Full.** With no room, nothing is added, and no half hour or mark has to wait longer to close.
-  claim if room is :for_nothing { @has_same_periods(old self) }
-  claim if room is not :for_all { @has_same_marks(old self) }
-
-  // A sample never takes the place of another.
   claim @has_all_samples_of(old self)
-
-  // No other half hour's samples change.
-  claim every period: Period, second: Moment {
-    is_for(arrival, period)
-      or identical(@samples_in(period, second), (old self).samples_in(period, second))
+  claim every period: Period {
+    is_for(arrival, period) or @has_same_samples(period, old self)
   }
 
-  // A timely profile reading is saved in its mark, if that has a place for it, and none is lost.
+  // **Readings.** A timely one is saved in its mark in the same way, and none is lost.
   claim every mark: Mark {
-    if arrival is :profile(sample) and (old self).has_place_for_reading(mark, sample, now) {
-      if room is :for_all {
-        @has_saved_reading(mark, sample) and @has_counted(:kept, old self)
-      } else {
-        @has_counted(:dropped, old self)
-      }
+    if arrival is :profile(reading) and (old self).has_place_for_reading(mark, reading, now) {
+      @has_taken_reading(mark, reading, room, old self)
     }
   }
 
-  claim every mark: Mark, second: Moment {
-    every sample in (old self).readings_in(mark, second) {
-      is_among(sample, @readings_in(mark, second))
-    }
-  }
+  claim @has_all_readings_of(old self)
 
-  // **Independence.** A profile reading changes no half hour, and nothing else changes a mark.
-  claim if arrival is :profile(_) { @has_same_periods(old self) } else { @has_same_marks(old self) }
+  // **Independence.** A reading changes no half hour, and nothing else changes a mark. Nor does
+  // what there's no room for, so it doesn't make either wait longer to close.
+  claim if arrival is :profile(_) or room is :for_nothing { @has_same_periods(old self) }
+  claim if arrival is not :profile(_) or room is not :for_all { @has_same_marks(old self) }
 
   fate = match arrival {
     :wind(sample) => @keep_wind(sample, now, room)
@@ -292,112 +273,4 @@ pub fn State.close_mark(edit self, mark: Mark, now: Moment, site: Site) {
   @closed_marks.insert(mark, profiles.calculate(@readings_of(mark), site.heights(), site.pressure))
   @open_marks.remove(mark)
   _ = @mark_seconds.remove_range(:under(mark))
-}
-
-// ## What the claims mean
-
-spec fn State.samples_in(self, period: Period, second: Moment) -> Samples {
-  @seconds.row((period, second)) else Samples {}
-}
-
-spec fn State.has_counted(self, fate: Fate, before: State) -> Bool {
-  @count(fate) == min(before.count(fate) + 1, Int.max_value())
-}
-
-// Wind belongs to the half hour that holds its time. So does gas, and in the first 30 s it also
-// belongs to the one before.
-spec fn is_for(arrival: Arrival, period: Period) -> Bool {
-  match arrival {
-    :wind(sample) => period == periods.containing(sample.at)
-    :gas(sample) =>
-      period == periods.containing(sample.at) or period == periods.containing(sample.at - 30s)
-    :profile(_) | :refused(_) => false
-  }
-}
-
-spec fn State.has_saved_sample(self, period: Period, arrival: Arrival) -> Bool {
-  is_for(arrival, period) and match arrival {
-    :wind(sample) => is_among(sample, @samples_in(period, sample.at.round_down(1s)).wind)
-    :gas(sample) => is_among(sample, @samples_in(period, sample.at.round_down(1s)).gas)
-    :profile(_) | :refused(_) => false
-  }
-}
-
-spec fn State.has_saved(self, arrival: Arrival) -> Bool {
-  if arrival is :profile(sample) {
-    return any mark: Mark { @has_saved_reading(mark, sample) }
-  }
-
-  any period: Period {
-    @closed.row(period) is none
-      and @open.row(period) is not none
-      and @has_saved_sample(period, arrival)
-  }
-}
-
-spec fn State.has_place_for_sample(self, arrival: Arrival, period: Period, now: Moment) -> Bool {
-  is_for(arrival, period) and @closed.row(period) is none and match arrival {
-    :wind(sample) => fits(sample.at, @samples_in(period, sample.at.round_down(1s)).wind, now)
-    :gas(sample) => fits(sample.at, @samples_in(period, sample.at.round_down(1s)).gas, now)
-    :profile(_) | :refused(_) => false
-  }
-}
-
-spec fn fits<T: Plain>(at: Moment, others: [Sample<T>], now: Moment) -> Bool {
-  now - 168h <= at <= now + 60s and others.size < 100 and every other in others { other.at != at }
-}
-
-spec fn State.has_all_samples_of(self, before: State) -> Bool {
-  every period: Period, second: Moment {
-    has_all(@samples_in(period, second), before.samples_in(period, second))
-  }
-}
-
-spec fn State.has_each_of(self, all: Samples, period: Period) -> Bool {
-  (every sample in all.wind {
-    any second: Moment { is_among(sample, @samples_in(period, second).wind) }
-  })
-    and every sample in all.gas {
-      any second: Moment { is_among(sample, @samples_in(period, second).gas) }
-    }
-}
-
-spec fn has_all(all: Samples, some_of_them: Samples) -> Bool {
-  (every sample in some_of_them.wind { is_among(sample, all.wind) })
-    and every sample in some_of_them.gas { is_among(sample, all.gas) }
-}
-
-spec fn State.readings_in(self, mark: Mark, second: Moment) -> [Sample<Level>] {
-  @mark_seconds.row((mark, second)) else []
-}
-
-spec fn State.has_saved_reading(self, mark: Mark, sample: Sample<Level>) -> Bool {
-  marks.containing(sample.at) == mark
-    and @closed_marks.row(mark) is none
-    and @open_marks.row(mark) is some(progress)
-    and progress.heights.has(sample.reading.height)
-    and is_among(sample, @readings_in(mark, sample.at.round_down(1s)))
-}
-
-spec fn State.has_place_for_reading(self, mark: Mark, sample: Sample<Level>, now: Moment) -> Bool {
-  others = @readings_in(mark, sample.at.round_down(1s))
-  marks.containing(sample.at) == mark
-    and @closed_marks.row(mark) is none
-    and now - 168h <= sample.at <= now + 60s
-    and others.size < 100
-    and every other in others {
-      other.at != sample.at or other.reading.height != sample.reading.height
-    }
-}
-
-spec fn State.has_same_periods(self, before: State) -> Bool {
-  identical(@seconds, before.seconds)
-    and identical(@open, before.open)
-    and identical(@closed, before.closed)
-}
-
-spec fn State.has_same_marks(self, before: State) -> Bool {
-  identical(@mark_seconds, before.mark_seconds)
-    and identical(@open_marks, before.open_marks)
-    and identical(@closed_marks, before.closed_marks)
 }
