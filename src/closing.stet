@@ -18,43 +18,92 @@ const retry_interval = 30s
 // Closing a large half hour was measured to take about 115 bytes for each of its samples.
 const memory_per_sample = 128
 
-// Runs until it's canceled.
+// What was found to be ready. `seen` is the half hour's progress at that moment.
+type Due = period(period: Period, seen: PeriodProgress) | mark(Mark)
+
+Due is Shown {
+  fn text(self) -> LogLine {
+    match self {
+      :period(period, _) => "the half hour from {period.start}"
+      :mark(mark) => "the mark at {mark.at}"
+    }
+  }
+}
+
+// Runs until it's canceled. Half hours and marks have a task each, so that they never wait for each
+// other.
 pub fn run(site: Site) {
+  _ = tasks.all(() => keep_closing(site, due_periods), () => keep_closing(site, due_marks))
+}
+
+fn due_periods(site: Site) -> List<Due> {
+  database.state()
+    .ready_periods(Clock.now(), site)
+    .map(((period, seen)) => Due.period(period, seen))
+}
+
+fn due_marks(site: Site) -> List<Due> {
+  database.state().ready_marks(Clock.now(), site).map(mark => Due.mark(mark))
+}
+
+fn keep_closing(site: Site, find_due: fn(Site) -> List<Due>) {
   var pause = check_interval
   while tasks.sleep(pause) is :woke {
     pause = check_interval
-    for (period, seen) in database.state().ready_periods(Clock.now(), site) {
+    for due in find_due(site) {
       if tasks.is_canceled() { return }
-      if is_held_up(period, site) { continue }
-      try_to_close(period, seen, site) catch e {
-        Log.line("can't close the half hour from {period.start}: {e}")
+      if due.is_held_up(site) { continue }
+      due.try_to_close(site) catch e {
+        Log.line("can't close {due}: {e}")
         pause = retry_interval
       }
     }
   }
 }
 
-// Samples that are still waiting for the disk can make a half hour seem to have gone quiet. They
-// don't hold it up if it was ready before they arrived, or endless repeats could keep it open.
-fn is_held_up(period: Period, site: Site) -> Bool {
-  Waiting.has_samples_for(period)
-    and not database.state().is_period_ready(period, Waiting.saved_until(), site)
+// What's still waiting for the disk can make either seem to have gone quiet. That doesn't hold up
+// one that was ready before it arrived, or endless repeats could keep it open.
+fn Due.is_held_up(self, site: Site) -> Bool {
+  @has_unsaved() and not @is_ready(Waiting.saved_until(), site)
+}
+
+fn Due.has_unsaved(self) -> Bool {
+  match self {
+    :period(period, _) => Waiting.has_samples_for(period)
+    :mark(mark) => Waiting.has_readings_for(mark)
+  }
+}
+
+fn Due.is_ready(self, at: Moment, site: Site) -> Bool {
+  match self {
+    :period(period, _) => database.state().is_period_ready(period, at, site)
+    :mark(mark) => database.state().is_mark_ready(mark, at, site)
+  }
+}
+
+fn Due.try_to_close(self, site: Site) {
+  match self {
+    :period(period, seen) => try_to_close_period(period, seen, site)
+    :mark(mark) => tasks.isolated(() => close_mark(mark, site))
+  }
 }
 
 // A panic leaves this half hour open, and doesn't stop the others or the intake. But the runtime
 // stops isolated work once three quarters of the memory is in use, and only closing can free any.
 // So it's then done in this task, which isn't held to that, though saves and requests have to wait.
-fn try_to_close(period: Period, seen: PeriodProgress, site: Site) {
-  tasks.isolated(() => close(period, seen, site, is_apart: true)) catch tasks.StopReport(stop) {
+fn try_to_close_period(period: Period, seen: PeriodProgress, site: Site) {
+  tasks.isolated(
+    () => close_period(period, seen, site, is_apart: true)
+  ) catch tasks.StopReport(stop) {
     if stop.reason is not :memory or not room.can_spare(seen.sample_count * memory_per_sample) {
       fail stop
     }
 
-    close(period, seen, site, is_apart: false)
+    close_period(period, seen, site, is_apart: false)
   }
 }
 
-fn close(period: Period, seen: PeriodProgress, site: Site, is_apart: Bool) {
+fn close_period(period: Period, seen: PeriodProgress, site: Site, is_apart: Bool) {
   // What's saved for a half hour was calculated from its own samples, with the site's settings.
   claim before exchange.calculate(calculated, wind, gas, settings) {
     calculated == period
@@ -83,28 +132,6 @@ fn close(period: Period, seen: PeriodProgress, site: Site, is_apart: Bool) {
     tx.allow_when_full()  // Closing is what makes room.
     state.close_period(period, seen, outcome)
   })
-}
-
-// Runs until it's canceled. It's a task of its own, so that marks and half hours never wait for
-// each other.
-pub fn run_marks(site: Site) {
-  var pause = check_interval
-  while tasks.sleep(pause) is :woke {
-    pause = check_interval
-    for mark in database.state().ready_marks(Clock.now(), site) {
-      if tasks.is_canceled() { return }
-      if is_mark_held_up(mark, site) { continue }
-      tasks.isolated(() => close_mark(mark, site)) catch e {
-        Log.line("can't close the mark at {mark.at}: {e}")
-        pause = retry_interval
-      }
-    }
-  }
-}
-
-fn is_mark_held_up(mark: Mark, site: Site) -> Bool {
-  Waiting.has_readings_for(mark)
-    and not database.state().is_mark_ready(mark, Waiting.saved_until(), site)
 }
 
 fn close_mark(mark: Mark, site: Site) {

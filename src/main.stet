@@ -37,9 +37,7 @@ fn collect(options: Options, trust: Trust) {
 }
 
 // This isn't the listener's background work, which ends the process if it's short of memory.
-fn save_and_close(site: Site) {
-  _ = tasks.all(() => saving.run(), () => closing.run(site), () => closing.run_marks(site))
-}
+fn save_and_close(site: Site) { _ = tasks.all(() => saving.run(), () => closing.run(site)) }
 
 fn serve(options: Options) {
   has_listened = listener.serve(
