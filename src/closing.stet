@@ -15,9 +15,6 @@ import ./unsaved { Waiting }
 const check_interval = 1s
 const retry_interval = 30s
 
-// Closing a large half hour was measured to take about 115 bytes for each of its samples.
-const memory_per_sample = 128
-
 // What was found to be ready. `seen` is the half hour's progress at that moment.
 type Due = period(period: Period, seen: PeriodProgress) | mark(Mark)
 
@@ -88,22 +85,23 @@ fn Due.try_to_close(self, site: Site) {
   }
 }
 
-// A panic leaves this half hour open, and doesn't stop the others or the intake. But the runtime
-// stops isolated work once three quarters of the memory is in use, and only closing can free any.
-// So it's then done in this task, which isn't held to that, though saves and requests have to wait.
+// Where a half hour's outcome is calculated.
+type Worker =
+  | other_thread  // Saves and requests go on meanwhile, but it's stopped if memory is short.
+  | this_task     // It can use the last of the memory, but saves and requests have to wait.
+
+// The first try is isolated, so that a panic only leaves this half hour open. If that's stopped for
+// lack of memory, there's a second, since only closing can free any.
 fn try_to_close_period(period: Period, seen: PeriodProgress, site: Site) {
   tasks.isolated(
-    () => close_period(period, seen, site, is_apart: true)
+    () => close_period(period, seen, site, :other_thread)
   ) catch tasks.StopReport(stop) {
-    if stop.reason is not :memory or not room.can_spare(seen.sample_count * memory_per_sample) {
-      fail stop
-    }
-
-    close_period(period, seen, site, is_apart: false)
+    if stop.reason is not :memory or not room.is_enough_to_close(seen.sample_count) { fail stop }
+    close_period(period, seen, site, :this_task)
   }
 }
 
-fn close_period(period: Period, seen: PeriodProgress, site: Site, is_apart: Bool) {
+fn close_period(period: Period, seen: PeriodProgress, site: Site, worker: Worker) {
   // What's saved for a half hour was calculated from its own samples, with the site's settings.
   claim before exchange.calculate(calculated, wind, gas, settings) {
     calculated == period
@@ -120,12 +118,10 @@ fn close_period(period: Period, seen: PeriodProgress, site: Site, is_apart: Bool
   }
 
   raw = database.state().samples_of(period)
-
-  outcome = if is_apart {
-    // This is on another thread, so that saves and requests go on meanwhile.
-    cores.compute(() => exchange.calculate(period, raw.wind, raw.gas, site)) else return
-  } else {
-    exchange.calculate(period, raw.wind, raw.gas, site)
+  outcome = match worker {
+    :other_thread =>
+      cores.compute(() => exchange.calculate(period, raw.wind, raw.gas, site)) else return
+    :this_task => exchange.calculate(period, raw.wind, raw.gas, site)
   }
 
   database.change(rules.no_caller(), (state, tx) => {

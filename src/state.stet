@@ -9,7 +9,7 @@ import ./outcomes { Outcome }
 import ./periods { Period }
 import ./profiles { MarkOutcome }
 import ./readiness { MarkProgress, PeriodProgress }
-import ./room { Room, takes_sample }
+import ./room { Need, Room, takes }
 import ./samples { Arrival, Co2, Fate, Level, Refusal, Sample, Wind }
 import ./site { longest_delay, Site }
 import ./subsequences { is_among }
@@ -145,7 +145,8 @@ fn State.keep(
   var second = @seconds.get(key) else Samples {}
   fate = add(edit second)
   if fate is not :kept { return fate }
-  if not takes_sample(room, @open.has(period)) { return :dropped }
+  need: Need = if @open.has(period) { :open_period } else { :new_period }
+  if not takes(room, need) { return :dropped }
 
   @seconds.put(key, second)
   sample_count = (@open.get(period)?.sample_count else 0) + 1
@@ -181,7 +182,7 @@ fn State.keep_reading(edit self, sample: Sample<Level>, now: Moment, room: Room)
   }
 
   if second.size >= max_samples_per_second { return :crowded }
-  if not room.takes_reading() { return :dropped }
+  if not takes(room, :reading) { return :dropped }
   second.push(sample)
   @mark_seconds.put(key, second)
 

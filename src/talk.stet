@@ -4,15 +4,11 @@ import net
 import server/listener
 import ./protocol
 import ./reports
+import ./room
 import ./site { Site }
 import ./state { database }
 
 const max_line_size = 256
-const largest_report_memory = 16 << 20
-
-// A report that's this short takes too little memory to wait for, so it's answered even when a
-// backlog has left none to reserve. A backlog's 7 days touch this many dates.
-const max_small_report_days = 8
 
 pub const options: listener.Options = listener.Options {
   idle_timeout: 5m,
@@ -33,8 +29,8 @@ pub fn handle_connection(edit connection: listener.Connection, site: Site) {
       continue
     }
 
-    if request.day_count() > max_small_report_days {
-      connection.reserve_memory(largest_report_memory)
+    if room.to_reserve_for_report(request.day_count()) is some(bytes) {
+      connection.reserve_memory(bytes)
     }
 
     (state, now) = (database.state(), Clock.now())
