@@ -31,7 +31,9 @@ pub fn measured(flux: Flux, concerns: List<Concern> = []) -> Outcome {
 
 pub fn at(stamp: Str) -> Moment { time.parse(stamp) else panic("that isn't a time") }
 
-pub fn open(edit state: State, start: Moment) { state.receive(gas_at(start + 1m), start + 1m) }
+pub fn open(edit state: State, start: Moment) {
+  state.receive(gas_at(start + 1m), start + 1m, :for_all)
+}
 
 pub fn close(edit state: State, start: Moment, outcome: Outcome) {
   open(edit state, start)
@@ -51,7 +53,7 @@ pub fn with_profile(heights: Str = "2,10,30,40") -> Site {
 // If there are too few levels, the highest inlets get no reading.
 pub fn open_mark(edit state: State, at: Moment, levels: [Co2], site: Site = with_profile()) {
   for index, co2 in levels {
-    state.receive(reading_at(at, site.heights()[index], co2), at)
+    state.receive(reading_at(at, site.heights()[index], co2), at, :for_all)
   }
 }
 

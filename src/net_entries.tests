@@ -18,7 +18,7 @@ test "it's pending while either mark waits out its 5 minutes and the settle time
 
   // This mark lacks a height, so it stays open for much longer than its row is pending.
   mark = noon() + each(0m, 30m)
-  state.receive(reading_at(mark), noon() + 1h)
+  state.receive(reading_at(mark), noon() + 1h, :for_all)
   expect value_at(state, noon() + 62m - 1ms) is :pending
   expect value_at(state, noon() + 62m) is :missing
 }

@@ -296,7 +296,11 @@ test "no profile changes a plain answer, and unknown storage is never counted" (
   plain = requests.map(request => ask(state, request, now))
   for (minute, is_top, rise) in readings {
     height: Height = if is_top { 40 } else { 2 }
-    state.receive(reading_at(midnight() + 1m * minute, height, Co2(400.0 + F64(rise))), now - 1h)
+    state.receive(
+      reading_at(midnight() + 1m * minute, height, Co2(400.0 + F64(rise))),
+      now - 1h,
+      :for_all,
+    )
   }
 
   for mark in state.ready_marks(now, site) { state.close_mark(mark, now, site) }

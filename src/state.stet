@@ -54,7 +54,7 @@ pub State is saved_state.Stored {
 
 // ## Receiving
 
-pub fn State.receive(edit self, arrival: Arrival, now: Moment, room: Room = :for_all) {
+pub fn State.receive(edit self, arrival: Arrival, now: Moment, room: Room) {
   // **Counted.** Whatever becomes of it, it's counted. If that's as kept, it's saved, unchanged, in
   // a half hour or a mark that it belongs to.
   claim any fate: Fate { @has_counted(fate, old self) }

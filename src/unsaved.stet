@@ -13,7 +13,7 @@ pub type Unsaved {
   samples: List<Arrival> = [],
   readings: List<Arrival> = [],
   refusals: Map<Refusal, Int> = Map(),
-  caught_up_at: Moment = Moment.epoch(),
+  saved_until: Moment = Moment.epoch(),  // All that arrived before this has been saved.
 }
 
 // The core that reads datagrams adds to this. What's being saved stays here until it has been.
@@ -88,7 +88,7 @@ pub fn Unsaved.oldest(self, count: Size, now: Moment) -> Batch {
     samples: @samples.first_items(count),
     readings: @readings.first_items(count),
     refusals: @refusals,
-    saved_until: if max(@samples.size, @readings.size) <= count { now } else { @caught_up_at },
+    saved_until: if max(@samples.size, @readings.size) <= count { now } else { @saved_until },
   }
 }
 
@@ -102,11 +102,10 @@ pub fn Unsaved.remove(edit self, saved: Batch) {
   @readings = @readings.split_off(saved.readings.size)
   for reason, count in saved.refusals { @refusals.get_or_insert(reason, 0) -= count }
   @refusals.retain((_, count) => count > 0)
-  @caught_up_at = saved.saved_until
+  @saved_until = saved.saved_until
 }
 
-// All that arrived before this has been saved.
-pub fn Unsaved.saved_until(self) -> Moment { @caught_up_at }
+pub fn Unsaved.saved_until(self) -> Moment { @saved_until }
 
 pub fn Unsaved.has_samples_for(self, period: Period) -> Bool {
   @samples.any(arrival => match arrival {
