@@ -57,9 +57,10 @@ fn flux_of(state: State, period: Period, basis: Basis) -> Flux? {
 
   some(:measured(measurement)) = state.closed.get(period) else return none
   if measurement.findings.grade() is :poor { return none }
-  if basis is :plain { return measurement.findings.flux }
-  stored = try storage.of(state, period)
-  if storage.is_extreme(stored) { none } else { measurement.findings.flux + stored }
+  match basis {
+    :plain => measurement.findings.flux
+    :net => storage.net_flux(measurement.findings.flux, storage.of(state, period))
+  }
 }
 
 fn mean(fluxes: [Flux]) -> Flux {

@@ -53,8 +53,8 @@ fn entry_for(state: State, period: Period, now: Moment, site: Site) -> NetEntry 
   }
 
   found = storage.of(state, period)
-  if plain is :measured(measurement) and found is some(stored) and not storage.is_extreme(stored) {
-    return NetEntry { value: :measured(measurement.findings.flux + stored), plain, storage: found }
+  if plain is :measured(own) and storage.net_flux(own.findings.flux, found) is some(net_flux) {
+    return NetEntry { value: :measured(net_flux), plain, storage: found }
   }
 
   estimate = filling.estimate(state, period, :net)

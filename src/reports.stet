@@ -83,15 +83,15 @@ fn period_rows(state: State, days: Days, now: Moment, site: Site) -> List<Period
   dates = days.dates()
   var rows = List<PeriodRow>()
   for index, entry in entries.of_days(state, days, now, site) {
-    rows.push(period_row(dates[index / 48], start_of(index), entry))
+    rows.push(period_row(dates[index / 48], time_of_day(index, ":"), entry))
   }
 
   rows
 }
 
-// `index` counts half hours from some midnight.
-fn start_of(index: Size) -> Text {
-  "{(index % 48 / 2).zero_pad(2)}:{(30 * (index % 2)).zero_pad(2)}"
+// The hour and the minute at which a half hour begins. `index` counts them from some midnight.
+fn time_of_day(index: Size, separator: Str) -> Text {
+  "{(index % 48 / 2).zero_pad(2)}{separator}{(30 * (index % 2)).zero_pad(2)}"
 }
 
 // Whether a row has its entry's label and numbers.
@@ -120,14 +120,12 @@ spec fn shows_reason(row: PeriodRow, reason: Reason) -> Bool {
 }
 
 fn period_row(date: time.Date, start: Str, entry: Entry) -> PeriodRow {
-  // **Labels.** A row has an uptake or a flux only if it's labeled as measured or as filled, as its
-  // entry is.
-  claim (result.status is :measured) == (entry is :measured(_))
-  claim (result.status is :filled) == (entry is :filled(_, _))
+  // **Labels.** A row has its entry's label and numbers. It has an uptake or a flux only if that
+  // label is measured or filled, and a grade only if it's measured or poor.
+  claim shows(result, entry) and result.date == date
   claim (result.flux is not none or result.uptake is not none)
     == (result.status is :measured | :filled)
   claim (result.grade is not none) == (entry is :measured(_) or entry.part().is_poor)
-  claim shows(result, entry) and result.date == date
 
   match entry {
     :measured(measurement) => {
@@ -210,7 +208,7 @@ fn net_rows(state: State, days: Days, now: Moment, site: Site) -> List<NetRow> {
   dates = days.dates()
   var rows = List<NetRow>()
   for index, entry in net_entries.of_days(state, days, now, site) {
-    rows.push(net_row(dates[index / 48], start_of(index), entry))
+    rows.push(net_row(dates[index / 48], time_of_day(index, ":"), entry))
   }
 
   rows
@@ -358,7 +356,7 @@ fn stamp_of(first: time.Date, index: Size) -> Text {
     none => "100000101"
   }
 
-  day + start_of(index).replace(":", "")
+  day + time_of_day(index, "")
 }
 
 // ## DAYS and TOTAL, plain and net

@@ -48,6 +48,12 @@ pub fn of(state: State, period: Period) -> Storage? {
 // No forest stores or releases this much, so an inlet is at fault.
 pub fn is_extreme(storage: Storage) -> Bool { storage < -100 or storage > 100 }
 
+// A net flux is measured only if its storage is known and sound. `flux` is a measured one.
+pub fn net_flux(flux: Flux, found: Storage?) -> Flux? {
+  stored = try found
+  if is_extreme(stored) { none } else { flux + stored }
+}
+
 // Layers meet halfway between heights. The lowest begins at the ground, and the highest ends at its
 // own height. The result is a Decimal, so that what one half hour gains the next can exactly lose.
 fn column_of(profile: Profile) -> Column {
