@@ -13,7 +13,8 @@ const windows = [7, 14, 30]
 // `days_used` is the number of measured half hours that it's the mean of.
 pub data Estimate { flux: Flux, days_used: Size }
 
-// A net flux is estimated only from net fluxes, and a plain one from plain ones.
+// Which flux a report is of. A net flux is estimated only from net fluxes, and a plain one from
+// plain ones.
 pub type Basis = plain | net
 
 pub fn estimate(state: State, period: Period, basis: Basis) -> Estimate? {

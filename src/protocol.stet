@@ -1,5 +1,6 @@
 // Reads a researcher's request. README.md describes each one.
 import time
+import ./filling { Basis }
 import ./periods { Period, UtcOffset }
 
 const max_days = 366
@@ -28,24 +29,16 @@ pub fn Days.periods(self, offset: UtcOffset) -> List<Period> {
 
 pub type Request =
   | status
-  | periods(Days)
-  | days(Days)
-  | total(Days)
-  | net_periods(Days)
-  | net_days(Days)
-  | net_total(Days)
+  | periods(Basis, Days)
+  | days(Basis, Days)
+  | total(Basis, Days)
   | export(Days)
 
 pub fn Request.day_count(self) -> Int {
   match self {
     :status => 0
-    :periods(days)
-      | :days(days)
-      | :total(days)
-      | :export(days)
-      | :net_periods(days)
-      | :net_days(days)
-      | :net_total(days) => time.days_between(days.first, days.last) + 1
+    :periods(_, days) | :days(_, days) | :total(_, days) | :export(days) =>
+      time.days_between(days.first, days.last) + 1
   }
 }
 
@@ -59,13 +52,18 @@ pub fn parse(line: [u8]) -> Request fails Rejection {
   words = (line.utf8() else fail :unknown).words().list()
   match words {
     ["STATUS"] => :status
-    ["PERIODS", ..] => :periods(parse_days(words[1..]))
-    ["DAYS", ..] => :days(parse_days(words[1..]))
-    ["TOTAL", ..] => :total(parse_days(words[1..]))
-    ["NET", "PERIODS", ..] => :net_periods(parse_days(words[2..]))
-    ["NET", "DAYS", ..] => :net_days(parse_days(words[2..]))
-    ["NET", "TOTAL", ..] => :net_total(parse_days(words[2..]))
     ["EXPORT", ..] => :export(parse_days(words[1..]))
+    ["NET", ..] => parse_report(words[1..], :net)
+    else => parse_report(words, :plain)
+  }
+}
+
+// These have both a plain form and a net one.
+fn parse_report(words: [Str], basis: Basis) -> Request fails Rejection {
+  match words {
+    ["PERIODS", ..] => :periods(basis, parse_days(words[1..]))
+    ["DAYS", ..] => :days(basis, parse_days(words[1..]))
+    ["TOTAL", ..] => :total(basis, parse_days(words[1..]))
     else => fail :unknown
   }
 }
@@ -79,7 +77,7 @@ fn parse_days(words: [Str]) -> Days fails Rejection {
   Days { first, last }
 }
 
-expect parse("PERIODS 2028-01-01 2028-12-31") is :periods(_)
+expect parse("PERIODS 2028-01-01 2028-12-31") is :periods(:plain, _)
 expect parse("PERIODS 2028-01-01 2029-01-01") fails :long
 expect parse("PERIODS 2027-01-02 2027-01-01") fails :dates
 expect parse("PERIODS 2027-02-29") fails :dates

@@ -3,7 +3,7 @@ import csv
 import time
 import ./coverage { Percent }
 import ./entries { Entry, Part, Reason, Uptake }
-import ./filling { Estimate }
+import ./filling { Basis, Estimate }
 import ./net_entries { NetEntry }
 import ./outcomes { Degrees, Findings, Flux, Velocity }
 import ./protocol { Days, Request }
@@ -17,12 +17,10 @@ import ./totals { Total }
 pub fn answer(state: State, request: Request, now: Moment, site: Site) -> Text {
   match request {
     :status => table_of(status_rows(state))
-    :periods(days) => table_of(period_rows(state, days, now, site))
-    :days(days) => table_of(day_totals(state, days, now, site))
-    :total(days) => table_of([total(state, days, now, site)])
-    :net_periods(days) => table_of(net_rows(state, days, now, site))
-    :net_days(days) => table_of(net_day_totals(state, days, now, site))
-    :net_total(days) => table_of([net_total(state, days, now, site)])
+    :periods(:plain, days) => table_of(period_rows(state, days, now, site))
+    :periods(:net, days) => table_of(net_rows(state, days, now, site))
+    :days(basis, days) => table_of(day_totals(state, days, basis, now, site))
+    :total(basis, days) => table_of([total(state, days, basis, now, site)])
     :export(days) => table_of(export_rows(state, days, now, site))
   }
 }
@@ -67,6 +65,10 @@ data PeriodRow is csv.Csv {
   faulty_samples: Size? = none,
   days_used: Size? = none,
   poor_flux: Flux? = none,
+}
+
+spec fn PeriodRow.summary(self) -> Summary {
+  Summary { status: @status, uptake: @uptake, grade: @grade }
 }
 
 fn period_rows(state: State, days: Days, now: Moment, site: Site) -> List<PeriodRow> {
@@ -191,6 +193,10 @@ data NetRow is csv.Csv {
   days_used: Size? = none,
 }
 
+spec fn NetRow.summary(self) -> Summary {
+  Summary { status: @status, uptake: @uptake, grade: @grade }
+}
+
 fn net_rows(state: State, days: Days, now: Moment, site: Site) -> List<NetRow> {
   spec all = net_entries.of_days(state, days, now, site)
 
@@ -216,7 +222,7 @@ fn net_rows(state: State, days: Days, now: Moment, site: Site) -> List<NetRow> {
 
 // Whether a row has its entry's label and numbers.
 spec fn shows_net(row: NetRow, entry: NetEntry) -> Bool {
-  counts_as(row.status, row.uptake, row.grade, entry.part())
+  counts_as(row.summary(), entry.part())
     and row.storage == entry.storage
     and (if entry.plain is :measured(own) {
       row.flux == own.findings.flux
@@ -361,111 +367,91 @@ fn stamp_of(first: time.Date, index: Size) -> Text {
 
 // ## DAYS and TOTAL, plain and net
 
-fn day_totals(state: State, days: Days, now: Moment, site: Site) -> List<Total> {
+fn day_totals(state: State, days: Days, basis: Basis, now: Moment, site: Site) -> List<Total> {
   claim result.size == days.dates().size
   claim every index, date in days.dates() {
-    result[index] == total(state, Days { first: date, last: date }, now, site)
+    result[index] == total(state, Days { first: date, last: date }, basis, now, site)
   }
 
-  days.dates().map(date => total(state, Days { first: date, last: date }, now, site))
+  days.dates().map(date => total(state, Days { first: date, last: date }, basis, now, site))
 }
 
-fn total(state: State, days: Days, now: Moment, site: Site) -> Total {
-  spec rows = period_rows(state, days, now, site)
-
-  // **Totals.** Each column is what a researcher gets by adding up PERIODS for the same dates.
+fn total(state: State, days: Days, basis: Basis, now: Moment, site: Site) -> Total {
   claim result.first == days.first and result.last == days.last
-  claim result.measured == rows.count(row => row.status is :measured)
-  claim result.poor == rows.count(row => row.grade is some(:poor))
-  claim result.filled == rows.count(row => row.status is :filled)
-  claim result.missing == rows.count(row => row.status is :missing)
-  claim result.pending == rows.count(row => row.status is :pending)
-  claim result.measured_uptake == rows.sum(row => uptake_if(row.status, row.uptake, :measured))
-  claim result.filled_uptake == rows.sum(row => uptake_if(row.status, row.uptake, :filled))
-  claim (result.label is :measured) == every row in rows { row.status is :measured }
-  claim (result.uptake is none) == any row in rows { row.uptake is none }
-  claim if result.uptake is some(sum) { sum == rows.sum(row => row.uptake else 0) }
 
-  all = entries.of_days(state, days, now, site).map(entry => entry.part())
-  proof rows_add_up_as_parts(rows, all, row => row.status, row => row.uptake, row => row.grade)
+  // **Totals.** Each column is what a researcher gets by adding up PERIODS, or NET PERIODS, for the
+  // same dates.
+  claim if basis is :plain and period_rows(state, days, now, site) returns rows {
+    is_sum_of(result, rows.map(row => row.summary()))
+  }
+
+  claim if basis is :net and net_rows(state, days, now, site) returns rows {
+    is_sum_of(result, rows.map(row => row.summary()))
+  }
+
+  all = match basis {
+    :plain => entries.of_days(state, days, now, site).map(entry => entry.part())
+    :net => net_entries.of_days(state, days, now, site).map(entry => entry.part())
+  }
+
+  proof if basis is :plain and period_rows(state, days, now, site) returns rows {
+    rows_add_up_as_parts(rows.map(row => row.summary()), all)
+  }
+
+  proof if basis is :net and net_rows(state, days, now, site) returns rows {
+    rows_add_up_as_parts(rows.map(row => row.summary()), all)
+  }
+
   totals.add_up(days, all)
 }
 
-fn net_day_totals(state: State, days: Days, now: Moment, site: Site) -> List<Total> {
-  claim result.size == days.dates().size
-  claim every index, date in days.dates() {
-    result[index] == net_total(state, Days { first: date, last: date }, now, site)
-  }
-
-  days.dates().map(date => net_total(state, Days { first: date, last: date }, now, site))
+spec fn is_sum_of(sum: Total, rows: [Summary]) -> Bool {
+  sum.measured == rows.count(row => row.status is :measured)
+    and sum.poor == rows.count(row => row.grade is some(:poor))
+    and sum.filled == rows.count(row => row.status is :filled)
+    and sum.missing == rows.count(row => row.status is :missing)
+    and sum.pending == rows.count(row => row.status is :pending)
+    and sum.measured_uptake == rows.sum(row => uptake_if(row, :measured))
+    and sum.filled_uptake == rows.sum(row => uptake_if(row, :filled))
+    and (sum.label is :measured) == (every row in rows { row.status is :measured })
+    and (sum.uptake is none) == (any row in rows { row.uptake is none })
+    and if sum.uptake is some(uptake) { uptake == rows.sum(row => row.uptake else 0) }
 }
 
-fn net_total(state: State, days: Days, now: Moment, site: Site) -> Total {
-  // **Net totals.** Each column is what a researcher gets by adding up NET PERIODS for the same
-  // dates.
-  claim result.first == days.first and result.last == days.last
-  claim if net_rows(state, days, now, site) returns rows {
-    result.measured == rows.count(row => row.status is :measured)
-      and result.poor == rows.count(row => row.grade is some(:poor))
-      and result.filled == rows.count(row => row.status is :filled)
-      and result.missing == rows.count(row => row.status is :missing)
-      and result.pending == rows.count(row => row.status is :pending)
-      and result.measured_uptake == rows.sum(row => uptake_if(row.status, row.uptake, :measured))
-      and result.filled_uptake == rows.sum(row => uptake_if(row.status, row.uptake, :filled))
-      and (result.label is :measured) == (every row in rows { row.status is :measured })
-      and (result.uptake is none) == (any row in rows { row.uptake is none })
-      and if result.uptake is some(sum) { sum == rows.sum(row => row.uptake else 0) }
-  } by {
-    all = net_entries.of_days(state, days, now, site).map(entry => entry.part())
-    rows_add_up_as_parts(
-      net_rows(state, days, now, site),
-      all,
-      row => row.status,
-      row => row.uptake,
-      row => row.grade,
-    )
-  }
+// The cells that a researcher adds up, in either PERIODS or NET PERIODS.
+spec data Summary { status: Status, uptake: Uptake?, grade: Grade? }
 
-  totals.add_up(days, net_entries.of_days(state, days, now, site).map(entry => entry.part()))
+spec fn uptake_if(row: Summary, wanted: Status) -> Uptake {
+  if row.status == wanted { row.uptake else 0 } else { 0 }
 }
 
-spec fn uptake_if(status: Status, uptake: Uptake?, wanted: Status) -> Uptake {
-  if status == wanted { uptake else 0 } else { 0 }
-}
-
-// Whether a row with these cells is what a total takes it for.
-spec fn counts_as(status: Status, uptake: Uptake?, grade: Grade?, part: Part) -> Bool {
-  (grade is some(:poor)) == part.is_poor and match part.value {
-    :measured(flux) => status is :measured and uptake == entries.uptake_of(flux)
-    :filled(estimate) => status is :filled and uptake == entries.uptake_of(estimate.flux)
-    :missing => status is :missing and uptake is none
-    :pending => status is :pending and uptake is none
+// Whether a row is what a total takes it for.
+spec fn counts_as(row: Summary, part: Part) -> Bool {
+  (row.grade is some(:poor)) == part.is_poor and match part.value {
+    :measured(flux) => row.status is :measured and row.uptake == entries.uptake_of(flux)
+    :filled(estimate) => row.status is :filled and row.uptake == entries.uptake_of(estimate.flux)
+    :missing => row.status is :missing and row.uptake is none
+    :pending => row.status is :pending and row.uptake is none
   }
 }
 
-proof fn rows_add_up_as_parts<Row: Exact>(
-  rows: [Row],
-  all: [Part],
-  status: fn(Row) -> Status,
-  uptake: fn(Row) -> Uptake?,
-  grade: fn(Row) -> Grade?,
-) {
-  spec measured = rows.sum(row => uptake_if(status(row), uptake(row), :measured))
-  spec filled = rows.sum(row => uptake_if(status(row), uptake(row), :filled))
+proof fn rows_add_up_as_parts(rows: [Summary], all: [Part]) {
+  spec measured = rows.sum(row => uptake_if(row, :measured))
+  spec filled = rows.sum(row => uptake_if(row, :filled))
 
   require rows.size == all.size
-  require every index, row in rows { counts_as(status(row), uptake(row), grade(row), all[index]) }
+  require every index, row in rows { counts_as(row, all[index]) }
 
-  claim rows.count(row => status(row) is :measured) == all.count(part => part.value is :measured(_))
-  claim rows.count(row => grade(row) is some(:poor)) == all.count(part => part.is_poor)
-  claim rows.count(row => status(row) is :filled) == all.count(part => part.value is :filled(_))
-  claim rows.count(row => status(row) is :missing) == all.count(part => part.value is :missing)
-  claim rows.count(row => status(row) is :pending) == all.count(part => part.value is :pending)
+  claim rows.count(row => row.status is :measured) == all.count(part => part.value is :measured(_))
+  claim rows.count(row => row.grade is some(:poor)) == all.count(part => part.is_poor)
+  claim rows.count(row => row.status is :filled) == all.count(part => part.value is :filled(_))
+  claim rows.count(row => row.status is :missing) == all.count(part => part.value is :missing)
+  claim rows.count(row => row.status is :pending) == all.count(part => part.value is :pending)
   claim measured == all.sum(part => totals.measured_part(part))
   claim filled == all.sum(part => totals.filled_part(part))
-  claim rows.sum(row => uptake(row) else 0) == measured + filled
+  claim rows.sum(row => row.uptake else 0) == measured + filled
 
   if rows.size > 0 {
-    rows_add_up_as_parts(rows[..rows.size - 1], all[..all.size - 1], status, uptake, grade)
+    rows_add_up_as_parts(rows[..rows.size - 1], all[..all.size - 1])
   }
 }
