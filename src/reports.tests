@@ -1,7 +1,11 @@
+import time
 import ./arrivals { reading_at }
 import ./coverage { Coverage }
+import ./entries { Uptake }
 import ./history { at, close, close_mark, levels_a, levels_b, measured, still_air }
 import ./inlets { Height }
+import ./outcomes { Flux }
+import ./quality
 import ./samples { Co2 }
 
 fn midnight() -> Moment { at("2027-01-08T00:00:00-04:00") }
