@@ -1,18 +1,16 @@
 // Turns one half hour's samples into its outcome, by the eddy covariance method.
 import ./cleaning
 import ./coverage { Coverage }
+import ./drifts
+import ./fluxes { flux_of }
 import ./outcomes { Degrees, Findings, Flux, Outcome, Velocity }
 import ./pairing { Pair }
 import ./periods { Period }
 import ./quality
 import ./samples { Co2, Sample, Wind }
 import ./site { Site }
-import ./statistics
 import ./tilt { Axes }
 import ./tube
-
-pub const gas_constant = 8.314462  // J/mol/K
-pub const zero_celsius = 273.15    // K
 
 // Both lists are in order of time. The gas goes on past the half hour, for what was still in the
 // tube at its end.
@@ -108,7 +106,7 @@ fn measure(
     period.start,
   )
 
-  drift = tube.drift_of(pairs.map(pair => pair.gas))
+  drift = drifts.fit(pairs.map(pair => pair.gas))
   flux = flux_of(pairs, axes, drift, site)
   all_samples = wind.size + gas.size + faulty_samples
   evidence = quality.Evidence {
@@ -131,12 +129,6 @@ fn measure(
   }
 
   outcomes.judge(findings, site.still_below)
-}
-
-fn flux_of(pairs: [Pair], axes: Axes, drift: tube.Drift, site: Site) -> F64 {
-  kelvin = statistics.mean(pairs, pair => pair.wind.reading.temperature) + zero_celsius
-  moles_per_cubic_meter = 1000.0 * site.pressure / (gas_constant * kelvin)
-  moles_per_cubic_meter * tube.transport(pairs, axes, drift)
 }
 
 // With almost no mean wind the tilt can come out as anything, and correcting for it then turns
@@ -201,7 +193,7 @@ spec fn is_found_at(
 ) -> Bool {
   pairs = pairing.pair(wind, gas, delay, site.reach())
   if pairs.size == 0 { return false }
-  drift = tube.drift_of(pairs.map(pair => pair.gas))
+  drift = drifts.fit(pairs.map(pair => pair.gas))
   findings.delay_ms == delay.ms()
     and findings.coverage.present == sound_count(period, pairs, gas, delay, site)
     and Flux.from_float(flux_of(pairs, tilt.fit(wind), drift, site), :half_even) == findings.flux

@@ -2,6 +2,7 @@ import random
 import /demo/forest { Recording, Weather }
 import ./components { Component }
 import ./samples { Speed }
+import ./statistics
 import ./waves
 
 const period = Period { start: Moment.epoch() }
@@ -9,7 +10,7 @@ const period = Period { start: Moment.epoch() }
 // Two samples a second, and a narrow search, keep these tests quick.
 const slow_site = Site { rate: 2, tube_delay: 3s, delay_margin: 2s }
 
-const no_drift = tube.Drift { since: period.start, per_second: 0.0 }
+const no_drift = drifts.Drift { since: period.start, per_second: 0.0 }
 
 fn record(weather: Weather = Weather {}) -> Recording {
   forest.record(period.start, Weather { ..weather, rate: 2 })
@@ -432,7 +433,7 @@ test "the rough forest's updrafts and gas are as weakly related as it says" {
   air = Roughness { correlation: 30, jitter: 100, drift: 0, which: 0 }.record(Weather {})
   pairs = pairing.pair(air.wind, air.gas, 4s, 200ms)
   deviation = statistics.deviation(pairs, pair => pair.gas.reading)
-  expect (tube.transport(pairs, tilt.fit(air.wind), no_drift) / (0.6 * deviation) + 0.3).abs()
+  expect (fluxes.transport(pairs, tilt.fit(air.wind), no_drift) / (0.6 * deviation) + 0.3).abs()
     < 0.01
   expect pairs.count(pair => pair.gas.at - pair.wind.at != 4s) > 3500
 }

@@ -1,7 +1,8 @@
 // Grades a measured half hour, by what there is to doubt about it.
+import ./drifts { Drift }
+import ./fluxes { transport }
 import ./pairing { Pair }
 import ./tilt { Axes }
-import ./tube { Drift }
 
 pub type Grade = good | fair | poor
 
@@ -56,9 +57,9 @@ pub spec fn has_serious(found: [Concern]) -> Bool {
 pub fn steadiness(pairs: [Pair], axes: Axes, drift: Drift) -> Concern? {
   require not pairs.is_empty()
 
-  whole = tube.transport(pairs, axes, drift)
+  whole = transport(pairs, axes, drift)
   parts = pairs.chunks_by(pair => pair.wind.at.round_down(5m))
-  average = parts.sum(part => tube.transport(part, axes, drift) * F64(part.size)) / F64(pairs.size)
+  average = parts.sum(part => transport(part, axes, drift) * F64(part.size)) / F64(pairs.size)
   difference = (average - whole).abs()
   if difference > whole.abs() { return :unsteady }
   if difference > 0.3 * whole.abs() { :drifting } else { none }

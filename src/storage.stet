@@ -1,6 +1,6 @@
 // Works out how fast gas built up under the top inlet, between a half hour's two marks. That gas
 // came from the forest, but hasn't passed the tower.
-import ./exchange { gas_constant, zero_celsius }
+import ./density
 import ./marks { Mark }
 import ./outcomes { Flux }
 import ./periods { Period }
@@ -65,10 +65,10 @@ fn column_of(profile: Profile) -> Column {
     bottom = top
   }
 
-  moles_per_cubic_meter =
-    1000.0 * profile.pressure / (gas_constant * (air_temperature + zero_celsius))
-  Column.from_float(moles_per_cubic_meter * sum, :half_even)
-    else panic("the levels' ranges bound the gas")
+  Column.from_float(
+    density.moles_per_cubic_meter(profile.pressure, air_temperature) * sum,
+    :half_even,
+  ) else panic("the levels' ranges bound the gas")
 }
 
 spec fn profile_at(state: State, at: Moment) -> Profile? {

@@ -1,4 +1,6 @@
 // Finds how long gas takes along the sampling tube, which changes as the pump and filters age.
+import ./drifts { Drift }
+import ./fluxes { transport }
 import ./pairing { Pair }
 import ./samples { Co2, Sample, Wind }
 import ./site { Site }
@@ -8,8 +10,7 @@ import ./tilt { Axes }
 // Unrelated signals reach a weaker correlation than this by chance.
 const weakest_correlation = 0.15
 
-// An instrument's clock that's out moves the true match away from the search, and leaves only
-// chance in it. So a match that's this much stronger is looked for, this many seconds each way.
+// A rival to the best delay is over this much stronger, and within this many seconds of no delay.
 const rival_ratio = 1.1
 const farthest_rival = 120
 
@@ -32,7 +33,7 @@ pub fn find_delay(
   gas = all_gas.filter(sample => earliest <= sample.at <= latest)
   if gas.is_empty() { return none }
 
-  drift = drift_of(gas)
+  drift = drifts.fit(gas)
   strengths =
     delays.map(delay => strength(pairing.pair(wind, gas, delay, site.reach()), axes, drift))
   best = try strengths.find_max_by(it => it)
@@ -41,48 +42,30 @@ pub fn find_delay(
   updraft_deviation = statistics.deviation(wind, sample => axes.up.speed(sample.reading))
   gas_deviation = statistics.deviation(gas, sample => drift.removed_from(sample))
   stands_out = strengths[best] > weakest_correlation * updraft_deviation * gas_deviation
-  if not stands_out { return none }
+  if not stands_out or has_rival(strengths[best], wind, gas, axes, drift, site) { return none }
+  delays[best]
+}
 
+// The check for a wrong clock. If an instrument's is out, the true match moves away from the
+// search, and leaves only chance in it.
+fn has_rival(
+  best: F64,
+  wind: [Sample<Wind>],
+  gas: [Sample<Co2>],
+  axes: Axes,
+  drift: Drift,
+  site: Site,
+) -> Bool {
   for seconds in -farthest_rival..=farthest_rival {
     rival = strength(pairing.pair(wind, gas, 1s * seconds, site.reach()), axes, drift)
-    if rival > rival_ratio * strengths[best] { return none }
+    if rival > rival_ratio * best { return true }
   }
 
-  delays[best]
+  false
 }
 
 fn strength(pairs: [Pair], axes: Axes, drift: Drift) -> F64 {
   if pairs.is_empty() { 0.0 } else { transport(pairs, axes, drift).abs() }
-}
-
-// How updrafts and gas vary together, in m/s times µmol/mol. It's positive if gas is going up. Any
-// trend in the updrafts would make the gas's drift look like exchange, so that's left out.
-pub fn transport(pairs: [Pair], axes: Axes, drift: Drift) -> F64 {
-  require not pairs.is_empty()
-
-  statistics.covariance(
-    pairs,
-    pair => axes.up.speed(pair.wind.reading),
-    pair => drift.removed_from(pair.gas),
-  )
-}
-
-// A steady rise in the gas, in µmol/mol.
-pub data Drift { since: Moment, per_second: F64 }
-
-// The straight line in time that fits the gas best, by least squares.
-pub fn drift_of(gas: [Sample<Co2>]) -> Drift {
-  require not gas.is_empty()
-
-  since = gas[0].at
-  points = gas.map(sample => ((sample.at - since).float_seconds(), sample.reading))
-  spread = statistics.covariance(points, point => point.0, point => point.0)
-  rise = statistics.covariance(points, point => point.0, point => point.1)
-  Drift { since, per_second: if spread > 0.0 { rise / spread } else { 0.0 } }
-}
-
-fn Drift.removed_from(self, sample: Sample<Co2>) -> F64 {
-  sample.reading - @per_second * (sample.at - @since).float_seconds()
 }
 
 fn delays_to_try(site: Site) -> List<Duration> {
