@@ -9,7 +9,8 @@ import ./periods { Period }
 import ./quality
 import ./samples { Co2, Sample, Wind }
 import ./site { Site }
-import ./tilt { Axes }
+import ./stillness
+import ./tilt
 import ./tube
 
 // Both lists are in order of time. The gas goes on past the half hour, for what was still in the
@@ -50,24 +51,25 @@ fn measure(
   // **Still air.** It's this wind's own friction velocity that has to reach the site's threshold.
   claim if result is :measured(kept) {
     not wind.is_empty()
-      and Velocity.from_float(tilt.fit(wind).friction_velocity(wind), :down)
+      and Velocity.from_float(stillness.friction_velocity(wind, tilt.fit(wind)), :down)
         == kept.findings.friction_velocity
       and kept.findings.friction_velocity >= site.still_below
   }
 
   // Whatever tilt is found, the sensor itself has to have felt the air go up and down that much.
   claim if result is :measured(_) {
-    Velocity.from_float(tilt.felt_updrafts(wind), :down) is some(felt) and felt >= site.still_below
+    Velocity.from_float(stillness.felt_updrafts(wind), :down) is some(felt)
+      and felt >= site.still_below
   }
 
   // However the sensor leans across the wind, there has to be that much friction along it.
   claim if result is :measured(_) {
-    Velocity.from_float(tilt.fit(wind).friction_along(wind), :down) is some(along)
+    Velocity.from_float(stillness.friction_along(wind, tilt.fit(wind)), :down) is some(along)
       and along >= site.still_below
   }
 
   // **Light wind.** Under a mean of 1 m/s it's poor, so it's never reported as measured.
-  claim if result is :measured(kept) and not wind.is_empty() and tilt.mean_wind(wind) < 1.0 {
+  claim if result is :measured(kept) and not wind.is_empty() and quality.mean_wind(wind) < 1.0 {
     quality.has_serious(kept.findings.concerns)
   }
 
@@ -115,13 +117,13 @@ fn measure(
     tilt: axes.tilt,
     was_delay_found: found_delay is not none,
     flux,
-    mean_wind: tilt.mean_wind(wind),
+    mean_wind: quality.mean_wind(wind),
   }
 
   findings = Findings {
     flux: Flux.from_float(flux, :half_even) else panic("the samples' ranges bound the flux"),
     coverage: coverage_of(period, pairs, gas, delay, site),
-    friction_velocity: friction_of(wind, axes, site),
+    friction_velocity: stillness.ustar_of(wind, axes, site.still_below),
     delay_ms: delay.ms(),
     tilt: Degrees.from_float(axes.tilt, :half_even) else panic("an angle is bounded"),
     faulty_samples,
@@ -129,22 +131,6 @@ fn measure(
   }
 
   outcomes.judge(findings, site.still_below)
-}
-
-// With almost no mean wind the tilt can come out as anything, and correcting for it then turns
-// level gusts into updrafts. Real friction is no more than the updrafts' deviation, so if the
-// sensor hardly felt any, that's its limit. A sideways lean adds friction across the wind, so air
-// is also still if it has too little along it.
-fn friction_of(wind: [Sample<Wind>], axes: Axes, site: Site) -> Velocity {
-  require not wind.is_empty()
-
-  least = min(rounded_down(axes.friction_along(wind)), rounded_down(tilt.felt_updrafts(wind)))
-  if least < site.still_below { least } else { rounded_down(axes.friction_velocity(wind)) }
-}
-
-// Rounding up could lift still air over the threshold.
-fn rounded_down(speed: F64) -> Velocity {
-  Velocity.from_float(speed, :down) else panic("speeds are bounded")
 }
 
 // One gas sample can be the nearest to two wind samples, so the gas is also counted by itself.

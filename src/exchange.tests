@@ -3,6 +3,7 @@ import /demo/forest { Recording, Weather }
 import ./components { Component }
 import ./samples { Speed }
 import ./statistics
+import ./tilt { Axes }
 import ./waves
 
 const period = Period { start: Moment.epoch() }

@@ -2,6 +2,8 @@
 import ./drifts { Drift }
 import ./fluxes { transport }
 import ./pairing { Pair }
+import ./samples { Sample, Wind }
+import ./statistics { mean }
 import ./tilt { Axes }
 
 pub type Grade = good | fair | poor
@@ -63,4 +65,11 @@ pub fn steadiness(pairs: [Pair], axes: Axes, drift: Drift) -> Concern? {
   difference = (average - whole).abs()
   if difference > whole.abs() { return :unsteady }
   if difference > 0.3 * whole.abs() { :drifting } else { none }
+}
+
+// The length of the mean (u, v), in m/s. Gusts that go back and forth add nothing to it.
+pub fn mean_wind(wind: [Sample<Wind>]) -> F64 {
+  require not wind.is_empty()
+
+  mean(wind, sample => sample.reading.u).hypot(mean(wind, sample => sample.reading.v))
 }

@@ -1,4 +1,4 @@
-import ./samples { Co2, Sample, Speed, Wind }
+import ./samples { Co2, Speed }
 
 const sound = Evidence {
   steadiness: none,
@@ -63,4 +63,13 @@ test "the parts go by the clock, and each counts by its number of pairs" {
   pairs = copy pairs_with(0.0, 1800)[290..]
   for edit pair in pairs[..10] { pair.gas.reading = 400.0 + 10.0 * (pair.gas.reading - 400.0) }
   expect steadiness_of(pairs) is none
+}
+
+test "the mean wind leaves out gusts and updrafts" {
+  wind = [5.0, -5.0].map(gust => Sample {
+    at: Moment.epoch(),
+    reading: Wind { u: Speed(gust - 0.75), v: Speed(gust + 1.0), w: 2.0, temperature: 27.0 },
+  })
+
+  expect mean_wind(wind) == 1.25
 }
