@@ -3,7 +3,7 @@ import ./cleaning
 import ./coverage { Coverage }
 import ./drifts
 import ./fluxes { flux_of }
-import ./outcomes { Degrees, Findings, Flux, Outcome, Velocity }
+import ./outcomes { Degrees, Findings, Flux, Outcome }
 import ./pairing { Pair }
 import ./periods { Period }
 import ./quality
@@ -21,18 +21,12 @@ pub fn calculate(
   raw_gas: [Sample<Co2>],
   site: Site,
 ) -> Outcome {
-  // The site's own threshold is the one that's applied.
-  claim if result is :measured(kept) { kept.findings.friction_velocity >= site.still_below }
-
-  // However they're cleaned, paired and counted, each instrument sent 27 minutes' worth of samples.
-  claim if result is :measured(_) { min(raw_wind.size, raw_gas.size) >= 27 * 60 * site.rate }
-
   spec sound_wind = cleaning.clean_wind(raw_wind)
   spec sound_gas = cleaning.clean_gas(raw_gas)
   spec removed = raw_wind.size - sound_wind.size + raw_gas.size - sound_gas.size
 
   // **Faulty samples.** Nothing about those that cleaning removes matters, except how many there
-  // were.
+  // were. So all that's claimed of `measure` holds here too.
   claim result == measure(period, sound_wind, sound_gas, removed, site)
 
   wind = cleaning.clean_wind(raw_wind)
@@ -48,24 +42,9 @@ fn measure(
   faulty_samples: Size,
   site: Site,
 ) -> Outcome {
-  // **Still air.** It's this wind's own friction velocity that has to reach the site's threshold.
+  // **Still air.** It's only measured if this wind reaches the site's own threshold.
   claim if result is :measured(kept) {
-    not wind.is_empty()
-      and Velocity.from_float(stillness.friction_velocity(wind, tilt.fit(wind)), :down)
-        == kept.findings.friction_velocity
-      and kept.findings.friction_velocity >= site.still_below
-  }
-
-  // Whatever tilt is found, the sensor itself has to have felt the air go up and down that much.
-  claim if result is :measured(_) {
-    Velocity.from_float(stillness.felt_updrafts(wind), :down) is some(felt)
-      and felt >= site.still_below
-  }
-
-  // However the sensor leans across the wind, there has to be that much friction along it.
-  claim if result is :measured(_) {
-    Velocity.from_float(stillness.friction_along(wind, tilt.fit(wind)), :down) is some(along)
-      and along >= site.still_below
+    stillness.is_stirred(wind, kept.findings.friction_velocity, site.still_below)
   }
 
   // **Light wind.** Under a mean of 1 m/s it's poor, so it's never reported as measured.
@@ -73,23 +52,19 @@ fn measure(
     quality.has_serious(kept.findings.concerns)
   }
 
-  // **Enough samples.** The coverage is what's left when the gaps are taken off, and it's 27
-  // minutes' worth. It, the flux and the gas's drift come from the pairs at the delay that's
-  // reported.
+  // **Enough samples.** The flux and the coverage come from the pairs at the delay that's reported.
+  // With the gaps taken off, those cover 27 minutes, so the two instruments' losses add up.
   claim if result is :measured(kept) {
     kept.findings.coverage.present >= 27 * 60 * site.rate
       and any delay: Duration { is_found_at(delay, kept.findings, period, wind, gas, site) }
   }
 
-  // However they're paired and counted, each instrument has that many sound samples.
+  // That relies on how samples are paired and gaps are counted, and these two don't. Each
+  // instrument has 27 minutes' worth by itself, and extra wind can't make up for a long silence.
   claim if result is :measured(kept) {
-    wind.size >= 27 * 60 * site.rate and any delay: Duration {
-      delay.ms() == kept.findings.delay_ms
-        and entry_times(period, gas, delay).size >= 27 * 60 * site.rate
-    }
+    has_enough_of_each(period, wind, gas, kept.findings.delay_ms, site)
   }
 
-  // No half hour is measured across a silence of much over three minutes.
   claim if coverage.has_long_silence(wind.map(sample => sample.at), period.start) {
     result is :rejected(_)
   }
@@ -183,6 +158,18 @@ spec fn is_found_at(
   findings.delay_ms == delay.ms()
     and findings.coverage.present == sound_count(period, pairs, gas, delay, site)
     and Flux.from_float(flux_of(pairs, tilt.fit(wind), drift, site), :half_even) == findings.flux
+}
+
+spec fn has_enough_of_each(
+  period: Period,
+  wind: [Sample<Wind>],
+  gas: [Sample<Co2>],
+  delay_ms: Int,
+  site: Site,
+) -> Bool {
+  wind.size >= 27 * 60 * site.rate and any delay: Duration {
+    delay.ms() == delay_ms and entry_times(period, gas, delay).size >= 27 * 60 * site.rate
+  }
 }
 
 // When each gas sample entered the tube, if that was during the half hour.

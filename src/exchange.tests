@@ -1,6 +1,7 @@
 import random
 import /demo/forest { Recording, Weather }
 import ./components { Component }
+import ./outcomes { Velocity }
 import ./samples { Speed }
 import ./statistics
 import ./tilt { Axes }

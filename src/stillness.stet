@@ -46,3 +46,18 @@ pub fn felt_updrafts(wind: [Sample<Wind>]) -> F64 {
 
   deviation(wind, sample => sample.reading.w)
 }
+
+// Whether `ustar` is this wind's own friction velocity, and it and the other two measures all reach
+// the threshold.
+pub spec fn is_stirred(wind: [Sample<Wind>], ustar: Velocity, threshold: Velocity) -> Bool {
+  if wind.size == 0 { return false }
+  axes = tilt.fit(wind)
+  Velocity.from_float(friction_velocity(wind, axes), :down) == ustar
+    and ustar >= threshold
+    and reaches(friction_along(wind, axes), threshold)
+    and reaches(felt_updrafts(wind), threshold)
+}
+
+spec fn reaches(speed: F64, threshold: Velocity) -> Bool {
+  Velocity.from_float(speed, :down) is some(rounded) and rounded >= threshold
+}
