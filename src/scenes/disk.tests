@@ -158,6 +158,24 @@ test "a mark isn't closed without the readings that waited for the disk" {
   })
 }
 
+test "a half hour or a mark that can't be closed is named in the log, and is closed later" {
+  with_server("{profile_site} --rate 1", () => {
+    send_lines(
+      breeze(noon(), rate: 1) + profile(noon(), levels_a) + profile(noon() + 30m, levels_b)
+    )
+    wait(2s)
+    before = checkpoint()
+    set_disk_fault(:full)
+    wait(10s)
+    expect before.was_logged("can't close the half hour from {noon()}: ")
+    expect before.was_logged("can't close the mark at {noon()}: ")
+
+    set_disk_fault(:ok)
+    wait(40s)
+    expect row_in("NET PERIODS", noon()).values() == breeze_row
+  })
+}
+
 test "neither a half hour nor a mark is closed without what waited through a stall" {
   with_server("{profile_site} --rate 1", () => {
     lines = breeze(noon(), rate: 1)
