@@ -66,6 +66,9 @@ hours with too few samples keep their memory for a day, in case the rest arrive.
 While the disk stalls or refuses writes, up to 200,000 samples and as many readings wait for it, and
 any more are dropped. Both kinds of drop are logged, and counted in the `dropped` row of STATUS.
 
+**A stop while saves fail loses the waiting samples.** The collector logs how many, as in
+`can't save 36000 samples`, but it still exits with 0, and they're in no count of STATUS.
+
 ## Faulty samples
 Stuck samples are removed first, then wild ones, and then spikes. Each counts as missing.
 
@@ -76,6 +79,10 @@ cleaned by itself, and a freeze isn't followed across :00 or :30. So under 10 s 
 hour's start or end is kept unless it's wild, as any freeze that short is. That can be enough to
 make still air `measured` and `good`: one that was 1.9 m/s out lifted a `ustar` of 0.150 to 0.217.
 
+**A logger that replays its buffer isn't stuck,** since its values keep changing. In one test, the
+last 20 minutes repeat one second's values, and a flux of -20.80 becomes -7.25, still `good` and with
+a `coverage` of 100.0.
+
 A wind sample is **wild** if its u, v or w is more than 7 robust standard deviations, and also more
 than 2 m/s, from that value's median over its five minutes, however long the run lasts. So is a gas
 sample that's more than 7 of them, and also more than 20 µmol/mol, from its median. A burst can't
@@ -84,6 +91,16 @@ five minutes, isn't caught, and a real gust or puff that far out is lost too. Th
 half hour's end has its own median and deviation, so 15 s of garbage is enough to fill half of that.
 Calibration gas should therefore begin at least 30 s after :00 or :30. There's no such rule for
 temperature, so garbage in that is only caught in runs of up to three samples, as spikes.
+
+## The delay
+Gas takes a few seconds to pass along the tube. Each half hour's delay is the one at which updrafts
+and gas vary together most strongly, within `--delay-margin` of `--tube-delay`. That has two limits:
+
+- **One delay serves a whole half hour.** In one test, the gas clock steps 5 s ahead halfway through,
+  and a flux of -20.80 becomes -14.76, still `measured` and `good`.
+- **Gas with no delay is never measured.** The search stops at 0, and a delay at either end of it
+  isn't trusted, so the half hour is `poor` and `delay_assumed`. If a logger takes the delay off the
+  gas's stamps itself, turn that off.
 
 ## Drift
 Gas builds up at night and falls in the morning, and that belongs in the storage (see "Net flux"),
