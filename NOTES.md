@@ -32,17 +32,10 @@
 
 ## Other rules
 ### Samples
-- Samples are lines of text, each stamped by the instrument's own clock, so a real tower needs a
-  logger that writes them.
 - The gas reading is a dry mole fraction, as from a closed-path analyzer at the end of a tube. So
   there's no correction for water vapor or for the air's expansion.
-- A sample is refused if it's stamped over 7 days ago or over a minute ahead, or if its instrument
-  already has 100 in that second. Of two with the same time, to the millisecond, the first is kept.
-- A value that isn't a number, or is outside ±100 m/s, -60 to 70 °C or 100 to 5,000 µmol/mol, loses
-  its sample. A line that isn't a sample loses its whole datagram.
-- Samples are saved about once a second, so a crash can lose the latest. While saves fail or
-  stall, up to 200,000 wait in memory, including any that were sent twice. Later ones are `dropped`,
-  which reaches STATUS and the log with the next save. Requests may wait for the disk.
+- The 200,000 samples that can wait for the disk include any that were sent twice. A count of those
+  that couldn't wait reaches STATUS and the log with the next save. Requests may wait for the disk.
 - Only a sample or a reading that would have been kept is `dropped` for lack of memory, and it
   doesn't start `--settle` again. As memory fills, readings are dropped first, then samples that
   would open a half hour, and last those for one that's open.
@@ -66,70 +59,43 @@
   it's removed. It's counted as kept if either half hour takes it, unless the other had no room.
 
 ### Half hours
-- The flux leaves out fast eddies that the tube smooths away. Only the net flux includes gas that
-  builds up under the canopy.
-- Air is still if its friction velocity is under 0.2 m/s, by day or night, which a site can change.
-  Samples are too few if more than a tenth are missing.
-- It's also still if its friction velocity along the mean wind alone, or the standard deviation of
-  the sensor's own w, is under that threshold. `ustar` is then the lesser of those two. Friction
-  along the wind counts by its size, whatever its sign.
+- The flux leaves out fast eddies that the tube smooths away.
+- Air is also still if the standard deviation of the sensor's own w is under `--still-below`. If that
+  or its friction velocity along the wind is what's under, `ustar` is the lesser of those two.
+  Friction along the wind counts by its size, whatever its sign.
 - A gap of over 1.5 times the time between samples counts as a loss, even if it's only jitter. So
   stamps that jitter by 0.4 of that time cost about a tenth of the coverage.
-- Raw samples are removed once their half hour is closed, so a changed setting or a new release's
-  calculation applies only to half hours that are closed afterward. An older good or fair one keeps
-  its flux and grade, even if today's rules would refuse it, and still feeds totals and estimates.
-- A half hour is closed once 30 s have passed since its end, and then `--settle` with no new sample.
-  Samples for a closed one are refused as late. One that came in time and is waiting for the disk
-  keeps its half hour open, and a reading does the same for its mark.
-- One with too few samples is reported as such, but stays open until a day passes with no new sample.
-  So it, or one that had no samples, can still become measured if a logger sends its backlog.
+- A half hour that an older release closed as good or fair keeps its flux and grade, even if today's
+  rules would refuse it, and still feeds totals and estimates.
+- A sample that came in time and is waiting for the disk keeps its half hour open, and a reading does
+  the same for its mark.
+- A half hour that had no samples can still become measured if a logger sends its backlog.
 - A pair's corrected times may differ by 0.6 of the time between samples.
-- If the best delay is at an end of the search, or its correlation is no more than 0.15,
+- No delay is found if the best one's correlation is no more than 0.15. Whenever none is found,
   `--tube-delay` is used.
-- That search uses only gas that's from this half hour at every delay that's tried. The straight
+- The search uses only gas that's from this half hour at every delay that's tried. The straight
   line that fits that gas best is taken out for the search. A drift that's large and far from
   straight can still hide the delay.
-- The whole seconds that are tried for a wrong clock are delays from -120 s to 120 s, whatever the
-  best delay and `--tube-delay` are.
 - The flux's drift is fitted by the gas's own stamps, and a sample that's in two pairs counts twice.
 - If samples are too few and the air is still, the reason given is `too_few_samples`.
-- A grade is that of the worst note, and `good` if there's none:
-
-  | Note | Grade | When |
-  |-|-|-|
-  | `drifting` | fair | The five-minute parts disagree with the whole by over 30%. |
-  | `spiky` | fair | Over 1% of the samples were stuck, wild or spikes. |
-  | `steep` | fair | The tilt was over 15 degrees. |
-  | `unsteady` | poor | The five-minute parts disagree with the whole by over 100%. |
-  | `delay_assumed` | poor | No delay was found. That's usual at dawn and dusk, when the flux is near 0. |
-  | `extreme` | poor | The flux was beyond ±100 µmol/m²/s. |
-  | `light_wind` | poor | The length of the cleaned samples' mean (u, v) was under 1 m/s. |
 
 ### Profile readings and marks
 - A height goes by its value, so `40.5`, `40.50` and `40.500` are the same, in a reading or in
   `--profile-heights`. Without that option, every reading is `implausible`.
-- A reading's stamp is held to the same limits as a sample's. A repeat has the same time and height,
-  and all heights share one second's 100 places.
+- A reading is a repeat if it has the same time and height as another, and all heights share one
+  second's 100 places.
 - A reading with several faults is counted under the first of `implausible`, `too_old` or
   `in_future`, `between_marks`, `late`, `repeated` and `crowded`.
-- While saves fail or stall, up to 200,000 readings wait in memory, apart from the samples.
-- A mark is closed once its 5 minutes have passed, and then `--settle` with no new reading. One that
-  lacks a height stays open until a day passes with no new reading, and one with no readings stays
-  open for a logger's backlog. Marks and half hours close independently.
+- A mark that lacks a height stays open until a day passes with no new reading, and one with no
+  readings stays open for a logger's backlog. Marks and half hours close independently.
 - A mark is closed under the heights and `--pressure` of that moment, and keeps them. Its readings
   at heights that are no longer listed aren't used. If none are listed, it lacks a height.
 - A net row is `pending` until a mark that has every height is closed. For a mark that lacks one, it's
   pending only for the 5 minutes and `--settle`, which each new reading starts again.
 - The limit of ±100 applies to the storage as it's shown, and not to the net flux.
-- `open_periods` and `closed_periods` don't count marks.
 
-### Estimates and totals
-- An estimate is the mean of the good and fair half hours at the same time of day within 7 days, or
-  if there are none within 14, and then 30. That applies before the tower's first day, too.
-- A net estimate is made in the same way, from measured net fluxes alone. So its window and its
-  `days_used` can differ from those in PERIODS.
-- Estimates are made at each request, so they and their totals can change for about 30 days.
-- A line that isn't a request closes the connection, and so do 5 minutes of silence.
-
-### Export
-- The last half hour of 9999-12-31 ends at `1000001010000`, the only stamp with 13 digits.
+### Estimates and export
+- A half hour before the tower's first day is filled in too, if it has an estimate.
+- A net estimate has the same windows as a plain one, but finds its own nearest. So its window and
+  its `days_used` can differ from those in PERIODS.
+- In EXPORT, the last half hour of 9999-12-31 ends at `1000001010000`, the only stamp with 13 digits.

@@ -143,7 +143,7 @@ closed with every height, under the same heights and `--pressure`.
 
 NET PERIODS has `date,start,status,uptake,net_flux,flux,storage,grade,notes,days_used`.
 
-| A net row's `status` | Means |
+| `status` | What it means |
 |-|-|
 | `measured` | It's measured in PERIODS, and has a storage within ±100. `net_flux` is `flux` plus `storage`. |
 | `filled` | `net_flux` is an estimate, made only from measured net fluxes. |
@@ -303,8 +303,8 @@ and a curved drift is only partly removed.
 Each of these has one simple rule, and each rule has a limit.
 
 **Light wind.** The tilt is found from the mean wind, so with little of that it can be anything. A
-half hour whose mean horizontal wind is under 1 m/s is `poor`, with the note `light_wind`. Sound
-fluxes in such wind are lost too, and a sensor whose zero is wrong still bends others somewhat.
+half hour is `poor`, with the note `light_wind`, if the length of its mean (u, v) is under 1 m/s.
+Sound fluxes in such wind are lost too, and a sensor whose zero is wrong still bends others somewhat.
 
 **A wrong clock.** If one instrument's clock is out, the search for the delay finds only chance. So
 whatever its best delay is, each whole second from -120 to 120 is tried as a delay too, with the same
